@@ -1,0 +1,3 @@
+// Stochastic fair queueing: deficit round-robin over buckets that are chosen by a keyed hash.
+
+pub module
