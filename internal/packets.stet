@@ -1,0 +1,28 @@
+// Packets, their flows, and the hash that chooses a flow's bucket.
+
+import siphash
+
+// An address is whatever number the simulation gives a node, such as its IPv4 address.
+pub data Flow { source: u64, destination: u64, source_port: u16, destination_port: u16 }
+
+// The queue holds no payloads. It hands `id` back unread, so that the host can find its own.
+pub data Packet { flow: Flow, size: Size, id: Int }
+
+pub type Secret = [u8; 16]
+
+pub const max_bucket_count = 1 << 20
+
+pub type BucketCount = Int where 1 <= it <= max_bucket_count
+
+pub fn Flow.bucket(self, secret: Secret, bucket_count: BucketCount) -> Size {
+  claim result < bucket_count
+
+  var rest = [u8(0); 12]
+  rest.store_le64(0, @destination)
+  rest.store_le16(8, @source_port)
+  rest.store_le16(10, @destination_port)
+  hash = siphash.siphash13(secret, @source, rest)
+
+  // This scales the top 40 bits to the bucket count, which is cheaper than a remainder.
+  (Int(hash >> 24) * bucket_count) >> 40
+}

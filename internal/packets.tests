@@ -1,0 +1,28 @@
+const web = Flow { source: 1, destination: 2, source_port: 40_000, destination_port: 443 }
+
+test "every bucket index is below the count" (flow: Flow, secret: Secret, count: BucketCount) {
+  expect flow.bucket(secret, count) < count
+}
+
+test "each part of a flow, and the secret, changes the bucket" {
+  other = each(
+    Flow { ..web, source: 1 + (1 << 63) },
+    Flow { ..web, destination: 2 + (1 << 63) },
+    Flow { ..web, source_port: 40_001 },
+    Flow { ..web, destination_port: 444 },
+    Flow { ..web, source: 2, destination: 1 },
+  )
+
+  bucket = web.bucket([7; 16], max_bucket_count)
+  expect other.bucket([7; 16], max_bucket_count) != bucket
+  expect web.bucket([8; 16], max_bucket_count) != bucket
+}
+
+test "consecutive ports spread evenly over a count that isn't a power of two" {
+  var flows_in = [0; 10]
+  for port in 0..10_000 {
+    flows_in[Flow { ..web, source_port: u16(port) }.bucket([7; 16], 10)] += 1
+  }
+
+  expect flows_in.all(flows => 900 <= flows <= 1100)
+}
