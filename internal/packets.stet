@@ -8,6 +8,12 @@ pub data Flow { source: u64, destination: u64, source_port: u16, destination_por
 // The queue holds no payloads. It hands `id` back unread, so that the host can find its own.
 pub data Packet { flow: Flow, size: Size, id: Int }
 
+// A filler for a buffer that hasn't been written yet.
+pub fn Packet.blank() -> Packet {
+  flow = Flow { source: 0, destination: 0, source_port: 0, destination_port: 0 }
+  Packet { flow, size: 0, id: 0 }
+}
+
 pub type Secret = [u8; 16]
 
 pub const max_bucket_count = 1 << 20

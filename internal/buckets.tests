@@ -1,0 +1,30 @@
+type Bucket = Int where 0 <= it < 3
+type Step = push(Bucket, u8) | pop_head(Bucket) | pop_tail(Bucket)
+
+test "buckets that share a growing pool behave like separate lists" (steps: List<Step>) {
+  var buckets = Buckets.new(3), lists = List.filled(3, List<Entry>())
+  for arrival, step in steps {
+    match step {
+      :push(bucket, size) => {
+        entry = Entry { packet: Packet { ..Packet.blank(), size }, arrival }
+        buckets.reserve(lists.sum(list => list.size) + 1)
+        buckets.push(bucket, entry)
+        lists[bucket].push(entry)
+      }
+      :pop_head(bucket) => if not lists[bucket].is_empty() {
+        expect buckets.head_size(bucket) == lists[bucket][0].packet.size
+        expect buckets.pop_head(bucket) == lists[bucket].remove(0)
+      }
+      :pop_tail(bucket) => if lists[bucket].pop() is some(entry) {
+        expect buckets.pop_tail(bucket) == entry
+      }
+    }
+
+    for bucket, list in lists {
+      expect buckets.is_empty(bucket) == list.is_empty()
+      expect buckets.bytes(bucket) == list.sum(entry => entry.packet.size)
+    }
+
+    expect buckets.total_bytes == buckets.bytes(0) + buckets.bytes(1) + buckets.bytes(2)
+  }
+}
