@@ -14,3 +14,7 @@
 5. Every bucket index is below the bucket count.
 6. Enqueuing and dequeuing never touch the heap.
 7. A batch sends just what the same number of single dequeues would.
+
+## Other rules
+- Of buckets that tie for longest, the one with the lowest index is dropped from.
+- A bucket that gets its first packet joins the back of the round with one quantum. It's granted the next as each of its turns ends, and forfeits what's left when it empties.

@@ -1,3 +1,154 @@
 // Stochastic fair queueing: deficit round-robin over buckets that are chosen by a keyed hash.
 
 pub module
+
+import ./internal/buckets { Buckets, Entry }
+import ./internal/longest { Longest }
+import ./internal/packets
+import ./internal/round { Round }
+
+pub type Flow = packets.Flow
+pub type Packet = packets.Packet
+pub type Secret = packets.Secret
+pub type BucketCount = packets.BucketCount
+
+// These two leave room for a backlog and a bucket index in one Int.
+pub type ByteLimit = Int where 0 <= it <= 1 << 40
+pub type ByteCount = Int where 1 <= it <= 1 << 40
+
+pub data Options {
+  bucket_count: BucketCount = 1024,
+  // The bytes that each turn grants a bucket.
+  quantum: ByteCount = 1514,
+  // The queue sets aside room for a whole limit's worth of packets of this size.
+  min_packet_size: ByteCount = 20,
+  max_packet_size: ByteCount = 1514,
+} where min_packet_size <= max_packet_size
+
+// A packet that was dropped from the tail of a bucket.
+pub data Drop { packet: Packet, bucket: Size }
+
+// A packet was refused, because its size is outside the range that the Options allow.
+pub data BadSize { size: Size, min_packet_size: Size, max_packet_size: Size }
+
+BadSize is Shown {
+  fn text(self) -> Text {
+    "a packet of {@size} bytes is outside min_packet_size {@min_packet_size} to max_packet_size {@max_packet_size}"
+  }
+}
+
+// A bucket is in the round exactly when it has packets.
+pub type Queue {
+  pub readonly options: Options,
+  pub readonly limit: ByteLimit,
+  secret: Secret,
+  buckets: Buckets,
+  round: Round,
+  longest: Longest,
+  next_arrival: Int = 0,
+  // The first `drop_count` of these are the latest enqueue's report.
+  drops: List<Drop> = [],
+  drop_count: Size = 0,
+}
+
+// The secret has to be unpredictable, if senders might try to collide on purpose.
+pub fn Queue.new(secret: Secret, limit: ByteLimit, options: Options = Options {}) -> Queue {
+  var queue = Queue {
+    options,
+    limit,
+    secret,
+    buckets: Buckets.new(options.bucket_count),
+    round: Round.new(options.bucket_count),
+    longest: Longest.new(options.bucket_count),
+  }
+
+  queue.reserve()
+  queue
+}
+
+// Makes all the room that `enqueue` can need under the current limit.
+fn Queue.reserve(edit self) {
+  // An arriving packet joins its bucket before anything is dropped, so it needs one more slot.
+  most_packets = @limit / @options.min_packet_size + 1
+  @buckets.reserve(most_packets)
+
+  most_drops = min(@options.max_packet_size.ceil_div(@options.min_packet_size), most_packets)
+  @drops.grow_to(most_drops, Drop { packet: Packet.blank(), bucket: 0 })
+}
+
+// Adds a packet to its flow's bucket, and returns how many packets were dropped to stay within the
+// limit. `last_drops` lists them, and they may include this one.
+pub fn Queue.enqueue(edit self, packet: Packet) -> Size fails BadSize {
+  claim never allocates
+  claim never frees
+
+  @drop_count = 0
+  Options { min_packet_size, max_packet_size, .. } = @options
+  if not min_packet_size <= packet.size <= max_packet_size {
+    fail BadSize { size: packet.size, min_packet_size, max_packet_size }
+  }
+
+  bucket = @bucket_of(packet.flow)
+  if @buckets.is_empty(bucket) { @round.join(bucket, @options.quantum) }
+  @buckets.push(bucket, Entry { packet, arrival: @next_arrival })
+  @longest.raise(bucket, @buckets.bytes(bucket))
+  @next_arrival += 1
+
+  while @buckets.total_bytes > @limit {
+    drop = @drop_from_longest()
+    @drops[@drop_count] = drop
+    @drop_count += 1
+  }
+
+  @drop_count
+}
+
+// What the latest call of `enqueue` dropped, in order.
+pub fn Queue.last_drops(self) -> [Drop] { @drops[..@drop_count] }
+
+fn Queue.drop_from_longest(edit self) -> Drop {
+  bucket = @longest.find(@buckets)
+  entry = @buckets.pop_tail(bucket)
+  if @buckets.is_empty(bucket) { @round.leave(bucket) }
+  Drop { packet: entry.packet, bucket }
+}
+
+// Removes and returns the next packet to send, or returns none if the queue is empty.
+pub fn Queue.dequeue(edit self) -> Packet? {
+  claim never allocates
+  claim never frees
+
+  if @round.size == 0 { return none }
+  while @round.deficit(@round.current) < @buckets.head_size(@round.current) {
+    @round.end_turn(@options.quantum)
+  }
+
+  bucket = @round.current
+  packet = @buckets.pop_head(bucket).packet
+  @round.spend(packet.size)
+  if @buckets.is_empty(bucket) { @round.leave(bucket) }
+  packet
+}
+
+// The bucket that a flow has under the current secret.
+pub fn Queue.bucket_of(self, flow: Flow) -> Size {
+  claim result < @options.bucket_count
+
+  flow.bucket(@secret, @options.bucket_count)
+}
+
+pub fn Queue.total_bytes(self) -> Size { @buckets.total_bytes }
+
+// The bytes that are waiting in a bucket.
+pub fn Queue.backlog(self, bucket: Size) -> Size {
+  require bucket < @options.bucket_count
+
+  @buckets.bytes(bucket)
+}
+
+// The bytes that a bucket may send in its current or next turn, or 0 if it's empty.
+pub fn Queue.deficit(self, bucket: Size) -> Size {
+  require bucket < @options.bucket_count
+
+  @round.deficit(bucket)
+}

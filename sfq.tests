@@ -1,0 +1,98 @@
+const secret: Secret = [1; 16]
+const small = Options { bucket_count: 4, quantum: 100, min_packet_size: 10, max_packet_size: 300 }
+
+fn flow_from(source: Int) -> Flow {
+  Flow { source: u64(source), destination: 9, source_port: 40_000, destination_port: 443 }
+}
+
+// The first flow that has this bucket under the current secret.
+fn Queue.flow_in(self, bucket: Size) -> Flow {
+  var source = 0
+  while @bucket_of(flow_from(source)) != bucket { source += 1 }
+  flow_from(source)
+}
+
+// Enqueues a packet in a bucket, and returns the ids of those that were dropped.
+fn Queue.offer(edit self, bucket: Size, size: Size, id: Int) -> List<Int> {
+  dropped = @enqueue(Packet { flow: @flow_in(bucket), size, id })
+  expect dropped == @last_drops().size
+  @last_drops().map(drop => drop.packet.id)
+}
+
+// Enqueues a (bucket, size) for each id from 0, with no drops.
+fn queue_with(limit: ByteLimit, arrivals: [(Int, Int)]) -> Queue {
+  var queue = Queue.new(secret, limit, small)
+  for id, (bucket, size) in arrivals { expect queue.offer(bucket, size, id) == [] }
+  queue
+}
+
+fn Queue.drain_ids(edit self) -> List<Int> {
+  var ids = List<Int>()
+  while @dequeue() is some(packet) { ids.push(packet.id) }
+  ids
+}
+
+test "each turn sends a quantum of bytes, whatever the number of packets" {
+  var queue = queue_with(1000, [(2, 50), (2, 50), (2, 50), (2, 50), (0, 100), (0, 100)])
+  expect queue.backlog(2) == 200 and queue.backlog(1) == 0 and queue.total_bytes() == 400
+  expect queue.drain_ids() == [0, 1, 4, 2, 3, 5]
+  expect queue.total_bytes() == 0
+}
+
+test "a packet larger than the quantum saves up over several turns" {
+  var queue = queue_with(1000, [(0, 250), (0, 60), (1, 100), (1, 100), (1, 100)])
+  expect queue.dequeue()?.id == 2 and queue.dequeue()?.id == 3
+  expect queue.deficit(0) == 300
+  expect queue.dequeue()?.id == 0 and queue.deficit(0) == 50
+  expect queue.drain_ids() == [4, 1]
+}
+
+test "a bucket that empties forfeits its deficit" {
+  var queue = queue_with(1000, [(0, 10)])
+  expect queue.deficit(0) == 100
+  expect queue.drain_ids() == [0] and queue.deficit(0) == 0
+}
+
+test "a light sender's packet pushes out the newest of the bucket with the most bytes" {
+  var queue = queue_with(330, [(1, 10), (1, 10), (1, 10), (3, 150), (3, 150)])
+  newest = Packet { flow: queue.flow_in(3), size: 150, id: 4 }
+  expect queue.enqueue(Packet { flow: queue.flow_in(0), size: 10, id: 5 }) == 1
+  expect queue.last_drops() == [Drop { packet: newest, bucket: 3 }]
+  expect queue.total_bytes() == 190
+}
+
+test "a heavy sender loses its own new packet" {
+  var queue = queue_with(300, [(0, 100), (1, 100), (1, 100)])
+  expect queue.offer(1, 100, 3) == [3]
+}
+
+test "of buckets that tie, the first is dropped from, and leaves the round if it empties" {
+  var queue = queue_with(300, [(3, 100), (1, 100), (2, 100)])
+  expect queue.offer(0, 10, 3) == [1] and queue.deficit(1) == 0
+  expect queue.drain_ids() == [0, 2, 3]
+}
+
+test "the largest packet can push out many of the smallest from a full pool" {
+  var queue = queue_with(1000, List.filled(100, (0, 10)))
+  expect queue.offer(1, 300, 100) == List.filled_by(30, n => 99 - n)
+}
+
+test "a packet larger than the limit is dropped, and pushes nothing out" {
+  var queue = queue_with(100, [(0, 100)])
+  expect queue.offer(1, 101, 1) == [1]
+  expect queue.drain_ids() == [0]
+}
+
+test "a size outside the options' range is refused, and changes nothing" {
+  var queue = queue_with(1000, [(0, 10), (0, 300)])
+  size = each(0, 9, 301)
+  expect queue.offer(1, size, 2) fails BadSize { size, min_packet_size: 10, max_packet_size: 300 }
+  expect queue.drain_ids() == [0, 1]
+}
+
+test "a refused packet doesn't repeat the report of the one before" {
+  var queue = queue_with(0, [])
+  expect queue.offer(0, 10, 0) == [0]
+  expect queue.offer(0, 9, 1) fails BadSize { .. }
+  expect queue.last_drops().is_empty()
+}
