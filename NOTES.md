@@ -18,3 +18,4 @@
 ## Other rules
 - Of buckets that tie for longest, the one with the lowest index is dropped from.
 - A bucket that gets its first packet joins the back of the round with one quantum. It's granted the next as each of its turns ends, and forfeits what's left when it empties.
+- Lowering the limit drops at once, by the same rule as an overflow, and gives no memory back.

@@ -106,6 +106,15 @@ pub fn Queue.enqueue(edit self, packet: Packet) -> Size fails BadSize {
 // What the latest call of `enqueue` dropped, in order.
 pub fn Queue.last_drops(self) -> [Drop] { @drops[..@drop_count] }
 
+// Changes the limit, and returns what was dropped to get within it. A higher limit allocates.
+pub fn Queue.set_limit(edit self, limit: ByteLimit) -> List<Drop> {
+  var drops = List<Drop>()
+  while @buckets.total_bytes > limit { drops.push(@drop_from_longest()) }
+  @limit = limit
+  @reserve()
+  drops
+}
+
 fn Queue.drop_from_longest(edit self) -> Drop {
   bucket = @longest.find(@buckets)
   entry = @buckets.pop_tail(bucket)

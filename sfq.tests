@@ -96,3 +96,18 @@ test "a refused packet doesn't repeat the report of the one before" {
   expect queue.offer(0, 9, 1) fails BadSize { .. }
   expect queue.last_drops().is_empty()
 }
+
+test "a lower limit drops from whichever bucket is longest at each step" {
+  var queue = queue_with(1000, [(0, 100), (0, 100), (0, 100), (1, 150), (1, 90), (2, 50)])
+  drops = queue.set_limit(300)
+  expect drops.map(drop => (drop.bucket, drop.packet.id)) == [(0, 2), (1, 4), (0, 1)]
+  expect queue.limit == 300 and queue.total_bytes() == 300
+  expect queue.set_limit(0).size == 3 and queue.dequeue() is none
+}
+
+test "a higher limit makes room for more of the smallest packets, and more drops" {
+  var queue = queue_with(20, [(0, 10), (0, 10)])
+  expect queue.set_limit(1000) == []
+  for id in 2..100 { expect queue.offer(0, 10, id) == [] }
+  expect queue.offer(1, 300, 100).size == 30
+}
