@@ -139,6 +139,39 @@ pub fn Queue.dequeue(edit self) -> Packet? {
   packet
 }
 
+// Changes the secret, and moves every waiting packet to its flow's new bucket, where the packets
+// stand in the order they arrived. It drops nothing, and allocates while it runs.
+pub fn Queue.rotate(edit self, secret: Secret) {
+  @secret = secret
+
+  // The new round follows the old one's order, and a deficit follows the packet that it was saved
+  // for. If the round began afresh, frequent rotations could keep a bucket from ever having its
+  // turn.
+  var round = Round.new(@options.bucket_count), moving = List<(Size, Entry)>()
+  var has_joined = List.filled(@options.bucket_count, false)
+  while @round.size > 0 {
+    source = @round.current
+    var deficit = @round.deficit(source)
+    while not @buckets.is_empty(source) {
+      entry = @buckets.pop_head(source)
+      target = @bucket_of(entry.packet.flow)
+      if not has_joined[target] { round.join(target, deficit) }
+      has_joined[target] = true
+      deficit = @options.quantum
+      moving.push((target, entry))
+    }
+
+    @round.leave(source)
+  }
+
+  @round = round
+  moving.sort_by_int(((_, entry)) => entry.arrival)
+  for (target, entry) in moving {
+    @buckets.push(target, entry)
+    @longest.raise(target, @buckets.bytes(target))
+  }
+}
+
 // The bucket that a flow has under the current secret.
 pub fn Queue.bucket_of(self, flow: Flow) -> Size {
   claim result < @options.bucket_count

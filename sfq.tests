@@ -111,3 +111,51 @@ test "a higher limit makes room for more of the smallest packets, and more drops
   for id in 2..100 { expect queue.offer(0, 10, id) == [] }
   expect queue.offer(1, 300, 100).size == 30
 }
+
+fn nth_secret(n: Int) -> Secret {
+  var bytes = [u8(0); 16]
+  bytes.store_le64(0, u64(n))
+  bytes
+}
+
+// The first secret under which two flows share a bucket, or under which they don't.
+fn secret_where(a: Flow, b: Flow, collide: Bool) -> Secret {
+  var n = 0
+  while (a.bucket(nth_secret(n), 4) == b.bucket(nth_secret(n), 4)) != collide { n += 1 }
+  nth_secret(n)
+}
+
+test "a rotation frees a light flow from behind the heavy one that it collided with" {
+  (heavy, light) = (flow_from(1), flow_from(2))
+  var queue = Queue.new(secret_where(heavy, light, true), 1000, small)
+  for id, flow in [heavy, heavy, heavy, light] { _ = queue.enqueue(Packet { flow, size: 100, id }) }
+
+  queue.rotate(secret_where(heavy, light, false))
+  expect queue.backlog(queue.bucket_of(heavy)) == 300
+  expect queue.backlog(queue.bucket_of(light)) == 100
+  expect queue.drain_ids() == [0, 3, 1, 2]
+}
+
+test "flows that come to share a bucket stand in order of arrival, with the newest at the tail" {
+  (a, b) = (flow_from(1), flow_from(2))
+  var queue = Queue.new(secret_where(a, b, false), 1000, small)
+  for id, flow in [a, b, b, a, b, a] { _ = queue.enqueue(Packet { flow, size: 10, id }) }
+
+  queue.rotate(secret_where(a, b, true))
+  expect queue.set_limit(50).map(drop => drop.packet.id) == [5]
+  expect queue.drain_ids() == [0, 1, 2, 3, 4]
+}
+
+test "rotating after every packet doesn't starve a flow that's saving up for a large one" {
+  var queue = Queue.new(secret, 10_000, Options { ..small, bucket_count: 1024 })
+  for id in 0..50 {
+    _ = queue.enqueue(Packet { flow: flow_from(1), size: 100, id })
+  }
+
+  _ = queue.enqueue(Packet { flow: flow_from(2), size: 300, id: 50 })
+
+  for n, id in [0, 1, 2, 50, 3] {
+    queue.rotate(nth_secret(n))
+    expect queue.dequeue()?.id == id
+  }
+}
