@@ -1,0 +1,130 @@
+// Runs the same steps on a Queue and on the plain version. After each step it compares the two, and
+// also checks the rules in NOTES.md without the plain version's help.
+
+import random
+import sfq { Drop, Flow, Options, Packet, Queue }
+import ./plain { PlainQueue }
+
+// These ranges are small, so that flows collide, backlogs tie and limits are reached.
+type Sender = Int where 0 <= it < 6
+type Bytes = Int where 2 <= it <= 12
+type Limit = Int where 0 <= it <= 150
+type Count = Int where 1 <= it <= 7
+type Quantum = Int where 1 <= it <= 30
+type Step = enqueue(Sender, Bytes) | dequeue | rotate(u8) | set_limit(Limit)
+
+// `owed` has the packets that the host has put in and not yet got back, in order of arrival.
+type Trial { queue: Queue, plain: PlainQueue, owed: List<Packet> = [], next_id: Int = 0 }
+
+fn Trial.new(bucket_count: Count, quantum: Quantum, limit: Limit) -> Trial {
+  options = Options { bucket_count, quantum, min_packet_size: 2, max_packet_size: 12 }
+  Trial {
+    queue: Queue.new([0; 16], limit, options),
+    plain: PlainQueue.new([0; 16], limit, options),
+  }
+}
+
+fn Trial.run(edit self, step: Step) {
+  match step {
+    :enqueue(sender, size) => {
+      flow = Flow {
+        source: u64(sender / 2),
+        destination: 7,
+        source_port: u16(sender % 2),
+        destination_port: 80,
+      }
+
+      packet = Packet { flow, size, id: @next_id }
+      @next_id += 1
+      @owed.push(packet)
+      dropped = @queue.enqueue(packet)
+      drops = copy @queue.last_drops()
+      expect dropped == drops.size and drops == @plain.enqueue(packet)
+      @check_drops(drops)
+    }
+    :dequeue => {
+      sent = @queue.dequeue()
+      expect sent == @plain.dequeue()
+      if sent is some(packet) { @check_sent(packet) } else { expect @owed.is_empty() }
+    }
+    :rotate(byte) => {
+      @queue.rotate([byte; 16])
+      @plain.rotate([byte; 16])
+    }
+    :set_limit(limit) => {
+      drops = @queue.set_limit(limit)
+      expect drops == @plain.set_limit(limit) and @queue.limit == limit
+      @check_drops(drops)
+    }
+  }
+
+  expect @queue.total_bytes() == @owed.sum(packet => packet.size)
+  expect @queue.total_bytes() <= @queue.limit
+  for bucket in 0..@queue.options.bucket_count {
+    expect @queue.backlog(bucket) == @plain.backlog(bucket)
+    expect @queue.deficit(bucket) == @plain.deficit(bucket)
+    expect @queue.deficit(bucket) <= @queue.options.quantum + 12
+  }
+}
+
+fn Trial.check_sent(edit self, sent: Packet) {
+  expect @owed.first_where(packet => packet.flow == sent.flow) == sent
+  @owed.retain(packet => packet != sent)
+}
+
+fn Trial.check_drops(edit self, drops: [Drop]) {
+  for drop in drops {
+    var backlogs = List.filled(@queue.options.bucket_count, 0)
+    for packet in @owed { backlogs[@queue.bucket_of(packet.flow)] += packet.size }
+    expect backlogs.sum() > @queue.limit and backlogs.max() == backlogs[drop.bucket]
+    expect @owed.last_where(packet => @queue.bucket_of(packet.flow) == drop.bucket) == drop.packet
+    @owed.retain(packet => packet != drop.packet)
+  }
+}
+
+fn Trial.finish(edit self) {
+  for _ in 0..=@owed.size { @run(:dequeue) }
+  expect @owed.is_empty()
+}
+
+test "any steps keep the rules" (count: Count, quantum: Quantum, limit: Limit, steps: List<Step>) {
+  var trial = Trial.new(count, quantum, limit)
+  for step in steps { trial.run(step) }
+  trial.finish()
+}
+
+// Generated lists are short, and seldom fill the queue or reuse many of its slots.
+test "a long run under overload keeps the rules" {
+  count = each(1, 3, 7)
+  quantum = each(1, 12, 30)
+  var trial = Trial.new(count, quantum, 100), rng = random.new(count * 100 + quantum)
+  for _ in 0..1000 {
+    trial.run(match rng.below(100) {
+      0..=59 => :enqueue(rng.below(6), rng.between(2, 12))
+      60..=91 => :dequeue
+      92..=97 => :rotate(u8(rng.below(256)))
+      else => :set_limit(rng.below(151))
+    })
+  }
+
+  trial.finish()
+}
+
+test "buckets that stay busy send the same bytes, to within a quantum and a packet" (
+  quantum: Quantum,
+  seed: u8,
+) {
+  options = Options { bucket_count: 3, quantum, min_packet_size: 2, max_packet_size: 12 }
+  var queue = Queue.new([seed; 16], 10_000, options), rng = random.new(seed)
+  for id in 0..300 {
+    flow = Flow { source: u64(id), destination: 7, source_port: 1, destination_port: 80 }
+    _ = queue.enqueue(Packet { flow, size: rng.between(2, 2 + 5 * queue.bucket_of(flow)), id })
+  }
+
+  var sent = [0; 3]
+  while [0, 1, 2].all(bucket => queue.backlog(bucket) > 0) {
+    packet = try queue.dequeue()
+    sent[queue.bucket_of(packet.flow)] += packet.size
+    expect (try sent.max()) - (try sent.min()) <= quantum + 12
+  }
+}
