@@ -128,15 +128,60 @@ pub fn Queue.dequeue(edit self) -> Packet? {
   claim never frees
 
   if @round.size == 0 { return none }
-  while @round.deficit(@round.current) < @buckets.head_size(@round.current) {
-    @round.end_turn(@options.quantum)
-  }
-
+  @end_spent_turns()
   bucket = @round.current
   packet = @buckets.pop_head(bucket).packet
   @round.spend(packet.size)
   if @buckets.is_empty(bucket) { @round.leave(bucket) }
   packet
+}
+
+// Goes around until it's the turn of a bucket whose deficit covers its head packet.
+fn Queue.end_spent_turns(edit self) {
+  while @round.deficit(@round.current) < @buckets.head_size(@round.current) {
+    @round.end_turn(@options.quantum)
+  }
+}
+
+// Fills `out` with the next packets to send, and returns how many. That's fewer than `out.size`
+// only if the queue has run empty.
+pub fn Queue.dequeue_batch(edit self, edit out: [Packet]) -> Size {
+  tested claim same as Queue.dequeue_one_by_one
+  claim never allocates
+  claim never frees
+
+  var sent: Size = 0
+  while sent < out.size and @round.size > 0 {
+    @end_spent_turns()
+
+    // The round is charged once for all that this turn sends.
+    bucket = @round.current
+    deficit = @round.deficit(bucket)
+    var spent: Size = 0
+    loop {
+      packet = @buckets.pop_head(bucket).packet
+      out[sent] = packet
+      sent += 1
+      spent += packet.size
+      if sent == out.size or @buckets.is_empty(bucket) { break }
+      if deficit - spent < @buckets.head_size(bucket) { break }
+    }
+
+    @round.spend(spent)
+    if @buckets.is_empty(bucket) { @round.leave(bucket) }
+  }
+
+  sent
+}
+
+// The plain version of `dequeue_batch`.
+fn Queue.dequeue_one_by_one(edit self, edit out: [Packet]) -> Size {
+  for sent in 0..out.size {
+    packet = @dequeue() else return sent
+    out[sent] = packet
+  }
+
+  out.size
 }
 
 // Changes the secret, and moves every waiting packet to its flow's new bucket, where the packets

@@ -159,3 +159,13 @@ test "rotating after every packet doesn't starve a flow that's saving up for a l
     expect queue.dequeue()?.id == id
   }
 }
+
+test "a batch can stop partway through a turn, and the next carries on from there" {
+  var queue = queue_with(1000, [(2, 30), (2, 30), (2, 30), (2, 30), (0, 250), (1, 100)])
+  var out = [Packet.blank(); 8]
+  expect queue.dequeue_batch(edit out[..0]) == 0
+  expect queue.dequeue_batch(edit out[..2]) == 2 and queue.deficit(2) == 40
+  expect queue.dequeue_batch(edit out[2..]) == 4
+  expect out[..6].map(packet => packet.id) == [0, 1, 2, 5, 3, 4]
+  expect out[6] == Packet.blank()
+}

@@ -11,7 +11,8 @@ type Bytes = Int where 2 <= it <= 12
 type Limit = Int where 0 <= it <= 150
 type Count = Int where 1 <= it <= 7
 type Quantum = Int where 1 <= it <= 30
-type Step = enqueue(Sender, Bytes) | dequeue | rotate(u8) | set_limit(Limit)
+type Batch = Int where 0 <= it <= 8
+type Step = enqueue(Sender, Bytes) | dequeue | dequeue_batch(Batch) | rotate(u8) | set_limit(Limit)
 
 // `owed` has the packets that the host has put in and not yet got back, in order of arrival.
 type Trial { queue: Queue, plain: PlainQueue, owed: List<Packet> = [], next_id: Int = 0 }
@@ -46,6 +47,15 @@ fn Trial.run(edit self, step: Step) {
       sent = @queue.dequeue()
       expect sent == @plain.dequeue()
       if sent is some(packet) { @check_sent(packet) } else { expect @owed.is_empty() }
+    }
+    :dequeue_batch(size) => {
+      var out = List.filled(size, Packet.blank())
+      sent = @queue.dequeue_batch(edit out)
+      expect sent == min(size, @owed.size)
+      for packet in out[..sent] {
+        expect @plain.dequeue() == packet
+        @check_sent(packet)
+      }
     }
     :rotate(byte) => {
       @queue.rotate([byte; 16])
@@ -101,7 +111,8 @@ test "a long run under overload keeps the rules" {
   for _ in 0..1000 {
     trial.run(match rng.below(100) {
       0..=59 => :enqueue(rng.below(6), rng.between(2, 12))
-      60..=91 => :dequeue
+      60..=86 => :dequeue
+      87..=91 => :dequeue_batch(rng.below(9))
       92..=97 => :rotate(u8(rng.below(256)))
       else => :set_limit(rng.below(151))
     })
