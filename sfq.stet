@@ -210,6 +210,7 @@ pub fn Queue.rotate(edit self, secret: Secret) {
   }
 
   @round = round
+  @buckets.clear()
   moving.sort_by_int(((_, entry)) => entry.arrival)
   for (target, entry) in moving {
     @buckets.push(target, entry)

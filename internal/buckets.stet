@@ -10,11 +10,14 @@ type Slot { entry: Entry, previous: Size, next: Size }
 
 type Chain { head: Size = 0, tail: Size = 0, packets: Size = 0, bytes: Size = 0 }
 
-// When no slot is free, `first_free` is the size of `slots`, which is where the pool grows.
+// The slots from `first_fresh` on haven't been used. Those before it are in a bucket or the free
+// list.
 pub type Buckets {
   chains: List<Chain>,
   slots: List<Slot> = [],
+  first_fresh: Size = 0,
   first_free: Size = 0,
+  free_count: Size = 0,
   pub readonly total_bytes: Size = 0,
 }
 
@@ -24,12 +27,17 @@ pub fn Buckets.new(count: BucketCount) -> Buckets {
 
 // Makes room for this many packets in all. Nothing else here allocates.
 pub fn Buckets.reserve(edit self, capacity: Size) {
-  if capacity <= @slots.size { return }
-  @slots.reserve(capacity - @slots.size)
-  for slot in @slots.size..capacity {
-    entry = Entry { packet: Packet.blank(), arrival: 0 }
-    @slots.push(Slot { entry, previous: 0, next: slot + 1 })
-  }
+  entry = Entry { packet: Packet.blank(), arrival: 0 }
+  @slots.grow_to(capacity, Slot { entry, previous: 0, next: 0 })
+}
+
+// Empties every bucket. The pool is then used from its start again, so that refilling it doesn't
+// chase a scattered free list through memory.
+pub fn Buckets.clear(edit self) {
+  @chains.fill(Chain {})
+  @first_fresh = 0
+  @free_count = 0
+  @total_bytes = 0
 }
 
 pub fn Buckets.bytes(self, bucket: Size) -> Size { @chains[bucket].bytes }
@@ -43,11 +51,17 @@ pub fn Buckets.head_size(self, bucket: Size) -> Size {
 }
 
 pub fn Buckets.push(edit self, bucket: Size, entry: Entry) {
-  require @first_free < @slots.size
+  require @free_count > 0 or @first_fresh < @slots.size
 
-  slot = @first_free
+  slot = if @free_count > 0 { @first_free } else { @first_fresh }
+  if @free_count > 0 {
+    @first_free = @slots[slot].next
+    @free_count -= 1
+  } else {
+    @first_fresh += 1
+  }
+
   edit chain = @chains[bucket]
-  @first_free = @slots[slot].next
   @slots[slot] = Slot { entry, previous: chain.tail, next: 0 }
   if chain.packets == 0 { chain.head = slot } else { @slots[chain.tail].next = slot }
   chain.tail = slot
@@ -77,6 +91,7 @@ fn Buckets.release(edit self, bucket: Size, slot: Size) -> Entry {
   entry = @slots[slot].entry
   @slots[slot].next = @first_free
   @first_free = slot
+  @free_count += 1
   @chains[bucket].packets -= 1
   @chains[bucket].bytes -= entry.packet.size
   @total_bytes -= entry.packet.size
