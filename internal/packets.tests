@@ -26,3 +26,14 @@ test "consecutive ports spread evenly over a count that isn't a power of two" {
 
   expect flows_in.all(flows => 900 <= flows <= 1100)
 }
+
+test "two flows collide under about one secret in every bucket count" {
+  var collisions = 0, secret = [u8(0); 16]
+  for n in 0..16_000 {
+    secret.store_le16(0, u16(n))
+    other = Flow { ..web, destination_port: 5004 }
+    if web.bucket(secret, 16) == other.bucket(secret, 16) { collisions += 1 }
+  }
+
+  expect 900 <= collisions <= 1100
+}
