@@ -19,14 +19,73 @@ pub type Buckets {
   first_free: Size = 0,
   free_count: Size = 0,
   pub readonly total_bytes: Size = 0,
+  // What each bucket holds, from head to tail, and then the slots that it's in.
+  pub readonly lists: ProofOnly<List<List<Entry>>>,
+  places: ProofOnly<List<List<Size>>>,
+  free_slots: ProofOnly<List<Size>> = proof_only([]),
 }
+  claim @lists.size == @chains.size and @places.size == @chains.size
+  claim @first_fresh <= @slots.size
+  claim @total_bytes == @chains.sum(chain => chain.bytes)
+  claim every b in 0..@chains.size { @chains[b].bytes == bytes_in(@lists[b]) }
+  claim every b in 0..@chains.size {
+    @lists[b].size == @chains[b].packets and @places[b].size == @chains[b].packets
+  }
+  // Each bucket's links go through its places, which hold its entries.
+  claim every b in 0..@chains.size {
+    every i in 0..@places[b].size {
+      @places[b][i] < @first_fresh and @slots[@places[b][i]].entry == @lists[b][i]
+    }
+  }
+  claim every b in 0..@chains.size {
+    @places[b].size == 0
+      or (@chains[b].head == @places[b][0] and @chains[b].tail == @places[b][@places[b].size - 1])
+  }
+  claim every b in 0..@chains.size {
+    every i in 1..@places[b].size {
+      @slots[@places[b][i - 1]].next == @places[b][i]
+        and @slots[@places[b][i]].previous == @places[b][i - 1]
+    }
+  }
+  // The free list's links go through the free slots, from the last.
+  claim @free_slots.size == @free_count
+  claim every i in 0..@free_count { @free_slots[i] < @first_fresh }
+  claim @free_count == 0 or @first_free == @free_slots[@free_count - 1]
+  claim every i in 1..@free_count { @slots[@free_slots[i]].next == @free_slots[i - 1] }
+  // No slot is used twice.
+  claim every j in 0..@free_count {
+    every i in 0..j { @free_slots[i] != @free_slots[j] }
+  }
+  claim every b in 0..@chains.size {
+    every i in 0..@places[b].size {
+      every j in 0..@free_count { @places[b][i] != @free_slots[j] }
+    }
+  }
+  claim every b in 0..@chains.size {
+    every c in 0..@chains.size {
+      every i in 0..@places[b].size {
+        every j in 0..@places[c].size { @places[b][i] != @places[c][j] or (b == c and i == j) }
+      }
+    }
+  }
+
+pub spec fn bytes_in(entries: [Entry]) -> Int { entries.sum(entry => entry.packet.size) }
 
 pub fn Buckets.new(count: BucketCount) -> Buckets {
-  Buckets { chains: List.filled(count, Chain {}) }
+  claim result.lists.size == count and result.total_bytes == 0
+  claim every list in result.lists { list.size == 0 }
+
+  Buckets {
+    chains: List.filled(count, Chain {}),
+    lists: proof_only(range_list(0, count).map(_ => List<Entry>())),
+    places: proof_only(range_list(0, count).map(_ => List<Size>())),
+  }
 }
 
 // Makes room for this many packets in all. Nothing else here allocates.
 pub fn Buckets.reserve(edit self, capacity: Size) {
+  claim @lists == old @lists and @total_bytes == old @total_bytes
+
   entry = Entry { packet: Packet.blank(), arrival: 0 }
   @slots.grow_to(capacity, Slot { entry, previous: 0, next: 0 })
 }
@@ -34,29 +93,48 @@ pub fn Buckets.reserve(edit self, capacity: Size) {
 // Empties every bucket. The pool is then used from its start again, so that refilling it doesn't
 // chase a scattered free list through memory.
 pub fn Buckets.clear(edit self) {
+  claim @lists.size == old @lists.size and @total_bytes == 0
+  claim every list in @lists { list.size == 0 }
+
   @chains.fill(Chain {})
   @first_fresh = 0
   @free_count = 0
   @total_bytes = 0
+  @lists = proof_only(@lists.map(_ => List<Entry>()))
+  @places = proof_only(@places.map(_ => List<Size>()))
+  @free_slots = proof_only([])
 }
 
-pub fn Buckets.bytes(self, bucket: Size) -> Size { @chains[bucket].bytes }
+pub fn Buckets.bytes(self, bucket: Size) -> Size {
+  claim bucket < @lists.size and result == bytes_in(@lists[bucket])
 
-pub fn Buckets.is_empty(self, bucket: Size) -> Bool { @chains[bucket].packets == 0 }
+  @chains[bucket].bytes
+}
+
+pub fn Buckets.is_empty(self, bucket: Size) -> Bool {
+  claim bucket < @lists.size and result == (@lists[bucket].size == 0)
+
+  @chains[bucket].packets == 0
+}
 
 pub fn Buckets.head_size(self, bucket: Size) -> Size {
-  require not @is_empty(bucket)
+  require bucket < @chains.size and not @is_empty(bucket)
+  claim result == @lists[bucket][0].packet.size
 
   @slots[@chains[bucket].head].entry.packet.size
 }
 
 pub fn Buckets.push(edit self, bucket: Size, entry: Entry) {
   require @free_count > 0 or @first_fresh < @slots.size
+  claim bucket < @lists.size
+  claim @lists == (old @lists).with_item_at(bucket, (old @lists)[bucket] + [entry])
+  claim @total_bytes == old @total_bytes + entry.packet.size
 
   slot = if @free_count > 0 { @first_free } else { @first_fresh }
   if @free_count > 0 {
     @first_free = @slots[slot].next
     @free_count -= 1
+    @free_slots = proof_only(@free_slots[..@free_count])
   } else {
     @first_fresh += 1
   }
@@ -68,32 +146,55 @@ pub fn Buckets.push(edit self, bucket: Size, entry: Entry) {
   chain.packets += 1
   chain.bytes += entry.packet.size
   @total_bytes += entry.packet.size
+  @lists = proof_only(@lists.with_item_at(bucket, @lists[bucket] + [entry]))
+  @places = proof_only(@places.with_item_at(bucket, @places[bucket] + [slot]))
 }
 
 pub fn Buckets.pop_head(edit self, bucket: Size) -> Entry {
-  require not @is_empty(bucket)
+  require bucket < @chains.size and not @is_empty(bucket)
+  claim result == (old @lists)[bucket][0]
+  claim @lists == (old @lists).with_item_at(bucket, (old @lists)[bucket][1..])
+  claim @total_bytes == old @total_bytes - result.packet.size
 
-  slot = @chains[bucket].head
-  @chains[bucket].head = @slots[slot].next
-  @release(bucket, slot)
+  @pop(bucket, :head)
 }
 
 pub fn Buckets.pop_tail(edit self, bucket: Size) -> Entry {
-  require not @is_empty(bucket)
+  require bucket < @chains.size and not @is_empty(bucket)
+  spec last = (old @lists)[bucket].size - 1
+  claim result == (old @lists)[bucket][last]
+  claim @lists == (old @lists).with_item_at(bucket, (old @lists)[bucket][..last])
+  claim @total_bytes == old @total_bytes - result.packet.size
 
-  slot = @chains[bucket].tail
-  @chains[bucket].tail = @slots[slot].previous
-  @release(bucket, slot)
+  @pop(bucket, :tail)
 }
 
-// The slot is the next to be reused, while it's still in the cache.
-fn Buckets.release(edit self, bucket: Size, slot: Size) -> Entry {
-  entry = @slots[slot].entry
+type End = head | tail
+
+inline fn Buckets.pop(edit self, bucket: Size, end: End) -> Entry {
+  proved require bucket < @lists.size and @lists[bucket].size > 0
+
+  edit chain = @chains[bucket]
+  slot = if end is :head { chain.head } else { chain.tail }
+  Slot { entry, previous, next } = @slots[slot]
+  if end is :head { chain.head = next } else { chain.tail = previous }
+  chain.packets -= 1
+  chain.bytes -= entry.packet.size
+  @total_bytes -= entry.packet.size
+
+  // The slot is the next to be reused, while it's still in the cache.
   @slots[slot].next = @first_free
   @first_free = slot
   @free_count += 1
-  @chains[bucket].packets -= 1
-  @chains[bucket].bytes -= entry.packet.size
-  @total_bytes -= entry.packet.size
+
+  @lists = proof_only(@lists.with_item_at(bucket, without_end(@lists[bucket], end)))
+  @places = proof_only(@places.with_item_at(bucket, without_end(@places[bucket], end)))
+  @free_slots = proof_only(@free_slots + [slot])
   entry
+}
+
+spec fn without_end<T: Exact>(items: [T], end: End) -> [T] {
+  require items.size > 0
+
+  if end is :head { items[1..] } else { items[..items.size - 1] }
 }
