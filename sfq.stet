@@ -5,6 +5,7 @@ pub module
 import ./internal/buckets { Buckets, Entry }
 import ./internal/longest { Longest }
 import ./internal/packets
+import ./internal/rotation
 import ./internal/round { Round }
 
 pub type Flow = packets.Flow
@@ -37,7 +38,6 @@ BadSize is Shown {
   }
 }
 
-// A bucket is in the round exactly when it has packets.
 pub type Queue {
   pub readonly options: Options,
   pub readonly limit: ByteLimit,
@@ -50,6 +50,11 @@ pub type Queue {
   drops: List<Drop> = [],
   drop_count: Size = 0,
 }
+  claim @buckets.lists.size == @options.bucket_count
+    and @round.deficits().size == @options.bucket_count
+  claim @longest.covers_all(@buckets)
+  // A bucket is in the round exactly when it has packets.
+  claim every b in 0..@options.bucket_count { @round.line.has(b) == (@buckets.lists[b].size > 0) }
 
 // The secret has to be unpredictable, if senders might try to collide on purpose.
 pub fn Queue.new(secret: Secret, limit: ByteLimit, options: Options = Options {}) -> Queue {
@@ -138,6 +143,9 @@ pub fn Queue.dequeue(edit self) -> Packet? {
 
 // Goes around until it's the turn of a bucket whose deficit covers its head packet.
 fn Queue.end_spent_turns(edit self) {
+  proved require @round.size > 0
+  claim @round.size > 0
+
   while @round.deficit(@round.current) < @buckets.head_size(@round.current) {
     @round.end_turn(@options.quantum)
   }
@@ -187,35 +195,11 @@ fn Queue.dequeue_one_by_one(edit self, edit out: [Packet]) -> Size {
 // Changes the secret, and moves every waiting packet to its flow's new bucket, where the packets
 // stand in the order they arrived. It drops nothing, and allocates while it runs.
 pub fn Queue.rotate(edit self, secret: Secret) {
+  Options { bucket_count, quantum, .. } = @options
+  var moves = rotation.unload(edit @buckets, edit @round, secret, bucket_count, quantum)
+  moves.sort_by_int(move => move.entry.arrival)
+  rotation.load(edit @buckets, edit @longest, moves)
   @secret = secret
-
-  // The new round follows the old one's order, and a deficit follows the packet that it was saved
-  // for. If the round began afresh, frequent rotations could keep a bucket from ever having its
-  // turn.
-  var round = Round.new(@options.bucket_count), moving = List<(Size, Entry)>()
-  var has_joined = List.filled(@options.bucket_count, false)
-  while @round.size > 0 {
-    source = @round.current
-    var deficit = @round.deficit(source)
-    while not @buckets.is_empty(source) {
-      entry = @buckets.pop_head(source)
-      target = @bucket_of(entry.packet.flow)
-      if not has_joined[target] { round.join(target, deficit) }
-      has_joined[target] = true
-      deficit = @options.quantum
-      moving.push((target, entry))
-    }
-
-    @round.leave(source)
-  }
-
-  @round = round
-  @buckets.clear()
-  moving.sort_by_int(((_, entry)) => entry.arrival)
-  for (target, entry) in moving {
-    @buckets.push(target, entry)
-    @longest.raise(target, @buckets.bytes(target))
-  }
 }
 
 // The bucket that a flow has under the current secret.

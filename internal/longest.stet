@@ -4,12 +4,27 @@
 // true, so dequeuing never touches the tree, and enqueuing only does when a bucket passes its
 // bound. A bound that has gone stale is lowered when a search finds it at the top.
 
-import ./buckets { Buckets }
+import ./buckets { Buckets, bytes_in }
 import ./packets { BucketCount, max_bucket_count }
 
 // Node 1 is the root, and node n has the greater rank of nodes 2n and 2n + 1. The second half of
 // the list has the leaves, one for each bucket.
 pub type Longest { ranks: List<Int> }
+  claim 2 <= @ranks.size <= 2 * max_bucket_count and @ranks.size % 2 == 0
+  claim every node in 2..@ranks.size { @ranks[node] <= @ranks[node / 2] }
+
+// Whether the tree has a true bound for a bucket with this many bytes.
+pub spec fn Longest.covers(self, bucket: Int, bytes: Int) -> Bool {
+  0 <= bucket < @count()
+    and @ranks[@count() + bucket] >= bytes * max_bucket_count + (max_bucket_count - 1 - bucket)
+}
+
+pub spec fn Longest.count(self) -> Int { @ranks.size / 2 }
+
+pub spec fn Longest.covers_all(self, buckets: Buckets) -> Bool {
+  @count() == buckets.lists.size
+    and every b in 0..buckets.lists.size { @covers(b, bytes_in(buckets.lists[b])) }
+}
 
 // Orders buckets by their bytes, and then with the lowest index on top, in one comparison.
 fn rank(bucket: Size, bytes: Size) -> Int {
@@ -19,17 +34,40 @@ fn rank(bucket: Size, bytes: Size) -> Int {
 fn bucket_with(rank: Int) -> Size { max_bucket_count - 1 - rank % max_bucket_count }
 
 pub fn Longest.new(count: BucketCount) -> Longest {
+  claim result.count() == count
+  claim every bucket in 0..count { result.covers(bucket, 0) }
+
   var ranks = List.filled(2 * count, 0)
   for bucket in 0..count { ranks[count + bucket] = rank(bucket, 0) }
-  for node in reverse 1..count { ranks[node] = max(ranks[2 * node], ranks[2 * node + 1]) }
+  for node in reverse 1..count {
+    invariant every child in 2 * node..ranks.size { ranks[child] <= ranks[child / 2] }
+
+    ranks[node] = max(ranks[2 * node], ranks[2 * node + 1])
+  }
+
   Longest { ranks }
 }
 
 // Has to be called whenever a bucket grows.
 pub fn Longest.raise(edit self, bucket: Size, bytes: Size) {
+  proved require bucket < @count()
+  claim @count() == (old self).count() and @covers(bucket, bytes)
+  claim every b in 0..@count() {
+    every n: Int {
+      if (old self).covers(b, n) { @covers(b, n) }
+    }
+  }
+
   raised = rank(bucket, bytes)
   var node = @ranks.size / 2 + bucket
   while node >= 1 and @ranks[node] < raised {
+    invariant @ranks.size == old @ranks.size and 0 <= node < @ranks.size
+    invariant every n in 0..@ranks.size { @ranks[n] >= (old @ranks)[n] }
+    invariant node == @count() + bucket or @ranks[@count() + bucket] >= raised
+    invariant every child in 2..@ranks.size {
+      @ranks[child] <= @ranks[child / 2] or (child / 2 == node and @ranks[child] <= raised)
+    }
+
     @ranks[node] = raised
     node /= 2
   }
@@ -37,7 +75,14 @@ pub fn Longest.raise(edit self, bucket: Size, bytes: Size) {
 
 // Returns the bucket with the most bytes, or the first of those that tie.
 pub fn Longest.find(edit self, buckets: Buckets) -> Size {
+  proved require @covers_all(buckets)
+  claim @covers_all(buckets) and result < buckets.lists.size
+  claim every list in buckets.lists { bytes_in(list) <= bytes_in(buckets.lists[result]) }
+
   loop {
+    invariant @covers_all(buckets)
+
+    prove every node in 1..@ranks.size { @ranks[node] <= @ranks[1] }
     bucket = bucket_with(@ranks[1])
     actual = rank(bucket, buckets.bytes(bucket))
     if actual == @ranks[1] { return bucket }
@@ -46,8 +91,25 @@ pub fn Longest.find(edit self, buckets: Buckets) -> Size {
 }
 
 fn Longest.lower(edit self, bucket: Size, lowered: Int) {
+  proved require bucket < @count()
+  claim @ranks.size == old @ranks.size
+  claim every b in 0..@count() {
+    @ranks[@count() + b] == if b == bucket { lowered } else { (old @ranks)[@count() + b] }
+  }
+
   var node = @ranks.size / 2 + bucket, best = lowered
   while node > 1 {
+    invariant @ranks.size == old @ranks.size and 1 <= node < @ranks.size
+    invariant node < @count() or (node == @count() + bucket and best == lowered)
+    invariant every b in 0..@count() {
+      @ranks[@count() + b]
+        == if b == bucket and node < @count() { lowered } else { (old @ranks)[@count() + b] }
+    }
+
+    invariant every child in 2..@ranks.size {
+      @ranks[child] <= if child / 2 == node { best } else { @ranks[child / 2] }
+    }
+
     @ranks[node] = best
     best = max(best, @ranks[node ^ 1])
     node /= 2

@@ -6,14 +6,46 @@ import ./packets { BucketCount }
 type Seat { previous: Size = 0, next: Size = 0, deficit: Size = 0 }
 
 // `current` is the bucket whose turn it is, unless the round is empty.
-pub type Round { seats: List<Seat>, pub readonly current: Size = 0, pub readonly size: Size = 0 }
+pub type Round {
+  seats: List<Seat>,
+  pub readonly current: Size = 0,
+  pub readonly size: Size = 0,
+  // The buckets in the round, starting with the current one.
+  pub readonly line: ProofOnly<List<Size>> = proof_only([]),
+}
+  claim @line.size == @size
+  claim every bucket in @line { bucket < @seats.size }
+  claim every j in 0..@size {
+    every i in 0..j { @line[i] != @line[j] }
+  }
+  claim @size == 0 or @current == @line[0]
+  claim every i in 1..@size {
+    @seats[@line[i - 1]].next == @line[i] and @seats[@line[i]].previous == @line[i - 1]
+  }
+  claim @size == 0
+    or (@seats[@line[@size - 1]].next == @current and @seats[@current].previous == @line[@size - 1])
 
-pub fn Round.new(count: BucketCount) -> Round { Round { seats: List.filled(count, Seat {}) } }
+pub spec fn Round.deficits(self) -> [Int] { @seats.map(seat => seat.deficit) }
 
-pub fn Round.deficit(self, bucket: Size) -> Size { @seats[bucket].deficit }
+pub fn Round.new(count: BucketCount) -> Round {
+  claim result.size == 0 and result.deficits().size == count
+  claim every deficit in result.deficits() { deficit == 0 }
 
-// Puts a bucket that isn't in the round at the back of it.
+  Round { seats: List.filled(count, Seat {}) }
+}
+
+pub fn Round.deficit(self, bucket: Size) -> Size {
+  claim bucket < @deficits().size and result == @deficits()[bucket]
+
+  @seats[bucket].deficit
+}
+
+// Puts a bucket at the back of the round.
 pub fn Round.join(edit self, bucket: Size, deficit: Size) {
+  proved require bucket < @deficits().size and not @line.has(bucket)
+  claim @line == old @line + [bucket]
+  claim @deficits() == (old self).deficits().with_item_at(bucket, deficit)
+
   if @size == 0 {
     @seats[bucket] = Seat { previous: bucket, next: bucket, deficit }
     @current = bucket
@@ -25,22 +57,47 @@ pub fn Round.join(edit self, bucket: Size, deficit: Size) {
   }
 
   @size += 1
+  @line = proof_only(@line + [bucket])
 }
 
 // Takes a bucket out of the round. It forfeits its deficit, so that idling earns no burst.
 pub fn Round.leave(edit self, bucket: Size) {
+  proved require @line.has(bucket)
+  spec place = (old @line).find(bucket) else 0
+  claim @line == (old @line).without(place)
+  claim every other: Size {
+    @line.has(other) == (other != bucket and (old @line).has(other))
+  }
+
+  claim @deficits() == (old self).deficits().with_item_at(bucket, 0)
+
   seat = @seats[bucket]
   @seats[seat.previous].next = seat.next
   @seats[seat.next].previous = seat.previous
   @seats[bucket].deficit = 0
   if @current == bucket { @current = seat.next }
   @size -= 1
+  @line = proof_only(@line.without(place))
 }
 
-pub fn Round.spend(edit self, bytes: Size) { @seats[@current].deficit -= bytes }
+pub fn Round.spend(edit self, bytes: Size) {
+  proved require @size > 0
+  spec before = (old self).deficits()
+  claim @line == old @line
+  claim @deficits() == before.with_item_at(@current, before[@current] - bytes)
+
+  @seats[@current].deficit -= bytes
+}
 
 // Sends the current bucket to the back, with the quantum for its next turn.
 pub fn Round.end_turn(edit self, quantum: Size) {
+  proved require @size > 0
+  spec before = (old self).deficits()
+  claim @line == (old @line)[1..] + [old @current]
+  claim every bucket: Size { @line.has(bucket) == (old @line).has(bucket) }
+  claim @deficits() == before.with_item_at(old @current, before[old @current] + quantum)
+
+  @line = proof_only(@line[1..] + [@current])
   @seats[@current].deficit += quantum
   @current = @seats[@current].next
 }

@@ -1,0 +1,79 @@
+// The two halves of a rotation: taking every packet out, and putting each in its new bucket.
+
+import ./buckets { Buckets, Entry }
+import ./longest { Longest }
+import ./packets { BucketCount, Secret }
+import ./round { Round }
+
+pub data Move { target: Size, entry: Entry }
+
+// Empties the buckets, and replaces the round with one of the buckets that the packets will go to.
+//
+// The new round follows the old one's order, and a deficit follows the packet that it was saved
+// for. If the round began afresh, frequent rotations could keep a bucket from ever having its turn.
+pub fn unload(
+  edit buckets: Buckets,
+  edit round: Round,
+  secret: Secret,
+  count: BucketCount,
+  quantum: Size,
+) -> List<Move> {
+  proved require buckets.lists.size == count and round.deficits().size == count
+  claim buckets.lists.size == count and round.deficits().size == count
+  claim buckets.total_bytes == 0 and every list in buckets.lists { list.size == 0 }
+  claim every move in result { move.target < count }
+  claim every b: Size { round.line.has(b) == result.any(move => move.target == b) }
+
+  var old_round = replace(edit round, Round.new(count))
+  var moves = List<Move>(), has_joined = List.filled(count, false)
+  while old_round.size > 0 {
+    invariant buckets.lists.size == count
+      and round.deficits().size == count
+      and has_joined.size == count
+    invariant every move in moves { move.target < count }
+    invariant every b in 0..count { has_joined[b] == round.line.has(b) }
+    invariant every b: Size { round.line.has(b) == moves.any(move => move.target == b) }
+
+    source = old_round.current
+    var deficit = old_round.deficit(source)
+    while not buckets.is_empty(source) {
+      invariant buckets.lists.size == count
+        and round.deficits().size == count
+        and has_joined.size == count
+      invariant every move in moves { move.target < count }
+      invariant every b in 0..count { has_joined[b] == round.line.has(b) }
+      invariant every b: Size { round.line.has(b) == moves.any(move => move.target == b) }
+
+      entry = buckets.pop_head(source)
+      target = entry.packet.flow.bucket(secret, count)
+      if not has_joined[target] { round.join(target, deficit) }
+      has_joined[target] = true
+      deficit = quantum
+      moves.push(Move { target, entry })
+    }
+
+    old_round.leave(source)
+  }
+
+  buckets.clear()
+  moves
+}
+
+// Fills the empty buckets, each in the order of the moves.
+pub fn load(edit buckets: Buckets, edit longest: Longest, moves: [Move]) {
+  proved require longest.covers_all(buckets) and every list in buckets.lists { list.size == 0 }
+  claim longest.covers_all(buckets) and buckets.lists.size == old buckets.lists.size
+  claim every b in 0..buckets.lists.size { buckets.lists[b] == entries_for(moves, b) }
+
+  for done, move in moves {
+    invariant longest.covers_all(buckets) and buckets.lists.size == old buckets.lists.size
+    invariant every b in 0..buckets.lists.size { buckets.lists[b] == entries_for(moves[..done], b) }
+
+    buckets.push(move.target, move.entry)
+    longest.raise(move.target, buckets.bytes(move.target))
+  }
+}
+
+pub spec fn entries_for(moves: [Move], bucket: Int) -> [Entry] {
+  moves.filter(move => move.target == bucket).map(move => move.entry)
+}
