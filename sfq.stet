@@ -2,7 +2,8 @@
 
 pub module
 
-import ./internal/buckets { Buckets, Entry }
+import ./internal/buckets { Buckets, Entry, bytes_in }
+import ./internal/drops { are_due, is_tail_of_longest, remaining, without_tail }
 import ./internal/longest { Longest }
 import ./internal/packets
 import ./internal/rotation
@@ -10,6 +11,7 @@ import ./internal/round { Round }
 
 pub type Flow = packets.Flow
 pub type Packet = packets.Packet
+pub type Drop = drops.Drop
 pub type Secret = packets.Secret
 pub type BucketCount = packets.BucketCount
 
@@ -25,9 +27,6 @@ pub data Options {
   min_packet_size: ByteCount = 20,
   max_packet_size: ByteCount = 1514,
 } where min_packet_size <= max_packet_size
-
-// A packet that was dropped from the tail of a bucket.
-pub data Drop { packet: Packet, bucket: Size }
 
 // A packet was refused, because its size is outside the range that the Options allow.
 pub data BadSize { size: Size, min_packet_size: Size, max_packet_size: Size }
@@ -47,7 +46,7 @@ pub type Queue {
   longest: Longest,
   next_arrival: Int = 0,
   // The first `drop_count` of these are the latest enqueue's report.
-  drops: List<Drop> = [],
+  report: List<Drop> = [],
   drop_count: Size = 0,
 }
   claim @buckets.lists.size == @options.bucket_count
@@ -55,9 +54,14 @@ pub type Queue {
   claim @longest.covers_all(@buckets)
   // A bucket is in the round exactly when it has packets.
   claim every b in 0..@options.bucket_count { @round.line.has(b) == (@buckets.lists[b].size > 0) }
+  claim every pub method {
+    if old @buckets.total_bytes <= old @limit { @buckets.total_bytes <= @limit }
+  }
 
 // The secret has to be unpredictable, if senders might try to collide on purpose.
 pub fn Queue.new(secret: Secret, limit: ByteLimit, options: Options = Options {}) -> Queue {
+  claim result.total_bytes() == 0 and result.limit == limit and result.options == options
+
   var queue = Queue {
     options,
     limit,
@@ -78,7 +82,7 @@ fn Queue.reserve(edit self) {
   @buckets.reserve(most_packets)
 
   most_drops = min(@options.max_packet_size.ceil_div(@options.min_packet_size), most_packets)
-  @drops.grow_to(most_drops, Drop { packet: Packet.blank(), bucket: 0 })
+  @report.grow_to(most_drops, Drop { packet: Packet.blank(), bucket: 0 })
 }
 
 // Adds a packet to its flow's bucket, and returns how many packets were dropped to stay within the
@@ -86,6 +90,19 @@ fn Queue.reserve(edit self) {
 pub fn Queue.enqueue(edit self, packet: Packet) -> Size fails BadSize {
   claim never allocates
   claim never frees
+  claim fails == not (@options.min_packet_size <= packet.size <= @options.max_packet_size)
+  claim if fails {
+    @buckets.lists == old @buckets.lists and @last_drops().size == 0
+  }
+
+  // The packet joins the tail of its bucket, and then only the reported drops change anything.
+  spec joined = (old self).lists_with(packet)
+  claim if succeeds {
+    result == @last_drops().size and are_due(joined, @last_drops(), @limit)
+  }
+
+  claim if succeeds { @buckets.lists == remaining(joined, @last_drops()) }
+  claim @limit == old @limit
 
   @drop_count = 0
   Options { min_packet_size, max_packet_size, .. } = @options
@@ -100,27 +117,49 @@ pub fn Queue.enqueue(edit self, packet: Packet) -> Size fails BadSize {
   @next_arrival += 1
 
   while @buckets.total_bytes > @limit {
+    invariant @drop_count <= @report.size and @limit == old @limit and @options == old @options
+    invariant are_due(joined, @report[..@drop_count], @limit)
+    invariant @buckets.lists == remaining(joined, @report[..@drop_count])
+
     drop = @drop_from_longest()
-    @drops[@drop_count] = drop
+    @report[@drop_count] = drop
     @drop_count += 1
   }
 
   @drop_count
 }
 
+spec fn Queue.lists_with(self, packet: Packet) -> [List<Entry>] {
+  bucket = @bucket_of(packet.flow)
+  entry = Entry { packet, arrival: @next_arrival }
+  @buckets.lists.with_item_at(bucket, @buckets.lists[bucket] + [entry])
+}
+
 // What the latest call of `enqueue` dropped, in order.
-pub fn Queue.last_drops(self) -> [Drop] { @drops[..@drop_count] }
+pub fn Queue.last_drops(self) -> [Drop] { @report[..@drop_count] }
 
 // Changes the limit, and returns what was dropped to get within it. A higher limit allocates.
 pub fn Queue.set_limit(edit self, limit: ByteLimit) -> List<Drop> {
-  var drops = List<Drop>()
-  while @buckets.total_bytes > limit { drops.push(@drop_from_longest()) }
+  claim @limit == limit and are_due(old @buckets.lists, result, limit)
+  claim @buckets.lists == remaining(old @buckets.lists, result)
+
+  var dropped = List<Drop>()
+  while @buckets.total_bytes > limit {
+    invariant are_due(old @buckets.lists, dropped, limit)
+    invariant @buckets.lists == remaining(old @buckets.lists, dropped)
+
+    dropped.push(@drop_from_longest())
+  }
+
   @limit = limit
   @reserve()
-  drops
+  dropped
 }
 
 fn Queue.drop_from_longest(edit self) -> Drop {
+  claim is_tail_of_longest(old @buckets.lists, result)
+  claim @buckets.lists == without_tail(old @buckets.lists, result.bucket)
+
   bucket = @longest.find(@buckets)
   entry = @buckets.pop_tail(bucket)
   if @buckets.is_empty(bucket) { @round.leave(bucket) }
@@ -195,6 +234,8 @@ fn Queue.dequeue_one_by_one(edit self, edit out: [Packet]) -> Size {
 // Changes the secret, and moves every waiting packet to its flow's new bucket, where the packets
 // stand in the order they arrived. It drops nothing, and allocates while it runs.
 pub fn Queue.rotate(edit self, secret: Secret) {
+  claim @buckets.total_bytes == old @buckets.total_bytes
+
   Options { bucket_count, quantum, .. } = @options
   var moves = rotation.unload(edit @buckets, edit @round, secret, bucket_count, quantum)
   moves.sort_by_int(move => move.entry.arrival)
@@ -209,11 +250,16 @@ pub fn Queue.bucket_of(self, flow: Flow) -> Size {
   flow.bucket(@secret, @options.bucket_count)
 }
 
-pub fn Queue.total_bytes(self) -> Size { @buckets.total_bytes }
+pub fn Queue.total_bytes(self) -> Size {
+  claim result == @buckets.lists.sum(list => bytes_in(list))
+
+  @buckets.total_bytes
+}
 
 // The bytes that are waiting in a bucket.
 pub fn Queue.backlog(self, bucket: Size) -> Size {
   require bucket < @options.bucket_count
+  claim result == bytes_in(@buckets.lists[bucket])
 
   @buckets.bytes(bucket)
 }

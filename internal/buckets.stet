@@ -26,7 +26,7 @@ pub type Buckets {
 }
   claim @lists.size == @chains.size and @places.size == @chains.size
   claim @first_fresh <= @slots.size
-  claim @total_bytes == @chains.sum(chain => chain.bytes)
+  claim @total_bytes == @lists.sum(list => bytes_in(list))
   claim every b in 0..@chains.size { @chains[b].bytes == bytes_in(@lists[b]) }
   claim every b in 0..@chains.size {
     @lists[b].size == @chains[b].packets and @places[b].size == @chains[b].packets

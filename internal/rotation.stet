@@ -19,6 +19,8 @@ pub fn unload(
   quantum: Size,
 ) -> List<Move> {
   proved require buckets.lists.size == count and round.deficits().size == count
+  proved require every b in 0..count { buckets.lists[b].size == 0 or round.line.has(b) }
+  claim bytes_moved(result) == old buckets.total_bytes
   claim buckets.lists.size == count and round.deficits().size == count
   claim buckets.total_bytes == 0 and every list in buckets.lists { list.size == 0 }
   claim every move in result { move.target < count }
@@ -31,6 +33,8 @@ pub fn unload(
       and round.deficits().size == count
       and has_joined.size == count
     invariant every move in moves { move.target < count }
+    invariant bytes_moved(moves) + buckets.total_bytes == old buckets.total_bytes
+    invariant every b in 0..count { buckets.lists[b].size == 0 or old_round.line.has(b) }
     invariant every b in 0..count { has_joined[b] == round.line.has(b) }
     invariant every b: Size { round.line.has(b) == moves.any(move => move.target == b) }
 
@@ -41,6 +45,8 @@ pub fn unload(
         and round.deficits().size == count
         and has_joined.size == count
       invariant every move in moves { move.target < count }
+      invariant bytes_moved(moves) + buckets.total_bytes == old buckets.total_bytes
+      invariant every b in 0..count { buckets.lists[b].size == 0 or old_round.line.has(b) }
       invariant every b in 0..count { has_joined[b] == round.line.has(b) }
       invariant every b: Size { round.line.has(b) == moves.any(move => move.target == b) }
 
@@ -64,10 +70,12 @@ pub fn load(edit buckets: Buckets, edit longest: Longest, moves: [Move]) {
   proved require longest.covers_all(buckets) and every list in buckets.lists { list.size == 0 }
   claim longest.covers_all(buckets) and buckets.lists.size == old buckets.lists.size
   claim every b in 0..buckets.lists.size { buckets.lists[b] == entries_for(moves, b) }
+  claim buckets.total_bytes == old buckets.total_bytes + bytes_moved(moves)
 
   for done, move in moves {
     invariant longest.covers_all(buckets) and buckets.lists.size == old buckets.lists.size
     invariant every b in 0..buckets.lists.size { buckets.lists[b] == entries_for(moves[..done], b) }
+    invariant buckets.total_bytes == old buckets.total_bytes + bytes_moved(moves[..done])
 
     buckets.push(move.target, move.entry)
     longest.raise(move.target, buckets.bytes(move.target))
@@ -77,3 +85,5 @@ pub fn load(edit buckets: Buckets, edit longest: Longest, moves: [Move]) {
 pub spec fn entries_for(moves: [Move], bucket: Int) -> [Entry] {
   moves.filter(move => move.target == bucket).map(move => move.entry)
 }
+
+pub spec fn bytes_moved(moves: [Move]) -> Int { moves.sum(move => move.entry.packet.size) }
