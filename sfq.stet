@@ -2,7 +2,7 @@
 
 pub module
 
-import ./internal/buckets { Buckets, Entry, bytes_in }
+import ./internal/buckets { Buckets, Entry, bytes_in, copies, is_in_arrival_order }
 import ./internal/drops { are_due, is_tail_of_longest, remaining, without_tail }
 import ./internal/longest { Longest }
 import ./internal/packets
@@ -54,9 +54,26 @@ pub type Queue {
   claim @longest.covers_all(@buckets)
   // A bucket is in the round exactly when it has packets.
   claim every b in 0..@options.bucket_count { @round.line.has(b) == (@buckets.lists[b].size > 0) }
+  // A bucket has only its own flows' packets, of the allowed sizes, in the order they arrived.
+  claim every b in 0..@options.bucket_count {
+    every entry in @buckets.lists[b] { belongs(entry, b, @secret, @options, @next_arrival) }
+  }
+  claim every list in @buckets.lists { is_in_arrival_order(list) }
   claim every pub method {
     if old @buckets.total_bytes <= old @limit { @buckets.total_bytes <= @limit }
   }
+
+spec fn belongs(
+  entry: Entry,
+  bucket: Int,
+  secret: Secret,
+  options: Options,
+  next_arrival: Int,
+) -> Bool {
+  entry.packet.flow.bucket(secret, options.bucket_count) == bucket
+    and options.min_packet_size <= entry.packet.size <= options.max_packet_size
+    and entry.arrival < next_arrival
+}
 
 // The secret has to be unpredictable, if senders might try to collide on purpose.
 pub fn Queue.new(secret: Secret, limit: ByteLimit, options: Options = Options {}) -> Queue {
@@ -170,6 +187,27 @@ fn Queue.drop_from_longest(edit self) -> Drop {
 pub fn Queue.dequeue(edit self) -> Packet? {
   claim never allocates
   claim never frees
+  claim (result is none) == ((old self).total_bytes() == 0)
+  claim if result is none { @buckets.lists == old @buckets.lists }
+
+  // The packet was at the head of its bucket, and nothing else is removed.
+  claim if result is some(packet) {
+    bucket = @bucket_of(packet.flow)
+    list = (old @buckets.lists)[bucket]
+    list.size > 0
+      and list[0].packet == packet
+      and @buckets.lists == (old @buckets.lists).with_item_at(bucket, list[1..])
+  }
+
+  // It overtakes no packet of its flow, in any bucket.
+  claim if result is some(packet) {
+    sent = (old @buckets.lists)[@bucket_of(packet.flow)][0]
+    every list in @buckets.lists {
+      every entry in list {
+        entry.packet.flow != packet.flow or sent.arrival <= entry.arrival
+      }
+    }
+  }
 
   if @round.size == 0 { return none }
   @end_spent_turns()
@@ -234,11 +272,24 @@ fn Queue.dequeue_one_by_one(edit self, edit out: [Packet]) -> Size {
 // Changes the secret, and moves every waiting packet to its flow's new bucket, where the packets
 // stand in the order they arrived. It drops nothing, and allocates while it runs.
 pub fn Queue.rotate(edit self, secret: Secret) {
-  claim @buckets.total_bytes == old @buckets.total_bytes
+  claim @secret == secret and @buckets.total_bytes == old @buckets.total_bytes
+
+  // Every packet is still there, with the same arrival number.
+  claim every entry: Entry {
+    copies(@buckets.lists, entry) == copies(old @buckets.lists, entry)
+  }
 
   Options { bucket_count, quantum, .. } = @options
   var moves = rotation.unload(edit @buckets, edit @round, secret, bucket_count, quantum)
+  prove every move in moves {
+    belongs(move.entry, move.target, secret, @options, @next_arrival)
+  }
+
   moves.sort_by_int(move => move.entry.arrival)
+  prove every move in moves {
+    belongs(move.entry, move.target, secret, @options, @next_arrival)
+  }
+
   rotation.load(edit @buckets, edit @longest, moves)
   @secret = secret
 }

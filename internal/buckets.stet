@@ -71,6 +71,16 @@ pub type Buckets {
 
 pub spec fn bytes_in(entries: [Entry]) -> Int { entries.sum(entry => entry.packet.size) }
 
+pub spec fn copies(lists: [List<Entry>], entry: Entry) -> Int {
+  lists.sum(list => list.count_of(entry))
+}
+
+pub spec fn is_in_arrival_order(entries: [Entry]) -> Bool {
+  every j in 0..entries.size {
+    every i in 0..j { entries[i].arrival <= entries[j].arrival }
+  }
+}
+
 pub fn Buckets.new(count: BucketCount) -> Buckets {
   claim result.lists.size == count and result.total_bytes == 0
   claim every list in result.lists { list.size == 0 }

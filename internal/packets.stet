@@ -22,6 +22,8 @@ pub type BucketCount = Int where 1 <= it <= max_bucket_count
 
 pub fn Flow.bucket(self, secret: Secret, bucket_count: BucketCount) -> Size {
   claim result < bucket_count
+  claim never panics
+  claim terminates
 
   var rest = [u8(0); 12]
   rest.store_le64(0, @destination)

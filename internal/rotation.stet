@@ -1,6 +1,6 @@
 // The two halves of a rotation: taking every packet out, and putting each in its new bucket.
 
-import ./buckets { Buckets, Entry }
+import ./buckets { Buckets, Entry, copies, is_in_arrival_order }
 import ./longest { Longest }
 import ./packets { BucketCount, Secret }
 import ./round { Round }
@@ -20,10 +20,15 @@ pub fn unload(
 ) -> List<Move> {
   proved require buckets.lists.size == count and round.deficits().size == count
   proved require every b in 0..count { buckets.lists[b].size == 0 or round.line.has(b) }
+  claim every entry: Entry {
+    times_moved(result, entry) == copies(old buckets.lists, entry)
+  }
+
+  claim every move in result { (old buckets.lists).any(list => list.has(move.entry)) }
   claim bytes_moved(result) == old buckets.total_bytes
   claim buckets.lists.size == count and round.deficits().size == count
   claim buckets.total_bytes == 0 and every list in buckets.lists { list.size == 0 }
-  claim every move in result { move.target < count }
+  claim every move in result { move.target == move.entry.packet.flow.bucket(secret, count) }
   claim every b: Size { round.line.has(b) == result.any(move => move.target == b) }
 
   var old_round = replace(edit round, Round.new(count))
@@ -32,7 +37,11 @@ pub fn unload(
     invariant buckets.lists.size == count
       and round.deficits().size == count
       and has_joined.size == count
-    invariant every move in moves { move.target < count }
+    invariant every move in moves { move.target == move.entry.packet.flow.bucket(secret, count) }
+    invariant every entry: Entry {
+      times_moved(moves, entry) + copies(buckets.lists, entry) == copies(old buckets.lists, entry)
+    }
+
     invariant bytes_moved(moves) + buckets.total_bytes == old buckets.total_bytes
     invariant every b in 0..count { buckets.lists[b].size == 0 or old_round.line.has(b) }
     invariant every b in 0..count { has_joined[b] == round.line.has(b) }
@@ -44,7 +53,11 @@ pub fn unload(
       invariant buckets.lists.size == count
         and round.deficits().size == count
         and has_joined.size == count
-      invariant every move in moves { move.target < count }
+      invariant every move in moves { move.target == move.entry.packet.flow.bucket(secret, count) }
+      invariant every entry: Entry {
+        times_moved(moves, entry) + copies(buckets.lists, entry) == copies(old buckets.lists, entry)
+      }
+
       invariant bytes_moved(moves) + buckets.total_bytes == old buckets.total_bytes
       invariant every b in 0..count { buckets.lists[b].size == 0 or old_round.line.has(b) }
       invariant every b in 0..count { has_joined[b] == round.line.has(b) }
@@ -68,13 +81,32 @@ pub fn unload(
 // Fills the empty buckets, each in the order of the moves.
 pub fn load(edit buckets: Buckets, edit longest: Longest, moves: [Move]) {
   proved require longest.covers_all(buckets) and every list in buckets.lists { list.size == 0 }
+  proved require every j in 0..moves.size {
+    every i in 0..j { moves[i].entry.arrival <= moves[j].entry.arrival }
+  }
+
+  claim every list in buckets.lists { is_in_arrival_order(list) }
   claim longest.covers_all(buckets) and buckets.lists.size == old buckets.lists.size
   claim every b in 0..buckets.lists.size { buckets.lists[b] == entries_for(moves, b) }
+  claim every b in 0..buckets.lists.size {
+    every entry in buckets.lists[b] { moves.has(Move { target: b, entry }) }
+  }
+
+  claim every entry: Entry { copies(buckets.lists, entry) == times_moved(moves, entry) }
   claim buckets.total_bytes == old buckets.total_bytes + bytes_moved(moves)
 
   for done, move in moves {
+    invariant every list in buckets.lists { is_in_arrival_order(list) }
+    invariant every list in buckets.lists {
+      every entry in list { done > 0 and entry.arrival <= moves[done - 1].entry.arrival }
+    }
+
     invariant longest.covers_all(buckets) and buckets.lists.size == old buckets.lists.size
     invariant every b in 0..buckets.lists.size { buckets.lists[b] == entries_for(moves[..done], b) }
+    invariant every entry: Entry {
+      copies(buckets.lists, entry) == times_moved(moves[..done], entry)
+    }
+
     invariant buckets.total_bytes == old buckets.total_bytes + bytes_moved(moves[..done])
 
     buckets.push(move.target, move.entry)
@@ -87,3 +119,7 @@ pub spec fn entries_for(moves: [Move], bucket: Int) -> [Entry] {
 }
 
 pub spec fn bytes_moved(moves: [Move]) -> Int { moves.sum(move => move.entry.packet.size) }
+
+pub spec fn times_moved(moves: [Move], entry: Entry) -> Int {
+  moves.count(move => move.entry == entry)
+}
