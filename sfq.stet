@@ -59,6 +59,9 @@ pub type Queue {
     every entry in @buckets.lists[b] { belongs(entry, b, @secret, @options, @next_arrival) }
   }
   claim every list in @buckets.lists { is_in_arrival_order(list) }
+  claim every deficit in @round.deficits() {
+    deficit <= @options.quantum + @options.max_packet_size
+  }
   claim every pub method {
     if old @buckets.total_bytes <= old @limit { @buckets.total_bytes <= @limit }
   }
@@ -221,7 +224,8 @@ pub fn Queue.dequeue(edit self) -> Packet? {
 // Goes around until it's the turn of a bucket whose deficit covers its head packet.
 fn Queue.end_spent_turns(edit self) {
   proved require @round.size > 0
-  claim @round.size > 0
+  claim @round.size > 0 and @buckets.lists == old @buckets.lists
+  claim @round.deficits()[@round.current] >= @buckets.lists[@round.current][0].packet.size
 
   while @round.deficit(@round.current) < @buckets.head_size(@round.current) {
     @round.end_turn(@options.quantum)
@@ -318,6 +322,7 @@ pub fn Queue.backlog(self, bucket: Size) -> Size {
 // The bytes that a bucket may send in its current or next turn, or 0 if it's empty.
 pub fn Queue.deficit(self, bucket: Size) -> Size {
   require bucket < @options.bucket_count
+  claim result <= @options.quantum + @options.max_packet_size
 
   @round.deficit(bucket)
 }

@@ -25,6 +25,7 @@ pub fn unload(
   }
 
   claim every move in result { (old buckets.lists).any(list => list.has(move.entry)) }
+  claim every d in round.deficits() { d <= quantum or (old round).deficits().has(d) }
   claim bytes_moved(result) == old buckets.total_bytes
   claim buckets.lists.size == count and round.deficits().size == count
   claim buckets.total_bytes == 0 and every list in buckets.lists { list.size == 0 }
@@ -34,6 +35,7 @@ pub fn unload(
   var old_round = replace(edit round, Round.new(count))
   var moves = List<Move>(), has_joined = List.filled(count, false)
   while old_round.size > 0 {
+    invariant every d in old_round.deficits() { d <= quantum or (old round).deficits().has(d) }
     invariant buckets.lists.size == count
       and round.deficits().size == count
       and has_joined.size == count
@@ -42,6 +44,7 @@ pub fn unload(
       times_moved(moves, entry) + copies(buckets.lists, entry) == copies(old buckets.lists, entry)
     }
 
+    invariant every d in round.deficits() { d <= quantum or (old round).deficits().has(d) }
     invariant bytes_moved(moves) + buckets.total_bytes == old buckets.total_bytes
     invariant every b in 0..count { buckets.lists[b].size == 0 or old_round.line.has(b) }
     invariant every b in 0..count { has_joined[b] == round.line.has(b) }
@@ -50,6 +53,7 @@ pub fn unload(
     source = old_round.current
     var deficit = old_round.deficit(source)
     while not buckets.is_empty(source) {
+      invariant deficit <= quantum or (old round).deficits().has(deficit)
       invariant buckets.lists.size == count
         and round.deficits().size == count
         and has_joined.size == count
@@ -58,6 +62,7 @@ pub fn unload(
         times_moved(moves, entry) + copies(buckets.lists, entry) == copies(old buckets.lists, entry)
       }
 
+      invariant every d in round.deficits() { d <= quantum or (old round).deficits().has(d) }
       invariant bytes_moved(moves) + buckets.total_bytes == old buckets.total_bytes
       invariant every b in 0..count { buckets.lists[b].size == 0 or old_round.line.has(b) }
       invariant every b in 0..count { has_joined[b] == round.line.has(b) }
