@@ -224,43 +224,79 @@ pub fn Queue.dequeue(edit self) -> Packet? {
 // Goes around until it's the turn of a bucket whose deficit covers its head packet.
 fn Queue.end_spent_turns(edit self) {
   proved require @round.size > 0
-  claim @round.size > 0 and @buckets.lists == old @buckets.lists
-  claim @round.deficits()[@round.current] >= @buckets.lists[@round.current][0].packet.size
+  claim @round.size > 0 and identical(self, Queue { ..old self, round: @round })
+  claim @can_send()
+  claim if (old self).can_send() { identical(self, old self) }
 
   while @round.deficit(@round.current) < @buckets.head_size(@round.current) {
     @round.end_turn(@options.quantum)
   }
 }
 
+spec fn Queue.can_send(self) -> Bool {
+  @round.size > 0
+    and @round.deficits()[@round.current] >= @buckets.lists[@round.current][0].packet.size
+}
+
 // Fills `out` with the next packets to send, and returns how many. That's fewer than `out.size`
 // only if the queue has run empty.
 pub fn Queue.dequeue_batch(edit self, edit out: [Packet]) -> Size {
-  tested claim same as Queue.dequeue_one_by_one
+  claim same as Queue.dequeue_one_by_one
   claim never allocates
   claim never frees
 
   var sent: Size = 0
-  while sent < out.size and @round.size > 0 {
-    @end_spent_turns()
+  while sent < out.size {
+    invariant sent <= out.size and out.size == old out.size
+    invariant identical(self, Queue.dequeue_one_by_one.after(sent).self)
+    invariant out == Queue.dequeue_one_by_one.after(sent).out
 
-    // The round is charged once for all that this turn sends.
+    // `dequeue` changes turns, and sends any packet that empties a bucket.
+    first = @dequeue() else return sent
+    out[sent] = first
+    sent += 1
+    if @round.size == 0 { continue }
+
+    // The rest of the turn goes in one run, and the round is charged once for it.
     bucket = @round.current
     deficit = @round.deficit(bucket)
+    spec start = sent
+    spec lists = @buckets.lists
     var spent: Size = 0
-    loop {
+    while sent < out.size
+        and @buckets.packets(bucket) > 1
+        and spent + @buckets.head_size(bucket) <= deficit {
+      invariant start <= sent <= out.size and out.size == old out.size and spent <= deficit
+      invariant sent - start < lists[bucket].size
+      invariant @buckets.lists == lists.with_item_at(bucket, lists[bucket][sent - start..])
+      invariant out == Queue.dequeue_one_by_one.after(sent).out
+      invariant identical(@buckets, Queue.dequeue_one_by_one.after(sent).self.buckets)
+      invariant has_same_settings(Queue.dequeue_one_by_one.after(sent).self, old self)
+      invariant Queue.dequeue_one_by_one.after(sent).self.round.has_spent(@round, spent)
+
+      prove Queue.dequeue_one_by_one.after(sent).self.can_send()
+      prove Queue.dequeue_one_by_one.reaches(sent + 1)
       packet = @buckets.pop_head(bucket).packet
       out[sent] = packet
       sent += 1
       spent += packet.size
-      if sent == out.size or @buckets.is_empty(bucket) { break }
-      if deficit - spent < @buckets.head_size(bucket) { break }
     }
 
     @round.spend(spent)
-    if @buckets.is_empty(bucket) { @round.leave(bucket) }
+    proof round.same_if_nothing_spent(Queue.dequeue_one_by_one.after(sent).self.round, @round)
   }
 
   sent
+}
+
+spec fn has_same_settings(a: Queue, b: Queue) -> Bool {
+  identical(a.options, b.options)
+    and a.limit == b.limit
+    and a.secret == b.secret
+    and identical(a.longest, b.longest)
+    and a.next_arrival == b.next_arrival
+    and a.report == b.report
+    and a.drop_count == b.drop_count
 }
 
 // The plain version of `dequeue_batch`.

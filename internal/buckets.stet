@@ -121,6 +121,12 @@ pub fn Buckets.bytes(self, bucket: Size) -> Size {
   @chains[bucket].bytes
 }
 
+pub fn Buckets.packets(self, bucket: Size) -> Size {
+  claim bucket < @lists.size and result == @lists[bucket].size
+
+  @chains[bucket].packets
+}
+
 pub fn Buckets.is_empty(self, bucket: Size) -> Bool {
   claim bucket < @lists.size and result == (@lists[bucket].size == 0)
 

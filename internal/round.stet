@@ -80,10 +80,28 @@ pub fn Round.leave(edit self, bucket: Size) {
   @line = proof_only(@line.without(place))
 }
 
+// Whether this round is `before`, with only some of the current bucket's deficit spent.
+pub spec fn Round.has_spent(self, before: Round, bytes: Int) -> Bool {
+  @line == before.line
+    and @size == before.size
+    and @current == before.current
+    and @seats.size == before.seats.size
+    and every b in 0..@seats.size {
+      @seats[b].previous == before.seats[b].previous
+        and @seats[b].next == before.seats[b].next
+        and @seats[b].deficit == before.seats[b].deficit - if b == @current { bytes } else { 0 }
+    }
+}
+
+pub proof fn same_if_nothing_spent(a: Round, b: Round) {
+  require a.has_spent(b, 0)
+  claim identical(a, b)
+}
+
 pub fn Round.spend(edit self, bytes: Size) {
   proved require @size > 0
   spec before = (old self).deficits()
-  claim @line == old @line
+  claim @line == old @line and @has_spent(old self, bytes)
   claim @deficits() == before.with_item_at(@current, before[@current] - bytes)
 
   @seats[@current].deficit -= bytes
