@@ -228,9 +228,40 @@ fn Queue.end_spent_turns(edit self) {
   claim @can_send()
   claim if (old self).can_send() { identical(self, old self) }
 
-  while @round.deficit(@round.current) < @buckets.head_size(@round.current) {
-    @round.end_turn(@options.quantum)
+  quantum = @options.quantum
+  var grant: Size = quantum
+  loop {
+    invariant @round.size == old @round.size
+      and identical(self, Queue { ..old self, round: @round })
+    invariant grant == quantum or every b in @round.line { grant < @shortfall(b) + quantum }
+    invariant if (old self).can_send() { identical(self, old self) }
+
+    var least_shortfall = Int.max_value()
+    for ended in 0..@round.size {
+      invariant @round.size == old @round.size
+        and identical(self, Queue { ..old self, round: @round })
+      invariant grant == quantum
+        or every i in 0..@round.size - ended { grant < @shortfall(@round.line[i]) + quantum }
+      invariant every i in @round.size - ended..@round.size {
+        least_shortfall <= @shortfall(@round.line[i])
+      }
+
+      invariant if (old self).can_send() { ended == 0 and identical(self, old self) }
+
+      shortfall = @buckets.head_size(@round.current) - @round.deficit(@round.current)
+      if shortfall <= 0 { return }
+      least_shortfall = min(least_shortfall, shortfall - grant)
+      @round.end_turn(grant)
+    }
+
+    // One lap can stand for all those in which nobody could send, so a small quantum isn't slow.
+    grant = if least_shortfall > quantum { least_shortfall.round_up(quantum) } else { quantum }
   }
+}
+
+// The bytes that a bucket lacks for its head packet.
+spec fn Queue.shortfall(self, bucket: Int) -> Int {
+  @buckets.lists[bucket][0].packet.size - @round.deficits()[bucket]
 }
 
 spec fn Queue.can_send(self) -> Bool {

@@ -169,3 +169,22 @@ test "a batch can stop partway through a turn, and the next carries on from ther
   expect out[..6].map(packet => packet.id) == [0, 1, 2, 5, 3, 4]
   expect out[6] == Packet.blank()
 }
+
+test "the largest sizes, the most buckets and the smallest quantum work together" {
+  options = Options {
+    bucket_count: 1 << 20,
+    quantum: 1,
+    min_packet_size: 1 << 38,
+    max_packet_size: 1 << 40,
+  }
+
+  var queue = Queue.new(secret, 1 << 40, options)
+  for id, size in [(1 << 38) + 2, 1 << 38, (1 << 38) + 1] {
+    expect queue.enqueue(Packet { flow: flow_from(id), size, id }) == 0
+  }
+
+  expect queue.enqueue(Packet { flow: flow_from(0), size: 1 << 40, id: 3 }) == 1
+  expect queue.last_drops()[0].packet.id == 3
+  queue.rotate(nth_secret(1))
+  expect queue.drain_ids() == [1, 2, 0]
+}
