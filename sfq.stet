@@ -165,7 +165,6 @@ pub fn Queue.set_limit(edit self, limit: ByteLimit) -> List<Drop> {
 
   var dropped = List<Drop>()
   while @buckets.total_bytes > limit {
-    invariant are_due(old @buckets.lists, dropped, limit)
     invariant @buckets.lists == remaining(old @buckets.lists, dropped)
 
     dropped.push(@drop_from_longest())
@@ -231,15 +230,11 @@ fn Queue.end_spent_turns(edit self) {
   quantum = @options.quantum
   var grant: Size = quantum
   loop {
-    invariant @round.size == old @round.size
-      and identical(self, Queue { ..old self, round: @round })
     invariant grant == quantum or every b in @round.line { grant < @shortfall(b) + quantum }
     invariant if (old self).can_send() { identical(self, old self) }
 
     var least_shortfall = Int.max_value()
     for ended in 0..@round.size {
-      invariant @round.size == old @round.size
-        and identical(self, Queue { ..old self, round: @round })
       invariant grant == quantum
         or every i in 0..@round.size - ended { grant < @shortfall(@round.line[i]) + quantum }
       invariant every i in @round.size - ended..@round.size {

@@ -39,11 +39,7 @@ pub fn Longest.new(count: BucketCount) -> Longest {
 
   var ranks = List.filled(2 * count, 0)
   for bucket in 0..count { ranks[count + bucket] = rank(bucket, 0) }
-  for node in reverse 1..count {
-    invariant every child in 2 * node..ranks.size { ranks[child] <= ranks[child / 2] }
-
-    ranks[node] = max(ranks[2 * node], ranks[2 * node + 1])
-  }
+  for node in reverse 1..count { ranks[node] = max(ranks[2 * node], ranks[2 * node + 1]) }
 
   Longest { ranks }
 }
@@ -80,8 +76,6 @@ pub fn Longest.find(edit self, buckets: Buckets) -> Size {
   claim every list in buckets.lists { bytes_in(list) <= bytes_in(buckets.lists[result]) }
 
   loop {
-    invariant @covers_all(buckets)
-
     prove every node in 1..@ranks.size { @ranks[node] <= @ranks[1] }
     bucket = bucket_with(@ranks[1])
     actual = rank(bucket, buckets.bytes(bucket))
@@ -99,7 +93,6 @@ fn Longest.lower(edit self, bucket: Size, lowered: Int) {
 
   var node = @ranks.size / 2 + bucket, best = lowered
   while node > 1 {
-    invariant @ranks.size == old @ranks.size and 1 <= node < @ranks.size
     invariant node < @count() or (node == @count() + bucket and best == lowered)
     invariant every b in 0..@count() {
       @ranks[@count() + b]

@@ -39,16 +39,13 @@ pub fn unload(
     invariant buckets.lists.size == count
       and round.deficits().size == count
       and has_joined.size == count
-    invariant every move in moves { move.target == move.entry.packet.flow.bucket(secret, count) }
     invariant every entry: Entry {
       times_moved(moves, entry) + copies(buckets.lists, entry) == copies(old buckets.lists, entry)
     }
 
-    invariant every d in round.deficits() { d <= quantum or (old round).deficits().has(d) }
     invariant bytes_moved(moves) + buckets.total_bytes == old buckets.total_bytes
     invariant every b in 0..count { buckets.lists[b].size == 0 or old_round.line.has(b) }
     invariant every b in 0..count { has_joined[b] == round.line.has(b) }
-    invariant every b: Size { round.line.has(b) == moves.any(move => move.target == b) }
 
     source = old_round.current
     var deficit = old_round.deficit(source)
@@ -57,7 +54,6 @@ pub fn unload(
       invariant buckets.lists.size == count
         and round.deficits().size == count
         and has_joined.size == count
-      invariant every move in moves { move.target == move.entry.packet.flow.bucket(secret, count) }
       invariant every entry: Entry {
         times_moved(moves, entry) + copies(buckets.lists, entry) == copies(old buckets.lists, entry)
       }
@@ -65,7 +61,6 @@ pub fn unload(
       invariant every d in round.deficits() { d <= quantum or (old round).deficits().has(d) }
       invariant bytes_moved(moves) + buckets.total_bytes == old buckets.total_bytes
       invariant every b in 0..count { buckets.lists[b].size == 0 or old_round.line.has(b) }
-      invariant every b in 0..count { has_joined[b] == round.line.has(b) }
       invariant every b: Size { round.line.has(b) == moves.any(move => move.target == b) }
 
       entry = buckets.pop_head(source)
@@ -102,17 +97,11 @@ pub fn load(edit buckets: Buckets, edit longest: Longest, moves: [Move]) {
 
   for done, move in moves {
     invariant every list in buckets.lists { is_in_arrival_order(list) }
-    invariant every list in buckets.lists {
-      every entry in list { done > 0 and entry.arrival <= moves[done - 1].entry.arrival }
-    }
 
-    invariant longest.covers_all(buckets) and buckets.lists.size == old buckets.lists.size
     invariant every b in 0..buckets.lists.size { buckets.lists[b] == entries_for(moves[..done], b) }
     invariant every entry: Entry {
       copies(buckets.lists, entry) == times_moved(moves[..done], entry)
     }
-
-    invariant buckets.total_bytes == old buckets.total_bytes + bytes_moved(moves[..done])
 
     buckets.push(move.target, move.entry)
     longest.raise(move.target, buckets.bytes(move.target))
