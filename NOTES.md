@@ -20,3 +20,4 @@
 - A bucket that gets its first packet joins the back of the round with one quantum. It's granted the next as each of its turns ends, and forfeits what's left when it empties.
 - Lowering the limit drops at once, by the same rule as an overflow, and gives no memory back.
 - A rotation doesn't restart the round. It goes through the old buckets in turn order, each from its head, and a new bucket joins the round with the first packet that it gets. If that packet was at a head, it brings that bucket's deficit, and otherwise the new bucket gets one quantum.
+- An address is a 64-bit number, so a host with IPv6 addresses has to number its nodes.
