@@ -19,5 +19,5 @@
 - Of buckets that tie for longest, the one with the lowest index is dropped from.
 - A bucket that gets its first packet joins the back of the round with one quantum. It's granted the next as each of its turns ends, and forfeits what's left when it empties.
 - Lowering the limit drops at once, by the same rule as an overflow, and gives no memory back.
-- A rotation doesn't restart the round. It goes through the old buckets in turn order, each from its head, and a new bucket joins the round with the first packet that it gets. If that packet was at a head, it brings that bucket's deficit, and otherwise the new bucket gets one quantum.
+- A rotation doesn't restart the round. A bucket's place in the round and its deficit go with its head packet, if that packet is at the head of its new bucket too. The other new buckets join the back with one quantum, in the order their head packets arrived.
 - An address is a 64-bit number, so a host with IPv6 addresses has to number its nodes.

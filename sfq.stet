@@ -346,7 +346,7 @@ pub fn Queue.rotate(edit self, secret: Secret) {
   }
 
   Options { bucket_count, quantum, .. } = @options
-  var moves = rotation.unload(edit @buckets, edit @round, secret, bucket_count, quantum)
+  var (moves, turns) = rotation.unload(edit @buckets, @round, secret, bucket_count)
   prove every move in moves {
     belongs(move.entry, move.target, secret, @options, @next_arrival)
   }
@@ -357,6 +357,7 @@ pub fn Queue.rotate(edit self, secret: Secret) {
   }
 
   rotation.load(edit @buckets, edit @longest, moves)
+  @round = rotation.next_round(@buckets, turns, moves, bucket_count, quantum)
   @secret = secret
 }
 

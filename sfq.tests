@@ -125,6 +125,13 @@ fn secret_where(a: Flow, b: Flow, collide: Bool) -> Secret {
   nth_secret(n)
 }
 
+// The first secret that gives each flow the bucket that's listed for it.
+fn secret_with_buckets(flows: [Flow], buckets: [Int]) -> Secret {
+  var n = 0
+  while flows.map(flow => flow.bucket(nth_secret(n), 4)) != buckets { n += 1 }
+  nth_secret(n)
+}
+
 test "a rotation frees a light flow from behind the heavy one that it collided with" {
   (heavy, light) = (flow_from(1), flow_from(2))
   var queue = Queue.new(secret_where(heavy, light, true), 1000, small)
@@ -158,6 +165,26 @@ test "rotating after every packet doesn't starve a flow that's saving up for a l
     queue.rotate(nth_secret(n))
     expect queue.dequeue()?.id == id
   }
+}
+
+test "a flow that a rotation separates joins the back of the round, behind those that were waiting" {
+  (heavy, light, other) = (flow_from(1), flow_from(2), flow_from(3))
+  var queue = Queue.new(secret_with_buckets([heavy, light, other], [0, 0, 1]), 1000, small)
+  for id, flow in [heavy, light, other, heavy] { _ = queue.enqueue(Packet { flow, size: 60, id }) }
+
+  queue.rotate(secret_with_buckets([heavy, light, other], [3, 0, 2]))
+  expect queue.drain_ids() == [0, 2, 1, 3]
+}
+
+test "a bucket that two flows come to share has the place and deficit of the older head packet" {
+  (a, b, other) = (flow_from(1), flow_from(2), flow_from(3))
+  var queue = Queue.new(secret_with_buckets([a, b, other], [0, 1, 2]), 1000, small)
+  for id, flow in [a, other, b, a] { _ = queue.enqueue(Packet { flow, size: 30, id }) }
+  expect queue.dequeue()?.id == 0 and queue.deficit(0) == 70
+
+  queue.rotate(secret_with_buckets([a, b, other], [0, 0, 1]))
+  expect queue.deficit(0) == 100
+  expect queue.drain_ids() == [1, 2, 3]
 }
 
 test "a batch can stop partway through a turn, and the next carries on from there" {

@@ -127,6 +127,8 @@ pub fn Buckets.packets(self, bucket: Size) -> Size {
   @chains[bucket].packets
 }
 
+pub fn Buckets.packet_count(self) -> Size { @first_fresh - @free_count }
+
 pub fn Buckets.is_empty(self, bucket: Size) -> Bool {
   claim bucket < @lists.size and result == (@lists[bucket].size == 0)
 
@@ -138,6 +140,12 @@ pub fn Buckets.head_size(self, bucket: Size) -> Size {
   claim result == @lists[bucket][0].packet.size
 
   @slots[@chains[bucket].head].entry.packet.size
+}
+
+pub fn Buckets.has_head(self, bucket: Size, entry: Entry) -> Bool {
+  claim bucket < @lists.size and result == (@lists[bucket].size > 0 and @lists[bucket][0] == entry)
+
+  not @is_empty(bucket) and @slots[@chains[bucket].head].entry == entry
 }
 
 pub fn Buckets.push(edit self, bucket: Size, entry: Entry) {

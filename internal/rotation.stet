@@ -1,4 +1,5 @@
-// The two halves of a rotation: taking every packet out, and putting each in its new bucket.
+// The steps of a rotation: taking every packet out, putting each in its new bucket, and carrying
+// the round over.
 
 import ./buckets { Buckets, Entry, copies, is_in_arrival_order }
 import ./longest { Longest }
@@ -7,75 +8,75 @@ import ./round { Round }
 
 pub data Move { target: Size, entry: Entry }
 
-// Empties the buckets, and replaces the round with one of the buckets that the packets will go to.
-//
-// The new round follows the old one's order, and a deficit follows the packet that it was saved
-// for. If the round began afresh, frequent rotations could keep a bucket from ever having its turn.
+// A bucket's turn in the old round: where its head packet goes, and what it had saved for it.
+pub data Turn { head: Move, deficit: Size }
+
+// Empties the buckets. Returns a move for every packet, and the round's turns in order.
 pub fn unload(
   edit buckets: Buckets,
-  edit round: Round,
+  round: Round,
   secret: Secret,
   count: BucketCount,
-  quantum: Size,
-) -> List<Move> {
+) -> (List<Move>, List<Turn>) {
   proved require buckets.lists.size == count and round.deficits().size == count
-  proved require every b in 0..count { buckets.lists[b].size == 0 or round.line.has(b) }
+  proved require every b in 0..count { round.line.has(b) == (buckets.lists[b].size > 0) }
   claim every entry: Entry {
-    times_moved(result, entry) == copies(old buckets.lists, entry)
+    times_moved(result.0, entry) == copies(old buckets.lists, entry)
   }
 
-  claim every move in result { (old buckets.lists).any(list => list.has(move.entry)) }
-  claim every d in round.deficits() { d <= quantum or (old round).deficits().has(d) }
-  claim bytes_moved(result) == old buckets.total_bytes
-  claim buckets.lists.size == count and round.deficits().size == count
+  claim every move in result.0 { (old buckets.lists).any(list => list.has(move.entry)) }
+  claim bytes_moved(result.0) == old buckets.total_bytes
+  claim buckets.lists.size == count
   claim buckets.total_bytes == 0 and every list in buckets.lists { list.size == 0 }
-  claim every move in result { move.target == move.entry.packet.flow.bucket(secret, count) }
-  claim every b: Size { round.line.has(b) == result.any(move => move.target == b) }
+  claim every move in result.0 { move.target == move.entry.packet.flow.bucket(secret, count) }
+  claim are_turns_of(result.1, round, old buckets.lists, secret, count)
 
-  var old_round = replace(edit round, Round.new(count))
-  var moves = List<Move>(), has_joined = List.filled(count, false)
-  while old_round.size > 0 {
-    invariant every d in old_round.deficits() { d <= quantum or (old round).deficits().has(d) }
+  var moves = List<Move>(), turns = List<Turn>()
+  moves.reserve(buckets.packet_count())
+  turns.reserve(round.size)
+  order = round.order()
+  for done, source in order {
     invariant buckets.lists.size == count
-      and round.deficits().size == count
-      and has_joined.size == count
     invariant every entry: Entry {
       times_moved(moves, entry) + copies(buckets.lists, entry) == copies(old buckets.lists, entry)
     }
 
     invariant bytes_moved(moves) + buckets.total_bytes == old buckets.total_bytes
-    invariant every b in 0..count { buckets.lists[b].size == 0 or old_round.line.has(b) }
-    invariant every b in 0..count { has_joined[b] == round.line.has(b) }
+    invariant every b in 0..count {
+      buckets.lists[b] == if order[..done].has(b) { [] } else { (old buckets.lists)[b] }
+    }
 
-    source = old_round.current
-    var deficit = old_round.deficit(source)
+    invariant turns.size == done
+    invariant every i in 0..done {
+      is_turn_of(turns[i], order[i], round, old buckets.lists, secret, count)
+    }
+
+    first = moves.size
+    spec lists = buckets.lists
     while not buckets.is_empty(source) {
-      invariant deficit <= quantum or (old round).deficits().has(deficit)
       invariant buckets.lists.size == count
-        and round.deficits().size == count
-        and has_joined.size == count
       invariant every entry: Entry {
         times_moved(moves, entry) + copies(buckets.lists, entry) == copies(old buckets.lists, entry)
       }
 
-      invariant every d in round.deficits() { d <= quantum or (old round).deficits().has(d) }
       invariant bytes_moved(moves) + buckets.total_bytes == old buckets.total_bytes
-      invariant every b in 0..count { buckets.lists[b].size == 0 or old_round.line.has(b) }
-      invariant every b: Size { round.line.has(b) == moves.any(move => move.target == b) }
+      invariant every b in 0..count { b == source or buckets.lists[b] == lists[b] }
+      invariant first <= moves.size
+      invariant if first == moves.size {
+        buckets.lists[source] == lists[source]
+      } else {
+        moves[first].entry == lists[source][0]
+      }
 
       entry = buckets.pop_head(source)
-      target = entry.packet.flow.bucket(secret, count)
-      if not has_joined[target] { round.join(target, deficit) }
-      has_joined[target] = true
-      deficit = quantum
-      moves.push(Move { target, entry })
+      moves.push(Move { target: entry.packet.flow.bucket(secret, count), entry })
     }
 
-    old_round.leave(source)
+    turns.push(Turn { head: moves[first], deficit: round.deficit(source) })
   }
 
   buckets.clear()
-  moves
+  (moves, turns)
 }
 
 // Fills the empty buckets, each in the order of the moves.
@@ -106,6 +107,85 @@ pub fn load(edit buckets: Buckets, edit longest: Longest, moves: [Move]) {
     buckets.push(move.target, move.entry)
     longest.raise(move.target, buckets.bytes(move.target))
   }
+}
+
+// Makes the round for buckets that `load` has filled.
+//
+// A place and a deficit stay with the head packet that waited for them, if it's still at a head.
+// Every other bucket joins at the back, as a new one does. The oldest packet is always at a head,
+// so no number of rotations can set it back, or put a fresh quantum ahead of it.
+pub fn next_round(
+  buckets: Buckets,
+  turns: [Turn],
+  moves: [Move],
+  count: BucketCount,
+  quantum: Size,
+) -> Round {
+  proved require buckets.lists.size == count
+  proved require every b in 0..count {
+    (buckets.lists[b].size > 0) == moves.any(move => move.target == b)
+  }
+
+  proved require every move in moves { move.target < count }
+  claim result.deficits().size == count
+  claim every b in 0..count { result.line.has(b) == (buckets.lists[b].size > 0) }
+  claim every d in result.deficits() { d <= quantum or turns.any(turn => turn.deficit == d) }
+
+  var round = Round.new(count), has_joined = List.filled(count, false)
+  for turn in turns {
+    invariant round.deficits().size == count and has_joined.size == count
+    invariant every b in 0..count { has_joined[b] == round.line.has(b) }
+    invariant every b in round.line { buckets.lists[b].size > 0 }
+    invariant every d in round.deficits() { d <= quantum or turns.any(each => each.deficit == d) }
+
+    Move { target, entry } = turn.head
+    if not has_joined[target] and buckets.has_head(target, entry) {
+      round.join(target, turn.deficit)
+      has_joined[target] = true
+    }
+  }
+
+  for done, move in moves {
+    invariant round.deficits().size == count and has_joined.size == count
+    invariant every b in 0..count { has_joined[b] == round.line.has(b) }
+    invariant every b in round.line { buckets.lists[b].size > 0 }
+    invariant every i in 0..done { has_joined[moves[i].target] }
+    invariant every d in round.deficits() { d <= quantum or turns.any(each => each.deficit == d) }
+
+    if not has_joined[move.target] {
+      round.join(move.target, quantum)
+      has_joined[move.target] = true
+    }
+  }
+
+  round
+}
+
+pub spec fn are_turns_of(
+  turns: [Turn],
+  round: Round,
+  lists: [List<Entry>],
+  secret: Secret,
+  count: BucketCount,
+) -> Bool {
+  turns.size == round.size and every i in 0..turns.size {
+    is_turn_of(turns[i], round.line[i], round, lists, secret, count)
+  }
+}
+
+spec fn is_turn_of(
+  turn: Turn,
+  bucket: Int,
+  round: Round,
+  lists: [List<Entry>],
+  secret: Secret,
+  count: BucketCount,
+) -> Bool {
+  0 <= bucket < min(lists.size, round.deficits().size)
+    and lists[bucket].size > 0
+    and turn.head.entry == lists[bucket][0]
+    and turn.head.target == turn.head.entry.packet.flow.bucket(secret, count)
+    and turn.deficit == round.deficits()[bucket]
 }
 
 pub spec fn entries_for(moves: [Move], bucket: Int) -> [Entry] {

@@ -40,6 +40,22 @@ pub fn Round.deficit(self, bucket: Size) -> Size {
   @seats[bucket].deficit
 }
 
+// The buckets in the round, starting with the current one.
+pub fn Round.order(self) -> List<Size> {
+  claim result == @line
+
+  var order = List<Size>(), bucket = @current
+  order.reserve(@size)
+  for done in 0..@size {
+    invariant order == @line[..done] and (done == @size or bucket == @line[done])
+
+    order.push(bucket)
+    bucket = @seats[bucket].next
+  }
+
+  order
+}
+
 // Puts a bucket at the back of the round.
 pub fn Round.join(edit self, bucket: Size, deficit: Size) {
   proved require bucket < @deficits().size and not @line.has(bucket)

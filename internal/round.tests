@@ -26,7 +26,7 @@ test "a round behaves like a line whose first bucket goes to the back" (steps: L
       }
     }
 
-    expect round.size == line.size
+    expect round.size == line.size and round.order() == line
     if line.first() is some(first) { expect round.current == first }
     for bucket, deficit in deficits { expect round.deficit(bucket) == deficit }
   }

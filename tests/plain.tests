@@ -95,8 +95,10 @@ pub fn PlainQueue.rotate(edit self, secret: Secret) {
   @secret = secret
   @turns = []
   for turn in before.turns {
-    for place, packet in before.packets_in(turn.bucket) {
-      @join(@bucket_of(packet.flow), if place == 0 { turn.deficit } else { @options.quantum })
-    }
+    head = before.packets_in(turn.bucket)[0]
+    bucket = @bucket_of(head.flow)
+    if @packets_in(bucket)[0] == head { @join(bucket, turn.deficit) }
   }
+
+  for packet in before.waiting { @join(@bucket_of(packet.flow), @options.quantum) }
 }
