@@ -52,6 +52,7 @@ pub type Queue {
   claim @buckets.lists.size == @options.bucket_count
     and @round.deficits().size == @options.bucket_count
   claim @longest.covers_all(@buckets)
+  claim @drop_count <= @report.size
   // A bucket is in the round exactly when it has packets.
   claim every b in 0..@options.bucket_count { @round.line.has(b) == (@buckets.lists[b].size > 0) }
   // A bucket has only its own flows' packets, of the allowed sizes, in the order they arrived.
@@ -65,6 +66,11 @@ pub type Queue {
   claim every pub method {
     if old @buckets.total_bytes <= old @limit { @buckets.total_bytes <= @limit }
   }
+  // The settings are the host's, and only the call that's meant to change one does.
+  claim every pub method { @options == old @options }
+  claim every pub method except [set_limit] { @limit == old @limit }
+  claim every pub method except [rotate] { @secret == old @secret }
+  claim every pub method except [enqueue] { @last_drops() == (old self).last_drops() }
 
 spec fn belongs(
   entry: Entry,
@@ -81,6 +87,7 @@ spec fn belongs(
 // The secret has to be unpredictable, if senders might try to collide on purpose.
 pub fn Queue.new(secret: Secret, limit: ByteLimit, options: Options = Options {}) -> Queue {
   claim result.total_bytes() == 0 and result.limit == limit and result.options == options
+  claim result.secret == secret and result.last_drops().size == 0
 
   var queue = Queue {
     options,
@@ -122,7 +129,6 @@ pub fn Queue.enqueue(edit self, packet: Packet) -> Size fails BadSize {
   }
 
   claim if succeeds { @buckets.lists == remaining(joined, @last_drops()) }
-  claim @limit == old @limit
 
   @drop_count = 0
   Options { min_packet_size, max_packet_size, .. } = @options
@@ -166,6 +172,7 @@ pub fn Queue.set_limit(edit self, limit: ByteLimit) -> List<Drop> {
   var dropped = List<Drop>()
   while @buckets.total_bytes > limit {
     invariant @buckets.lists == remaining(old @buckets.lists, dropped)
+    invariant @report == old @report and @drop_count == old @drop_count
 
     dropped.push(@drop_from_longest())
   }

@@ -187,6 +187,14 @@ test "a bucket that two flows come to share has the place and deficit of the old
   expect queue.drain_ids() == [1, 2, 3]
 }
 
+test "a rotation leaves the limit and the options as the host gave them" {
+  limit = each(0, 100_001, 1 << 30)
+  options = Options { min_packet_size: 1 << 20, max_packet_size: 1 << 30 }
+  var queue = Queue.new(secret, limit, options)
+  queue.rotate(nth_secret(1))
+  expect queue.limit == limit and queue.options == options
+}
+
 test "a batch can stop partway through a turn, and the next carries on from there" {
   var queue = queue_with(1000, [(2, 30), (2, 30), (2, 30), (2, 30), (0, 250), (1, 100)])
   var out = [Packet.blank(); 8]

@@ -15,13 +15,24 @@ type Batch = Int where 0 <= it <= 8
 type Step = enqueue(Sender, Bytes) | dequeue | dequeue_batch(Batch) | rotate(u8) | set_limit(Limit)
 
 // `owed` has the packets that the host has put in and not yet got back, in order of arrival.
-type Trial { queue: Queue, plain: PlainQueue, owed: List<Packet> = [], next_id: Int = 0 }
+// The options and the limit are those that the host gave, so no check trusts the queue's own.
+type Trial {
+  queue: Queue,
+  plain: PlainQueue,
+  options: Options,
+  limit: Int,
+  owed: List<Packet> = [],
+  last_drops: List<Drop> = [],
+  next_id: Int = 0,
+}
 
 fn Trial.new(bucket_count: Count, quantum: Quantum, limit: Limit) -> Trial {
   options = Options { bucket_count, quantum, min_packet_size: 2, max_packet_size: 12 }
   Trial {
     queue: Queue.new([0; 16], limit, options),
     plain: PlainQueue.new([0; 16], limit, options),
+    options,
+    limit,
   }
 }
 
@@ -42,6 +53,7 @@ fn Trial.run(edit self, step: Step) {
       drops = copy @queue.last_drops()
       expect dropped == drops.size and drops == @plain.enqueue(packet)
       @check_drops(drops)
+      @last_drops = drops
     }
     :dequeue => {
       sent = @queue.dequeue()
@@ -62,18 +74,21 @@ fn Trial.run(edit self, step: Step) {
       @plain.rotate([byte; 16])
     }
     :set_limit(limit) => {
+      @limit = limit
       drops = @queue.set_limit(limit)
-      expect drops == @plain.set_limit(limit) and @queue.limit == limit
+      expect drops == @plain.set_limit(limit)
       @check_drops(drops)
     }
   }
 
+  expect @queue.options == @options and @queue.limit == @limit
+  expect @queue.last_drops() == @last_drops
   expect @queue.total_bytes() == @owed.sum(packet => packet.size)
-  expect @queue.total_bytes() <= @queue.limit
-  for bucket in 0..@queue.options.bucket_count {
+  expect @queue.total_bytes() <= @limit
+  for bucket in 0..@options.bucket_count {
     expect @queue.backlog(bucket) == @plain.backlog(bucket)
     expect @queue.deficit(bucket) == @plain.deficit(bucket)
-    expect @queue.deficit(bucket) <= @queue.options.quantum + 12
+    expect @queue.deficit(bucket) <= @options.quantum + 12
   }
 }
 
@@ -84,9 +99,9 @@ fn Trial.check_sent(edit self, sent: Packet) {
 
 fn Trial.check_drops(edit self, drops: [Drop]) {
   for drop in drops {
-    var backlogs = List.filled(@queue.options.bucket_count, 0)
+    var backlogs = List.filled(@options.bucket_count, 0)
     for packet in @owed { backlogs[@queue.bucket_of(packet.flow)] += packet.size }
-    expect backlogs.sum() > @queue.limit and backlogs.max() == backlogs[drop.bucket]
+    expect backlogs.sum() > @limit and backlogs.max() == backlogs[drop.bucket]
     expect @owed.last_where(packet => @queue.bucket_of(packet.flow) == drop.bucket) == drop.packet
     @owed.retain(packet => packet != drop.packet)
   }
