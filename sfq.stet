@@ -2,8 +2,10 @@
 
 pub module
 
-import ./internal/buckets { Buckets, Entry, bytes_in, copies, is_in_arrival_order }
-import ./internal/drops { are_due, is_tail_of_longest, remaining, without_tail }
+import ./internal/buckets {
+  Buckets, Entry, bytes_bound_packets, bytes_in, copies, is_in_arrival_order, packets_in,
+}
+import ./internal/drops { are_due, drop_from_longest, remaining }
 import ./internal/longest { Longest }
 import ./internal/packets
 import ./internal/rotation
@@ -46,7 +48,7 @@ pub type Queue {
   longest: Longest,
   next_arrival: Int = 0,
   // The first `drop_count` of these are the latest enqueue's report.
-  report: List<Drop> = [],
+  report: List<Drop>,
   drop_count: Size = 0,
 }
   claim @buckets.lists.size == @options.bucket_count
@@ -63,9 +65,8 @@ pub type Queue {
   claim every deficit in @round.deficits() {
     deficit <= @options.quantum + @options.max_packet_size
   }
-  claim every pub method {
-    if old @buckets.total_bytes <= old @limit { @buckets.total_bytes <= @limit }
-  }
+  claim @buckets.total_bytes <= @limit
+  claim has_room(@buckets, @report, @limit, @options)
   // The settings are the host's, and only the call that's meant to change one does.
   claim every pub method { @options == old @options }
   claim every pub method except [set_limit] { @limit == old @limit }
@@ -84,32 +85,46 @@ spec fn belongs(
     and entry.arrival < next_arrival
 }
 
+// Whether, even in the smallest packets, the pool can hold more than the limit, and the report can
+// list enough to make way for the largest.
+spec fn has_room(buckets: Buckets, report: [Drop], limit: Int, options: Options) -> Bool {
+  buckets.capacity() * options.min_packet_size > limit
+    and report.size * options.min_packet_size >= min(options.max_packet_size, limit + 1)
+}
+
 // The secret has to be unpredictable, if senders might try to collide on purpose.
 pub fn Queue.new(secret: Secret, limit: ByteLimit, options: Options = Options {}) -> Queue {
+  claim never panics
+  claim terminates
   claim result.total_bytes() == 0 and result.limit == limit and result.options == options
   claim result.secret == secret and result.last_drops().size == 0
 
-  var queue = Queue {
+  var buckets = Buckets.new(options.bucket_count), report = List<Drop>()
+  reserve(edit buckets, edit report, limit, options)
+  Queue {
     options,
     limit,
     secret,
-    buckets: Buckets.new(options.bucket_count),
+    buckets,
     round: Round.new(options.bucket_count),
     longest: Longest.new(options.bucket_count),
+    report,
   }
-
-  queue.reserve()
-  queue
 }
 
-// Makes all the room that `enqueue` can need under the current limit.
-fn Queue.reserve(edit self) {
-  // An arriving packet joins its bucket before anything is dropped, so it needs one more slot.
-  most_packets = @limit / @options.min_packet_size + 1
-  @buckets.reserve(most_packets)
+// Makes all the room that `enqueue` can need under this limit.
+fn reserve(edit buckets: Buckets, edit report: List<Drop>, limit: ByteLimit, options: Options) {
+  claim never panics
+  claim has_room(buckets, report, limit, options)
+  claim buckets.lists == old buckets.lists and buckets.total_bytes == old buckets.total_bytes
+  claim (old report).is_prefix_of(report)
 
-  most_drops = min(@options.max_packet_size.ceil_div(@options.min_packet_size), most_packets)
-  @report.grow_to(most_drops, Drop { packet: Packet.blank(), bucket: 0 })
+  // An arriving packet joins its bucket before anything is dropped, so it needs one more slot.
+  most_packets = limit / options.min_packet_size + 1
+  buckets.reserve(most_packets)
+
+  most_drops = min(options.max_packet_size.ceil_div(options.min_packet_size), most_packets)
+  report.grow_to(most_drops, Drop { packet: Packet.blank(), bucket: 0 })
 }
 
 // Adds a packet to its flow's bucket, and returns how many packets were dropped to stay within the
@@ -117,6 +132,8 @@ fn Queue.reserve(edit self) {
 pub fn Queue.enqueue(edit self, packet: Packet) -> Size fails BadSize {
   claim never allocates
   claim never frees
+  claim never panics except [arrivals_ran_out]
+  claim terminates
   claim fails == not (@options.min_packet_size <= packet.size <= @options.max_packet_size)
   claim if fails {
     @buckets.lists == old @buckets.lists and @last_drops().size == 0
@@ -136,24 +153,45 @@ pub fn Queue.enqueue(edit self, packet: Packet) -> Size fails BadSize {
     fail BadSize { size: packet.size, min_packet_size, max_packet_size }
   }
 
+  proof bytes_bound_packets(@buckets.lists, min_packet_size)
   bucket = @bucket_of(packet.flow)
   if @buckets.is_empty(bucket) { @round.join(bucket, @options.quantum) }
   @buckets.push(bucket, Entry { packet, arrival: @next_arrival })
   @longest.raise(bucket, @buckets.bytes(bucket))
-  @next_arrival += 1
+  @next_arrival = @next_arrival.checked_add(1) else arrivals_ran_out()
 
   while @buckets.total_bytes > @limit {
     invariant @drop_count <= @report.size and @limit == old @limit and @options == old @options
+    invariant @report.size == old @report.size
+    invariant @buckets.total_bytes + @drop_count * min_packet_size
+      <= old @buckets.total_bytes + packet.size
+    invariant packets_in(@buckets.lists) + @drop_count == packets_in(old @buckets.lists) + 1
     invariant are_due(joined, @report[..@drop_count], @limit)
     invariant @buckets.lists == remaining(joined, @report[..@drop_count])
+    invariant @round.deficits().size == @options.bucket_count
+      and @buckets.lists.size == @options.bucket_count
+    invariant every deficit in @round.deficits() { deficit <= @options.quantum + max_packet_size }
+    invariant every b in 0..@options.bucket_count {
+      every entry in @buckets.lists[b] { belongs(entry, b, @secret, @options, @next_arrival) }
+    }
 
-    drop = @drop_from_longest()
+    decreases @buckets.total_bytes
+
+    prove @drop_count * min_packet_size < max_packet_size
+    prove packets_in(@buckets.lists) > 0
+    prove @drop_count * min_packet_size <= @limit
+    prove @drop_count < @report.size
+    drop = drop_from_longest(edit @buckets, edit @round, edit @longest)
+    prove drop.packet.size >= min_packet_size
     @report[@drop_count] = drop
     @drop_count += 1
   }
 
   @drop_count
 }
+
+// At a billion packets a second, this takes 292 years.
+fn arrivals_ran_out() -> never { panic("a queue can number at most 2^63 packets") }
 
 spec fn Queue.lists_with(self, packet: Packet) -> [List<Entry>] {
   bucket = @bucket_of(packet.flow)
@@ -162,10 +200,16 @@ spec fn Queue.lists_with(self, packet: Packet) -> [List<Entry>] {
 }
 
 // What the latest call of `enqueue` dropped, in order.
-pub fn Queue.last_drops(self) -> [Drop] { @report[..@drop_count] }
+pub fn Queue.last_drops(self) -> [Drop] {
+  claim never panics
+
+  @report[..@drop_count]
+}
 
 // Changes the limit, and returns what was dropped to get within it. A higher limit allocates.
 pub fn Queue.set_limit(edit self, limit: ByteLimit) -> List<Drop> {
+  claim never panics
+  claim terminates
   claim @limit == limit and are_due(old @buckets.lists, result, limit)
   claim @buckets.lists == remaining(old @buckets.lists, result)
 
@@ -173,29 +217,23 @@ pub fn Queue.set_limit(edit self, limit: ByteLimit) -> List<Drop> {
   while @buckets.total_bytes > limit {
     invariant @buckets.lists == remaining(old @buckets.lists, dropped)
     invariant @report == old @report and @drop_count == old @drop_count
+    invariant dropped.size + @buckets.total_bytes <= old @buckets.total_bytes
+    decreases @buckets.total_bytes
 
-    dropped.push(@drop_from_longest())
+    dropped.push(drop_from_longest(edit @buckets, edit @round, edit @longest))
   }
 
   @limit = limit
-  @reserve()
+  reserve(edit @buckets, edit @report, limit, @options)
   dropped
-}
-
-fn Queue.drop_from_longest(edit self) -> Drop {
-  claim is_tail_of_longest(old @buckets.lists, result)
-  claim @buckets.lists == without_tail(old @buckets.lists, result.bucket)
-
-  bucket = @longest.find(@buckets)
-  entry = @buckets.pop_tail(bucket)
-  if @buckets.is_empty(bucket) { @round.leave(bucket) }
-  Drop { packet: entry.packet, bucket }
 }
 
 // Removes and returns the next packet to send, or returns none if the queue is empty.
 pub fn Queue.dequeue(edit self) -> Packet? {
   claim never allocates
   claim never frees
+  claim never panics
+  claim terminates
   claim (result is none) == ((old self).total_bytes() == 0)
   claim if result is none { @buckets.lists == old @buckets.lists }
 
@@ -230,6 +268,8 @@ pub fn Queue.dequeue(edit self) -> Packet? {
 // Goes around until it's the turn of a bucket whose deficit covers its head packet.
 fn Queue.end_spent_turns(edit self) {
   proved require @round.size > 0
+  claim never panics
+  claim terminates
   claim @round.size > 0 and identical(self, Queue { ..old self, round: @round })
   claim @can_send()
   claim if (old self).can_send() { identical(self, old self) }
@@ -239,7 +279,11 @@ fn Queue.end_spent_turns(edit self) {
   loop {
     invariant grant == quantum or every b in @round.line { grant < @shortfall(b) + quantum }
     invariant if (old self).can_send() { identical(self, old self) }
+    invariant @round.line == old @round.line
+      and quantum <= grant <= @options.max_packet_size + quantum
+    decreases max(@shortfall(@round.line[0]), 0)
 
+    spec lap = @round
     var least_shortfall = Int.max_value()
     for ended in 0..@round.size {
       invariant grant == quantum
@@ -248,6 +292,14 @@ fn Queue.end_spent_turns(edit self) {
         least_shortfall <= @shortfall(@round.line[i])
       }
 
+      invariant @round.line == lap.line[ended..] + lap.line[..ended]
+      invariant every i in 0..lap.size {
+        @round.deficits()[lap.line[i]]
+          == lap.deficits()[lap.line[i]] + if i < ended { grant } else { 0 }
+      }
+
+      invariant ended == 0
+        or (least_shortfall <= @options.max_packet_size and @shortfall(lap.line[0]) + grant > 0)
       invariant if (old self).can_send() { ended == 0 and identical(self, old self) }
 
       shortfall = @buckets.head_size(@round.current) - @round.deficit(@round.current)
@@ -277,6 +329,8 @@ pub fn Queue.dequeue_batch(edit self, edit out: [Packet]) -> Size {
   claim same as Queue.dequeue_one_by_one
   claim never allocates
   claim never frees
+  claim never panics
+  claim terminates
 
   var sent: Size = 0
   while sent < out.size {
@@ -334,6 +388,9 @@ spec fn has_same_settings(a: Queue, b: Queue) -> Bool {
 
 // The plain version of `dequeue_batch`.
 fn Queue.dequeue_one_by_one(edit self, edit out: [Packet]) -> Size {
+  claim never panics
+  claim terminates
+
   for sent in 0..out.size {
     packet = @dequeue() else return sent
     out[sent] = packet
@@ -345,6 +402,8 @@ fn Queue.dequeue_one_by_one(edit self, edit out: [Packet]) -> Size {
 // Changes the secret, and moves every waiting packet to its flow's new bucket, where the packets
 // stand in the order they arrived. It drops nothing, and allocates while it runs.
 pub fn Queue.rotate(edit self, secret: Secret) {
+  claim never panics
+  claim terminates
   claim @secret == secret and @buckets.total_bytes == old @buckets.total_bytes
 
   // Every packet is still there, with the same arrival number.
@@ -370,12 +429,14 @@ pub fn Queue.rotate(edit self, secret: Secret) {
 
 // The bucket that a flow has under the current secret.
 pub fn Queue.bucket_of(self, flow: Flow) -> Size {
+  claim never panics
   claim result < @options.bucket_count
 
   flow.bucket(@secret, @options.bucket_count)
 }
 
 pub fn Queue.total_bytes(self) -> Size {
+  claim never panics
   claim result == @buckets.lists.sum(list => bytes_in(list))
 
   @buckets.total_bytes
@@ -384,6 +445,7 @@ pub fn Queue.total_bytes(self) -> Size {
 // The bytes that are waiting in a bucket.
 pub fn Queue.backlog(self, bucket: Size) -> Size {
   require bucket < @options.bucket_count
+  claim never panics
   claim result == bytes_in(@buckets.lists[bucket])
 
   @buckets.bytes(bucket)
@@ -392,6 +454,7 @@ pub fn Queue.backlog(self, bucket: Size) -> Size {
 // The bytes that a bucket may send in its current or next turn, or 0 if it's empty.
 pub fn Queue.deficit(self, bucket: Size) -> Size {
   require bucket < @options.bucket_count
+  claim never panics
   claim result <= @options.quantum + @options.max_packet_size
 
   @round.deficit(bucket)

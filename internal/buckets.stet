@@ -26,6 +26,8 @@ pub type Buckets {
 }
   claim @lists.size == @chains.size and @places.size == @chains.size
   claim @first_fresh <= @slots.size
+  // No slot is lost.
+  claim @first_fresh == @free_count + packets_in(@lists)
   claim @total_bytes == @lists.sum(list => bytes_in(list))
   claim every b in 0..@chains.size { @chains[b].bytes == bytes_in(@lists[b]) }
   claim every b in 0..@chains.size {
@@ -71,6 +73,23 @@ pub type Buckets {
 
 pub spec fn bytes_in(entries: [Entry]) -> Int { entries.sum(entry => entry.packet.size) }
 
+pub spec fn packets_in(lists: [List<Entry>]) -> Int { lists.sum(list => list.size) }
+
+pub spec fn Buckets.capacity(self) -> Int { @slots.size }
+
+pub proof fn bytes_bound_packets(lists: [List<Entry>], smallest: Int) {
+  require every list in lists {
+    every entry in list { entry.packet.size >= smallest }
+  }
+
+  claim packets_in(lists) * smallest <= lists.sum(list => bytes_in(list))
+
+  if lists.last() is some(last) {
+    bytes_bound_packets(lists[..lists.size - 1], smallest)
+    sum_bounds(last, entry => entry.packet.size, smallest, 1 << 56)
+  }
+}
+
 pub spec fn copies(lists: [List<Entry>], entry: Entry) -> Int {
   lists.sum(list => list.count_of(entry))
 }
@@ -95,6 +114,7 @@ pub fn Buckets.new(count: BucketCount) -> Buckets {
 // Makes room for this many packets in all. Nothing else here allocates.
 pub fn Buckets.reserve(edit self, capacity: Size) {
   claim @lists == old @lists and @total_bytes == old @total_bytes
+  claim @capacity() == max((old self).capacity(), capacity)
 
   entry = Entry { packet: Packet.blank(), arrival: 0 }
   @slots.grow_to(capacity, Slot { entry, previous: 0, next: 0 })
@@ -116,13 +136,17 @@ pub fn Buckets.clear(edit self) {
 }
 
 pub fn Buckets.bytes(self, bucket: Size) -> Size {
-  claim bucket < @lists.size and result == bytes_in(@lists[bucket])
+  proved require bucket < @lists.size
+  claim never panics
+  claim result == bytes_in(@lists[bucket])
 
   @chains[bucket].bytes
 }
 
 pub fn Buckets.packets(self, bucket: Size) -> Size {
-  claim bucket < @lists.size and result == @lists[bucket].size
+  proved require bucket < @lists.size
+  claim never panics
+  claim result == @lists[bucket].size
 
   @chains[bucket].packets
 }
@@ -130,27 +154,34 @@ pub fn Buckets.packets(self, bucket: Size) -> Size {
 pub fn Buckets.packet_count(self) -> Size { @first_fresh - @free_count }
 
 pub fn Buckets.is_empty(self, bucket: Size) -> Bool {
-  claim bucket < @lists.size and result == (@lists[bucket].size == 0)
+  proved require bucket < @lists.size
+  claim never panics
+  claim result == (@lists[bucket].size == 0)
 
   @chains[bucket].packets == 0
 }
 
 pub fn Buckets.head_size(self, bucket: Size) -> Size {
-  require bucket < @chains.size and not @is_empty(bucket)
+  require bucket < @chains.size and @chains[bucket].packets > 0
+  claim never panics
   claim result == @lists[bucket][0].packet.size
 
   @slots[@chains[bucket].head].entry.packet.size
 }
 
 pub fn Buckets.has_head(self, bucket: Size, entry: Entry) -> Bool {
-  claim bucket < @lists.size and result == (@lists[bucket].size > 0 and @lists[bucket][0] == entry)
+  proved require bucket < @lists.size
+  claim never panics
+  claim result == (@lists[bucket].size > 0 and @lists[bucket][0] == entry)
 
   not @is_empty(bucket) and @slots[@chains[bucket].head].entry == entry
 }
 
 pub fn Buckets.push(edit self, bucket: Size, entry: Entry) {
   require @free_count > 0 or @first_fresh < @slots.size
-  claim bucket < @lists.size
+  proved require bucket < @lists.size and packets_in(@lists) < @capacity()
+  proved require @total_bytes + entry.packet.size <= 1 << 56
+  claim never panics
   claim @lists == (old @lists).with_item_at(bucket, (old @lists)[bucket] + [entry])
   claim @total_bytes == old @total_bytes + entry.packet.size
 
@@ -175,7 +206,8 @@ pub fn Buckets.push(edit self, bucket: Size, entry: Entry) {
 }
 
 pub fn Buckets.pop_head(edit self, bucket: Size) -> Entry {
-  require bucket < @chains.size and not @is_empty(bucket)
+  require bucket < @chains.size and @chains[bucket].packets > 0
+  claim never panics
   claim result == (old @lists)[bucket][0]
   claim @lists == (old @lists).with_item_at(bucket, (old @lists)[bucket][1..])
   claim @total_bytes == old @total_bytes - result.packet.size
@@ -184,7 +216,8 @@ pub fn Buckets.pop_head(edit self, bucket: Size) -> Entry {
 }
 
 pub fn Buckets.pop_tail(edit self, bucket: Size) -> Entry {
-  require bucket < @chains.size and not @is_empty(bucket)
+  require bucket < @chains.size and @chains[bucket].packets > 0
+  claim never panics
   spec last = (old @lists)[bucket].size - 1
   claim result == (old @lists)[bucket][last]
   claim @lists == (old @lists).with_item_at(bucket, (old @lists)[bucket][..last])

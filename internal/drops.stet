@@ -1,10 +1,36 @@
-// A dropped packet, and the rule for dropping as the proofs state it.
+// Dropping a packet, and the rule for it as the proofs state it.
 
-import ./buckets { Entry, bytes_in }
+import ./buckets { Buckets, Entry, bytes_in, packets_in }
+import ./longest { Longest, max_backlog }
 import ./packets { Packet }
+import ./round { Round }
 
 // A packet that was dropped from the tail of a bucket.
 pub data Drop { packet: Packet, bucket: Size }
+
+// This isn't a method of Queue, since a Queue is never over its limit when it's passed to one.
+pub fn drop_from_longest(edit buckets: Buckets, edit round: Round, edit longest: Longest) -> Drop {
+  proved require 0 < buckets.total_bytes <= max_backlog and longest.covers_all(buckets)
+  proved require every b in 0..buckets.lists.size {
+    round.line.has(b) == (buckets.lists[b].size > 0)
+  }
+
+  claim never panics
+  claim terminates
+  claim is_tail_of_longest(old buckets.lists, result)
+  claim buckets.lists == without_tail(old buckets.lists, result.bucket)
+  claim buckets.total_bytes == old buckets.total_bytes - result.packet.size
+  claim packets_in(buckets.lists) == packets_in(old buckets.lists) - 1
+  claim round.deficits().size == (old round).deficits().size
+  claim every b in 0..round.deficits().size { round.deficits()[b] <= (old round).deficits()[b] }
+  claim buckets.capacity() == (old buckets).capacity() and longest.covers_all(buckets)
+  claim every b in 0..buckets.lists.size { round.line.has(b) == (buckets.lists[b].size > 0) }
+
+  bucket = longest.find(buckets)
+  entry = buckets.pop_tail(bucket)
+  if buckets.is_empty(bucket) { round.leave(bucket) }
+  Drop { packet: entry.packet, bucket }
+}
 
 // Whether each drop, at its turn, took the tail of the longest bucket of an overfull queue.
 pub spec fn are_due(lists: [List<Entry>], drops: [Drop], limit: Int) -> Bool {
@@ -16,11 +42,13 @@ pub spec fn are_due(lists: [List<Entry>], drops: [Drop], limit: Int) -> Bool {
     and is_tail_of_longest(before, drop)
 }
 
+// Of buckets that tie, the first counts as the longest.
 pub spec fn is_tail_of_longest(lists: [List<Entry>], drop: Drop) -> Bool {
   longest = lists.get(drop.bucket) else return false
   longest.size > 0
     and longest[longest.size - 1].packet == drop.packet
     and every list in lists { bytes_in(list) <= bytes_in(longest) }
+    and every b in 0..drop.bucket { bytes_in(lists[b]) < bytes_in(longest) }
 }
 
 // What the buckets hold after these drops.

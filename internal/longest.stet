@@ -12,6 +12,21 @@ import ./packets { BucketCount, max_bucket_count }
 pub type Longest { ranks: List<Int> }
   claim 2 <= @ranks.size <= 2 * max_bucket_count and @ranks.size % 2 == 0
   claim every node in 2..@ranks.size { @ranks[node] <= @ranks[node / 2] }
+  claim every node in 1..@ranks.size / 2 { is_from_child(@ranks, node) }
+  claim every b in 0..@ranks.size / 2 { is_rank_of(@ranks[@ranks.size / 2 + b], b) }
+
+// With more bytes than this in a bucket, its rank might not fit in an Int.
+pub const max_backlog = 1 << 42
+
+spec fn is_from_child(ranks: [Int], node: Int) -> Bool {
+  0 <= node
+    and 2 * node + 1 < ranks.size
+    and (ranks[node] == ranks[2 * node] or ranks[node] == ranks[2 * node + 1])
+}
+
+spec fn is_rank_of(rank: Int, bucket: Int) -> Bool {
+  rank >= 0 and rank % max_bucket_count == max_bucket_count - 1 - bucket
+}
 
 // Whether the tree has a true bound for a bucket with this many bytes.
 pub spec fn Longest.covers(self, bucket: Int, bytes: Int) -> Bool {
@@ -36,6 +51,7 @@ fn bucket_with(rank: Int) -> Size { max_bucket_count - 1 - rank % max_bucket_cou
 pub fn Longest.new(count: BucketCount) -> Longest {
   claim result.count() == count
   claim every bucket in 0..count { result.covers(bucket, 0) }
+  claim never panics
 
   var ranks = List.filled(2 * count, 0)
   for bucket in 0..count { ranks[count + bucket] = rank(bucket, 0) }
@@ -46,7 +62,9 @@ pub fn Longest.new(count: BucketCount) -> Longest {
 
 // Has to be called whenever a bucket grows.
 pub fn Longest.raise(edit self, bucket: Size, bytes: Size) {
-  proved require bucket < @count()
+  proved require bucket < @count() and bytes <= max_backlog
+  claim never panics
+  claim terminates
   claim @count() == (old self).count() and @covers(bucket, bytes)
   claim every b in 0..@count() {
     every n: Int {
@@ -64,6 +82,13 @@ pub fn Longest.raise(edit self, bucket: Size, bytes: Size) {
       @ranks[child] <= @ranks[child / 2] or (child / 2 == node and @ranks[child] <= raised)
     }
 
+    invariant every n in 1..@count() { n == node or is_from_child(@ranks, n) }
+    invariant node == 0
+      or node == @count() + bucket
+      or (node < @count() and (@ranks[2 * node] == raised or @ranks[2 * node + 1] == raised))
+    invariant node == 0 or node >= @count() or @ranks[node] < raised or is_from_child(@ranks, node)
+    invariant every b in 0..@count() { is_rank_of(@ranks[@count() + b], b) }
+
     @ranks[node] = raised
     node /= 2
   }
@@ -71,11 +96,17 @@ pub fn Longest.raise(edit self, bucket: Size, bytes: Size) {
 
 // Returns the bucket with the most bytes, or the first of those that tie.
 pub fn Longest.find(edit self, buckets: Buckets) -> Size {
-  proved require @covers_all(buckets)
+  proved require @covers_all(buckets) and buckets.total_bytes <= max_backlog
+  claim never panics
+  claim terminates
   claim @covers_all(buckets) and result < buckets.lists.size
   claim every list in buckets.lists { bytes_in(list) <= bytes_in(buckets.lists[result]) }
+  claim every b in 0..result { bytes_in(buckets.lists[b]) < bytes_in(buckets.lists[result]) }
 
   loop {
+    decreases @ranks[@count()..].sum()
+
+    proof has_leaf(self, 1)
     prove every node in 1..@ranks.size { @ranks[node] <= @ranks[1] }
     bucket = bucket_with(@ranks[1])
     actual = rank(bucket, buckets.bytes(bucket))
@@ -84,8 +115,30 @@ pub fn Longest.find(edit self, buckets: Buckets) -> Size {
   }
 }
 
+// A node's rank is that of the leaf for the bucket that it names.
+proof fn has_leaf(tree: Longest, node: Int) {
+  require 1 <= node < tree.ranks.size
+  decreases tree.ranks.size - node
+
+  spec bucket = max_bucket_count - 1 - tree.ranks[node] % max_bucket_count
+  claim tree.ranks[node] >= 0
+    and bucket < tree.count()
+    and tree.ranks[node] == tree.ranks[tree.count() + bucket]
+
+  if node < tree.count() {
+    prove is_from_child(tree.ranks, node)
+    has_leaf(tree, 2 * node)
+    has_leaf(tree, 2 * node + 1)
+  } else {
+    prove is_rank_of(tree.ranks[tree.count() + (node - tree.count())], node - tree.count())
+  }
+}
+
 fn Longest.lower(edit self, bucket: Size, lowered: Int) {
-  proved require bucket < @count()
+  proved require bucket < @count() and is_rank_of(lowered, bucket)
+  claim never panics
+  claim terminates
+  claim @ranks[@count()..] == (old @ranks)[@count()..].with_item_at(bucket, lowered)
   claim @ranks.size == old @ranks.size
   claim every b in 0..@count() {
     @ranks[@count() + b] == if b == bucket { lowered } else { (old @ranks)[@count() + b] }
@@ -102,6 +155,10 @@ fn Longest.lower(edit self, bucket: Size, lowered: Int) {
     invariant every child in 2..@ranks.size {
       @ranks[child] <= if child / 2 == node { best } else { @ranks[child / 2] }
     }
+
+    invariant node >= 1 and @ranks.size == old @ranks.size
+    invariant every n in 1..@count() { n == node or is_from_child(@ranks, n) }
+    invariant node >= @count() or best == @ranks[2 * node] or best == @ranks[2 * node + 1]
 
     @ranks[node] = best
     best = max(best, @ranks[node ^ 1])

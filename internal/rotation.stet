@@ -1,8 +1,8 @@
 // The steps of a rotation: taking every packet out, putting each in its new bucket, and carrying
 // the round over.
 
-import ./buckets { Buckets, Entry, copies, is_in_arrival_order }
-import ./longest { Longest }
+import ./buckets { Buckets, Entry, copies, is_in_arrival_order, packets_in }
+import ./longest { Longest, max_backlog }
 import ./packets { BucketCount, Secret }
 import ./round { Round }
 
@@ -20,13 +20,15 @@ pub fn unload(
 ) -> (List<Move>, List<Turn>) {
   proved require buckets.lists.size == count and round.deficits().size == count
   proved require every b in 0..count { round.line.has(b) == (buckets.lists[b].size > 0) }
+  claim never panics
+  claim terminates
   claim every entry: Entry {
     times_moved(result.0, entry) == copies(old buckets.lists, entry)
   }
 
   claim every move in result.0 { (old buckets.lists).any(list => list.has(move.entry)) }
-  claim bytes_moved(result.0) == old buckets.total_bytes
-  claim buckets.lists.size == count
+  claim bytes_moved(result.0) == old buckets.total_bytes and result.0.size <= buckets.capacity()
+  claim buckets.lists.size == count and buckets.capacity() == (old buckets).capacity()
   claim buckets.total_bytes == 0 and every list in buckets.lists { list.size == 0 }
   claim every move in result.0 { move.target == move.entry.packet.flow.bucket(secret, count) }
   claim are_turns_of(result.1, round, old buckets.lists, secret, count)
@@ -42,6 +44,7 @@ pub fn unload(
     }
 
     invariant bytes_moved(moves) + buckets.total_bytes == old buckets.total_bytes
+    invariant moves.size + packets_in(buckets.lists) == packets_in(old buckets.lists)
     invariant every b in 0..count {
       buckets.lists[b] == if order[..done].has(b) { [] } else { (old buckets.lists)[b] }
     }
@@ -60,6 +63,7 @@ pub fn unload(
       }
 
       invariant bytes_moved(moves) + buckets.total_bytes == old buckets.total_bytes
+      invariant moves.size + packets_in(buckets.lists) == packets_in(old buckets.lists)
       invariant every b in 0..count { b == source or buckets.lists[b] == lists[b] }
       invariant first <= moves.size
       invariant if first == moves.size {
@@ -67,6 +71,8 @@ pub fn unload(
       } else {
         moves[first].entry == lists[source][0]
       }
+
+      decreases buckets.lists[source].size
 
       entry = buckets.pop_head(source)
       moves.push(Move { target: entry.packet.flow.bucket(secret, count), entry })
@@ -82,10 +88,15 @@ pub fn unload(
 // Fills the empty buckets, each in the order of the moves.
 pub fn load(edit buckets: Buckets, edit longest: Longest, moves: [Move]) {
   proved require longest.covers_all(buckets) and every list in buckets.lists { list.size == 0 }
+  proved require buckets.total_bytes == 0 and bytes_moved(moves) <= max_backlog
+  proved require moves.size <= buckets.capacity()
+  proved require every move in moves { move.target < buckets.lists.size }
   proved require every j in 0..moves.size {
     every i in 0..j { moves[i].entry.arrival <= moves[j].entry.arrival }
   }
 
+  claim never panics
+  claim terminates
   claim every list in buckets.lists { is_in_arrival_order(list) }
   claim longest.covers_all(buckets) and buckets.lists.size == old buckets.lists.size
   claim every b in 0..buckets.lists.size { buckets.lists[b] == entries_for(moves, b) }
@@ -95,8 +106,11 @@ pub fn load(edit buckets: Buckets, edit longest: Longest, moves: [Move]) {
 
   claim every entry: Entry { copies(buckets.lists, entry) == times_moved(moves, entry) }
   claim buckets.total_bytes == old buckets.total_bytes + bytes_moved(moves)
+  claim buckets.capacity() == (old buckets).capacity()
 
   for done, move in moves {
+    invariant buckets.total_bytes == bytes_moved(moves[..done])
+    invariant packets_in(buckets.lists) == done and buckets.capacity() == (old buckets).capacity()
     invariant every list in buckets.lists { is_in_arrival_order(list) }
 
     invariant every b in 0..buckets.lists.size { buckets.lists[b] == entries_for(moves[..done], b) }
@@ -127,6 +141,8 @@ pub fn next_round(
   }
 
   proved require every move in moves { move.target < count }
+  proved require every turn in turns { turn.head.target < count }
+  claim never panics
   claim result.deficits().size == count
   claim every b in 0..count { result.line.has(b) == (buckets.lists[b].size > 0) }
   claim every d in result.deficits() { d <= quantum or turns.any(turn => turn.deficit == d) }

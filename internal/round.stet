@@ -13,7 +13,7 @@ pub type Round {
   // The buckets in the round, starting with the current one.
   pub readonly line: ProofOnly<List<Size>> = proof_only([]),
 }
-  claim @line.size == @size
+  claim @line.size == @size and @size <= @seats.size
   claim every bucket in @line { bucket < @seats.size }
   claim every j in 0..@size {
     every i in 0..j { @line[i] != @line[j] }
@@ -42,6 +42,7 @@ pub fn Round.deficit(self, bucket: Size) -> Size {
 
 // The buckets in the round, starting with the current one.
 pub fn Round.order(self) -> List<Size> {
+  claim never panics
   claim result == @line
 
   var order = List<Size>(), bucket = @current
@@ -59,9 +60,11 @@ pub fn Round.order(self) -> List<Size> {
 // Puts a bucket at the back of the round.
 pub fn Round.join(edit self, bucket: Size, deficit: Size) {
   proved require bucket < @deficits().size and not @line.has(bucket)
+  claim never panics
   claim @line == old @line + [bucket]
   claim @deficits() == (old self).deficits().with_item_at(bucket, deficit)
 
+  proof pigeonhole_in_range(@line + [bucket], each => each, 0, @seats.size)
   if @size == 0 {
     @seats[bucket] = Seat { previous: bucket, next: bucket, deficit }
     @current = bucket
@@ -79,6 +82,7 @@ pub fn Round.join(edit self, bucket: Size, deficit: Size) {
 // Takes a bucket out of the round. It forfeits its deficit, so that idling earns no burst.
 pub fn Round.leave(edit self, bucket: Size) {
   proved require @line.has(bucket)
+  claim never panics
   spec place = (old @line).find(bucket) else 0
   claim @line == (old @line).without(place)
   claim every other: Size {
@@ -116,6 +120,8 @@ pub proof fn same_if_nothing_spent(a: Round, b: Round) {
 
 pub fn Round.spend(edit self, bytes: Size) {
   proved require @size > 0
+  proved require bytes <= @deficits()[@current]
+  claim never panics
   spec before = (old self).deficits()
   claim @line == old @line and @has_spent(old self, bytes)
   claim @deficits() == before.with_item_at(@current, before[@current] - bytes)
@@ -126,6 +132,8 @@ pub fn Round.spend(edit self, bytes: Size) {
 // Sends the current bucket to the back, with the quantum for its next turn.
 pub fn Round.end_turn(edit self, quantum: Size) {
   proved require @size > 0
+  proved require @deficits()[@current] + quantum <= 1 << 56
+  claim never panics
   spec before = (old self).deficits()
   claim @line == (old @line)[1..] + [old @current]
   claim every bucket: Size { @line.has(bucket) == (old @line).has(bucket) }
