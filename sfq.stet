@@ -2,10 +2,13 @@
 
 pub module
 
+part proofs/lemmas, proofs/runs
+
 import ./internal/buckets {
   Buckets, Entry, bytes_bound_packets, bytes_in, copies, is_in_arrival_order, packets_in,
 }
 import ./internal/drops { are_due, drop_from_longest, remaining }
+import ./internal/fairness { Standing }
 import ./internal/longest { Longest }
 import ./internal/packets
 import ./internal/rotation
@@ -72,6 +75,8 @@ pub type Queue {
   claim every pub method except [set_limit] { @limit == old @limit }
   claim every pub method except [rotate] { @secret == old @secret }
   claim every pub method except [enqueue] { @last_drops() == (old self).last_drops() }
+  // Only sending moves the round on. No other call sets back a packet that stays at a head.
+  claim every pub method except [dequeue, dequeue_batch] { @keeps_heads_of(old self) }
 
 spec fn belongs(
   entry: Entry,
@@ -83,6 +88,16 @@ spec fn belongs(
   entry.packet.flow.bucket(secret, options.bucket_count) == bucket
     and options.min_packet_size <= entry.packet.size <= options.max_packet_size
     and entry.arrival < next_arrival
+}
+
+spec fn Queue.keeps_heads_of(self, before: Queue) -> Bool {
+  every was in before.round.line {
+    every bucket in @round.line {
+      if @buckets.lists[bucket][0] == before.buckets.lists[was][0] {
+        @round.has_kept(bucket, before.round, was)
+      }
+    }
+  }
 }
 
 // Whether, even in the smallest packets, the pool can hold more than the limit, and the report can
@@ -160,7 +175,13 @@ pub fn Queue.enqueue(edit self, packet: Packet) -> Size fails BadSize {
   @longest.raise(bucket, @buckets.bytes(bucket))
   @next_arrival = @next_arrival.checked_add(1) else arrivals_ran_out()
 
+  spec joined_round = @round
+  prove every b in old @round.line { joined_round.has_kept(b, old @round, b) }
   while @buckets.total_bytes > @limit {
+    invariant every b in @round.line {
+      joined_round.line.has(b) and @round.has_kept(b, joined_round, b)
+    }
+
     invariant @drop_count <= @report.size and @limit == old @limit and @options == old @options
     invariant @report.size == old @report.size
     invariant @buckets.total_bytes + @drop_count * min_packet_size
@@ -178,15 +199,16 @@ pub fn Queue.enqueue(edit self, packet: Packet) -> Size fails BadSize {
     decreases @buckets.total_bytes
 
     prove @drop_count * min_packet_size < max_packet_size
-    prove packets_in(@buckets.lists) > 0
+    drop = drop_from_longest(edit @buckets, edit @round, edit @longest)
+    prove @drop_count <= packets_in(old @buckets.lists)
     prove @drop_count * min_packet_size <= @limit
     prove @drop_count < @report.size
-    drop = drop_from_longest(edit @buckets, edit @round, edit @longest)
     prove drop.packet.size >= min_packet_size
     @report[@drop_count] = drop
     @drop_count += 1
   }
 
+  proof heads_stay_in_their_buckets(self, old self)
   @drop_count
 }
 
@@ -215,9 +237,17 @@ pub fn Queue.set_limit(edit self, limit: ByteLimit) -> List<Drop> {
 
   var dropped = List<Drop>()
   while @buckets.total_bytes > limit {
+    invariant every b in @round.line {
+      (old @round).line.has(b) and @round.has_kept(b, old @round, b)
+    }
+
     invariant @buckets.lists == remaining(old @buckets.lists, dropped)
     invariant @report == old @report and @drop_count == old @drop_count
     invariant dropped.size + @buckets.total_bytes <= old @buckets.total_bytes
+    invariant every list in @buckets.lists {
+      every entry in list { entry.packet.size > 0 }
+    }
+
     decreases @buckets.total_bytes
 
     dropped.push(drop_from_longest(edit @buckets, edit @round, edit @longest))
@@ -225,6 +255,7 @@ pub fn Queue.set_limit(edit self, limit: ByteLimit) -> List<Drop> {
 
   @limit = limit
   reserve(edit @buckets, edit @report, limit, @options)
+  proof heads_stay_in_their_buckets(self, old self)
   dropped
 }
 
@@ -235,7 +266,7 @@ pub fn Queue.dequeue(edit self) -> Packet? {
   claim never panics
   claim terminates
   claim (result is none) == ((old self).total_bytes() == 0)
-  claim if result is none { @buckets.lists == old @buckets.lists }
+  claim if result is none { identical(self, old self) }
 
   // The packet was at the head of its bucket, and nothing else is removed.
   claim if result is some(packet) {
@@ -256,12 +287,35 @@ pub fn Queue.dequeue(edit self) -> Packet? {
     }
   }
 
+  // Every other bucket's wait is shorter by the bytes that were sent.
+  claim if result is some(packet) {
+    every b in old @round.line {
+      b == @bucket_of(packet.flow) or @wait(b) + packet.size <= (old self).wait(b)
+    }
+  }
+
   if @round.size == 0 { return none }
   @end_spent_turns()
   bucket = @round.current
+  spec ready = self
   packet = @buckets.pop_head(bucket).packet
   @round.spend(packet.size)
   if @buckets.is_empty(bucket) { @round.leave(bucket) }
+  prove every b in ready.round.line { b == bucket or @wait(b) + packet.size <= ready.wait(b) } by {
+    if b != bucket {
+      prove @round.line.has(b) and ready.round.place(b) > 0
+      prove @standing(b).shortfall == ready.standing(b).shortfall
+      fairness.sending_shortens_wait(
+        @standing(b),
+        ready.standing(b),
+        packet.size,
+        @options.bucket_count,
+        @options.quantum,
+        @longest_turn(),
+      )
+    }
+  }
+
   packet
 }
 
@@ -272,11 +326,19 @@ fn Queue.end_spent_turns(edit self) {
   claim terminates
   claim @round.size > 0 and identical(self, Queue { ..old self, round: @round })
   claim @can_send()
+  claim every b in old @round.line { @wait(b) <= (old self).wait(b) }
   claim if (old self).can_send() { identical(self, old self) }
 
   quantum = @options.quantum
   var grant: Size = quantum
+  spec var granted = 0
   loop {
+    invariant every b in old @round.line {
+      @round.deficits()[b] == (old @round).deficits()[b] + granted
+    }
+
+    invariant granted == 0
+      or (granted >= quantum and every b in old @round.line { (old self).shortfall(b) > 0 })
     invariant grant == quantum or every b in @round.line { grant < @shortfall(b) + quantum }
     invariant if (old self).can_send() { identical(self, old self) }
     invariant @round.line == old @round.line
@@ -298,20 +360,38 @@ fn Queue.end_spent_turns(edit self) {
           == lap.deficits()[lap.line[i]] + if i < ended { grant } else { 0 }
       }
 
-      invariant ended == 0
-        or (least_shortfall <= @options.max_packet_size and @shortfall(lap.line[0]) + grant > 0)
+      invariant ended == 0 or least_shortfall <= @options.max_packet_size
+      invariant every i in 0..ended { @shortfall(lap.line[i]) + grant > 0 }
       invariant if (old self).can_send() { ended == 0 and identical(self, old self) }
 
       shortfall = @buckets.head_size(@round.current) - @round.deficit(@round.current)
-      if shortfall <= 0 { return }
+      if shortfall <= 0 {
+        prove grant == quantum
+        proof turns_shorten_waits(self, old self, granted, ended)
+        return
+      }
+
       least_shortfall = min(least_shortfall, shortfall - grant)
       @round.end_turn(grant)
     }
+
+    spec granted += grant
 
     // One lap can stand for all those in which nobody could send, so a small quantum isn't slow.
     grant = if least_shortfall > quantum { least_shortfall.round_up(quantum) } else { quantum }
   }
 }
+
+// The most bytes that the other buckets can send before this one sends its head packet.
+spec fn Queue.wait(self, bucket: Size) -> Int {
+  @standing(bucket).wait(@options.bucket_count, @options.quantum, @longest_turn())
+}
+
+spec fn Queue.standing(self, bucket: Size) -> Standing {
+  fairness.standing(@round, bucket, @buckets.lists.get(bucket)?.first()?.packet.size else 0)
+}
+
+spec fn Queue.longest_turn(self) -> Int { @options.quantum + @options.max_packet_size }
 
 // The bytes that a bucket lacks for its head packet.
 spec fn Queue.shortfall(self, bucket: Int) -> Int {

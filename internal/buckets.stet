@@ -73,7 +73,11 @@ pub type Buckets {
 
 pub spec fn bytes_in(entries: [Entry]) -> Int { entries.sum(entry => entry.packet.size) }
 
-pub spec fn packets_in(lists: [List<Entry>]) -> Int { lists.sum(list => list.size) }
+pub spec fn packets_in(lists: [List<Entry>]) -> Int {
+  claim result >= 0
+
+  lists.sum(list => list.size)
+}
 
 pub spec fn Buckets.capacity(self) -> Int { @slots.size }
 

@@ -142,13 +142,27 @@ pub fn next_round(
 
   proved require every move in moves { move.target < count }
   proved require every turn in turns { turn.head.target < count }
+  proved require every j in 0..turns.size {
+    every i in 0..j { turns[i].head.entry != turns[j].head.entry }
+  }
+
   claim never panics
   claim result.deficits().size == count
   claim every b in 0..count { result.line.has(b) == (buckets.lists[b].size > 0) }
   claim every d in result.deficits() { d <= quantum or turns.any(turn => turn.deficit == d) }
+  claim every i in 0..turns.size { is_carried(turns, i, buckets, result) }
 
   var round = Round.new(count), has_joined = List.filled(count, false)
-  for turn in turns {
+  for done, turn in turns {
+    invariant round.size <= done
+    invariant every b in round.line {
+      any i in 0..done {
+        turns[i].head.target == b and turns[i].head.entry == buckets.lists[b][0]
+      }
+    }
+
+    invariant round.size < done or done == 0 or round.deficits()[round.current] == turns[0].deficit
+    invariant every i in 0..done { is_carried(turns, i, buckets, round) }
     invariant round.deficits().size == count and has_joined.size == count
     invariant every b in 0..count { has_joined[b] == round.line.has(b) }
     invariant every b in round.line { buckets.lists[b].size > 0 }
@@ -166,6 +180,7 @@ pub fn next_round(
     invariant every b in 0..count { has_joined[b] == round.line.has(b) }
     invariant every b in round.line { buckets.lists[b].size > 0 }
     invariant every i in 0..done { has_joined[moves[i].target] }
+    invariant every i in 0..turns.size { is_carried(turns, i, buckets, round) }
     invariant every d in round.deficits() { d <= quantum or turns.any(each => each.deficit == d) }
 
     if not has_joined[move.target] {
@@ -175,6 +190,18 @@ pub fn next_round(
   }
 
   round
+}
+
+// Whether the turn at a place has kept its deficit and not moved back, if its packet is at a head.
+pub spec fn is_carried(turns: [Turn], place: Int, buckets: Buckets, round: Round) -> Bool {
+  turn = turns.get(place) else return false
+  Move { target, entry } = turn.head
+  list = buckets.lists.get(target) else return false
+  if list.size == 0 or list[0] != entry { return true }
+  round.line.has(target)
+    and round.deficits().get(target) == turn.deficit
+    and round.place(target) <= place
+    and (round.place(target) < place or round.deficits().get(round.current) == turns[0].deficit)
 }
 
 pub spec fn are_turns_of(

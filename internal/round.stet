@@ -27,6 +27,24 @@ pub type Round {
 
 pub spec fn Round.deficits(self) -> [Int] { @seats.map(seat => seat.deficit) }
 
+// How many buckets are ahead of one that's in the round.
+pub spec fn Round.place(self, bucket: Size) -> Int {
+  opaque
+
+  claim result >= 0
+  claim if @line.has(bucket) { result < @line.size and @line[result] == bucket }
+
+  @line.find(bucket) else 0
+}
+
+// Whether a bucket has the deficit that it had before, and no more ahead of it.
+pub spec fn Round.has_kept(self, bucket: Size, before: Round, was: Size) -> Bool {
+  @deficits().get(bucket) == before.deficits().get(was)
+    and @place(bucket) <= before.place(was)
+    and (@place(bucket) < before.place(was)
+      or @deficits().get(@current) == before.deficits().get(before.current))
+}
+
 pub fn Round.new(count: BucketCount) -> Round {
   claim result.size == 0 and result.deficits().size == count
   claim every deficit in result.deficits() { deficit == 0 }
@@ -62,6 +80,7 @@ pub fn Round.join(edit self, bucket: Size, deficit: Size) {
   proved require bucket < @deficits().size and not @line.has(bucket)
   claim never panics
   claim @line == old @line + [bucket]
+  claim every other in old @line { @place(other) == (old self).place(other) }
   claim @deficits() == (old self).deficits().with_item_at(bucket, deficit)
 
   proof pigeonhole_in_range(@line + [bucket], each => each, 0, @seats.size)
@@ -85,6 +104,12 @@ pub fn Round.leave(edit self, bucket: Size) {
   claim never panics
   spec place = (old @line).find(bucket) else 0
   claim @line == (old @line).without(place)
+  claim every other in @line {
+    @place(other)
+      == (old self).place(other)
+        - if (old self).place(other) > (old self).place(bucket) { 1 } else { 0 }
+  }
+
   claim every other: Size {
     @line.has(other) == (other != bucket and (old @line).has(other))
   }
@@ -142,4 +167,33 @@ pub fn Round.end_turn(edit self, quantum: Size) {
   @line = proof_only(@line[1..] + [@current])
   @seats[@current].deficit += quantum
   @current = @seats[@current].next
+}
+
+// Whether this round is `before`, after whole laps that gave each bucket `granted` bytes, and then
+// the end of `ended` more turns.
+pub spec fn Round.has_gone_on(self, before: Round, granted: Int, ended: Int, quantum: Int) -> Bool {
+  0 <= ended < before.size
+    and @seats.size == before.seats.size
+    and @line == before.line[ended..] + before.line[..ended]
+    and every i in 0..before.size {
+      @deficits()[before.line[i]]
+        == before.deficits()[before.line[i]] + granted + if i < ended { quantum } else { 0 }
+    }
+}
+
+pub proof fn place_after_turns(
+  now: Round,
+  before: Round,
+  granted: Int,
+  ended: Int,
+  quantum: Int,
+  bucket: Size,
+) {
+  require now.has_gone_on(before, granted, ended, quantum), before.line.has(bucket)
+
+  spec was = before.place(bucket)
+  claim now.line.has(bucket)
+    and now.place(bucket) == was - ended + if was < ended { before.size } else { 0 }
+
+  prove now.line[was - ended + if was < ended { before.size } else { 0 }] == bucket
 }

@@ -23,6 +23,8 @@ type Trial {
   limit: Int,
   owed: List<Packet> = [],
   last_drops: List<Drop> = [],
+  // The bytes that were sent since the first of `owed` became the oldest.
+  bytes_past_oldest: Int = 0,
   next_id: Int = 0,
 }
 
@@ -94,7 +96,19 @@ fn Trial.run(edit self, step: Step) {
 
 fn Trial.check_sent(edit self, sent: Packet) {
   expect @owed.first_where(packet => packet.flow == sent.flow) == sent
-  @owed.retain(packet => packet != sent)
+  if sent != @owed[0] {
+    // Each other bucket may spend the deficit that it had, and as much again as the oldest needs.
+    @bytes_past_oldest += sent.size
+    each_share = @options.quantum + 12 + @owed[0].size.round_up(@options.quantum)
+    expect @bytes_past_oldest <= (@options.bucket_count - 1) * each_share
+  }
+
+  @settle(sent)
+}
+
+fn Trial.settle(edit self, packet: Packet) {
+  if packet == @owed[0] { @bytes_past_oldest = 0 }
+  @owed.retain(other => other != packet)
 }
 
 fn Trial.check_drops(edit self, drops: [Drop]) {
@@ -103,7 +117,7 @@ fn Trial.check_drops(edit self, drops: [Drop]) {
     for packet in @owed { backlogs[@queue.bucket_of(packet.flow)] += packet.size }
     expect backlogs.sum() > @limit and backlogs.max() == backlogs[drop.bucket]
     expect @owed.last_where(packet => @queue.bucket_of(packet.flow) == drop.bucket) == drop.packet
-    @owed.retain(packet => packet != drop.packet)
+    @settle(drop.packet)
   }
 }
 

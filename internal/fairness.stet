@@ -1,0 +1,109 @@
+// What the proofs of fairness measure. Nothing here is built.
+
+import ./round { Round }
+
+// How far a bucket is from sending its head packet.
+pub spec data Standing {
+  // The bytes that it lacks for that packet, if this is positive.
+  shortfall: Int,
+  // How many buckets are ahead of it in the round.
+  place: Int,
+  // What the first of those may still send in this turn, or 0 if none is ahead.
+  rest_of_turn: Int,
+}
+
+pub spec fn standing(round: Round, bucket: Size, head_size: Int) -> Standing {
+  place = round.place(bucket)
+  Standing {
+    shortfall: head_size - (round.deficits().get(bucket) else 0),
+    place,
+    rest_of_turn: if place == 0 { 0 } else { round.deficits().get(round.current) else 0 },
+  }
+}
+
+// Whether a bucket has lost none of its savings, and has no more ahead of it than before.
+pub spec fn Standing.is_no_worse_than(self, before: Standing) -> Bool {
+  @shortfall <= before.shortfall
+    and (@place < before.place or (@place == before.place and @rest_of_turn <= before.rest_of_turn))
+}
+
+// Whether a bucket was granted a quantum that it needed, which is worth going to the back for.
+pub spec fn Standing.has_saved_since(self, before: Standing, quantum: Int) -> Bool {
+  before.shortfall > 0 and @shortfall <= before.shortfall - quantum
+}
+
+pub spec fn Standing.is_in_range(self, bucket_count: Int, longest_turn: Int) -> Bool {
+  0 <= @place < bucket_count
+    and 0 <= @rest_of_turn <= longest_turn
+    and (@place > 0 or @rest_of_turn == 0)
+}
+
+// The most bytes that the other buckets can send first. They have a turn each for every quantum
+// that this one still needs, besides the turns that are ahead of it now.
+pub spec fn Standing.wait(self, bucket_count: Int, quantum: Int, longest_turn: Int) -> Int {
+  opaque
+
+  require quantum > 0
+  claim if @is_in_range(bucket_count, longest_turn) { result >= 0 }
+
+  laps = max(@shortfall, 0).ceil_div(quantum)
+  (laps * (bucket_count - 1) + max(@place - 1, 0)) * longest_turn + @rest_of_turn
+}
+
+pub proof fn wait_never_grows(
+  now: Standing,
+  before: Standing,
+  bucket_count: Int,
+  quantum: Int,
+  longest_turn: Int,
+) {
+  require now.is_in_range(bucket_count, longest_turn),
+    before.is_in_range(bucket_count, longest_turn)
+  require quantum > 0
+  require now.is_no_worse_than(before) or now.has_saved_since(before, quantum)
+  claim now.wait(bucket_count, quantum, longest_turn)
+    <= before.wait(bucket_count, quantum, longest_turn)
+
+  spec laps = max(now.shortfall, 0).ceil_div(quantum)
+  spec laps_before = max(before.shortfall, 0).ceil_div(quantum)
+  prove laps <= laps_before
+  prove if now.has_saved_since(before, quantum) { laps < laps_before }
+}
+
+// The first bucket sends some bytes, and then either has that much less to spend or leaves.
+pub proof fn sending_shortens_wait(
+  now: Standing,
+  before: Standing,
+  bytes: Int,
+  bucket_count: Int,
+  quantum: Int,
+  longest_turn: Int,
+) {
+  require quantum > 0, now.is_in_range(bucket_count, longest_turn)
+  require now.shortfall == before.shortfall, bytes <= before.rest_of_turn
+  require now.place == before.place - 1
+    or (now.place == before.place and now.rest_of_turn == before.rest_of_turn - bytes)
+  claim now.wait(bucket_count, quantum, longest_turn) + bytes
+    <= before.wait(bucket_count, quantum, longest_turn)
+}
+
+pub proof fn wait_is_bounded(
+  now: Standing,
+  head_size: Int,
+  bucket_count: Int,
+  quantum: Int,
+  longest_turn: Int,
+) {
+  require quantum > 0,
+    now.is_in_range(bucket_count, longest_turn),
+    max(now.shortfall, 0) <= head_size
+  claim now.wait(bucket_count, quantum, longest_turn)
+    <= (head_size.ceil_div(quantum) + 1) * (bucket_count - 1) * longest_turn
+
+  spec laps = max(now.shortfall, 0).ceil_div(quantum)
+  prove laps <= head_size.ceil_div(quantum)
+  prove laps * (bucket_count - 1) + now.place
+    <= (head_size.ceil_div(quantum) + 1) * (bucket_count - 1)
+  prove now.wait(bucket_count, quantum, longest_turn)
+    <= (laps * (bucket_count - 1) + now.place) * longest_turn
+}
