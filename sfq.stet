@@ -68,6 +68,7 @@ pub type Queue {
   claim every deficit in @round.deficits() {
     deficit <= @options.quantum + @options.max_packet_size
   }
+  claim @round.has_granted(@options.quantum)
   claim @buckets.total_bytes <= @limit
   claim has_room(@buckets, @report, @limit, @options)
   // The settings are the host's, and only the call that's meant to change one does.
@@ -77,6 +78,9 @@ pub type Queue {
   claim every pub method except [enqueue] { @last_drops() == (old self).last_drops() }
   // Only sending moves the round on. No other call sets back a packet that stays at a head.
   claim every pub method except [dequeue, dequeue_batch] { @keeps_heads_of(old self) }
+  claim every pub method except [dequeue, dequeue_batch, rotate] {
+    @round.keeps_order_of(old @round)
+  }
 
 spec fn belongs(
   entry: Entry,
@@ -178,6 +182,7 @@ pub fn Queue.enqueue(edit self, packet: Packet) -> Size fails BadSize {
   spec joined_round = @round
   prove every b in old @round.line { joined_round.has_kept(b, old @round, b) }
   while @buckets.total_bytes > @limit {
+    invariant @round.keeps_order_of(joined_round) and @round.has_granted(@options.quantum)
     invariant every b in @round.line {
       joined_round.line.has(b) and @round.has_kept(b, joined_round, b)
     }
@@ -237,6 +242,7 @@ pub fn Queue.set_limit(edit self, limit: ByteLimit) -> List<Drop> {
 
   var dropped = List<Drop>()
   while @buckets.total_bytes > limit {
+    invariant @round.keeps_order_of(old @round) and @round.has_granted(@options.quantum)
     invariant every b in @round.line {
       (old @round).line.has(b) and @round.has_kept(b, old @round, b)
     }
@@ -294,6 +300,9 @@ pub fn Queue.dequeue(edit self) -> Packet? {
     }
   }
 
+  // Between two buckets that stay busy, only the bytes that were sent change which is owed more.
+  claim if result is some(packet) { @has_charged(old self, @bucket_of(packet.flow), packet.size) }
+
   if @round.size == 0 { return none }
   @end_spent_turns()
   bucket = @round.current
@@ -301,23 +310,24 @@ pub fn Queue.dequeue(edit self) -> Packet? {
   packet = @buckets.pop_head(bucket).packet
   @round.spend(packet.size)
   if @buckets.is_empty(bucket) { @round.leave(bucket) }
-  prove every b in ready.round.line { b == bucket or @wait(b) + packet.size <= ready.wait(b) } by {
-    if b != bucket {
-      prove @round.line.has(b) and ready.round.place(b) > 0
-      prove @standing(b).shortfall == ready.standing(b).shortfall
-      fairness.sending_shortens_wait(
-        @standing(b),
-        ready.standing(b),
-        packet.size,
-        @options.bucket_count,
-        @options.quantum,
-        @longest_turn(),
-      )
-    }
-  }
-
+  proof sending_is_fair(self, ready, packet.size)
   packet
 }
+
+spec fn Queue.has_charged(self, before: Queue, sender: Size, bytes: Int) -> Bool {
+  every a in @round.line {
+    every b in @round.line {
+      before.round.line.has(a)
+        and before.round.line.has(b)
+        and @balance(a, b)
+            + (if a == sender { bytes } else { 0 })
+            - (if b == sender { bytes } else { 0 })
+          == before.balance(a, b)
+    }
+  }
+}
+
+spec fn Queue.balance(self, a: Size, b: Size) -> Int { @round.balance(a, b, @options.quantum) }
 
 // Goes around until it's the turn of a bucket whose deficit covers its head packet.
 fn Queue.end_spent_turns(edit self) {
@@ -327,6 +337,7 @@ fn Queue.end_spent_turns(edit self) {
   claim @round.size > 0 and identical(self, Queue { ..old self, round: @round })
   claim @can_send()
   claim every b in old @round.line { @wait(b) <= (old self).wait(b) }
+  claim @has_charged(old self, 0, 0)
   claim if (old self).can_send() { identical(self, old self) }
 
   quantum = @options.quantum
@@ -367,7 +378,7 @@ fn Queue.end_spent_turns(edit self) {
       shortfall = @buckets.head_size(@round.current) - @round.deficit(@round.current)
       if shortfall <= 0 {
         prove grant == quantum
-        proof turns_shorten_waits(self, old self, granted, ended)
+        proof turns_are_fair(self, old self, granted, ended)
         return
       }
 

@@ -24,6 +24,11 @@ pub fn drop_from_longest(edit buckets: Buckets, edit round: Round, edit longest:
   claim round.deficits().size == (old round).deficits().size
   claim every b in 0..round.deficits().size { round.deficits()[b] <= (old round).deficits()[b] }
   claim every b in round.line { (old round).line.has(b) and round.has_kept(b, old round, b) }
+  claim round.keeps_order_of(old round)
+  claim every quantum: Int {
+    not (old round).has_granted(quantum) or round.has_granted(quantum)
+  }
+
   claim buckets.capacity() == (old buckets).capacity() and longest.covers_all(buckets)
   claim every b in 0..buckets.lists.size { round.line.has(b) == (buckets.lists[b].size > 0) }
 

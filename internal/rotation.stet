@@ -146,15 +146,16 @@ pub fn next_round(
     every i in 0..j { turns[i].head.entry != turns[j].head.entry }
   }
 
+  proved require every i in 1..turns.size { turns[i].deficit >= quantum }
   claim never panics
-  claim result.deficits().size == count
+  claim result.deficits().size == count and result.has_granted(quantum)
   claim every b in 0..count { result.line.has(b) == (buckets.lists[b].size > 0) }
   claim every d in result.deficits() { d <= quantum or turns.any(turn => turn.deficit == d) }
   claim every i in 0..turns.size { is_carried(turns, i, buckets, result) }
 
   var round = Round.new(count), has_joined = List.filled(count, false)
   for done, turn in turns {
-    invariant round.size <= done
+    invariant round.size <= done and round.has_granted(quantum)
     invariant every b in round.line {
       any i in 0..done {
         turns[i].head.target == b and turns[i].head.entry == buckets.lists[b][0]
@@ -179,6 +180,7 @@ pub fn next_round(
     invariant round.deficits().size == count and has_joined.size == count
     invariant every b in 0..count { has_joined[b] == round.line.has(b) }
     invariant every b in round.line { buckets.lists[b].size > 0 }
+    invariant round.has_granted(quantum)
     invariant every i in 0..done { has_joined[moves[i].target] }
     invariant every i in 0..turns.size { is_carried(turns, i, buckets, round) }
     invariant every d in round.deficits() { d <= quantum or turns.any(each => each.deficit == d) }

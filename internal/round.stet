@@ -45,6 +45,31 @@ pub spec fn Round.has_kept(self, bucket: Size, before: Round, was: Size) -> Bool
       or @deficits().get(@current) == before.deficits().get(before.current))
 }
 
+// Whether every bucket that's waiting for its turn has this much to spend in it.
+pub spec fn Round.has_granted(self, quantum: Int) -> Bool {
+  every i in 1..@size { @deficits()[@line[i]] >= quantum }
+}
+
+// How much more one bucket is owed than another. A bucket is granted its quantum as it goes behind
+// the other, so that one doesn't count until the other has had its own.
+pub spec fn Round.balance(self, a: Size, b: Size, quantum: Int) -> Int {
+  (@deficits().get(a) else 0)
+    - (@deficits().get(b) else 0)
+    - if @place(a) > @place(b) { quantum } else { 0 }
+}
+
+// Whether the buckets that are in both rounds have the same deficits, and are in the same order.
+pub spec fn Round.keeps_order_of(self, before: Round) -> Bool {
+  every a in @line {
+    every b in @line {
+      if before.line.has(a) and before.line.has(b) {
+        @deficits().get(a) == before.deficits().get(a)
+          and (@place(a) > @place(b)) == (before.place(a) > before.place(b))
+      }
+    }
+  }
+}
+
 pub fn Round.new(count: BucketCount) -> Round {
   claim result.size == 0 and result.deficits().size == count
   claim every deficit in result.deficits() { deficit == 0 }

@@ -14,7 +14,7 @@ proof fn heads_stay_in_their_buckets(now: Queue, before: Queue) {
   prove every b in before.round.line { now.bucket_of(before.buckets.lists[b][0].packet.flow) == b }
 }
 
-proof fn turns_shorten_waits(now: Queue, before: Queue, granted: Int, ended: Int) {
+proof fn turns_are_fair(now: Queue, before: Queue, granted: Int, ended: Int) {
   require now.options == before.options, now.buckets.lists == before.buckets.lists
   require now.round.has_gone_on(before.round, granted, ended, now.options.quantum)
   require granted == 0 or granted >= now.options.quantum
@@ -23,6 +23,16 @@ proof fn turns_shorten_waits(now: Queue, before: Queue, granted: Int, ended: Int
   }
 
   claim every b in before.round.line { now.wait(b) <= before.wait(b) }
+  claim now.has_charged(before, 0, 0)
+
+  prove every b in before.round.line {
+    now.round.place(b)
+      == before.round.place(b)
+        - ended
+        + if before.round.place(b) < ended { before.round.size } else { 0 }
+  } by {
+    round.place_after_turns(now.round, before.round, granted, ended, now.options.quantum, b)
+  }
 
   prove every b in before.round.line { now.wait(b) <= before.wait(b) } by {
     round.place_after_turns(now.round, before.round, granted, ended, now.options.quantum, b)
@@ -33,5 +43,51 @@ proof fn turns_shorten_waits(now: Queue, before: Queue, granted: Int, ended: Int
       now.options.quantum,
       now.longest_turn(),
     )
+  }
+}
+
+// The current bucket sends some bytes, and then has that much less to spend, or leaves the round.
+proof fn sending_is_fair(now: Queue, ready: Queue, bytes: Int) {
+  require now.options == ready.options, ready.round.size > 0
+  require bytes <= ready.round.deficits()[ready.round.current]
+  require every b in 0..now.options.bucket_count {
+    b == ready.round.current
+      or (now.buckets.lists[b] == ready.buckets.lists[b]
+        and now.round.deficits()[b] == ready.round.deficits()[b])
+  }
+
+  require now.round.line == ready.round.line[1..]
+    or (now.round.line == ready.round.line
+      and now.round.deficits()[ready.round.current]
+        == ready.round.deficits()[ready.round.current] - bytes)
+  claim every b in ready.round.line {
+    b == ready.round.current or now.wait(b) + bytes <= ready.wait(b)
+  }
+
+  claim now.has_charged(ready, ready.round.current, bytes)
+
+  spec left = ready.round.size - now.round.size
+  prove every i in 0..now.round.size { now.round.line[i] == ready.round.line[i + left] }
+  prove every b in now.round.line {
+    ready.round.line.has(b) and now.round.place(b) == ready.round.place(b) - left
+  } by {
+    prove ready.round.line[now.round.place(b) + left] == b
+  }
+
+  prove every b in ready.round.line {
+    b == ready.round.current or now.wait(b) + bytes <= ready.wait(b)
+  } by {
+    if b != ready.round.current {
+      prove ready.round.place(b) > 0 and now.round.line[ready.round.place(b) - left] == b
+      prove now.standing(b).shortfall == ready.standing(b).shortfall
+      fairness.sending_shortens_wait(
+        now.standing(b),
+        ready.standing(b),
+        bytes,
+        now.options.bucket_count,
+        now.options.quantum,
+        now.longest_turn(),
+      )
+    }
   }
 }

@@ -72,3 +72,30 @@ internal proof fn oldest_is_at_a_head(queue: Queue, oldest: Entry) {
 
   claim queue.buckets.has_head(queue.bucket_of(oldest.packet.flow), oldest)
 }
+
+// Makes calls for as long as two buckets both have packets and the secret stays the same, and
+// returns how many more bytes the first sent than the second.
+internal fn lead_over(edit queue: Queue, a: Size, b: Size, calls: [Call]) -> Int {
+  require a < queue.options.bucket_count and b < queue.options.bucket_count
+  claim result <= queue.options.quantum + 2 * queue.options.max_packet_size
+
+  if queue.backlog(a) == 0 or queue.backlog(b) == 0 { return 0 }
+  var lead = 0
+  for call in calls {
+    invariant queue.options == old queue.options
+      and queue.round.line.has(a)
+      and queue.round.line.has(b)
+    invariant lead + queue.balance(a, b) == (old queue).balance(a, b)
+    invariant lead <= queue.options.quantum + 2 * queue.options.max_packet_size
+
+    if call is :rotate(_) { break }
+    sent = queue.make(call)
+    if queue.backlog(a) == 0 or queue.backlog(b) == 0 { break }
+    if sent is some(packet) {
+      if queue.bucket_of(packet.flow) == a { lead += packet.size }
+      if queue.bucket_of(packet.flow) == b { lead -= packet.size }
+    }
+  }
+
+  lead
+}

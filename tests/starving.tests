@@ -58,3 +58,48 @@ test "two flows that keep colliding and separating don't get ahead of a third ea
   // The first bucket's quantum covers two packets.
   expect_turn(edit queue, [apart, together], 1, 2)
 }
+
+type Period = Int where 1 <= it <= 50
+type Quantum = Int where 1 <= it <= 2000
+
+// Source 0 floods a link with its largest packets. Sources 1 to 3 send smaller ones, at less than a
+// tenth of its rate but still more than their share. Returns the bytes that each has sent.
+fn flood(options: Options, secrets: [Secret], period: Period) -> [Int; 4] {
+  var queue = Queue.new(secrets[0], 30_000, options), sent = [0; 4], dropped = 0, credit = 0
+  for tick in 0..600 {
+    if tick % period == 0 { queue.rotate(secrets[tick / period % secrets.size]) }
+    for (source, size, count) in [(0, 1514, 6), (1, 600, 1), (2, 150, 4), (3, 60, 10)] {
+      for _ in 0..count { dropped += queue.enqueue(packet_from(source, size)) }
+    }
+
+    credit += 1500
+    while credit > 0 and queue.dequeue() is some(packet) {
+      credit -= packet.size
+      sent[packet.id] += packet.size
+    }
+  }
+
+  expect dropped > 3000 and sent.sum() >= 600 * 1500
+  sent
+}
+
+test "flows that never collide get the same bytes, through any rotations and drops" (
+  quantum: Quantum,
+  period: Period,
+) {
+  options = Options { bucket_count: 8, quantum }
+  secrets = List.filled_by(50, n => nth_secret(n)).filter(secret => {
+    queue = Queue.new(secret, 0, options)
+    Set.of([0, 1, 2, 3].map(source => queue.bucket_of(packet_from(source, 0).flow))).size == 4
+  })
+
+  sent = flood(options, secrets, period)
+  expect (try sent.max()) - (try sent.min()) <= quantum + 2 * 1514
+}
+
+// Here a flow is in the flood's bucket a sixteenth of the time, and in some other's an eighth.
+test "flows that sometimes collide with a flood each get three quarters of an equal share" {
+  options = Options { bucket_count: 16, quantum: each(100, 1514) }
+  sent = flood(options, List.filled_by(600, n => nth_secret(n)), each(1, 3, 10))
+  expect sent.all(bytes => bytes >= sent.sum() / 4 * 3 / 4)
+}
