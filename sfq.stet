@@ -7,7 +7,7 @@ part proofs/lemmas, proofs/runs
 import ./internal/buckets {
   Buckets, Entry, bytes_bound_packets, bytes_in, copies, is_in_arrival_order, packets_in,
 }
-import ./internal/drops { are_due, drop_from_longest, remaining }
+import ./internal/drops { are_due, drop_from_longest, remaining, spares_light_buckets }
 import ./internal/fairness { Standing }
 import ./internal/longest { Longest }
 import ./internal/packets
@@ -166,6 +166,9 @@ pub fn Queue.enqueue(edit self, packet: Packet) -> Size fails BadSize {
 
   claim if succeeds { @buckets.lists == remaining(joined, @last_drops()) }
 
+  // A heavy sender can't push out the packets of a light one.
+  claim if succeeds { spares_light_buckets(joined, @buckets.lists, @limit) }
+
   @drop_count = 0
   Options { min_packet_size, max_packet_size, .. } = @options
   if not min_packet_size <= packet.size <= max_packet_size {
@@ -214,6 +217,7 @@ pub fn Queue.enqueue(edit self, packet: Packet) -> Size fails BadSize {
   }
 
   proof heads_stay_in_their_buckets(self, old self)
+  proof drops.due_drops_spare_light_buckets(joined, @report[..@drop_count], @limit)
   @drop_count
 }
 
@@ -239,6 +243,7 @@ pub fn Queue.set_limit(edit self, limit: ByteLimit) -> List<Drop> {
   claim terminates
   claim @limit == limit and are_due(old @buckets.lists, result, limit)
   claim @buckets.lists == remaining(old @buckets.lists, result)
+  claim spares_light_buckets(old @buckets.lists, @buckets.lists, limit)
 
   var dropped = List<Drop>()
   while @buckets.total_bytes > limit {
@@ -262,6 +267,7 @@ pub fn Queue.set_limit(edit self, limit: ByteLimit) -> List<Drop> {
   @limit = limit
   reserve(edit @buckets, edit @report, limit, @options)
   proof heads_stay_in_their_buckets(self, old self)
+  proof drops.due_drops_spare_light_buckets(old @buckets.lists, dropped, limit)
   dropped
 }
 

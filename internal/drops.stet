@@ -67,3 +67,35 @@ pub spec fn without_tail(lists: [List<Entry>], bucket: Int) -> [List<Entry>] {
   list = lists.get(bucket) else return lists
   lists.with_item_at(bucket, list[..max(list.size - 1, 0)])
 }
+
+// Whether each bucket with no more than an equal share of the limit, among those that had packets,
+// has kept them all.
+pub spec fn spares_light_buckets(before: [List<Entry>], after: [List<Entry>], limit: Int) -> Bool {
+  after.size == before.size and every b in 0..before.size {
+    bytes_in(before[b]) * busy_count(before) > limit or after[b] == before[b]
+  }
+}
+
+spec fn busy_count(lists: [List<Entry>]) -> Int { lists.count(list => list.size > 0) }
+
+pub proof fn due_drops_spare_light_buckets(lists: [List<Entry>], drops: [Drop], limit: Int) {
+  require are_due(lists, drops, limit)
+  claim spares_light_buckets(lists, remaining(lists, drops), limit)
+  claim busy_count(remaining(lists, drops)) <= busy_count(lists)
+
+  if drops.last() is some(drop) {
+    earlier = drops[..drops.size - 1]
+    due_drops_spare_light_buckets(lists, earlier, limit)
+    before = remaining(lists, earlier)
+    most = bytes_in(before[drop.bucket])
+    longest_bounds_total(before, most)
+    prove most * busy_count(lists) > limit
+  }
+}
+
+proof fn longest_bounds_total(lists: [List<Entry>], most: Int) {
+  require every list in lists { bytes_in(list) <= most }
+  claim lists.sum(list => bytes_in(list)) <= most * busy_count(lists)
+
+  if lists.size > 0 { longest_bounds_total(lists[..lists.size - 1], most) }
+}

@@ -89,9 +89,14 @@ internal fn lead_over(edit queue: Queue, a: Size, b: Size, calls: [Call]) -> Int
     invariant lead <= queue.options.quantum + 2 * queue.options.max_packet_size
 
     if call is :rotate(_) { break }
+    spec before = queue
     sent = queue.make(call)
     if queue.backlog(a) == 0 or queue.backlog(b) == 0 { break }
+    prove queue.round.line.has(a) and queue.round.line.has(b)
+    prove sent is not none or queue.round.keeps_order_of(before.round)
+    prove sent is not none or queue.balance(a, b) == before.balance(a, b)
     if sent is some(packet) {
+      prove queue.has_charged(before, queue.bucket_of(packet.flow), packet.size)
       if queue.bucket_of(packet.flow) == a { lead += packet.size }
       if queue.bucket_of(packet.flow) == b { lead -= packet.size }
     }
