@@ -37,3 +37,16 @@ test "two flows collide under about one secret in every bucket count" {
 
   expect 900 <= collisions <= 1100
 }
+
+test "flows spread over the whole of a large bucket count" {
+  count = each(1024, 100_003, max_bucket_count)
+  var flows_in_tenth = [0; 10], used = Set<Int>()
+  for port in 0..10_000 {
+    bucket = Flow { ..web, source_port: u16(port) }.bucket([7; 16], count)
+    flows_in_tenth[bucket * 10 / count] += 1
+    used.add(bucket)
+  }
+
+  expect flows_in_tenth.all(flows => 900 <= flows <= 1100)
+  expect used.size >= min(count, 10_000) * 9 / 10
+}
