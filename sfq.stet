@@ -78,6 +78,7 @@ pub type Queue {
   claim every pub method except [enqueue] { @last_drops() == (old self).last_drops() }
   // Only sending moves the round on. No other call sets back a packet that stays at a head.
   claim every pub method except [dequeue, dequeue_batch] { @keeps_heads_of(old self) }
+  // Nor do arrivals and drops favor one busy bucket over another.
   claim every pub method except [dequeue, dequeue_batch, rotate] {
     @round.keeps_order_of(old @round)
   }
@@ -94,6 +95,7 @@ spec fn belongs(
     and entry.arrival < next_arrival
 }
 
+// Whether each packet that was at a head, and still is, has its deficit and no more ahead of it.
 spec fn Queue.keeps_heads_of(self, before: Queue) -> Bool {
   every was in before.round.line {
     every bucket in @round.line {
@@ -206,6 +208,7 @@ pub fn Queue.enqueue(edit self, packet: Packet) -> Size fails BadSize {
 
     decreases @buckets.total_bytes
 
+    // The earlier drops came to less than the new packet's size, so the report has room for more.
     prove @drop_count * min_packet_size < max_packet_size
     drop = drop_from_longest(edit @buckets, edit @round, edit @longest)
     prove @drop_count <= packets_in(old @buckets.lists)
@@ -320,6 +323,7 @@ pub fn Queue.dequeue(edit self) -> Packet? {
   packet
 }
 
+// Whether the balance between each two busy buckets has changed by just what the sender sent.
 spec fn Queue.has_charged(self, before: Queue, sender: Size, bytes: Int) -> Bool {
   every a in @round.line {
     every b in @round.line {
@@ -522,6 +526,7 @@ pub fn Queue.rotate(edit self, secret: Secret) {
   rotation.load(edit @buckets, edit @longest, moves)
   @round = rotation.next_round(@buckets, turns, moves, bucket_count, quantum)
   @secret = secret
+  proof heads_keep_their_turns(self, old self, turns)
 }
 
 // The bucket that a flow has under the current secret.

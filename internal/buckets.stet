@@ -88,10 +88,7 @@ pub proof fn bytes_bound_packets(lists: [List<Entry>], smallest: Int) {
 
   claim packets_in(lists) * smallest <= lists.sum(list => bytes_in(list))
 
-  if lists.last() is some(last) {
-    bytes_bound_packets(lists[..lists.size - 1], smallest)
-    sum_bounds(last, entry => entry.packet.size, smallest, 1 << 56)
-  }
+  if lists.last() is some(last) { bytes_bound_packets(lists[..lists.size - 1], smallest) }
 }
 
 pub spec fn copies(lists: [List<Entry>], entry: Entry) -> Int {

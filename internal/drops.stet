@@ -89,7 +89,6 @@ pub proof fn due_drops_spare_light_buckets(lists: [List<Entry>], drops: [Drop], 
     before = remaining(lists, earlier)
     most = bytes_in(before[drop.bucket])
     longest_bounds_total(before, most)
-    prove most * busy_count(lists) > limit
   }
 }
 

@@ -67,6 +67,8 @@ pub proof fn wait_never_grows(
   spec laps = max(now.shortfall, 0).ceil_div(quantum)
   spec laps_before = max(before.shortfall, 0).ceil_div(quantum)
   prove laps <= laps_before
+
+  // Going to the back adds less than a lap of turns, and a quantum saved takes a whole lap away.
   prove if now.has_saved_since(before, quantum) { laps < laps_before }
 }
 
@@ -99,11 +101,4 @@ pub proof fn wait_is_bounded(
     max(now.shortfall, 0) <= head_size
   claim now.wait(bucket_count, quantum, longest_turn)
     <= (head_size.ceil_div(quantum) + 1) * (bucket_count - 1) * longest_turn
-
-  spec laps = max(now.shortfall, 0).ceil_div(quantum)
-  prove laps <= head_size.ceil_div(quantum)
-  prove laps * (bucket_count - 1) + now.place
-    <= (head_size.ceil_div(quantum) + 1) * (bucket_count - 1)
-  prove now.wait(bucket_count, quantum, longest_turn)
-    <= (laps * (bucket_count - 1) + now.place) * longest_turn
 }

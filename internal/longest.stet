@@ -75,7 +75,6 @@ pub fn Longest.raise(edit self, bucket: Size, bytes: Size) {
   raised = rank(bucket, bytes)
   var node = @ranks.size / 2 + bucket
   while node >= 1 and @ranks[node] < raised {
-    invariant @ranks.size == old @ranks.size and 0 <= node < @ranks.size
     invariant every n in 0..@ranks.size { @ranks[n] >= (old @ranks)[n] }
     invariant node == @count() + bucket or @ranks[@count() + bucket] >= raised
     invariant every child in 2..@ranks.size {
@@ -86,8 +85,6 @@ pub fn Longest.raise(edit self, bucket: Size, bytes: Size) {
     invariant node == 0
       or node == @count() + bucket
       or (node < @count() and (@ranks[2 * node] == raised or @ranks[2 * node + 1] == raised))
-    invariant node == 0 or node >= @count() or @ranks[node] < raised or is_from_child(@ranks, node)
-    invariant every b in 0..@count() { is_rank_of(@ranks[@count() + b], b) }
 
     @ranks[node] = raised
     node /= 2
@@ -126,11 +123,8 @@ proof fn has_leaf(tree: Longest, node: Int) {
     and tree.ranks[node] == tree.ranks[tree.count() + bucket]
 
   if node < tree.count() {
-    prove is_from_child(tree.ranks, node)
     has_leaf(tree, 2 * node)
     has_leaf(tree, 2 * node + 1)
-  } else {
-    prove is_rank_of(tree.ranks[tree.count() + (node - tree.count())], node - tree.count())
   }
 }
 
@@ -156,7 +150,6 @@ fn Longest.lower(edit self, bucket: Size, lowered: Int) {
       @ranks[child] <= if child / 2 == node { best } else { @ranks[child / 2] }
     }
 
-    invariant node >= 1 and @ranks.size == old @ranks.size
     invariant every n in 1..@count() { n == node or is_from_child(@ranks, n) }
     invariant node >= @count() or best == @ranks[2 * node] or best == @ranks[2 * node + 1]
 

@@ -81,6 +81,8 @@ pub fn unload(
     turns.push(Turn { head: moves[first], deficit: round.deficit(source) })
   }
 
+  // Every bucket that had packets was in the round, so this discards none.
+  prove every list in buckets.lists { list.size == 0 }
   buckets.clear()
   (moves, turns)
 }
@@ -167,7 +169,6 @@ pub fn next_round(
     invariant round.deficits().size == count and has_joined.size == count
     invariant every b in 0..count { has_joined[b] == round.line.has(b) }
     invariant every b in round.line { buckets.lists[b].size > 0 }
-    invariant every d in round.deficits() { d <= quantum or turns.any(each => each.deficit == d) }
 
     Move { target, entry } = turn.head
     if not has_joined[target] and buckets.has_head(target, entry) {
@@ -177,13 +178,8 @@ pub fn next_round(
   }
 
   for done, move in moves {
-    invariant round.deficits().size == count and has_joined.size == count
     invariant every b in 0..count { has_joined[b] == round.line.has(b) }
-    invariant every b in round.line { buckets.lists[b].size > 0 }
-    invariant round.has_granted(quantum)
     invariant every i in 0..done { has_joined[moves[i].target] }
-    invariant every i in 0..turns.size { is_carried(turns, i, buckets, round) }
-    invariant every d in round.deficits() { d <= quantum or turns.any(each => each.deficit == d) }
 
     if not has_joined[move.target] {
       round.join(move.target, quantum)

@@ -219,6 +219,4 @@ pub proof fn place_after_turns(
   spec was = before.place(bucket)
   claim now.line.has(bucket)
     and now.place(bucket) == was - ended + if was < ended { before.size } else { 0 }
-
-  prove now.line[was - ended + if was < ended { before.size } else { 0 }] == bucket
 }

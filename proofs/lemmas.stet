@@ -14,6 +14,22 @@ proof fn heads_stay_in_their_buckets(now: Queue, before: Queue) {
   prove every b in before.round.line { now.bucket_of(before.buckets.lists[b][0].packet.flow) == b }
 }
 
+proof fn heads_keep_their_turns(now: Queue, before: Queue, turns: [rotation.Turn]) {
+  require now.options == before.options
+  require rotation.are_turns_of(
+    turns, before.round, before.buckets.lists, now.secret, now.options.bucket_count,
+  )
+  require every i in 0..turns.size { rotation.is_carried(turns, i, now.buckets, now.round) }
+  claim now.keeps_heads_of(before)
+
+  prove every b in now.round.line { now.bucket_of(now.buckets.lists[b][0].packet.flow) == b }
+  prove every b in before.round.line {
+    turns[before.round.place(b)].head.entry == before.buckets.lists[b][0]
+      and rotation.is_carried(turns, before.round.place(b), now.buckets, now.round)
+  }
+}
+
+// Ending turns that couldn't send lengthens nobody's wait, and favors nobody.
 proof fn turns_are_fair(now: Queue, before: Queue, granted: Int, ended: Int) {
   require now.options == before.options, now.buckets.lists == before.buckets.lists
   require now.round.has_gone_on(before.round, granted, ended, now.options.quantum)

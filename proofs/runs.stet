@@ -19,8 +19,8 @@ inline fn Queue.make(edit self, call: Call) -> Packet? {
 
 // Makes calls for as long as a packet waits at the head of a bucket, and returns the bytes sent.
 internal fn bytes_sent_ahead_of(edit queue: Queue, head: Entry, calls: [Call]) -> Int {
-  // Whatever the calls are, each other bucket gets a turn for each quantum of its size, and one
-  // more.
+  // Whatever the calls are, each other bucket gets at most one turn for each quantum of the
+  // packet's size, and one more.
   spec bucket_count = old queue.options.bucket_count
   spec quantum = old queue.options.quantum
   spec turns = (head.packet.size.ceil_div(quantum) + 1) * (bucket_count - 1)
@@ -89,14 +89,10 @@ internal fn lead_over(edit queue: Queue, a: Size, b: Size, calls: [Call]) -> Int
     invariant lead <= queue.options.quantum + 2 * queue.options.max_packet_size
 
     if call is :rotate(_) { break }
-    spec before = queue
     sent = queue.make(call)
     if queue.backlog(a) == 0 or queue.backlog(b) == 0 { break }
     prove queue.round.line.has(a) and queue.round.line.has(b)
-    prove sent is not none or queue.round.keeps_order_of(before.round)
-    prove sent is not none or queue.balance(a, b) == before.balance(a, b)
     if sent is some(packet) {
-      prove queue.has_charged(before, queue.bucket_of(packet.flow), packet.size)
       if queue.bucket_of(packet.flow) == a { lead += packet.size }
       if queue.bucket_of(packet.flow) == b { lead -= packet.size }
     }
