@@ -76,6 +76,8 @@ pub type Queue {
   claim every pub method except [set_limit] { @limit == old @limit }
   claim every pub method except [rotate] { @secret == old @secret }
   claim every pub method except [enqueue] { @last_drops() == (old self).last_drops() }
+  // Arrivals are numbered from 0, so the numbers can't run out early.
+  claim every pub method except [enqueue] { @next_arrival == old @next_arrival }
   // Only sending moves the round on. No other call sets back a packet that stays at a head.
   claim every pub method except [dequeue, dequeue_batch] { @keeps_heads_of(old self) }
   // Nor do arrivals and drops favor one busy bucket over another.
@@ -118,7 +120,7 @@ pub fn Queue.new(secret: Secret, limit: ByteLimit, options: Options = Options {}
   claim never panics
   claim terminates
   claim result.total_bytes() == 0 and result.limit == limit and result.options == options
-  claim result.secret == secret and result.last_drops().size == 0
+  claim result.secret == secret and result.last_drops().size == 0 and result.next_arrival == 0
 
   var buckets = Buckets.new(options.bucket_count), report = List<Drop>()
   reserve(edit buckets, edit report, limit, options)
@@ -155,6 +157,7 @@ pub fn Queue.enqueue(edit self, packet: Packet) -> Size fails BadSize {
   claim never frees
   claim never panics except [arrivals_ran_out]
   claim terminates
+  claim @next_arrival == old @next_arrival + if succeeds { 1 } else { 0 }
   claim fails == not (@options.min_packet_size <= packet.size <= @options.max_packet_size)
   claim if fails {
     @buckets.lists == old @buckets.lists and @last_drops().size == 0
