@@ -5,15 +5,17 @@
 - **Does an arriving packet count toward the longest bucket?** Yes. It joins its bucket first, so a heavy sender loses its own new packet, and that's reported like any other drop.
 - **Where do the packets go, if enqueue can't allocate and the only limit is in bytes?** The host names its smallest packet size as well as its largest, and room is set aside for a full queue of the smallest. So nothing is ever dropped for lack of room, but a packet below that size is refused.
 - **What is a packet's "place" in a rotation?** Its order of arrival among all the packets of its new bucket, and not only among those of its flow.
+- **Whose turn and deficit does a bucket have after a rotation?** Those of its head packet, if that was at a head before, and otherwise it joins the back. Letting a separated flow keep a place near the front would serve it sooner, but frequent rotations could then starve a packet forever.
 
 ## Rules that must always hold
 1. A flow's packets leave in the order they arrived, however often the secret changes.
 2. No packet vanishes or is doubled: each one that's accepted is waiting, was sent once, or was reported dropped once.
 3. The queue never holds more bytes than the limit. It drops only when it's over the limit, and always from the tail of the longest bucket.
-4. A heavy sender can't starve the other buckets. Each turn grants one quantum, and no deficit exceeds the quantum plus the largest packet size.
+4. A heavy sender can't starve the other buckets, however often the secret changes. Each turn grants one quantum, and no deficit exceeds the quantum plus the largest packet size.
 5. Every bucket index is below the bucket count.
 6. Enqueuing and dequeuing never touch the heap.
 7. A batch sends just what the same number of single dequeues would.
+8. Every packet of an allowed size is accepted, and the options, the limit and the secret change only as the host says.
 
 ## Other rules
 - Of buckets that tie for longest, the one with the lowest index is dropped from.

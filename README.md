@@ -46,18 +46,26 @@ The limit is from 0 to 2^40. The queue allocates 64 bytes up front for each of t
 In bench/main.stet, on one core, a packet takes about 35 to 60 ns to enqueue and dequeue, and up to about 100 ns when half are dropped. A rotation takes about 65 ns for each waiting packet, or 340 ns with a million of them.
 
 ## What's proved
-For every call that returns:
+These hold for any options, limit and secrets.
+- Every call returns, and `enqueue` accepts every packet of an allowed size. The room set aside for packets and for the report of drops is always enough. This leaves out running out of memory in `new`, `set_limit` or `rotate`, and the 2^63rd packet, which panics.
 - A packet never leaves ahead of an earlier one of its flow, across any number of rotations.
 - Packets are removed only by being sent or reported dropped, and none is doubled. A rotation keeps them all, and `dequeue` returns none only if the queue is empty.
-- The queued bytes are never over the limit between calls. Each drop is made while they're over it, and takes the tail of a bucket with the most bytes.
+- The options stay as you gave them. Only `set_limit` changes the limit, and only `rotate` the secret, each to the one that you gave.
+- The queued bytes are never over the limit between calls. Each drop is made while they're over it, and takes the tail of the bucket with the most bytes, or of the first of those that tie.
+- A bucket loses nothing if it holds no more than an equal share of the limit, among the buckets that have packets. An arriving packet counts toward its bucket.
+- The oldest waiting packet can't be starved, whatever you enqueue and however often you rotate. Before it's sent or dropped, at most `(ceil(size / quantum) + 1) * (bucket_count - 1) * (quantum + max_packet_size)` more bytes are sent. The same holds for any packet while it stays at the head of a bucket. That bound is loose when few buckets are busy, or the quantum is small.
+- While two buckets both have packets and you don't rotate, neither sends over `quantum + 2 * max_packet_size` bytes more than the other.
+- A rotation takes no deficit from a packet that stays at the head of a bucket, and doesn't move it back in the round.
 - No deficit exceeds the quantum plus `max_packet_size`.
 - Every flow's bucket index is below the bucket count.
 - `enqueue`, `dequeue` and `dequeue_batch` never allocate or free.
 - A batch sends the same packets, and leaves the same queue, as single dequeues do.
 
+proofs/runs.stet has the two bounds on whole runs of calls.
+
 ## What's only tested
-- Whose turn it is, what each turn grants, and so that the buckets get fair shares. The same goes for how turns and deficits carry over a rotation, and which bucket loses a tie. Generated runs compare these with a plain version, in tests/.
+- That flows get fair shares across rotations. tests/starving.tests floods a link, with drops and rotations. A flow that a rotation puts behind older packets starts again at the back of the round when it's separated, so rotate much less often than once a round if flows often collide.
+- Exactly which packet is sent next, and exactly what each deficit is, including those of the buckets that a rotation sends to the back. Generated runs compare these with a plain version, in tests/.
 - That the hash spreads flows evenly, and that a new secret separates those that collide.
-- That every call ends, and that the room set aside is always enough. The room is also checked at run time, where a shortage would panic.
 
 An option or a limit that's out of range, or a bucket index of yours that's too large, is checked at run time, and panics.
