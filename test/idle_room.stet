@@ -1,32 +1,78 @@
-// A rotation takes no longer because the queue has many buckets that hold nothing. This compares
-// two times from the built package, so the machine's speed doesn't matter.
+// A call's time depends on the packets that it handles, and not on how much room is idle. This
+// times each call that changes a queue, with the same few packets in a small queue and in larger
+// ones. It compares the times with each other, so the machine's speed doesn't matter.
 
 import sfq { Flow, Options, Packet, Queue }
 
-// This leaves room for a deeper tree and a busy machine. A pass over every bucket is far slower.
+type Work = send | send_in_batches | overflow | change_limit | rotate
+
+const packet_size = 100
+const packet_count = 10
+
+// This leaves room for a deeper tree and a busy machine. A pass over the idle room is far slower.
 const most_slowdown = 30
 
-fn packet_from(source: Int) -> Packet {
-  flow = Flow { source: u64(source), destination: 1, source_port: 40_000, destination_port: 443 }
-  Packet { flow, size: 100, id: source }
+fn fill(edit queue: Queue) {
+  for id in 0..packet_count {
+    flow = Flow { source: u64(id), destination: 1, source_port: 40_000, destination_port: 443 }
+    _ = queue.enqueue(Packet { flow, size: packet_size, id })
+  }
+}
+
+// Starts and ends with a full queue.
+fn run(edit queue: Queue, work: Work) {
+  match work {
+    :send => {
+      while queue.dequeue() is not none {}
+      fill(edit queue)
+    }
+    :send_in_batches => {
+      var out = [Packet.blank(); packet_count]
+      _ = queue.dequeue_batch(edit out)
+      fill(edit queue)
+    }
+    :overflow => fill(edit queue)
+    :change_limit => {
+      _ = queue.set_limit(0)
+      _ = queue.set_limit(packet_count * packet_size)
+      fill(edit queue)
+    }
+    :rotate => {
+      queue.rotate([1; 16])
+      queue.rotate([0; 16])
+    }
+  }
 }
 
 // The best of several tries, since anything else that's running can only add to one.
-fn time_rotations(bucket_count: Size) -> Duration {
-  var queue = Queue.new([0; 16], 1000, Options { bucket_count }), best = 24h
-  for source in 0..10 { _ = queue.enqueue(packet_from(source)) }
+fn time(work: Work, bucket_count: Size, slots: Size) -> Duration {
+  options = Options { bucket_count, min_packet_size: packet_size }
+  var queue = Queue.new([0; 16], slots * packet_size, options), best = 24h
+
+  // A lower limit gives no memory back, so the other slots stay idle.
+  _ = queue.set_limit(packet_count * packet_size)
+  fill(edit queue)
   for _ in 0..5 {
     start = Clock.monotonic()
-    for n in 0..200 { queue.rotate([u8(n % 2); 16]) }
+    for _ in 0..200 { run(edit queue, work) }
     best = min(best, Clock.monotonic() - start)
   }
 
   best
 }
 
-fn main() {
-  (small, large) = (time_rotations(16), time_rotations(1 << 20))
-  if large > small * most_slowdown {
-    panic("rotating 10 packets took {small} with 16 buckets, and {large} with 2^20")
+fn main() -> u8 {
+  var status: u8 = 0
+  for work in Work.all {
+    small = time(work, 16, packet_count)
+    for (bucket_count, slots) in [(1 << 20, packet_count), (16, 1 << 20)] {
+      large = time(work, bucket_count, slots)
+      if large > small * most_slowdown {
+        Log.line("{work} took {large} with {bucket_count} buckets and {slots} slots, not {small}")
+        status = 1
+      }
+    }
   }
+
+  status
 }
