@@ -527,7 +527,7 @@ pub fn Queue.rotate(edit self, secret: Secret) {
   }
 
   rotation.load(edit @buckets, edit @longest, moves)
-  @round = rotation.next_round(@buckets, turns, moves, bucket_count, quantum)
+  rotation.carry_over(edit @round, @buckets, turns, moves, quantum)
   @secret = secret
   proof heads_keep_their_turns(self, old self, turns)
 }

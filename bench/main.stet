@@ -57,5 +57,6 @@ fn main() {
   time_load("4 flows of small packets", traffic(4, 0, 64), 64)
   time_load("the same, in batches", traffic(4, 0, 64), 64, is_batched: true)
   time_rotation("rotating 1,000 packets", traffic(1000, 0, 64), 1000, 1024)
+  time_rotation("the same, with 2^20 buckets", traffic(1000, 0, 64), 1000, 1 << 20)
   time_rotation("rotating a million, 2^20 buckets", traffic(10_000, 0, 64), 1_000_000, 1 << 20)
 }

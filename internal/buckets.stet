@@ -121,18 +121,14 @@ pub fn Buckets.reserve(edit self, capacity: Size) {
   @slots.grow_to(capacity, Slot { entry, previous: 0, next: 0 })
 }
 
-// Empties every bucket. The pool is then used from its start again, so that refilling it doesn't
-// chase a scattered free list through memory.
-pub fn Buckets.clear(edit self) {
-  claim @lists.size == old @lists.size and @total_bytes == 0
-  claim every list in @lists { list.size == 0 }
+// Uses an empty pool from its start again, so that refilling it doesn't chase a scattered free list
+// through memory.
+pub fn Buckets.rewind(edit self) {
+  proved require every list in @lists { list.size == 0 }
+  claim @lists == old @lists and @total_bytes == 0
 
-  @chains.fill(Chain {})
   @first_fresh = 0
   @free_count = 0
-  @total_bytes = 0
-  @lists = proof_only(@lists.map(_ => List<Entry>()))
-  @places = proof_only(@places.map(_ => List<Size>()))
   @free_slots = proof_only([])
 }
 

@@ -1,5 +1,5 @@
 type Bucket = Int where 0 <= it < 3
-type Step = push(Bucket, u8) | pop_head(Bucket) | pop_tail(Bucket) | clear
+type Step = push(Bucket, u8) | pop_head(Bucket) | pop_tail(Bucket) | empty_and_rewind
 
 test "buckets that share a growing pool behave like separate lists" (steps: List<Step>) {
   var buckets = Buckets.new(3), lists = List.filled(3, List<Entry>())
@@ -18,8 +18,12 @@ test "buckets that share a growing pool behave like separate lists" (steps: List
       :pop_tail(bucket) => if lists[bucket].pop() is some(entry) {
         expect buckets.pop_tail(bucket) == entry
       }
-      :clear => {
-        buckets.clear()
+      :empty_and_rewind => {
+        for bucket, list in lists {
+          for entry in list { expect buckets.pop_head(bucket) == entry }
+        }
+
+        buckets.rewind()
         for edit list in lists { list.clear() }
       }
     }

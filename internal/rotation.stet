@@ -81,9 +81,8 @@ pub fn unload(
     turns.push(Turn { head: moves[first], deficit: round.deficit(source) })
   }
 
-  // Every bucket that had packets was in the round, so this discards none.
-  prove every list in buckets.lists { list.size == 0 }
-  buckets.clear()
+  // Every bucket that had packets was in the round, so they're all empty now.
+  buckets.rewind()
   (moves, turns)
 }
 
@@ -125,19 +124,20 @@ pub fn load(edit buckets: Buckets, edit longest: Longest, moves: [Move]) {
   }
 }
 
-// Makes the round for buckets that `load` has filled.
+// Remakes the round for buckets that `load` has filled.
 //
 // A place and a deficit stay with the head packet that waited for them, if it's still at a head.
 // Every other bucket joins at the back, as a new one does. The oldest packet is always at a head,
 // so no number of rotations can set it back, or put a fresh quantum ahead of it.
-pub fn next_round(
+pub fn carry_over(
+  edit round: Round,
   buckets: Buckets,
   turns: [Turn],
   moves: [Move],
-  count: BucketCount,
   quantum: Size,
-) -> Round {
-  proved require buckets.lists.size == count
+) {
+  spec count = buckets.lists.size
+  proved require round.deficits().size == count
   proved require every b in 0..count {
     (buckets.lists[b].size > 0) == moves.any(move => move.target == b)
   }
@@ -150,12 +150,12 @@ pub fn next_round(
 
   proved require every i in 1..turns.size { turns[i].deficit >= quantum }
   claim never panics
-  claim result.deficits().size == count and result.has_granted(quantum)
-  claim every b in 0..count { result.line.has(b) == (buckets.lists[b].size > 0) }
-  claim every d in result.deficits() { d <= quantum or turns.any(turn => turn.deficit == d) }
-  claim every i in 0..turns.size { is_carried(turns, i, buckets, result) }
+  claim round.deficits().size == count and round.has_granted(quantum)
+  claim every b in 0..count { round.line.has(b) == (buckets.lists[b].size > 0) }
+  claim every d in round.deficits() { d <= quantum or turns.any(turn => turn.deficit == d) }
+  claim every i in 0..turns.size { is_carried(turns, i, buckets, round) }
 
-  var round = Round.new(count), has_joined = List.filled(count, false)
+  round.clear()
   for done, turn in turns {
     invariant round.size <= done and round.has_granted(quantum)
     invariant every b in round.line {
@@ -166,28 +166,18 @@ pub fn next_round(
 
     invariant round.size < done or done == 0 or round.deficits()[round.current] == turns[0].deficit
     invariant every i in 0..done { is_carried(turns, i, buckets, round) }
-    invariant round.deficits().size == count and has_joined.size == count
-    invariant every b in 0..count { has_joined[b] == round.line.has(b) }
+    invariant round.deficits().size == count
     invariant every b in round.line { buckets.lists[b].size > 0 }
 
     Move { target, entry } = turn.head
-    if not has_joined[target] and buckets.has_head(target, entry) {
-      round.join(target, turn.deficit)
-      has_joined[target] = true
-    }
+    if buckets.has_head(target, entry) { round.join(target, turn.deficit) }
   }
 
   for done, move in moves {
-    invariant every b in 0..count { has_joined[b] == round.line.has(b) }
-    invariant every i in 0..done { has_joined[moves[i].target] }
+    invariant every i in 0..done { round.line.has(moves[i].target) }
 
-    if not has_joined[move.target] {
-      round.join(move.target, quantum)
-      has_joined[move.target] = true
-    }
+    if not round.has(move.target) { round.join(move.target, quantum) }
   }
-
-  round
 }
 
 // Whether the turn at a place has kept its deficit and not moved back, if its packet is at a head.

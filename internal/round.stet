@@ -2,8 +2,8 @@
 
 import ./packets { BucketCount }
 
-// The links of a bucket that isn't in the round mean nothing, and its deficit is 0.
-type Seat { previous: Size = 0, next: Size = 0, deficit: Size = 0 }
+// A seat is taken while its bucket is in the round. Otherwise its links mean nothing.
+type Seat { previous: Size = 0, next: Size = 0, deficit: Size = 0, is_taken: Bool = false }
 
 // `current` is the bucket whose turn it is, unless the round is empty.
 pub type Round {
@@ -18,6 +18,8 @@ pub type Round {
   claim every j in 0..@size {
     every i in 0..j { @line[i] != @line[j] }
   }
+  claim every b in 0..@seats.size { @seats[b].is_taken == @line.has(b) }
+  claim every seat in @seats { seat.is_taken or seat.deficit == 0 }
   claim @size == 0 or @current == @line[0]
   claim every i in 1..@size {
     @seats[@line[i - 1]].next == @line[i] and @seats[@line[i]].previous == @line[i - 1]
@@ -77,6 +79,14 @@ pub fn Round.new(count: BucketCount) -> Round {
   Round { seats: List.filled(count, Seat {}) }
 }
 
+pub fn Round.has(self, bucket: Size) -> Bool {
+  proved require bucket < @deficits().size
+  claim never panics
+  claim result == @line.has(bucket)
+
+  @seats[bucket].is_taken
+}
+
 pub fn Round.deficit(self, bucket: Size) -> Size {
   claim bucket < @deficits().size and result == @deficits()[bucket]
 
@@ -110,11 +120,11 @@ pub fn Round.join(edit self, bucket: Size, deficit: Size) {
 
   proof pigeonhole_in_range(@line + [bucket], each => each, 0, @seats.size)
   if @size == 0 {
-    @seats[bucket] = Seat { previous: bucket, next: bucket, deficit }
+    @seats[bucket] = Seat { previous: bucket, next: bucket, deficit, is_taken: true }
     @current = bucket
   } else {
     last = @seats[@current].previous
-    @seats[bucket] = Seat { previous: last, next: @current, deficit }
+    @seats[bucket] = Seat { previous: last, next: @current, deficit, is_taken: true }
     @seats[last].next = bucket
     @seats[@current].previous = bucket
   }
@@ -144,10 +154,20 @@ pub fn Round.leave(edit self, bucket: Size) {
   seat = @seats[bucket]
   @seats[seat.previous].next = seat.next
   @seats[seat.next].previous = seat.previous
-  @seats[bucket].deficit = 0
+  @seats[bucket] = Seat {}
   if @current == bucket { @current = seat.next }
   @size -= 1
   @line = proof_only(@line.without(place))
+}
+
+// Takes every bucket out of the round, without visiting those that aren't in it.
+pub fn Round.clear(edit self) {
+  claim never panics
+  claim terminates
+  claim @size == 0 and @deficits().size == (old self).deficits().size
+  claim every deficit in @deficits() { deficit == 0 }
+
+  while @size > 0 { @leave(@current) }
 }
 
 // Whether this round is `before`, with only some of the current bucket's deficit spent.
@@ -159,6 +179,7 @@ pub spec fn Round.has_spent(self, before: Round, bytes: Int) -> Bool {
     and every b in 0..@seats.size {
       @seats[b].previous == before.seats[b].previous
         and @seats[b].next == before.seats[b].next
+        and @seats[b].is_taken == before.seats[b].is_taken
         and @seats[b].deficit == before.seats[b].deficit - if b == @current { bytes } else { 0 }
     }
 }

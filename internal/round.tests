@@ -1,5 +1,5 @@
 type Bucket = Int where 0 <= it < 4
-type Step = join_or_leave(Bucket) | spend_one | end_turn
+type Step = join_or_leave(Bucket) | spend_one | end_turn | clear
 
 test "a round behaves like a line whose first bucket goes to the back" (steps: List<Step>) {
   var round = Round.new(4), line = List<Int>(), deficits = [0; 4]
@@ -24,10 +24,17 @@ test "a round behaves like a line whose first bucket goes to the back" (steps: L
         line.push(first)
         deficits[first] += 10
       }
+      :clear => {
+        round.clear()
+        line.clear()
+        deficits.fill(0)
+      }
     }
 
     expect round.size == line.size and round.order() == line
     if line.first() is some(first) { expect round.current == first }
-    for bucket, deficit in deficits { expect round.deficit(bucket) == deficit }
+    for bucket, deficit in deficits {
+      expect round.deficit(bucket) == deficit and round.has(bucket) == line.has(bucket)
+    }
   }
 }
