@@ -156,6 +156,7 @@ pub fn Queue.enqueue(edit self, packet: Packet) -> Size fails BadSize {
   claim never allocates
   claim never frees
   claim never panics except [arrivals_ran_out]
+  claim before arrivals_ran_out() { old @next_arrival == Int.max_value() }
   claim terminates
   claim @next_arrival == old @next_arrival + if succeeds { 1 } else { 0 }
   claim fails == not (@options.min_packet_size <= packet.size <= @options.max_packet_size)
