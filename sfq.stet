@@ -240,6 +240,7 @@ spec fn Queue.lists_with(self, packet: Packet) -> [List<Entry>] {
 // What the latest call of `enqueue` dropped, in order.
 pub fn Queue.last_drops(self) -> [Drop] {
   claim never panics
+  claim terminates
 
   @report[..@drop_count]
 }
@@ -536,6 +537,7 @@ pub fn Queue.rotate(edit self, secret: Secret) {
 // The bucket that a flow has under the current secret.
 pub fn Queue.bucket_of(self, flow: Flow) -> Size {
   claim never panics
+  claim terminates
   claim result < @options.bucket_count
 
   flow.bucket(@secret, @options.bucket_count)
@@ -543,6 +545,7 @@ pub fn Queue.bucket_of(self, flow: Flow) -> Size {
 
 pub fn Queue.total_bytes(self) -> Size {
   claim never panics
+  claim terminates
   claim result == @buckets.lists.sum(list => bytes_in(list))
 
   @buckets.total_bytes
@@ -552,6 +555,7 @@ pub fn Queue.total_bytes(self) -> Size {
 pub fn Queue.backlog(self, bucket: Size) -> Size {
   require bucket < @options.bucket_count
   claim never panics
+  claim terminates
   claim result == bytes_in(@buckets.lists[bucket])
 
   @buckets.bytes(bucket)
@@ -561,7 +565,10 @@ pub fn Queue.backlog(self, bucket: Size) -> Size {
 pub fn Queue.deficit(self, bucket: Size) -> Size {
   require bucket < @options.bucket_count
   claim never panics
+  claim terminates
+  claim result == @round.deficits()[bucket]
   claim result <= @options.quantum + @options.max_packet_size
+  claim if @backlog(bucket) == 0 { result == 0 }
 
   @round.deficit(bucket)
 }
