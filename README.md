@@ -41,9 +41,13 @@ That prints `dropped 2`, `sent 0`, `sent 3` and `sent 1`. The queue holds no pay
 | `quantum` | 1514 | 1 to 2^40 |
 | `min_packet_size`, `max_packet_size` | 20, 1514 | 1 to 2^40 |
 
-The limit is from 0 to 2^40. The queue allocates 64 bytes up front for each of the `limit / min_packet_size` packets that it might hold, so raise `min_packet_size` if your limit is very large.
+The limit is from 0 to 2^40. The queue allocates 64 bytes up front for each of the `limit / min_packet_size` packets that it might hold, and 80 for each bucket. A rotation briefly needs about 100 more for each waiting packet. Running out of memory stops the program, so don't use a huge limit to mean "no limit", and raise `min_packet_size` if yours is very large. With the default, a limit of 1 GB takes 3.2 GB.
 
-In bench/main.stet, on one core, a packet takes about 35 to 60 ns to enqueue and dequeue, and up to about 100 ns when half are dropped. A rotation takes about 65 ns for each waiting packet, or 340 ns with a million of them.
+In bench/main.stet, on one core, a packet takes about 35 to 60 ns to enqueue and dequeue, and up to about 100 ns when half are dropped. A rotation takes about 65 to 100 ns for each waiting packet, or 340 ns with a million of them. Those are means, and the first drop after a long spell without any can take 30 ms with 2^20 buckets.
+
+Two choices of settings work badly:
+- **A quantum far below your packet sizes** is slow when many buckets are busy, since a packet costs up to a turn for each quantum of its size. With a quantum of 1 and 50,000 busy buckets, a dequeue takes 30 µs for packets of up to 1514 bytes, and 1 ms for those of up to 64 KB.
+- **A limit too small for a packet from each busy bucket** can shut some flows out, since their packets are dropped before their turn. Those with the largest packets lose first, and then those with the lowest bucket index.
 
 ## What's proved
 These hold for any options, limit and secrets.
@@ -56,7 +60,7 @@ These hold for any options, limit and secrets.
 - The oldest waiting packet can't be starved, whatever you enqueue and however often you rotate. Before it's sent or dropped, at most `(ceil(size / quantum) + 1) * (bucket_count - 1) * (quantum + max_packet_size)` more bytes are sent. The same holds for any packet while it stays at the head of a bucket. That bound is loose when few buckets are busy, or the quantum is small.
 - While two buckets both have packets and you don't rotate, neither sends over `quantum + 2 * max_packet_size` bytes more than the other.
 - A rotation takes no deficit from a packet that stays at the head of a bucket, and doesn't move it back in the round.
-- No deficit exceeds the quantum plus `max_packet_size`.
+- No deficit exceeds the quantum plus `max_packet_size`, and an empty bucket's is 0.
 - Every flow's bucket index is below the bucket count.
 - `enqueue`, `dequeue` and `dequeue_batch` never allocate or free.
 - A batch sends the same packets, and leaves the same queue, as single dequeues do.
@@ -64,8 +68,9 @@ These hold for any options, limit and secrets.
 proofs/runs.stet has the two bounds on whole runs of calls.
 
 ## What's only tested
-- That flows get fair shares across rotations. tests/starving.tests floods a link, with drops and rotations. A flow that a rotation puts behind older packets starts again at the back of the round when it's separated, so rotate much less often than once a round if flows often collide.
+- That flows get fair shares across rotations. tests/starving.tests floods a link, with drops and rotations. A flow that a rotation puts behind older packets starts again at the back of the round when it's separated, and loses the deficit that it had saved. So rotate much less often than once a round if flows often collide.
 - Exactly which packet is sent next, and exactly what each deficit is, including those of the buckets that a rotation sends to the back. Generated runs compare these with a plain version, in tests/.
+- That empty buckets and unused room add little to a call's time. test/idle_room.stet compares small and large queues.
 - That the hash spreads flows evenly, and that a new secret separates those that collide.
 
 An option or a limit that's out of range, or a bucket index of yours that's too large, is checked at run time, and panics.

@@ -403,7 +403,7 @@ fn Queue.end_spent_turns(edit self) {
 
     spec granted += grant
 
-    // One lap can stand for all those in which nobody could send, so a small quantum isn't slow.
+    // One lap can stand for all those in which nobody could send, so no call takes many laps.
     grant = if least_shortfall > quantum { least_shortfall.round_up(quantum) } else { quantum }
   }
 }
