@@ -519,9 +519,6 @@ pub fn Queue.rotate(edit self, secret: Secret) {
 
   Options { bucket_count, quantum, .. } = @options
   var (moves, turns) = rotation.unload(edit @buckets, @round, secret, bucket_count)
-  prove every move in moves {
-    belongs(move.entry, move.target, secret, @options, @next_arrival)
-  }
 
   moves.sort_by_int(move => move.entry.arrival)
   prove every move in moves {

@@ -66,7 +66,6 @@ pub proof fn wait_never_grows(
 
   spec laps = max(now.shortfall, 0).ceil_div(quantum)
   spec laps_before = max(before.shortfall, 0).ceil_div(quantum)
-  prove laps <= laps_before
 
   // Going to the back adds less than a lap of turns, and a quantum saved takes a whole lap away.
   prove if now.has_saved_since(before, quantum) { laps < laps_before }

@@ -81,6 +81,7 @@ pub fn Longest.raise(edit self, bucket: Size, bytes: Size) {
       @ranks[child] <= @ranks[child / 2] or (child / 2 == node and @ranks[child] <= raised)
     }
 
+    // Only the node that's about to be raised may have a rank that neither child has.
     invariant every n in 1..@count() { n == node or is_from_child(@ranks, n) }
     invariant node == 0
       or node == @count() + bucket
