@@ -72,6 +72,8 @@ pub fn unload(
         moves[first].entry == lists[source][0]
       }
 
+      invariant first == moves.size
+        or moves[first].target == lists[source][0].packet.flow.bucket(secret, count)
       decreases buckets.lists[source].size
 
       entry = buckets.pop_head(source)
