@@ -75,6 +75,7 @@ pub fn Longest.raise(edit self, bucket: Size, bytes: Size) {
   raised = rank(bucket, bytes)
   var node = @ranks.size / 2 + bucket
   while node >= 1 and @ranks[node] < raised {
+    // No rank falls, so every other bucket's bound stays true.
     invariant every n in 0..@ranks.size { @ranks[n] >= (old @ranks)[n] }
     invariant node == @count() + bucket or @ranks[@count() + bucket] >= raised
     invariant every child in 2..@ranks.size {

@@ -38,7 +38,7 @@ pub fn unload(
   turns.reserve(round.size)
   order = round.order()
   for done, source in order {
-    invariant buckets.lists.size == count
+    // Every packet is either among the moves or still in its bucket.
     invariant every entry: Entry {
       times_moved(moves, entry) + copies(buckets.lists, entry) == copies(old buckets.lists, entry)
     }
@@ -49,6 +49,7 @@ pub fn unload(
       buckets.lists[b] == if order[..done].has(b) { [] } else { (old buckets.lists)[b] }
     }
 
+    // Each bucket that's been emptied has left its turn.
     invariant turns.size == done
     invariant every i in 0..done {
       is_turn_of(turns[i], order[i], round, old buckets.lists, secret, count)
@@ -57,7 +58,6 @@ pub fn unload(
     first = moves.size
     spec lists = buckets.lists
     while not buckets.is_empty(source) {
-      invariant buckets.lists.size == count
       invariant every entry: Entry {
         times_moved(moves, entry) + copies(buckets.lists, entry) == copies(old buckets.lists, entry)
       }
@@ -65,7 +65,6 @@ pub fn unload(
       invariant bytes_moved(moves) + buckets.total_bytes == old buckets.total_bytes
       invariant moves.size + packets_in(buckets.lists) == packets_in(old buckets.lists)
       invariant every b in 0..count { b == source or buckets.lists[b] == lists[b] }
-      invariant first <= moves.size
       invariant if first == moves.size {
         buckets.lists[source] == lists[source]
       } else {
