@@ -19,10 +19,10 @@ pub type Packet = packets.Packet
 pub type Drop = drops.Drop
 pub type Secret = packets.Secret
 pub type BucketCount = packets.BucketCount
+pub type ByteCount = packets.ByteCount
 
-// These two leave room for a backlog and a bucket index in one Int.
+// This leaves room for a backlog and a bucket index in one Int.
 pub type ByteLimit = Int where 0 <= it <= 1 << 40
-pub type ByteCount = Int where 1 <= it <= 1 << 40
 
 pub data Options {
   bucket_count: BucketCount = 1024,
@@ -355,57 +355,14 @@ fn Queue.end_spent_turns(edit self) {
   claim @has_charged(old self, 0, 0)
   claim if (old self).can_send() { identical(self, old self) }
 
-  quantum = @options.quantum
-  var grant: Size = quantum
-  spec var granted = 0
-  loop {
-    invariant every b in old @round.line {
-      @round.deficits()[b] == (old @round).deficits()[b] + granted
-    }
-
-    invariant granted == 0
-      or (granted >= quantum and every b in old @round.line { (old self).shortfall(b) > 0 })
-    invariant grant == quantum or every b in @round.line { grant < @shortfall(b) + quantum }
-    invariant if (old self).can_send() { identical(self, old self) }
-    invariant @round.line == old @round.line
-      and quantum <= grant <= @options.max_packet_size + quantum
-    decreases max(@shortfall(@round.line[0]), 0)
-
-    spec lap = @round
-    var least_shortfall = Int.max_value()
-    for ended in 0..@round.size {
-      invariant grant == quantum
-        or every i in 0..@round.size - ended { grant < @shortfall(@round.line[i]) + quantum }
-      invariant every i in @round.size - ended..@round.size {
-        least_shortfall <= @shortfall(@round.line[i])
-      }
-
-      invariant @round.line == lap.line[ended..] + lap.line[..ended]
-      invariant every i in 0..lap.size {
-        @round.deficits()[lap.line[i]]
-          == lap.deficits()[lap.line[i]] + if i < ended { grant } else { 0 }
-      }
-
-      invariant ended == 0 or least_shortfall <= @options.max_packet_size
-      invariant every i in 0..ended { @shortfall(lap.line[i]) + grant > 0 }
-      invariant if (old self).can_send() { ended == 0 and identical(self, old self) }
-
-      shortfall = @buckets.head_size(@round.current) - @round.deficit(@round.current)
-      if shortfall <= 0 {
-        prove grant == quantum
-        proof turns_are_fair(self, old self, granted, ended)
-        return
-      }
-
-      least_shortfall = min(least_shortfall, shortfall - grant)
-      @round.end_turn(grant)
-    }
-
-    spec granted += grant
-
-    // One lap can stand for all those in which nobody could send, so no call takes many laps.
-    grant = if least_shortfall > quantum { least_shortfall.round_up(quantum) } else { quantum }
-  }
+  Options { quantum, max_packet_size, .. } = @options
+  spec sizes = @buckets.lists.map(list => list.first()?.packet.size else 0)
+  @round.end_spent_turns(
+    quantum,
+    proof_only(max_packet_size),
+    proof_only(sizes),
+    b => @buckets.head_size(b),
+  )
 }
 
 // The most bytes that the other buckets can send before this one sends its head packet.
@@ -418,11 +375,6 @@ spec fn Queue.standing(self, bucket: Size) -> Standing {
 }
 
 spec fn Queue.longest_turn(self) -> Int { @options.quantum + @options.max_packet_size }
-
-// The bytes that a bucket lacks for its head packet.
-spec fn Queue.shortfall(self, bucket: Int) -> Int {
-  @buckets.lists[bucket][0].packet.size - @round.deficits()[bucket]
-}
 
 spec fn Queue.can_send(self) -> Bool {
   @round.size > 0

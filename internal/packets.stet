@@ -20,6 +20,9 @@ pub const max_bucket_count = 1 << 20
 
 pub type BucketCount = Int where 1 <= it <= max_bucket_count
 
+// This leaves room for a backlog and a bucket index in one Int.
+pub type ByteCount = Int where 1 <= it <= 1 << 40
+
 pub fn Flow.bucket(self, secret: Secret, bucket_count: BucketCount) -> Size {
   claim result < bucket_count
   claim never panics

@@ -1,6 +1,6 @@
 // The buckets that are waiting for a turn, in a ring, and each one's deficit.
 
-import ./packets { BucketCount }
+import ./packets { BucketCount, ByteCount }
 
 // A seat is taken while its bucket is in the round. Otherwise its links mean nothing.
 type Seat { previous: Size = 0, next: Size = 0, deficit: Size = 0, is_taken: Bool = false }
@@ -52,12 +52,40 @@ pub spec fn Round.has_granted(self, quantum: Int) -> Bool {
   every i in 1..@size { @deficits()[@line[i]] >= quantum }
 }
 
+// Whether the current bucket can send a packet of this size.
+pub spec fn Round.covers(self, size: Int) -> Bool { @size > 0 and size <= @deficits()[@current] }
+
+// Whether no deficit is too large, and none is too small for a turn that's still to come.
+pub spec fn Round.is_sound(self, quantum: Int, largest: Int) -> Bool {
+  @has_granted(quantum) and every deficit in @deficits() { deficit <= quantum + largest }
+}
+
+// Whether a bucket was granted a quantum that it needed for a packet of this size.
+pub spec fn Round.has_saved(self, bucket: Size, before: Round, size: Int, quantum: Int) -> Bool {
+  saved = before.deficits().get(bucket) else 0
+  saved < size and saved + quantum <= (@deficits().get(bucket) else 0)
+}
+
 // How much more one bucket is owed than another. A bucket is granted its quantum as it goes behind
 // the other, so that one doesn't count until the other has had its own.
 pub spec fn Round.balance(self, a: Size, b: Size, quantum: Int) -> Int {
   (@deficits().get(a) else 0)
     - (@deficits().get(b) else 0)
     - if @place(a) > @place(b) { quantum } else { 0 }
+}
+
+// Whether the balance between each two buckets has changed by just what the sender sent.
+pub spec fn Round.has_charged(self, before: Round, sender: Size, bytes: Int, quantum: Int) -> Bool {
+  every a in @line {
+    every b in @line {
+      before.line.has(a)
+        and before.line.has(b)
+        and @balance(a, b, quantum)
+            + (if a == sender { bytes } else { 0 })
+            - (if b == sender { bytes } else { 0 })
+          == before.balance(a, b, quantum)
+    }
+  }
 }
 
 // Whether the buckets that are in both rounds have the same deficits, and are in the same order.
@@ -215,9 +243,85 @@ pub fn Round.end_turn(edit self, quantum: Size) {
   @current = @seats[@current].next
 }
 
+// Goes around until it's the turn of a bucket whose deficit covers its next packet. `sizes` lists
+// what `next_size` returns, for the proofs.
+pub fn Round.end_spent_turns(
+  edit self,
+  quantum: ByteCount,
+  largest: ProofOnly<ByteCount>,
+  sizes: ProofOnly<List<Size>>,
+  next_size: pure fn(Size) -> Size,
+) {
+  proved require @size > 0 and @is_sound(quantum, largest) and sizes.size == @deficits().size
+  proved require every b in @line { next_size(b) == sizes[b] and sizes[b] <= largest }
+  claim terminates
+  claim @size == old @size and @deficits().size == (old self).deficits().size
+  claim every b: Size { @line.has(b) == (old @line).has(b) }
+  claim @is_sound(quantum, largest) and @covers(sizes[@current])
+  claim if (old self).covers(sizes[old @current]) { identical(self, old self) }
+
+  // Nobody is favored, and nobody goes to the back without a quantum that it needed.
+  claim @has_charged(old self, 0, 0, quantum)
+  claim every b in @line {
+    @has_kept(b, old self, b) or @has_saved(b, old self, sizes[b], quantum)
+  }
+
+  var grant: Size = quantum
+  spec var granted = 0
+  loop {
+    invariant @is_sound(quantum, largest) and @deficits().size == (old self).deficits().size
+    invariant every b in old @line { @deficits()[b] == (old self).deficits()[b] + granted }
+    invariant granted == 0
+      or (granted >= quantum and every b in old @line { (old self).deficits()[b] < sizes[b] })
+    invariant grant == quantum or every b in @line { grant < sizes[b] - @deficits()[b] + quantum }
+    invariant if (old self).covers(sizes[old @current]) { identical(self, old self) }
+
+    invariant @line == old @line and quantum <= grant <= largest + quantum
+    decreases max(sizes[@line[0]] - @deficits()[@line[0]], 0)
+
+    spec lap = self
+    var least_shortfall = Int.max_value()
+    for ended in 0..@size {
+      invariant @is_sound(quantum, largest) and @deficits().size == (old self).deficits().size
+      invariant grant == quantum
+        or every i in 0..@size - ended { grant < sizes[@line[i]] - @deficits()[@line[i]] + quantum }
+
+      invariant every i in @size - ended..@size {
+        least_shortfall <= sizes[@line[i]] - @deficits()[@line[i]]
+      }
+
+      invariant @line == lap.line[ended..] + lap.line[..ended]
+      invariant every i in 0..lap.size {
+        @deficits()[lap.line[i]] == lap.deficits()[lap.line[i]] + if i < ended { grant } else { 0 }
+      }
+
+      invariant ended == 0 or least_shortfall <= largest
+      invariant every i in 0..ended { lap.deficits()[lap.line[i]] < sizes[lap.line[i]] }
+      invariant if (old self).covers(sizes[old @current]) {
+        ended == 0 and identical(self, old self)
+      }
+
+      shortfall = next_size(@current) - @deficit(@current)
+      if shortfall <= 0 {
+        prove grant == quantum
+        proof turns_are_fair(self, old self, granted, ended, quantum)
+        return
+      }
+
+      least_shortfall = min(least_shortfall, shortfall - grant)
+      @end_turn(grant)
+    }
+
+    spec granted += grant
+
+    // One lap can stand for all those in which nobody could send, so no call takes many laps.
+    grant = if least_shortfall > quantum { least_shortfall.round_up(quantum) } else { quantum }
+  }
+}
+
 // Whether this round is `before`, after whole laps that gave each bucket `granted` bytes, and then
 // the end of `ended` more turns.
-pub spec fn Round.has_gone_on(self, before: Round, granted: Int, ended: Int, quantum: Int) -> Bool {
+spec fn Round.has_gone_on(self, before: Round, granted: Int, ended: Int, quantum: Int) -> Bool {
   0 <= ended < before.size
     and @seats.size == before.seats.size
     and @line == before.line[ended..] + before.line[..ended]
@@ -227,7 +331,27 @@ pub spec fn Round.has_gone_on(self, before: Round, granted: Int, ended: Int, qua
     }
 }
 
-pub proof fn place_after_turns(
+// Ending turns favors nobody, and sets back only those whose turns were ended.
+proof fn turns_are_fair(now: Round, before: Round, granted: Int, ended: Int, quantum: Int) {
+  require now.has_gone_on(before, granted, ended, quantum)
+  claim every b: Size { now.line.has(b) == before.line.has(b) }
+  claim now.has_charged(before, 0, 0, quantum)
+  claim every b in before.line {
+    (granted == 0 and now.has_kept(b, before, b))
+      or (now.deficits()[b] == before.deficits()[b] + granted and granted != 0)
+      or (now.deficits()[b] == before.deficits()[b] + granted + quantum and before.place(b) < ended)
+  }
+
+  prove every b in before.line {
+    now.line.has(b)
+      and now.place(b)
+        == before.place(b) - ended + if before.place(b) < ended { before.size } else { 0 }
+  } by {
+    place_after_turns(now, before, granted, ended, quantum, b)
+  }
+}
+
+proof fn place_after_turns(
   now: Round,
   before: Round,
   granted: Int,

@@ -38,3 +38,21 @@ test "a round behaves like a line whose first bucket goes to the back" (steps: L
     }
   }
 }
+
+type Quantum = Int where 1 <= it <= 300
+
+test "skipping laps ends where one turn at a time does" (quantum: Quantum, sizes: [u8; 4]) {
+  var round = Round.new(4)
+  for bucket in [2, 0, 3] { round.join(bucket, quantum) }
+  var slow = copy round
+  while slow.deficit(slow.current) < sizes[slow.current] { slow.end_turn(quantum) }
+
+  round.end_spent_turns(
+    quantum,
+    proof_only(255),
+    proof_only(sizes.map(n => Int(n))),
+    bucket => sizes[bucket],
+  )
+  expect round.order() == slow.order()
+  for bucket in 0..4 { expect round.deficit(bucket) == slow.deficit(bucket) }
+}

@@ -29,39 +29,6 @@ proof fn heads_keep_their_turns(now: Queue, before: Queue, turns: [rotation.Turn
   }
 }
 
-// Ending turns that couldn't send lengthens nobody's wait, and favors nobody.
-proof fn turns_are_fair(now: Queue, before: Queue, granted: Int, ended: Int) {
-  require now.options == before.options, now.buckets.lists == before.buckets.lists
-  require now.round.has_gone_on(before.round, granted, ended, now.options.quantum)
-  require granted == 0 or granted >= now.options.quantum
-  require every i in 0..before.round.size {
-    (granted == 0 and i >= ended) or before.shortfall(before.round.line[i]) > 0
-  }
-
-  claim every b in before.round.line { now.wait(b) <= before.wait(b) }
-  claim now.has_charged(before, 0, 0)
-
-  prove every b in before.round.line {
-    now.round.place(b)
-      == before.round.place(b)
-        - ended
-        + if before.round.place(b) < ended { before.round.size } else { 0 }
-  } by {
-    round.place_after_turns(now.round, before.round, granted, ended, now.options.quantum, b)
-  }
-
-  prove every b in before.round.line { now.wait(b) <= before.wait(b) } by {
-    round.place_after_turns(now.round, before.round, granted, ended, now.options.quantum, b)
-    fairness.wait_never_grows(
-      now.standing(b),
-      before.standing(b),
-      now.options.bucket_count,
-      now.options.quantum,
-      now.longest_turn(),
-    )
-  }
-}
-
 // The current bucket sends some bytes, and then has that much less to spend, or leaves the round.
 proof fn sending_is_fair(now: Queue, ready: Queue, bytes: Int) {
   require now.options == ready.options, ready.round.size > 0
