@@ -9,6 +9,7 @@ import ./internal/buckets {
 }
 import ./internal/drops { are_due, drop_from_longest, remaining, spares_light_buckets }
 import ./internal/fairness { Standing }
+import ./internal/layout { Layout }
 import ./internal/longest { Longest }
 import ./internal/packets
 import ./internal/rotation
@@ -26,12 +27,14 @@ pub type ByteLimit = Int where 0 <= it <= 1 << 40
 
 pub data Options {
   bucket_count: BucketCount = 1024,
+  // The buckets form this many equal runs, and all of a sender's flows are in one of them.
+  group_count: BucketCount = 1,
   // The bytes that each turn grants a bucket.
   quantum: ByteCount = 1514,
   // The queue sets aside room for a whole limit's worth of packets of this size.
   min_packet_size: ByteCount = 20,
   max_packet_size: ByteCount = 1514,
-} where min_packet_size <= max_packet_size
+} where min_packet_size <= max_packet_size and bucket_count % group_count == 0
 
 // A packet was refused, because its size is outside the range that the Options allow.
 pub data BadSize { size: Size, min_packet_size: Size, max_packet_size: Size }
@@ -46,6 +49,7 @@ pub type Queue {
   pub readonly options: Options,
   pub readonly limit: ByteLimit,
   secret: Secret,
+  layout: Layout,
   buckets: Buckets,
   round: Round,
   longest: Longest,
@@ -54,6 +58,8 @@ pub type Queue {
   report: List<Drop>,
   drop_count: Size = 0,
 }
+  claim @layout.bucket_count == @options.bucket_count
+    and @layout.group_count == @options.group_count
   claim @buckets.lists.size == @options.bucket_count
     and @round.deficits().size == @options.bucket_count
   claim @longest.covers_all(@buckets)
@@ -62,7 +68,9 @@ pub type Queue {
   claim every b in 0..@options.bucket_count { @round.line.has(b) == (@buckets.lists[b].size > 0) }
   // A bucket has only its own flows' packets, of the allowed sizes, in the order they arrived.
   claim every b in 0..@options.bucket_count {
-    every entry in @buckets.lists[b] { belongs(entry, b, @secret, @options, @next_arrival) }
+    every entry in @buckets.lists[b] {
+      belongs(entry, b, @layout, @secret, @options, @next_arrival)
+    }
   }
   claim every list in @buckets.lists { is_in_arrival_order(list) }
   claim every deficit in @round.deficits() {
@@ -88,11 +96,12 @@ pub type Queue {
 spec fn belongs(
   entry: Entry,
   bucket: Int,
+  layout: Layout,
   secret: Secret,
   options: Options,
   next_arrival: Int,
 ) -> Bool {
-  entry.packet.flow.bucket(secret, options.bucket_count) == bucket
+  layout.bucket_of(entry.packet.flow, secret) == bucket
     and options.min_packet_size <= entry.packet.size <= options.max_packet_size
     and entry.arrival < next_arrival
 }
@@ -128,6 +137,7 @@ pub fn Queue.new(secret: Secret, limit: ByteLimit, options: Options = Options {}
     options,
     limit,
     secret,
+    layout: Layout.new(options.bucket_count, options.group_count),
     buckets,
     round: Round.new(options.bucket_count),
     longest: Longest.new(options.bucket_count),
@@ -207,7 +217,9 @@ pub fn Queue.enqueue(edit self, packet: Packet) -> Size fails BadSize {
       and @buckets.lists.size == @options.bucket_count
     invariant every deficit in @round.deficits() { deficit <= @options.quantum + max_packet_size }
     invariant every b in 0..@options.bucket_count {
-      every entry in @buckets.lists[b] { belongs(entry, b, @secret, @options, @next_arrival) }
+      every entry in @buckets.lists[b] {
+        belongs(entry, b, @layout, @secret, @options, @next_arrival)
+      }
     }
 
     decreases @buckets.total_bytes
@@ -469,16 +481,15 @@ pub fn Queue.rotate(edit self, secret: Secret) {
     copies(@buckets.lists, entry) == copies(old @buckets.lists, entry)
   }
 
-  Options { bucket_count, quantum, .. } = @options
-  var (moves, turns) = rotation.unload(edit @buckets, @round, secret, bucket_count)
+  var (moves, turns) = rotation.unload(edit @buckets, @round, secret, @layout)
 
   moves.sort_by_int(move => move.entry.arrival)
   prove every move in moves {
-    belongs(move.entry, move.target, secret, @options, @next_arrival)
+    belongs(move.entry, move.target, @layout, secret, @options, @next_arrival)
   }
 
   rotation.load(edit @buckets, edit @longest, moves)
-  rotation.carry_over(edit @round, @buckets, turns, moves, quantum)
+  rotation.carry_over(edit @round, @buckets, turns, moves, @options.quantum)
   @secret = secret
   proof heads_keep_their_turns(self, old self, turns)
 }
@@ -489,7 +500,19 @@ pub fn Queue.bucket_of(self, flow: Flow) -> Size {
   claim terminates
   claim result < @options.bucket_count
 
-  flow.bucket(@secret, @options.bucket_count)
+  // It's in the run of its sender's group.
+  claim result / (@options.bucket_count / @options.group_count) == @group_of(flow.source)
+
+  @layout.bucket_of(flow, @secret)
+}
+
+// The group that a sender has under the current secret.
+pub fn Queue.group_of(self, source: u64) -> Size {
+  claim never panics
+  claim terminates
+  claim result < @options.group_count
+
+  packets.sender_group(source, @secret, @options.group_count)
 }
 
 pub fn Queue.total_bytes(self) -> Size {

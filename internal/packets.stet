@@ -1,4 +1,4 @@
-// Packets, their flows, and the hash that chooses a flow's bucket.
+// Packets, their flows, and the hashes that choose a sender's group and a flow's bucket in it.
 
 import siphash
 
@@ -32,8 +32,18 @@ pub fn Flow.bucket(self, secret: Secret, bucket_count: BucketCount) -> Size {
   rest.store_le64(0, @destination)
   rest.store_le16(8, @source_port)
   rest.store_le16(10, @destination_port)
-  hash = siphash.siphash13(secret, @source, rest)
-
-  // This scales the top 40 bits to the bucket count, which is cheaper than a remainder.
-  (Int(hash >> 24) * bucket_count) >> 40
+  scaled(siphash.siphash13(secret, @source, rest), bucket_count)
 }
+
+pub fn sender_group(source: u64, secret: Secret, group_count: BucketCount) -> Size {
+  claim result < group_count
+  claim never panics
+  claim terminates
+
+  // With one group, a packet needn't pay for a second hash.
+  if group_count == 1 { return 0 }
+  scaled(siphash.siphash13(secret, source, []), group_count)
+}
+
+// Scales a hash's top 40 bits to a count, which is cheaper than a remainder.
+fn scaled(hash: u64, count: BucketCount) -> Size { (Int(hash >> 24) * count) >> 40 }

@@ -50,3 +50,20 @@ test "flows spread over the whole of a large bucket count" {
   expect flows_in_tenth.all(flows => 900 <= flows <= 1100)
   expect used.size >= min(count, 10_000) * 9 / 10
 }
+
+test "consecutive senders spread evenly over the groups" {
+  var senders_in = [0; 10]
+  for source in 0..100_000 { senders_in[sender_group(u64(source), [7; 16], 10)] += 1 }
+  expect senders_in.all(senders => 9500 <= senders <= 10_500)
+}
+
+test "two senders share a group under about one secret in every group count" {
+  other: u64 = each(2, 1 + (1 << 63))
+  var collisions = 0, secret = [u8(0); 16]
+  for n in 0..16_000 {
+    secret.store_le16(0, u16(n))
+    if sender_group(1, secret, 16) == sender_group(other, secret, 16) { collisions += 1 }
+  }
+
+  expect 900 <= collisions <= 1100
+}

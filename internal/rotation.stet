@@ -2,8 +2,9 @@
 // the round over.
 
 import ./buckets { Buckets, Entry, copies, is_in_arrival_order, packets_in }
+import ./layout { Layout }
 import ./longest { Longest, max_backlog }
-import ./packets { BucketCount, Secret }
+import ./packets { Secret }
 import ./round { Round }
 
 pub data Move { target: Size, entry: Entry }
@@ -16,8 +17,9 @@ pub fn unload(
   edit buckets: Buckets,
   round: Round,
   secret: Secret,
-  count: BucketCount,
+  layout: Layout,
 ) -> (List<Move>, List<Turn>) {
+  spec count = layout.bucket_count
   proved require buckets.lists.size == count and round.deficits().size == count
   proved require every b in 0..count { round.line.has(b) == (buckets.lists[b].size > 0) }
   claim never panics
@@ -30,8 +32,11 @@ pub fn unload(
   claim bytes_moved(result.0) == old buckets.total_bytes and result.0.size <= buckets.capacity()
   claim buckets.lists.size == count and buckets.capacity() == (old buckets).capacity()
   claim buckets.total_bytes == 0 and every list in buckets.lists { list.size == 0 }
-  claim every move in result.0 { move.target == move.entry.packet.flow.bucket(secret, count) }
-  claim are_turns_of(result.1, round, old buckets.lists, secret, count)
+  claim every move in result.0 {
+    move.target == layout.bucket_of(move.entry.packet.flow, secret)
+  }
+
+  claim are_turns_of(result.1, round, old buckets.lists, secret, layout)
 
   var moves = List<Move>(), turns = List<Turn>()
   moves.reserve(buckets.packet_count())
@@ -52,7 +57,7 @@ pub fn unload(
     // Each bucket that's been emptied has left its turn.
     invariant turns.size == done
     invariant every i in 0..done {
-      is_turn_of(turns[i], order[i], round, old buckets.lists, secret, count)
+      is_turn_of(turns[i], order[i], round, old buckets.lists, secret, layout)
     }
 
     first = moves.size
@@ -72,11 +77,11 @@ pub fn unload(
       }
 
       invariant first == moves.size
-        or moves[first].target == lists[source][0].packet.flow.bucket(secret, count)
+        or moves[first].target == layout.bucket_of(lists[source][0].packet.flow, secret)
       decreases buckets.lists[source].size
 
       entry = buckets.pop_head(source)
-      moves.push(Move { target: entry.packet.flow.bucket(secret, count), entry })
+      moves.push(Move { target: layout.bucket_of(entry.packet.flow, secret), entry })
     }
 
     turns.push(Turn { head: moves[first], deficit: round.deficit(source) })
@@ -198,10 +203,10 @@ pub spec fn are_turns_of(
   round: Round,
   lists: [List<Entry>],
   secret: Secret,
-  count: BucketCount,
+  layout: Layout,
 ) -> Bool {
   turns.size == round.size and every i in 0..turns.size {
-    is_turn_of(turns[i], round.line[i], round, lists, secret, count)
+    is_turn_of(turns[i], round.line[i], round, lists, secret, layout)
   }
 }
 
@@ -211,12 +216,12 @@ spec fn is_turn_of(
   round: Round,
   lists: [List<Entry>],
   secret: Secret,
-  count: BucketCount,
+  layout: Layout,
 ) -> Bool {
   0 <= bucket < min(lists.size, round.deficits().size)
     and lists[bucket].size > 0
     and turn.head.entry == lists[bucket][0]
-    and turn.head.target == turn.head.entry.packet.flow.bucket(secret, count)
+    and turn.head.target == layout.bucket_of(turn.head.entry.packet.flow, secret)
     and turn.deficit == round.deficits()[bucket]
 }
 

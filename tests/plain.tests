@@ -18,7 +18,14 @@ pub fn PlainQueue.new(secret: Secret, limit: Int, options: Options) -> PlainQueu
   PlainQueue { options, secret, limit }
 }
 
-fn PlainQueue.bucket_of(self, flow: Flow) -> Int {
+fn PlainQueue.width(self) -> Int { @options.bucket_count / @options.group_count }
+
+pub fn PlainQueue.group_of(self, source: u64) -> Int {
+  hash = siphash.siphash13(@secret, source, [])
+  Int(hash / (1 << 24)) * @options.group_count / (1 << 40)
+}
+
+pub fn PlainQueue.bucket_of(self, flow: Flow) -> Int {
   rest = concat([
     flow.destination.le_bytes(),
     flow.source_port.le_bytes(),
@@ -26,7 +33,7 @@ fn PlainQueue.bucket_of(self, flow: Flow) -> Int {
   ])
 
   hash = siphash.siphash13(@secret, flow.source, rest)
-  Int(hash / (1 << 24)) * @options.bucket_count / (1 << 40)
+  @group_of(flow.source) * @width() + Int(hash / (1 << 24)) * @width() / (1 << 40)
 }
 
 fn PlainQueue.packets_in(self, bucket: Int) -> List<Packet> {

@@ -10,6 +10,7 @@ type Sender = Int where 0 <= it < 6
 type Bytes = Int where 2 <= it <= 12
 type Limit = Int where 0 <= it <= 150
 type Count = Int where 1 <= it <= 7
+type Groups = Int where 1 <= it <= 4
 type Quantum = Int where 1 <= it <= 30
 type Batch = Int where 0 <= it <= 8
 type Step = enqueue(Sender, Bytes) | dequeue | dequeue_batch(Batch) | rotate(u8) | set_limit(Limit)
@@ -28,8 +29,9 @@ type Trial {
   next_id: Int = 0,
 }
 
-fn Trial.new(bucket_count: Count, quantum: Quantum, limit: Limit) -> Trial {
-  options = Options { bucket_count, quantum, min_packet_size: 2, max_packet_size: 12 }
+fn Trial.new(group_count: Groups, width: Count, quantum: Quantum, limit: Limit) -> Trial {
+  bucket_count = group_count * width
+  options = Options { bucket_count, group_count, quantum, min_packet_size: 2, max_packet_size: 12 }
   Trial {
     queue: Queue.new([0; 16], limit, options),
     plain: PlainQueue.new([0; 16], limit, options),
@@ -48,6 +50,8 @@ fn Trial.run(edit self, step: Step) {
         destination_port: 80,
       }
 
+      expect @queue.group_of(flow.source) == @plain.group_of(flow.source)
+      expect @queue.bucket_of(flow) == @plain.bucket_of(flow)
       packet = Packet { flow, size, id: @next_id }
       @next_id += 1
       @owed.push(packet)
@@ -127,7 +131,19 @@ fn Trial.finish(edit self) {
 }
 
 test "any steps keep the rules" (count: Count, quantum: Quantum, limit: Limit, steps: List<Step>) {
-  var trial = Trial.new(count, quantum, limit)
+  var trial = Trial.new(1, count, quantum, limit)
+  for step in steps { trial.run(step) }
+  trial.finish()
+}
+
+test "any steps keep the rules, in groups" (
+  groups: Groups,
+  width: Count,
+  quantum: Quantum,
+  limit: Limit,
+  steps: List<Step>,
+) {
+  var trial = Trial.new(groups, width, quantum, limit)
   for step in steps { trial.run(step) }
   trial.finish()
 }
@@ -136,7 +152,7 @@ test "any steps keep the rules" (count: Count, quantum: Quantum, limit: Limit, s
 test "a long run under overload keeps the rules" {
   count = each(1, 3, 7)
   quantum = each(1, 12, 30)
-  var trial = Trial.new(count, quantum, 100), rng = random.new(count * 100 + quantum)
+  var trial = Trial.new(1, count, quantum, 100), rng = random.new(count * 100 + quantum)
   for _ in 0..1000 {
     trial.run(match rng.below(100) {
       0..=59 => :enqueue(rng.below(6), rng.between(2, 12))

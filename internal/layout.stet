@@ -1,0 +1,33 @@
+// How the buckets form groups, and which of each a flow has.
+
+import ./packets { BucketCount, Flow, Secret, sender_group }
+
+// Each group is a run of `width` buckets. A bucket's seat is its position in its group.
+pub type Layout {
+  pub readonly bucket_count: BucketCount,
+  pub readonly group_count: BucketCount,
+  pub readonly width: BucketCount,
+}
+  claim @group_count * @width == @bucket_count
+
+pub fn Layout.new(bucket_count: BucketCount, group_count: BucketCount) -> Layout {
+  require bucket_count % group_count == 0
+  claim result.bucket_count == bucket_count and result.group_count == group_count
+
+  Layout { bucket_count, group_count, width: bucket_count / group_count }
+}
+
+pub fn Layout.bucket(self, group: Size, seat: Size) -> Size {
+  require group < @group_count and seat < @width
+  claim result < @bucket_count
+
+  group * @width + seat
+}
+
+pub fn Layout.bucket_of(self, flow: Flow, secret: Secret) -> Size {
+  claim never panics
+  claim terminates
+  claim result < @bucket_count
+
+  @bucket(sender_group(flow.source, secret, @group_count), flow.bucket(secret, @width))
+}
