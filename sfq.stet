@@ -5,7 +5,8 @@ pub module
 part proofs/lemmas, proofs/runs
 
 import ./internal/buckets {
-  Buckets, Entry, bytes_bound_packets, bytes_in, copies, is_in_arrival_order, packets_in,
+  Buckets, Entry, bytes_bound_packets, bytes_in, bytes_in_group, copies, is_in_arrival_order,
+  packets_in,
 }
 import ./internal/drops { are_due, drop_from_longest, remaining, spares_light_buckets }
 import ./internal/fairness { Standing }
@@ -49,7 +50,6 @@ pub type Queue {
   pub readonly options: Options,
   pub readonly limit: ByteLimit,
   secret: Secret,
-  layout: Layout,
   buckets: Buckets,
   round: Round,
   longest: Longest,
@@ -58,8 +58,8 @@ pub type Queue {
   report: List<Drop>,
   drop_count: Size = 0,
 }
-  claim @layout.bucket_count == @options.bucket_count
-    and @layout.group_count == @options.group_count
+  claim @buckets.layout.bucket_count == @options.bucket_count
+    and @buckets.layout.group_count == @options.group_count
   claim @buckets.lists.size == @options.bucket_count
     and @round.deficits().size == @options.bucket_count
   claim @longest.covers_all(@buckets)
@@ -69,7 +69,7 @@ pub type Queue {
   // A bucket has only its own flows' packets, of the allowed sizes, in the order they arrived.
   claim every b in 0..@options.bucket_count {
     every entry in @buckets.lists[b] {
-      belongs(entry, b, @layout, @secret, @options, @next_arrival)
+      belongs(entry, b, @buckets.layout, @secret, @options, @next_arrival)
     }
   }
   claim every list in @buckets.lists { is_in_arrival_order(list) }
@@ -131,13 +131,13 @@ pub fn Queue.new(secret: Secret, limit: ByteLimit, options: Options = Options {}
   claim result.total_bytes() == 0 and result.limit == limit and result.options == options
   claim result.secret == secret and result.last_drops().size == 0 and result.next_arrival == 0
 
-  var buckets = Buckets.new(options.bucket_count), report = List<Drop>()
+  layout = Layout.new(options.bucket_count, options.group_count)
+  var buckets = Buckets.new(layout), report = List<Drop>()
   reserve(edit buckets, edit report, limit, options)
   Queue {
     options,
     limit,
     secret,
-    layout: Layout.new(options.bucket_count, options.group_count),
     buckets,
     round: Round.new(options.bucket_count),
     longest: Longest.new(options.bucket_count),
@@ -218,7 +218,7 @@ pub fn Queue.enqueue(edit self, packet: Packet) -> Size fails BadSize {
     invariant every deficit in @round.deficits() { deficit <= @options.quantum + max_packet_size }
     invariant every b in 0..@options.bucket_count {
       every entry in @buckets.lists[b] {
-        belongs(entry, b, @layout, @secret, @options, @next_arrival)
+        belongs(entry, b, @buckets.layout, @secret, @options, @next_arrival)
       }
     }
 
@@ -481,11 +481,11 @@ pub fn Queue.rotate(edit self, secret: Secret) {
     copies(@buckets.lists, entry) == copies(old @buckets.lists, entry)
   }
 
-  var (moves, turns) = rotation.unload(edit @buckets, @round, secret, @layout)
+  var (moves, turns) = rotation.unload(edit @buckets, @round, secret)
 
   moves.sort_by_int(move => move.entry.arrival)
   prove every move in moves {
-    belongs(move.entry, move.target, @layout, secret, @options, @next_arrival)
+    belongs(move.entry, move.target, @buckets.layout, secret, @options, @next_arrival)
   }
 
   rotation.load(edit @buckets, edit @longest, moves)
@@ -503,7 +503,7 @@ pub fn Queue.bucket_of(self, flow: Flow) -> Size {
   // It's in the run of its sender's group.
   claim result / (@options.bucket_count / @options.group_count) == @group_of(flow.source)
 
-  @layout.bucket_of(flow, @secret)
+  @buckets.layout.bucket_of(flow, @secret)
 }
 
 // The group that a sender has under the current secret.
@@ -543,4 +543,14 @@ pub fn Queue.deficit(self, bucket: Size) -> Size {
   claim if @backlog(bucket) == 0 { result == 0 }
 
   @round.deficit(bucket)
+}
+
+// The bytes that are waiting in all of a group's buckets.
+pub fn Queue.group_backlog(self, group: Size) -> Size {
+  require group < @options.group_count
+  claim never panics
+  claim terminates
+  claim result == bytes_in_group(@buckets.lists, @buckets.layout, group)
+
+  @buckets.group_bytes(group)
 }

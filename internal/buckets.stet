@@ -1,6 +1,7 @@
 // The waiting packets: a doubly linked list for each bucket, in one pool of slots.
 
-import ./packets { BucketCount, Packet }
+import ./layout { Layout }
+import ./packets { Packet }
 
 // Later arrivals have higher numbers.
 pub data Entry { packet: Packet, arrival: Int }
@@ -13,7 +14,9 @@ type Chain { head: Size = 0, tail: Size = 0, packets: Size = 0, bytes: Size = 0 
 // The slots from `first_fresh` on haven't been used. Those before it are in a bucket or the free
 // list.
 pub type Buckets {
+  pub readonly layout: Layout,
   chains: List<Chain>,
+  bytes_by_group: List<Size>,
   slots: List<Slot> = [],
   first_fresh: Size = 0,
   first_free: Size = 0,
@@ -25,11 +28,15 @@ pub type Buckets {
   free_slots: ProofOnly<List<Size>> = proof_only([]),
 }
   claim @lists.size == @chains.size and @places.size == @chains.size
+  claim @chains.size == @layout.bucket_count and @bytes_by_group.size == @layout.group_count
   claim @first_fresh <= @slots.size
   // No slot is lost.
   claim @first_fresh == @free_count + packets_in(@lists)
   claim @total_bytes == @lists.sum(list => bytes_in(list))
   claim every b in 0..@chains.size { @chains[b].bytes == bytes_in(@lists[b]) }
+  claim every g in 0..@layout.group_count {
+    @bytes_by_group[g] == bytes_in_group(@lists, @layout, g)
+  }
   claim every b in 0..@chains.size {
     @lists[b].size == @chains[b].packets and @places[b].size == @chains[b].packets
   }
@@ -73,6 +80,14 @@ pub type Buckets {
 
 pub spec fn bytes_in(entries: [Entry]) -> Int { entries.sum(entry => entry.packet.size) }
 
+pub spec fn bytes_in_group(lists: [List<Entry>], layout: Layout, group: Int) -> Int {
+  opaque
+
+  range_list(0, min(lists.size, layout.bucket_count)).sum(b => {
+    if layout.group_of(b) == group { bytes_in(lists[b]) } else { 0 }
+  })
+}
+
 pub spec fn packets_in(lists: [List<Entry>]) -> Int {
   claim result >= 0
 
@@ -101,12 +116,15 @@ pub spec fn is_in_arrival_order(entries: [Entry]) -> Bool {
   }
 }
 
-pub fn Buckets.new(count: BucketCount) -> Buckets {
-  claim result.lists.size == count and result.total_bytes == 0
+pub fn Buckets.new(layout: Layout) -> Buckets {
+  claim result.layout == layout and result.total_bytes == 0
   claim every list in result.lists { list.size == 0 }
 
+  count = layout.bucket_count
   Buckets {
+    layout,
     chains: List.filled(count, Chain {}),
+    bytes_by_group: List.filled(layout.group_count, 0),
     lists: proof_only(range_list(0, count).map(_ => List<Entry>())),
     places: proof_only(range_list(0, count).map(_ => List<Size>())),
   }
@@ -138,6 +156,14 @@ pub fn Buckets.bytes(self, bucket: Size) -> Size {
   claim result == bytes_in(@lists[bucket])
 
   @chains[bucket].bytes
+}
+
+pub fn Buckets.group_bytes(self, group: Size) -> Size {
+  proved require group < @layout.group_count
+  claim never panics
+  claim result == bytes_in_group(@lists, @layout, group)
+
+  @bytes_by_group[group]
 }
 
 pub fn Buckets.packets(self, bucket: Size) -> Size {
@@ -197,6 +223,7 @@ pub fn Buckets.push(edit self, bucket: Size, entry: Entry) {
   chain.tail = slot
   chain.packets += 1
   chain.bytes += entry.packet.size
+  @bytes_by_group[@layout.group_of(bucket)] += entry.packet.size
   @total_bytes += entry.packet.size
   @lists = proof_only(@lists.with_item_at(bucket, @lists[bucket] + [entry]))
   @places = proof_only(@places.with_item_at(bucket, @places[bucket] + [slot]))
@@ -234,6 +261,7 @@ inline fn Buckets.pop(edit self, bucket: Size, end: End) -> Entry {
   if end is :head { chain.head = next } else { chain.tail = previous }
   chain.packets -= 1
   chain.bytes -= entry.packet.size
+  @bytes_by_group[@layout.group_of(bucket)] -= entry.packet.size
   @total_bytes -= entry.packet.size
 
   // The slot is the next to be reused, while it's still in the cache.

@@ -2,7 +2,7 @@ type Bucket = Int where 0 <= it < 3
 type Step = push(Bucket, u8) | pop_head(Bucket) | pop_tail(Bucket) | empty_and_rewind
 
 test "buckets that share a growing pool behave like separate lists" (steps: List<Step>) {
-  var buckets = Buckets.new(3), lists = List.filled(3, List<Entry>())
+  var buckets = Buckets.new(Layout.new(3, each(1, 3))), lists = List.filled(3, List<Entry>())
   for arrival, step in steps {
     match step {
       :push(bucket, size) => {
@@ -34,5 +34,10 @@ test "buckets that share a growing pool behave like separate lists" (steps: List
     }
 
     expect buckets.total_bytes == buckets.bytes(0) + buckets.bytes(1) + buckets.bytes(2)
+    for group in 0..buckets.layout.group_count {
+      whole = buckets.layout.group_count == 1
+      expect buckets.group_bytes(group)
+        == if whole { buckets.total_bytes } else { buckets.bytes(group) }
+    }
   }
 }

@@ -24,6 +24,12 @@ pub fn Layout.bucket(self, group: Size, seat: Size) -> Size {
   group * @width + seat
 }
 
+pub fn Layout.group_of(self, bucket: Size) -> Size {
+  claim if bucket < @bucket_count { result < @group_count }
+
+  bucket / @width
+}
+
 pub fn Layout.bucket_of(self, flow: Flow, secret: Secret) -> Size {
   claim never panics
   claim terminates

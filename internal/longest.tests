@@ -1,4 +1,5 @@
 import ./buckets { Entry }
+import ./layout { Layout }
 import ./packets { Packet }
 
 type Count = Int where 1 <= it <= 9
@@ -6,7 +7,7 @@ type Bytes = Int where 1 <= it <= 3  // With so few sizes, buckets often tie.
 type Step = grow(u8, Bytes) | shrink(u8) | search
 
 test "a search finds what a scan of every bucket does" (count: Count, steps: List<Step>) {
-  var buckets = Buckets.new(count), longest = Longest.new(count)
+  var buckets = Buckets.new(Layout.new(count, 1)), longest = Longest.new(count)
   buckets.reserve(steps.size)
   for step in steps + [:search] {
     match step {

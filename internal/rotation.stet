@@ -13,13 +13,8 @@ pub data Move { target: Size, entry: Entry }
 pub data Turn { head: Move, deficit: Size }
 
 // Empties the buckets. Returns a move for every packet, and the round's turns in order.
-pub fn unload(
-  edit buckets: Buckets,
-  round: Round,
-  secret: Secret,
-  layout: Layout,
-) -> (List<Move>, List<Turn>) {
-  spec count = layout.bucket_count
+pub fn unload(edit buckets: Buckets, round: Round, secret: Secret) -> (List<Move>, List<Turn>) {
+  spec count = old buckets.layout.bucket_count
   proved require buckets.lists.size == count and round.deficits().size == count
   proved require every b in 0..count { round.line.has(b) == (buckets.lists[b].size > 0) }
   claim never panics
@@ -33,11 +28,12 @@ pub fn unload(
   claim buckets.lists.size == count and buckets.capacity() == (old buckets).capacity()
   claim buckets.total_bytes == 0 and every list in buckets.lists { list.size == 0 }
   claim every move in result.0 {
-    move.target == layout.bucket_of(move.entry.packet.flow, secret)
+    move.target == buckets.layout.bucket_of(move.entry.packet.flow, secret)
   }
 
-  claim are_turns_of(result.1, round, old buckets.lists, secret, layout)
+  claim are_turns_of(result.1, round, old buckets.lists, secret, buckets.layout)
 
+  layout = buckets.layout
   var moves = List<Move>(), turns = List<Turn>()
   moves.reserve(buckets.packet_count())
   turns.reserve(round.size)

@@ -16,7 +16,9 @@ proof fn heads_stay_in_their_buckets(now: Queue, before: Queue) {
 
 proof fn heads_keep_their_turns(now: Queue, before: Queue, turns: [rotation.Turn]) {
   require now.options == before.options
-  require rotation.are_turns_of(turns, before.round, before.buckets.lists, now.secret, now.layout)
+  require rotation.are_turns_of(
+    turns, before.round, before.buckets.lists, now.secret, now.buckets.layout,
+  )
   require every i in 0..turns.size { rotation.is_carried(turns, i, now.buckets, now.round) }
   claim now.keeps_heads_of(before)
 

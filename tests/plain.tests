@@ -44,6 +44,14 @@ pub fn PlainQueue.backlog(self, bucket: Int) -> Int {
   @packets_in(bucket).sum(packet => packet.size)
 }
 
+fn PlainQueue.packets_in_group(self, group: Int) -> List<Packet> {
+  @waiting.filter(packet => @group_of(packet.flow.source) == group)
+}
+
+pub fn PlainQueue.group_backlog(self, group: Int) -> Int {
+  @packets_in_group(group).sum(packet => packet.size)
+}
+
 pub fn PlainQueue.deficit(self, bucket: Int) -> Int {
   @turns.first_where(turn => turn.bucket == bucket)?.deficit else 0
 }

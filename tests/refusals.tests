@@ -4,19 +4,26 @@ import sfq { Options, Queue }
 import sim
 import tasks
 
-fn is_refused(group_count: Int) -> Bool {
+fn panics(call: concurrent fn()) -> Bool {
   sim.allow_panics(1)
-  tasks.isolated(() => {
-    _ = Queue.new([1; 16], 1000, Options { bucket_count: 1024, group_count })
-  }) catch _ {
-    return true
-  }
-
+  tasks.isolated(call) catch _ { return true }
   false
+}
+
+fn queue_with(group_count: Int) -> Queue {
+  Queue.new([1; 16], 1000, Options { bucket_count: 1024, group_count })
 }
 
 test "the number of groups must be at least 1, and divide the bucket count" {
   expect Options {}.group_count == 1
-  expect is_refused(each(3, 0, 2048, -1, -4))
-  expect not is_refused(each(1, 4, 1024))
+  (bad, good) = (each(3, 0, 2048, -1, -4), each(1, 4, 1024))
+  expect panics(() => { _ = queue_with(bad) })
+  expect queue_with(good).options.group_count == good
+}
+
+test "a group index that's too large is refused, as such a bucket index is" {
+  queue = queue_with(4)
+  expect queue.backlog(1023) == 0 and queue.group_backlog(3) == 0
+  expect panics(() => { _ = queue.backlog(1024) })
+  expect panics(() => { _ = queue.group_backlog(4) })
 }

@@ -96,6 +96,10 @@ fn Trial.run(edit self, step: Step) {
     expect @queue.deficit(bucket) == @plain.deficit(bucket)
     expect @queue.deficit(bucket) <= @options.quantum + 12
   }
+
+  for group in 0..@options.group_count {
+    expect @queue.group_backlog(group) == @plain.group_backlog(group)
+  }
 }
 
 fn Trial.check_sent(edit self, sent: Packet) {
