@@ -30,6 +30,8 @@ pub fn Layout.group_of(self, bucket: Size) -> Size {
   bucket / @width
 }
 
+pub fn Layout.seat_of(self, bucket: Size) -> Size { bucket % @width }
+
 pub fn Layout.bucket_of(self, flow: Flow, secret: Secret) -> Size {
   claim never panics
   claim terminates

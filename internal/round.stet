@@ -1,4 +1,5 @@
-// The buckets that are waiting for a turn, in a ring, and each one's deficit.
+// The buckets that are waiting for a turn, in a ring, and each one's deficit. The groups take turns
+// by the same rules, so in their round each "bucket" is a group.
 
 import ./packets { BucketCount, ByteCount }
 

@@ -1,0 +1,149 @@
+// Whose turn it is. The groups take turns in one round, and each has a round of its own buckets.
+
+import ./buckets { Buckets, Entry }
+import ./layout { Layout }
+import ./packets { ByteCount }
+import ./round { Round }
+
+pub type Groups {
+  pub readonly layout: Layout,
+  pub readonly quantum: ByteCount,
+  // The largest size that a packet may have.
+  pub readonly largest: ProofOnly<ByteCount>,
+  pub readonly round: Round,
+  // Each group's round of its buckets, which it knows by their seats.
+  pub readonly rounds: List<Round>,
+}
+  claim @rounds.size == @layout.group_count and @round.deficits().size == @layout.group_count
+  claim every round in @rounds { round.deficits().size == @layout.width }
+  // A group is in the round exactly when one of its buckets is in its own.
+  claim every g in 0..@rounds.size { @round.line.has(g) == (@rounds[g].size > 0) }
+  claim @round.is_sound(@quantum, @largest)
+  claim every round in @rounds { round.is_sound(@quantum, @largest) }
+
+// Whether a bucket is in its group's round.
+pub spec fn Groups.has(self, bucket: Size) -> Bool {
+  bucket < @layout.bucket_count
+    and @rounds[@layout.group_of(bucket)].line.has(@layout.seat_of(bucket))
+}
+
+// Whether a bucket is in a round exactly when it has packets.
+pub spec fn Groups.serves(self, lists: [List<Entry>]) -> Bool {
+  lists.size == @layout.bucket_count and every b in 0..lists.size { @has(b) == (lists[b].size > 0) }
+}
+
+pub spec fn head_size(lists: [List<Entry>], bucket: Int) -> Int {
+  lists.get(bucket)?.first()?.packet.size else 0
+}
+
+// The size of the head packet at each of a group's seats.
+spec fn Groups.head_sizes(self, group: Size, lists: [List<Entry>]) -> [Int] {
+  require group < @layout.group_count
+
+  range_list(0, @layout.width).map(seat => head_size(lists, @layout.bucket(group, seat)))
+}
+
+// The size of the head packet of each group's current bucket.
+spec fn Groups.next_sizes(self, lists: [List<Entry>]) -> [Int] {
+  range_list(0, @rounds.size).map(g => {
+    if @rounds[g].size > 0 { head_size(lists, @layout.bucket(g, @rounds[g].current)) } else { 0 }
+  })
+}
+
+pub fn Groups.new(layout: Layout, quantum: ByteCount, largest: ByteCount) -> Groups {
+  claim never panics
+  claim result.layout == layout and result.quantum == quantum and result.largest == largest
+  claim every b in 0..layout.bucket_count { not result.has(b) }
+
+  Groups {
+    layout,
+    quantum,
+    largest: proof_only(largest),
+    round: Round.new(layout.group_count),
+    rounds: List.filled_by(layout.group_count, _ => Round.new(layout.width)),
+  }
+}
+
+pub fn Groups.deficit(self, bucket: Size) -> Size {
+  proved require bucket < @layout.bucket_count
+
+  @rounds[@layout.group_of(bucket)].deficit(@layout.seat_of(bucket))
+}
+
+// The current bucket of the group whose turn it is.
+pub fn Groups.current(self) -> Size {
+  proved require @round.size > 0
+
+  @layout.bucket(@round.current, @rounds[@round.current].current)
+}
+
+// The bytes that the current bucket can send before its turn ends, or its group's does.
+pub fn Groups.allowance(self) -> Size {
+  proved require @round.size > 0
+
+  own = @rounds[@round.current]
+  min(own.deficit(own.current), @round.deficit(@round.current))
+}
+
+// Puts a bucket at the back of its group's round, and the group at the back too if it was idle.
+pub fn Groups.join(edit self, bucket: Size) {
+  proved require bucket < @layout.bucket_count and not @has(bucket)
+  claim never panics
+  claim every b: Size { @has(b) == (b == bucket or (old self).has(b)) }
+
+  group = @layout.group_of(bucket)
+  if @rounds[group].size == 0 { @round.join(group, @quantum) }
+  @rounds[group].join(@layout.seat_of(bucket), @quantum)
+}
+
+// Takes a bucket out of its group's round, and the group out too if that was its last.
+pub fn Groups.leave(edit self, bucket: Size) {
+  proved require @has(bucket)
+  claim never panics
+  claim every b: Size { @has(b) == (b != bucket and (old self).has(b)) }
+
+  group = @layout.group_of(bucket)
+  @rounds[group].leave(@layout.seat_of(bucket))
+  if @rounds[group].size == 0 { @round.leave(group) }
+}
+
+// Charges the current bucket and its group.
+pub fn Groups.spend(edit self, bytes: Size) {
+  proved require @round.size > 0 and bytes <= @allowance()
+  claim never panics
+
+  @rounds[@round.current].spend(bytes)
+  @round.spend(bytes)
+}
+
+// Goes around until the current bucket's deficit covers its head packet, and so does its group's.
+pub fn Groups.end_spent_turns(edit self, buckets: Buckets) {
+  proved require @round.size > 0 and @serves(buckets.lists)
+  claim never panics
+  claim terminates
+
+  // A group's buckets stand still until the group's turn comes, so they can't be readied sooner.
+  for _ in 0..@round.size {
+    @end_bucket_turns(buckets)
+    if buckets.head_size(@current()) <= @round.deficit(@round.current) { return }
+    @round.end_turn(@quantum)
+  }
+
+  // Every group has now chosen its next packet, so the laps in which none could send are skipped.
+  @round.end_spent_turns(@quantum, @largest, proof_only(@next_sizes(buckets.lists)), group => {
+    buckets.head_size(@layout.bucket(group, @rounds[group].current))
+  })
+}
+
+// Ends the spent turns of the current group's buckets.
+fn Groups.end_bucket_turns(edit self, buckets: Buckets) {
+  proved require @round.size > 0 and @serves(buckets.lists)
+  claim never panics
+  claim terminates
+
+  group = @round.current
+  spec sizes = @head_sizes(group, buckets.lists)
+  @rounds[group].end_spent_turns(@quantum, @largest, proof_only(sizes), seat => {
+    buckets.head_size(@layout.bucket(group, seat))
+  })
+}
