@@ -1,4 +1,5 @@
-// Stochastic fair queueing: deficit round-robin over buckets that are chosen by a keyed hash.
+// Stochastic fair queueing: deficit round-robin over groups, and then over each group's buckets.
+// Keyed hashes choose a group for each sender, and a bucket in it for each flow.
 
 pub module
 
@@ -9,12 +10,11 @@ import ./internal/buckets {
   packets_in,
 }
 import ./internal/drops { are_due, drop_from_longest, remaining, spares_light_buckets }
-import ./internal/fairness { Standing }
+import ./internal/groups { Groups, head_size }
 import ./internal/layout { Layout }
 import ./internal/longest { Longest }
 import ./internal/packets
-import ./internal/rotation
-import ./internal/round { Round }
+import ./internal/rotation { Oldest }
 
 pub type Flow = packets.Flow
 pub type Packet = packets.Packet
@@ -30,7 +30,7 @@ pub data Options {
   bucket_count: BucketCount = 1024,
   // The buckets form this many equal runs, and all of a sender's flows are in one of them.
   group_count: BucketCount = 1,
-  // The bytes that each turn grants a bucket.
+  // The bytes that each turn grants a bucket or a group.
   quantum: ByteCount = 1514,
   // The queue sets aside room for a whole limit's worth of packets of this size.
   min_packet_size: ByteCount = 20,
@@ -51,8 +51,9 @@ pub type Queue {
   pub readonly limit: ByteLimit,
   secret: Secret,
   buckets: Buckets,
-  round: Round,
+  groups: Groups,
   longest: Longest,
+  oldest: Oldest,
   next_arrival: Int = 0,
   // The first `drop_count` of these are the latest enqueue's report.
   report: List<Drop>,
@@ -60,12 +61,13 @@ pub type Queue {
 }
   claim @buckets.layout.bucket_count == @options.bucket_count
     and @buckets.layout.group_count == @options.group_count
-  claim @buckets.lists.size == @options.bucket_count
-    and @round.deficits().size == @options.bucket_count
+  claim @groups.layout == @buckets.layout
+    and @groups.quantum == @options.quantum
+    and @groups.largest == @options.max_packet_size
+  claim @oldest.from.size == @options.group_count and @oldest.to.size == @options.group_count
   claim @longest.covers_all(@buckets)
   claim @drop_count <= @report.size
-  // A bucket is in the round exactly when it has packets.
-  claim every b in 0..@options.bucket_count { @round.line.has(b) == (@buckets.lists[b].size > 0) }
+  claim @groups.serves(@buckets.lists)
   // A bucket has only its own flows' packets, of the allowed sizes, in the order they arrived.
   claim every b in 0..@options.bucket_count {
     every entry in @buckets.lists[b] {
@@ -73,10 +75,6 @@ pub type Queue {
     }
   }
   claim every list in @buckets.lists { is_in_arrival_order(list) }
-  claim every deficit in @round.deficits() {
-    deficit <= @options.quantum + @options.max_packet_size
-  }
-  claim @round.has_granted(@options.quantum)
   claim @buckets.total_bytes <= @limit
   claim has_room(@buckets, @report, @limit, @options)
   // The settings are the host's, and only the call that's meant to change one does.
@@ -86,11 +84,9 @@ pub type Queue {
   claim every pub method except [enqueue] { @last_drops() == (old self).last_drops() }
   // Arrivals are numbered from 0, so the numbers can't run out early.
   claim every pub method except [enqueue] { @next_arrival == old @next_arrival }
-  // Only sending moves the round on. No other call sets back a packet that stays at a head.
-  claim every pub method except [dequeue, dequeue_batch] { @keeps_heads_of(old self) }
-  // Nor do arrivals and drops favor one busy bucket over another.
+  // Arrivals and drops set back no busy bucket or group, and favor none over another.
   claim every pub method except [dequeue, dequeue_batch, rotate] {
-    @round.keeps_order_of(old @round)
+    @groups.keeps_turns_of(old @groups)
   }
 
 spec fn belongs(
@@ -104,17 +100,6 @@ spec fn belongs(
   layout.bucket_of(entry.packet.flow, secret) == bucket
     and options.min_packet_size <= entry.packet.size <= options.max_packet_size
     and entry.arrival < next_arrival
-}
-
-// Whether each packet that was at a head, and still is, has its deficit and no more ahead of it.
-spec fn Queue.keeps_heads_of(self, before: Queue) -> Bool {
-  every was in before.round.line {
-    every bucket in @round.line {
-      if @buckets.lists[bucket][0] == before.buckets.lists[was][0] {
-        @round.has_kept(bucket, before.round, was)
-      }
-    }
-  }
 }
 
 // Whether, even in the smallest packets, the pool can hold more than the limit, and the report can
@@ -139,8 +124,9 @@ pub fn Queue.new(secret: Secret, limit: ByteLimit, options: Options = Options {}
     limit,
     secret,
     buckets,
-    round: Round.new(options.bucket_count),
+    groups: Groups.new(layout, options.quantum, options.max_packet_size),
     longest: Longest.new(options.bucket_count),
+    oldest: Oldest.new(options.group_count),
     report,
   }
 }
@@ -193,19 +179,13 @@ pub fn Queue.enqueue(edit self, packet: Packet) -> Size fails BadSize {
 
   proof bytes_bound_packets(@buckets.lists, min_packet_size)
   bucket = @bucket_of(packet.flow)
-  if @buckets.is_empty(bucket) { @round.join(bucket, @options.quantum) }
+  if @buckets.is_empty(bucket) { @groups.join(bucket) }
   @buckets.push(bucket, Entry { packet, arrival: @next_arrival })
   @longest.raise(bucket, @buckets.bytes(bucket))
   @next_arrival = @next_arrival.checked_add(1) else arrivals_ran_out()
 
-  spec joined_round = @round
-  prove every b in old @round.line { joined_round.has_kept(b, old @round, b) }
   while @buckets.total_bytes > @limit {
-    invariant @round.keeps_order_of(joined_round) and @round.has_granted(@options.quantum)
-    invariant every b in @round.line {
-      joined_round.line.has(b) and @round.has_kept(b, joined_round, b)
-    }
-
+    invariant @groups.keeps_turns_of(old @groups) and @groups.serves(@buckets.lists)
     invariant @drop_count <= @report.size and @limit == old @limit and @options == old @options
     invariant @report.size == old @report.size
     invariant @buckets.total_bytes + @drop_count * min_packet_size
@@ -213,9 +193,6 @@ pub fn Queue.enqueue(edit self, packet: Packet) -> Size fails BadSize {
     invariant packets_in(@buckets.lists) + @drop_count == packets_in(old @buckets.lists) + 1
     invariant are_due(joined, @report[..@drop_count], @limit)
     invariant @buckets.lists == remaining(joined, @report[..@drop_count])
-    invariant @round.deficits().size == @options.bucket_count
-      and @buckets.lists.size == @options.bucket_count
-    invariant every deficit in @round.deficits() { deficit <= @options.quantum + max_packet_size }
     invariant every b in 0..@options.bucket_count {
       every entry in @buckets.lists[b] {
         belongs(entry, b, @buckets.layout, @secret, @options, @next_arrival)
@@ -226,7 +203,7 @@ pub fn Queue.enqueue(edit self, packet: Packet) -> Size fails BadSize {
 
     // The earlier drops came to less than the new packet's size, so the report has room for more.
     prove @drop_count * min_packet_size < max_packet_size
-    drop = drop_from_longest(edit @buckets, edit @round, edit @longest)
+    drop = drop_from_longest(edit @buckets, edit @groups, edit @longest)
     prove @drop_count <= packets_in(old @buckets.lists)
     prove @drop_count * min_packet_size <= @limit
     prove @drop_count < @report.size
@@ -235,7 +212,6 @@ pub fn Queue.enqueue(edit self, packet: Packet) -> Size fails BadSize {
     @drop_count += 1
   }
 
-  proof heads_stay_in_their_buckets(self, old self)
   proof drops.due_drops_spare_light_buckets(joined, @report[..@drop_count], @limit)
   @drop_count
 }
@@ -267,11 +243,7 @@ pub fn Queue.set_limit(edit self, limit: ByteLimit) -> List<Drop> {
 
   var dropped = List<Drop>()
   while @buckets.total_bytes > limit {
-    invariant @round.keeps_order_of(old @round) and @round.has_granted(@options.quantum)
-    invariant every b in @round.line {
-      (old @round).line.has(b) and @round.has_kept(b, old @round, b)
-    }
-
+    invariant @groups.keeps_turns_of(old @groups) and @groups.serves(@buckets.lists)
     invariant @buckets.lists == remaining(old @buckets.lists, dropped)
     invariant @report == old @report and @drop_count == old @drop_count
     invariant dropped.size + @buckets.total_bytes <= old @buckets.total_bytes
@@ -281,12 +253,11 @@ pub fn Queue.set_limit(edit self, limit: ByteLimit) -> List<Drop> {
 
     decreases @buckets.total_bytes
 
-    dropped.push(drop_from_longest(edit @buckets, edit @round, edit @longest))
+    dropped.push(drop_from_longest(edit @buckets, edit @groups, edit @longest))
   }
 
   @limit = limit
   reserve(edit @buckets, edit @report, limit, @options)
-  proof heads_stay_in_their_buckets(self, old self)
   proof drops.due_drops_spare_light_buckets(old @buckets.lists, dropped, limit)
   dropped
 }
@@ -321,77 +292,36 @@ pub fn Queue.dequeue(edit self) -> Packet? {
 
   // Every other bucket's wait is shorter by the bytes that were sent.
   claim if result is some(packet) {
-    every b in old @round.line {
-      b == @bucket_of(packet.flow) or @wait(b) + packet.size <= (old self).wait(b)
+    every b in 0..@options.bucket_count {
+      if (old @groups).has(b) and b != @bucket_of(packet.flow) {
+        @wait(b) + packet.size <= (old self).wait(b)
+      }
     }
   }
 
-  // Between two buckets that stay busy, only the bytes that were sent change which is owed more.
-  claim if result is some(packet) { @has_charged(old self, @bucket_of(packet.flow), packet.size) }
+  // Between two groups that stay busy, or two buckets of a group, only the bytes that were sent
+  // change which is owed more.
+  claim if result is some(packet) {
+    @groups.has_charged(old @groups, @bucket_of(packet.flow), packet.size)
+  }
 
-  if @round.size == 0 { return none }
-  @end_spent_turns()
-  bucket = @round.current
-  spec ready = self
+  if @groups.round.size == 0 { return none }
+  @groups.end_spent_turns(@buckets)
+  bucket = @groups.current()
   packet = @buckets.pop_head(bucket).packet
-  @round.spend(packet.size)
-  if @buckets.is_empty(bucket) { @round.leave(bucket) }
-  proof sending_is_fair(self, ready, packet.size)
+  @groups.spend(packet.size)
+  if @buckets.is_empty(bucket) { @groups.leave(bucket) }
   packet
-}
-
-// Whether the balance between each two busy buckets has changed by just what the sender sent.
-spec fn Queue.has_charged(self, before: Queue, sender: Size, bytes: Int) -> Bool {
-  every a in @round.line {
-    every b in @round.line {
-      before.round.line.has(a)
-        and before.round.line.has(b)
-        and @balance(a, b)
-            + (if a == sender { bytes } else { 0 })
-            - (if b == sender { bytes } else { 0 })
-          == before.balance(a, b)
-    }
-  }
-}
-
-spec fn Queue.balance(self, a: Size, b: Size) -> Int { @round.balance(a, b, @options.quantum) }
-
-// Goes around until it's the turn of a bucket whose deficit covers its head packet.
-fn Queue.end_spent_turns(edit self) {
-  proved require @round.size > 0
-  claim never panics
-  claim terminates
-  claim @round.size > 0 and identical(self, Queue { ..old self, round: @round })
-  claim @can_send()
-  claim every b in old @round.line { @wait(b) <= (old self).wait(b) }
-  claim @has_charged(old self, 0, 0)
-  claim if (old self).can_send() { identical(self, old self) }
-
-  Options { quantum, max_packet_size, .. } = @options
-  spec sizes = @buckets.lists.map(list => list.first()?.packet.size else 0)
-  @round.end_spent_turns(
-    quantum,
-    proof_only(max_packet_size),
-    proof_only(sizes),
-    b => @buckets.head_size(b),
-  )
 }
 
 // The most bytes that the other buckets can send before this one sends its head packet.
 spec fn Queue.wait(self, bucket: Size) -> Int {
-  @standing(bucket).wait(@options.bucket_count, @options.quantum, @longest_turn())
+  require bucket < @options.bucket_count
+
+  @groups.wait(bucket, head_size(@buckets.lists, bucket))
 }
 
-spec fn Queue.standing(self, bucket: Size) -> Standing {
-  fairness.standing(@round, bucket, @buckets.lists.get(bucket)?.first()?.packet.size else 0)
-}
-
-spec fn Queue.longest_turn(self) -> Int { @options.quantum + @options.max_packet_size }
-
-spec fn Queue.can_send(self) -> Bool {
-  @round.size > 0
-    and @round.deficits()[@round.current] >= @buckets.lists[@round.current][0].packet.size
-}
+spec fn Queue.can_send(self) -> Bool { @groups.can_send(@buckets.lists) }
 
 // Fills `out` with the next packets to send, and returns how many. That's fewer than `out.size`
 // only if the queue has run empty.
@@ -412,24 +342,24 @@ pub fn Queue.dequeue_batch(edit self, edit out: [Packet]) -> Size {
     first = @dequeue() else return sent
     out[sent] = first
     sent += 1
-    if @round.size == 0 { continue }
+    if @groups.round.size == 0 { continue }
 
-    // The rest of the turn goes in one run, and the round is charged once for it.
-    bucket = @round.current
-    deficit = @round.deficit(bucket)
+    // The rest of the turn goes in one run, and the rounds are charged once for it.
+    bucket = @groups.current()
+    allowance = @groups.allowance()
     spec start = sent
     spec lists = @buckets.lists
     var spent: Size = 0
     while sent < out.size
         and @buckets.packets(bucket) > 1
-        and spent + @buckets.head_size(bucket) <= deficit {
-      invariant start <= sent <= out.size and out.size == old out.size and spent <= deficit
+        and spent + @buckets.head_size(bucket) <= allowance {
+      invariant start <= sent <= out.size and out.size == old out.size and spent <= allowance
       invariant sent - start < lists[bucket].size
       invariant @buckets.lists == lists.with_item_at(bucket, lists[bucket][sent - start..])
       invariant out == Queue.dequeue_one_by_one.after(sent).out
       invariant identical(@buckets, Queue.dequeue_one_by_one.after(sent).self.buckets)
       invariant has_same_settings(Queue.dequeue_one_by_one.after(sent).self, old self)
-      invariant Queue.dequeue_one_by_one.after(sent).self.round.has_spent(@round, spent)
+      invariant Queue.dequeue_one_by_one.after(sent).self.groups.has_spent(@groups, spent)
 
       prove Queue.dequeue_one_by_one.after(sent).self.can_send()
       prove Queue.dequeue_one_by_one.reaches(sent + 1)
@@ -439,8 +369,7 @@ pub fn Queue.dequeue_batch(edit self, edit out: [Packet]) -> Size {
       spent += packet.size
     }
 
-    @round.spend(spent)
-    proof round.same_if_nothing_spent(Queue.dequeue_one_by_one.after(sent).self.round, @round)
+    @groups.spend(spent)
   }
 
   sent
@@ -451,6 +380,7 @@ spec fn has_same_settings(a: Queue, b: Queue) -> Bool {
     and a.limit == b.limit
     and a.secret == b.secret
     and identical(a.longest, b.longest)
+    and identical(a.oldest, b.oldest)
     and a.next_arrival == b.next_arrival
     and a.report == b.report
     and a.drop_count == b.drop_count
@@ -481,7 +411,10 @@ pub fn Queue.rotate(edit self, secret: Secret) {
     copies(@buckets.lists, entry) == copies(old @buckets.lists, entry)
   }
 
-  var (moves, turns) = rotation.unload(edit @buckets, @round, secret)
+  // The oldest packets take their turns with them.
+  claim @keeps_heads_of(old self)
+
+  var (moves, turns) = rotation.unload(edit @buckets, @groups, secret)
 
   moves.sort_by_int(move => move.entry.arrival)
   prove every move in moves {
@@ -489,9 +422,57 @@ pub fn Queue.rotate(edit self, secret: Secret) {
   }
 
   rotation.load(edit @buckets, edit @longest, moves)
-  rotation.carry_over(edit @round, @buckets, turns, moves, @options.quantum)
+  @oldest.find(moves, @buckets.layout)
+  @groups.carry_over(@buckets, turns, moves, @oldest)
   @secret = secret
-  proof heads_keep_their_turns(self, old self, turns)
+}
+
+// Whether each packet that was at a head, and still is, has kept the turns that a rotation owes it.
+// To keep a turn is to keep its deficit, and have no more ahead of it.
+spec fn Queue.keeps_heads_of(self, before: Queue) -> Bool {
+  layout = @buckets.layout
+  layout == before.buckets.layout and every head: Entry {
+    if before.is_head(head) and @is_head(head) {
+      (was, bucket) = (before.bucket_of(head.packet.flow), @bucket_of(head.packet.flow))
+      (old_group, group) = (layout.group_of(was), layout.group_of(bucket))
+      keeps_bucket_turn = @groups.rounds[group].has_kept(
+        layout.seat_of(bucket),
+        before.groups.rounds[old_group],
+        layout.seat_of(was),
+      )
+      keeps_group_turn = @groups.round.has_kept(group, before.groups.round, old_group)
+      (keeps_bucket_turn or not @has_oldest_from(before, group, old_group))
+        and (keeps_group_turn
+          or not (before.is_oldest_in_group(head) and @is_oldest_in_group(head)))
+    }
+  }
+}
+
+spec fn Queue.is_head(self, entry: Entry) -> Bool {
+  @buckets.lists[@bucket_of(entry.packet.flow)].first() == entry
+}
+
+spec fn Queue.is_waiting(self, entry: Entry) -> Bool { @buckets.lists.any(list => list.has(entry)) }
+
+spec fn Queue.group_with(self, entry: Entry) -> Int { @group_of(entry.packet.flow.source) }
+
+spec fn Queue.is_oldest_in_group(self, entry: Entry) -> Bool {
+  every other: Entry {
+    if @is_waiting(other) and @group_with(other) == @group_with(entry) {
+      other == entry or entry.arrival < other.arrival
+    }
+  }
+}
+
+// Whether a group's oldest packet was in `old_group` before: no packet from elsewhere is as old.
+spec fn Queue.has_oldest_from(self, before: Queue, group: Int, old_group: Int) -> Bool {
+  any first: Entry {
+    @is_waiting(first) and @group_with(first) == group and every other: Entry {
+      if @is_waiting(other) and @group_with(other) == group {
+        before.group_with(other) == old_group or first.arrival < other.arrival
+      }
+    }
+  }
 }
 
 // The bucket that a flow has under the current secret.
@@ -538,11 +519,12 @@ pub fn Queue.deficit(self, bucket: Size) -> Size {
   require bucket < @options.bucket_count
   claim never panics
   claim terminates
-  claim result == @round.deficits()[bucket]
+  spec layout = @buckets.layout
+  claim result == @groups.rounds[layout.group_of(bucket)].deficits()[layout.seat_of(bucket)]
   claim result <= @options.quantum + @options.max_packet_size
   claim if @backlog(bucket) == 0 { result == 0 }
 
-  @round.deficit(bucket)
+  @groups.deficit(bucket)
 }
 
 // The bytes that are waiting in all of a group's buckets.
@@ -553,4 +535,16 @@ pub fn Queue.group_backlog(self, group: Size) -> Size {
   claim result == bytes_in_group(@buckets.lists, @buckets.layout, group)
 
   @buckets.group_bytes(group)
+}
+
+// The bytes that a group may send in its current or next turn, or 0 if it's empty.
+pub fn Queue.group_deficit(self, group: Size) -> Size {
+  require group < @options.group_count
+  claim never panics
+  claim terminates
+  claim result == @groups.round.deficits()[group]
+  claim result <= @options.quantum + @options.max_packet_size
+  claim if @group_backlog(group) == 0 { result == 0 }
+
+  @groups.round.deficit(group)
 }

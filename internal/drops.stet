@@ -1,40 +1,34 @@
 // Dropping a packet, and the rule for it as the proofs state it.
 
 import ./buckets { Buckets, Entry, bytes_in, packets_in }
+import ./groups { Groups }
 import ./longest { Longest, max_backlog }
 import ./packets { Packet }
-import ./round { Round }
 
 // A packet that was dropped from the tail of a bucket.
 pub data Drop { packet: Packet, bucket: Size }
 
 // This isn't a method of Queue, since a Queue is never over its limit when it's passed to one.
-pub fn drop_from_longest(edit buckets: Buckets, edit round: Round, edit longest: Longest) -> Drop {
+pub fn drop_from_longest(
+  edit buckets: Buckets,
+  edit groups: Groups,
+  edit longest: Longest,
+) -> Drop {
   proved require 0 < buckets.total_bytes <= max_backlog and longest.covers_all(buckets)
-  proved require every b in 0..buckets.lists.size {
-    round.line.has(b) == (buckets.lists[b].size > 0)
-  }
-
+  proved require groups.serves(buckets.lists)
   claim never panics
   claim terminates
   claim is_tail_of_longest(old buckets.lists, result)
   claim buckets.lists == without_tail(old buckets.lists, result.bucket)
   claim buckets.total_bytes == old buckets.total_bytes - result.packet.size
   claim packets_in(buckets.lists) == packets_in(old buckets.lists) - 1
-  claim round.deficits().size == (old round).deficits().size
-  claim every b in 0..round.deficits().size { round.deficits()[b] <= (old round).deficits()[b] }
-  claim every b in round.line { (old round).line.has(b) and round.has_kept(b, old round, b) }
-  claim round.keeps_order_of(old round)
-  claim every quantum: Int {
-    not (old round).has_granted(quantum) or round.has_granted(quantum)
-  }
-
   claim buckets.capacity() == (old buckets).capacity() and longest.covers_all(buckets)
-  claim every b in 0..buckets.lists.size { round.line.has(b) == (buckets.lists[b].size > 0) }
+  claim groups.serves(buckets.lists)
+  claim groups.keeps_turns_of(old groups)
 
   bucket = longest.find(buckets)
   entry = buckets.pop_tail(bucket)
-  if buckets.is_empty(bucket) { round.leave(bucket) }
+  if buckets.is_empty(bucket) { groups.leave(bucket) }
   Drop { packet: entry.packet, bucket }
 }
 

@@ -50,6 +50,13 @@ pub spec fn Standing.wait(self, bucket_count: Int, quantum: Int, longest_turn: I
   (laps * (bucket_count - 1) + max(@place - 1, 0)) * longest_turn + @rest_of_turn
 }
 
+// The most bytes that the others in a round can send before one of them has sent `size`.
+pub spec fn wait(round: Round, bucket: Size, size: Int, quantum: Int, largest: Int) -> Int {
+  require quantum > 0
+
+  standing(round, bucket, size).wait(round.deficits().size, quantum, quantum + largest)
+}
+
 pub proof fn wait_never_grows(
   now: Standing,
   before: Standing,

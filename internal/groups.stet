@@ -1,8 +1,10 @@
 // Whose turn it is. The groups take turns in one round, and each has a round of its own buckets.
 
 import ./buckets { Buckets, Entry }
+import ./fairness
 import ./layout { Layout }
 import ./packets { ByteCount }
+import ./rotation { Move, Oldest, Turn }
 import ./round { Round }
 
 pub type Groups {
@@ -50,6 +52,55 @@ spec fn Groups.next_sizes(self, lists: [List<Entry>]) -> [Int] {
   })
 }
 
+pub spec fn Groups.can_send(self, lists: [List<Entry>]) -> Bool {
+  @round.size > 0 and head_size(lists, @current()) <= @allowance()
+}
+
+// Whether no round has set back or favored anyone who was in it before, and still is.
+pub spec fn Groups.keeps_turns_of(self, before: Groups) -> Bool {
+  opaque
+
+  @layout == before.layout
+    and @round.keeps_turns_of(before.round)
+    and every g in 0..@rounds.size { @rounds[g].keeps_turns_of(before.rounds[g]) }
+}
+
+// Whether the balance between each two busy groups, and between each two busy buckets of a group,
+// has changed by just what one bucket sent.
+pub spec fn Groups.has_charged(self, before: Groups, sender: Size, bytes: Int) -> Bool {
+  opaque
+
+  (group, seat) = (@layout.group_of(sender), @layout.seat_of(sender))
+  @layout == before.layout
+    and @round.has_charged(before.round, group, bytes, @quantum)
+    and every g in 0..@rounds.size {
+      @rounds[g].has_charged(before.rounds[g], seat, if g == group { bytes } else { 0 }, @quantum)
+    }
+}
+
+// Whether these are `before`, with only some of the current bucket's and group's deficits spent.
+pub spec fn Groups.has_spent(self, before: Groups, bytes: Int) -> Bool {
+  @layout == before.layout
+    and @quantum == before.quantum
+    and @largest == before.largest
+    and @round.has_spent(before.round, bytes)
+    and every g in 0..@rounds.size {
+      @rounds[g].has_spent(before.rounds[g], if g == @round.current { bytes } else { 0 })
+    }
+}
+
+// The most bytes that the other buckets can send before this one sends a head packet of this size.
+// Those of its own group send some, and its group has to save up for them as well as the packet.
+pub spec fn Groups.wait(self, bucket: Size, size: Int) -> Int {
+  opaque
+
+  require bucket < @layout.bucket_count
+
+  group = @layout.group_of(bucket)
+  within = fairness.wait(@rounds[group], @layout.seat_of(bucket), size, @quantum, @largest)
+  within + fairness.wait(@round, group, within + size, @quantum, @largest)
+}
+
 pub fn Groups.new(layout: Layout, quantum: ByteCount, largest: ByteCount) -> Groups {
   claim never panics
   claim result.layout == layout and result.quantum == quantum and result.largest == largest
@@ -68,6 +119,19 @@ pub fn Groups.deficit(self, bucket: Size) -> Size {
   proved require bucket < @layout.bucket_count
 
   @rounds[@layout.group_of(bucket)].deficit(@layout.seat_of(bucket))
+}
+
+// The buckets that are in a round, a group at a time, in the order of their turns.
+pub fn Groups.order(self) -> List<Size> {
+  claim never panics
+  claim terminates
+
+  var order = List<Size>()
+  for group in @round.order() {
+    for seat in @rounds[group].order() { order.push(@layout.bucket(group, seat)) }
+  }
+
+  order
 }
 
 // The current bucket of the group whose turn it is.
@@ -146,4 +210,21 @@ fn Groups.end_bucket_turns(edit self, buckets: Buckets) {
   @rounds[group].end_spent_turns(@quantum, @largest, proof_only(sizes), seat => {
     buckets.head_size(@layout.bucket(group, seat))
   })
+}
+
+// Remakes the rounds for buckets that a rotation has refilled.
+pub fn Groups.carry_over(
+  edit self,
+  buckets: Buckets,
+  turns: [Turn],
+  moves: [Move],
+  oldest: Oldest,
+) {
+  claim never panics
+  claim terminates
+  claim @serves(buckets.lists)
+
+  for group in @round.order() { @rounds[group].clear() }
+  rotation.carry_groups(edit @round, @layout, moves, oldest, @quantum)
+  rotation.carry_buckets(edit @rounds, buckets, turns, moves, oldest, @quantum)
 }

@@ -1,22 +1,38 @@
 // The steps of a rotation: taking every packet out, putting each in its new bucket, and carrying
-// the round over.
+// the rounds over.
 
 import ./buckets { Buckets, Entry, copies, is_in_arrival_order, packets_in }
+import ./groups { Groups }
 import ./layout { Layout }
 import ./longest { Longest, max_backlog }
-import ./packets { Secret }
+import ./packets { BucketCount, Secret }
 import ./round { Round }
 
-pub data Move { target: Size, entry: Entry }
+// A packet on its way from an old group to a new bucket.
+pub data Move { old_group: Size, target: Size, entry: Entry }
 
-// A bucket's turn in the old round: where its head packet goes, and what it had saved for it.
+// A bucket's turn in an old round: where its head packet goes, and what it had saved for it.
 pub data Turn { head: Move, deficit: Size }
 
-// Empties the buckets. Returns a move for every packet, and the round's turns in order.
-pub fn unload(edit buckets: Buckets, round: Round, secret: Secret) -> (List<Move>, List<Turn>) {
+// For each old group, and each new one, where its oldest packet is among the sorted moves. A queue
+// keeps this room, so that a rotation needn't visit the idle groups, whose items mean nothing.
+pub data Oldest { from: List<Size>, to: List<Size> }
+
+pub fn Oldest.new(group_count: BucketCount) -> Oldest {
+  Oldest { from: List.filled(group_count, 0), to: List.filled(group_count, 0) }
+}
+
+pub fn Oldest.find(edit self, moves: [Move], layout: Layout) {
+  for at, move in reverse moves {
+    @from[move.old_group] = at
+    @to[layout.group_of(move.target)] = at
+  }
+}
+
+// Empties the buckets. Returns a move for every packet, and each round's turns in order.
+pub fn unload(edit buckets: Buckets, groups: Groups, secret: Secret) -> (List<Move>, List<Turn>) {
   spec count = old buckets.layout.bucket_count
-  proved require buckets.lists.size == count and round.deficits().size == count
-  proved require every b in 0..count { round.line.has(b) == (buckets.lists[b].size > 0) }
+  proved require groups.layout == buckets.layout and groups.serves(buckets.lists)
   claim never panics
   claim terminates
   claim every entry: Entry {
@@ -31,13 +47,11 @@ pub fn unload(edit buckets: Buckets, round: Round, secret: Secret) -> (List<Move
     move.target == buckets.layout.bucket_of(move.entry.packet.flow, secret)
   }
 
-  claim are_turns_of(result.1, round, old buckets.lists, secret, buckets.layout)
-
   layout = buckets.layout
   var moves = List<Move>(), turns = List<Turn>()
   moves.reserve(buckets.packet_count())
-  turns.reserve(round.size)
-  order = round.order()
+  order = groups.order()
+  turns.reserve(order.size)
   for done, source in order {
     // Every packet is either among the moves or still in its bucket.
     invariant every entry: Entry {
@@ -50,13 +64,8 @@ pub fn unload(edit buckets: Buckets, round: Round, secret: Secret) -> (List<Move
       buckets.lists[b] == if order[..done].has(b) { [] } else { (old buckets.lists)[b] }
     }
 
-    // Each bucket that's been emptied has left its turn.
-    invariant turns.size == done
-    invariant every i in 0..done {
-      is_turn_of(turns[i], order[i], round, old buckets.lists, secret, layout)
-    }
-
     first = moves.size
+    old_group = layout.group_of(source)
     spec lists = buckets.lists
     while not buckets.is_empty(source) {
       invariant every entry: Entry {
@@ -77,13 +86,13 @@ pub fn unload(edit buckets: Buckets, round: Round, secret: Secret) -> (List<Move
       decreases buckets.lists[source].size
 
       entry = buckets.pop_head(source)
-      moves.push(Move { target: layout.bucket_of(entry.packet.flow, secret), entry })
+      moves.push(Move { old_group, target: layout.bucket_of(entry.packet.flow, secret), entry })
     }
 
-    turns.push(Turn { head: moves[first], deficit: round.deficit(source) })
+    turns.push(Turn { head: moves[first], deficit: groups.deficit(source) })
   }
 
-  // Every bucket that had packets was in the round, so they're all empty now.
+  // Every bucket that had packets was in a round, so they're all empty now.
   buckets.rewind()
   (moves, turns)
 }
@@ -104,7 +113,7 @@ pub fn load(edit buckets: Buckets, edit longest: Longest, moves: [Move]) {
   claim longest.covers_all(buckets) and buckets.lists.size == old buckets.lists.size
   claim every b in 0..buckets.lists.size { buckets.lists[b] == entries_for(moves, b) }
   claim every b in 0..buckets.lists.size {
-    every entry in buckets.lists[b] { moves.has(Move { target: b, entry }) }
+    every entry in buckets.lists[b] { moves.any(move => move.target == b and move.entry == entry) }
   }
 
   claim every entry: Entry { copies(buckets.lists, entry) == times_moved(moves, entry) }
@@ -126,99 +135,57 @@ pub fn load(edit buckets: Buckets, edit longest: Longest, moves: [Move]) {
   }
 }
 
-// Remakes the round for buckets that `load` has filled.
+// Remakes the groups' round.
+//
+// A place and a deficit stay with a group's oldest packet, if it's the oldest in its new group too.
+// Every other group joins at the back, as a new one does. The oldest packet of all always keeps its
+// group's turn, so no number of rotations can set it back, or put a fresh quantum ahead of it.
+pub fn carry_groups(
+  edit round: Round,
+  layout: Layout,
+  moves: [Move],
+  oldest: Oldest,
+  quantum: Size,
+) {
+  turns = round.order().map(group => (oldest.from[group], round.deficit(group)))
+  round.clear()
+  for (at, deficit) in turns {
+    group = layout.group_of(moves[at].target)
+    if oldest.to[group] == at { round.join(group, deficit) }
+  }
+
+  for move in moves {
+    group = layout.group_of(move.target)
+    if not round.has(group) { round.join(group, quantum) }
+  }
+}
+
+// Refills each group's empty round, for buckets that `load` has filled.
 //
 // A place and a deficit stay with the head packet that waited for them, if it's still at a head.
-// Every other bucket joins at the back, as a new one does. The oldest packet is always at a head,
-// so no number of rotations can set it back, or put a fresh quantum ahead of it.
-pub fn carry_over(
-  edit round: Round,
+// But a group takes them only from the old round of its oldest packet, since the places of two
+// rounds can't be compared. Every other bucket joins at the back, as a new one does.
+pub fn carry_buckets(
+  edit rounds: List<Round>,
   buckets: Buckets,
   turns: [Turn],
   moves: [Move],
+  oldest: Oldest,
   quantum: Size,
 ) {
-  spec count = buckets.lists.size
-  proved require round.deficits().size == count
-  proved require every b in 0..count {
-    (buckets.lists[b].size > 0) == moves.any(move => move.target == b)
-  }
-
-  proved require every move in moves { move.target < count }
-  proved require every turn in turns { turn.head.target < count }
-  proved require every j in 0..turns.size {
-    every i in 0..j { turns[i].head.entry != turns[j].head.entry }
-  }
-
-  proved require every i in 1..turns.size { turns[i].deficit >= quantum }
-  claim never panics
-  claim round.deficits().size == count and round.has_granted(quantum)
-  claim every b in 0..count { round.line.has(b) == (buckets.lists[b].size > 0) }
-  claim every d in round.deficits() { d <= quantum or turns.any(turn => turn.deficit == d) }
-  claim every i in 0..turns.size { is_carried(turns, i, buckets, round) }
-
-  round.clear()
-  for done, turn in turns {
-    invariant round.size <= done and round.has_granted(quantum)
-    invariant every b in round.line {
-      any i in 0..done {
-        turns[i].head.target == b and turns[i].head.entry == buckets.lists[b][0]
-      }
+  layout = buckets.layout
+  for turn in turns {
+    Move { old_group, target, entry } = turn.head
+    group = layout.group_of(target)
+    if buckets.has_head(target, entry) and moves[oldest.to[group]].old_group == old_group {
+      rounds[group].join(layout.seat_of(target), turn.deficit)
     }
-
-    invariant round.size < done or done == 0 or round.deficits()[round.current] == turns[0].deficit
-    invariant every i in 0..done { is_carried(turns, i, buckets, round) }
-    invariant round.deficits().size == count
-    invariant every b in round.line { buckets.lists[b].size > 0 }
-
-    Move { target, entry } = turn.head
-    if buckets.has_head(target, entry) { round.join(target, turn.deficit) }
   }
 
-  for done, move in moves {
-    invariant every i in 0..done { round.line.has(moves[i].target) }
-
-    if not round.has(move.target) { round.join(move.target, quantum) }
+  for move in moves {
+    (group, seat) = (layout.group_of(move.target), layout.seat_of(move.target))
+    if not rounds[group].has(seat) { rounds[group].join(seat, quantum) }
   }
-}
-
-// Whether the turn at a place has kept its deficit and not moved back, if its packet is at a head.
-pub spec fn is_carried(turns: [Turn], place: Int, buckets: Buckets, round: Round) -> Bool {
-  turn = turns.get(place) else return false
-  Move { target, entry } = turn.head
-  list = buckets.lists.get(target) else return false
-  if list.size == 0 or list[0] != entry { return true }
-  round.line.has(target)
-    and round.deficits().get(target) == turn.deficit
-    and round.place(target) <= place
-    and (round.place(target) < place or round.deficits().get(round.current) == turns[0].deficit)
-}
-
-pub spec fn are_turns_of(
-  turns: [Turn],
-  round: Round,
-  lists: [List<Entry>],
-  secret: Secret,
-  layout: Layout,
-) -> Bool {
-  turns.size == round.size and every i in 0..turns.size {
-    is_turn_of(turns[i], round.line[i], round, lists, secret, layout)
-  }
-}
-
-spec fn is_turn_of(
-  turn: Turn,
-  bucket: Int,
-  round: Round,
-  lists: [List<Entry>],
-  secret: Secret,
-  layout: Layout,
-) -> Bool {
-  0 <= bucket < min(lists.size, round.deficits().size)
-    and lists[bucket].size > 0
-    and turn.head.entry == lists[bucket][0]
-    and turn.head.target == layout.bucket_of(turn.head.entry.packet.flow, secret)
-    and turn.deficit == round.deficits()[bucket]
 }
 
 pub spec fn entries_for(moves: [Move], bucket: Int) -> [Entry] {

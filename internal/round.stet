@@ -101,6 +101,13 @@ pub spec fn Round.keeps_order_of(self, before: Round) -> Bool {
   }
 }
 
+// Whether the buckets that are in both rounds have also not been set back.
+pub spec fn Round.keeps_turns_of(self, before: Round) -> Bool {
+  @keeps_order_of(before) and every b in @line {
+    if before.line.has(b) { @has_kept(b, before, b) }
+  }
+}
+
 pub fn Round.new(count: BucketCount) -> Round {
   claim result.size == 0 and result.deficits().size == count
   claim every deficit in result.deficits() { deficit == 0 }

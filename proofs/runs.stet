@@ -17,46 +17,44 @@ inline fn Queue.make(edit self, call: Call) -> Packet? {
   none
 }
 
+// The packet's own group sends some bytes first. Its group then waits as if for one packet that's
+// as large as those and the packet together.
+spec fn longest_wait(size: Int, options: Options) -> Int {
+  within = wait_among(options.bucket_count / options.group_count, size, options)
+  within + wait_among(options.group_count, within + size, options)
+}
+
+// Each of the others in a round gets at most one turn for each quantum of the size, and one more.
+spec fn wait_among(count: Int, size: Int, options: Options) -> Int {
+  turns = (size.ceil_div(options.quantum) + 1) * (count - 1)
+  turns * (options.quantum + options.max_packet_size)
+}
+
+spec fn Queue.is_oldest(self, entry: Entry) -> Bool {
+  every other: Entry {
+    if @is_waiting(other) { other == entry or entry.arrival < other.arrival }
+  }
+}
+
 // Makes calls for as long as a packet waits at the head of a bucket, and returns the bytes sent.
 internal fn bytes_sent_ahead_of(edit queue: Queue, head: Entry, calls: [Call]) -> Int {
-  // Whatever the calls are, each other bucket gets at most one turn for each quantum of the
-  // packet's size, and one more.
-  spec bucket_count = old queue.options.bucket_count
-  spec quantum = old queue.options.quantum
-  spec turns = (head.packet.size.ceil_div(quantum) + 1) * (bucket_count - 1)
-  claim result <= turns * (quantum + queue.options.max_packet_size)
+  // The oldest packet's wait is bounded whatever the calls are. So is any head packet's, if there's
+  // one group or no rotation.
+  claim if (old queue).is_oldest(head)
+      or queue.options.group_count == 1
+      or not calls.any(call => call is :rotate(_)) {
+    result <= longest_wait(head.packet.size, queue.options)
+  }
 
   flow = head.packet.flow
   if not queue.buckets.has_head(queue.bucket_of(flow), head) { return 0 }
-  spec most = queue.wait(queue.bucket_of(flow))
-  proof fairness.wait_is_bounded(
-    queue.standing(queue.bucket_of(flow)),
-    head.packet.size,
-    bucket_count,
-    quantum,
-    queue.longest_turn(),
-  )
-
   var bytes = 0
   for call in calls {
-    invariant queue.options == old queue.options
-      and queue.buckets.has_head(queue.bucket_of(flow), head)
-    invariant bytes + queue.wait(queue.bucket_of(flow)) <= most
-
-    spec before = queue
     sent = queue.make(call)
     if not queue.buckets.has_head(queue.bucket_of(flow), head) { break }
     if sent is some(packet) {
       if queue.bucket_of(packet.flow) == queue.bucket_of(flow) { break }
       bytes += packet.size
-    } else {
-      proof fairness.wait_never_grows(
-        queue.standing(queue.bucket_of(flow)),
-        before.standing(before.bucket_of(flow)),
-        bucket_count,
-        quantum,
-        queue.longest_turn(),
-      )
     }
   }
 
@@ -65,33 +63,23 @@ internal fn bytes_sent_ahead_of(edit queue: Queue, head: Entry, calls: [Call]) -
 
 // So the bound above always covers the oldest packet, and every packet becomes the oldest in turn.
 internal proof fn oldest_is_at_a_head(queue: Queue, oldest: Entry) {
-  require queue.buckets.lists.any(list => list.has(oldest))
-  require every list in queue.buckets.lists {
-    every entry in list { entry == oldest or entry.arrival > oldest.arrival }
-  }
-
+  require queue.is_waiting(oldest), queue.is_oldest(oldest)
   claim queue.buckets.has_head(queue.bucket_of(oldest.packet.flow), oldest)
 }
 
-// Makes calls for as long as two buckets both have packets and the secret stays the same, and
-// returns how many more bytes the first sent than the second.
+// Makes calls for as long as two buckets of a group both have packets and the secret stays the
+// same, and returns how many more bytes the first sent than the second.
 internal fn lead_over(edit queue: Queue, a: Size, b: Size, calls: [Call]) -> Int {
   require a < queue.options.bucket_count and b < queue.options.bucket_count
+  require queue.buckets.layout.group_of(a) == queue.buckets.layout.group_of(b)
   claim result <= queue.options.quantum + 2 * queue.options.max_packet_size
 
   if queue.backlog(a) == 0 or queue.backlog(b) == 0 { return 0 }
   var lead = 0
   for call in calls {
-    invariant queue.options == old queue.options
-      and queue.round.line.has(a)
-      and queue.round.line.has(b)
-    invariant lead + queue.balance(a, b) == (old queue).balance(a, b)
-    invariant lead <= queue.options.quantum + 2 * queue.options.max_packet_size
-
     if call is :rotate(_) { break }
     sent = queue.make(call)
     if queue.backlog(a) == 0 or queue.backlog(b) == 0 { break }
-    prove queue.round.line.has(a) and queue.round.line.has(b)
     if sent is some(packet) {
       if queue.bucket_of(packet.flow) == a { lead += packet.size }
       if queue.bucket_of(packet.flow) == b { lead -= packet.size }

@@ -9,10 +9,12 @@ pub type PlainQueue {
   secret: Secret,
   limit: Int,
   waiting: List<Packet> = [],
-  turns: List<Turn> = [],
+  group_turns: List<Turn> = [],
+  // A group's round is those of these that are its own buckets, in this order.
+  bucket_turns: List<Turn> = [],
 }
 
-type Turn { bucket: Int, deficit: Int }
+type Turn { index: Int, deficit: Int }
 
 pub fn PlainQueue.new(secret: Secret, limit: Int, options: Options) -> PlainQueue {
   PlainQueue { options, secret, limit }
@@ -53,23 +55,38 @@ pub fn PlainQueue.group_backlog(self, group: Int) -> Int {
 }
 
 pub fn PlainQueue.deficit(self, bucket: Int) -> Int {
-  @turns.first_where(turn => turn.bucket == bucket)?.deficit else 0
+  @bucket_turns.first_where(turn => turn.index == bucket)?.deficit else 0
 }
 
-fn PlainQueue.join(edit self, bucket: Int, deficit: Int) {
-  if not @turns.any(turn => turn.bucket == bucket) { @turns.push(Turn { bucket, deficit }) }
+pub fn PlainQueue.group_deficit(self, group: Int) -> Int {
+  @group_turns.first_where(turn => turn.index == group)?.deficit else 0
+}
+
+fn join(edit turns: List<Turn>, index: Int, deficit: Int) {
+  if not turns.any(turn => turn.index == index) { turns.push(Turn { index, deficit }) }
+}
+
+fn end_turn(edit turns: List<Turn>, at: Int, quantum: Int) {
+  turn = turns.remove(at)
+  join(edit turns, turn.index, turn.deficit + quantum)
+}
+
+fn PlainQueue.join_for(edit self, packet: Packet) {
+  join(edit @group_turns, @group_of(packet.flow.source), @options.quantum)
+  join(edit @bucket_turns, @bucket_of(packet.flow), @options.quantum)
 }
 
 // The tests give every packet an id of its own.
 fn PlainQueue.remove(edit self, packet: Packet) {
   @waiting.retain(other => other.id != packet.id)
-  bucket = @bucket_of(packet.flow)
-  if @packets_in(bucket).is_empty() { @turns.retain(turn => turn.bucket != bucket) }
+  (group, bucket) = (@group_of(packet.flow.source), @bucket_of(packet.flow))
+  if @packets_in_group(group).is_empty() { @group_turns.retain(turn => turn.index != group) }
+  if @packets_in(bucket).is_empty() { @bucket_turns.retain(turn => turn.index != bucket) }
 }
 
 pub fn PlainQueue.enqueue(edit self, packet: Packet) -> List<Drop> {
   @waiting.push(packet)
-  @join(@bucket_of(packet.flow), @options.quantum)
+  @join_for(packet)
   @set_limit(@limit)
 }
 
@@ -92,28 +109,43 @@ pub fn PlainQueue.set_limit(edit self, limit: Int) -> List<Drop> {
 
 pub fn PlainQueue.dequeue(edit self) -> Packet? {
   loop {
-    turn = try @turns.first()
-    packet = @packets_in(turn.bucket)[0]
-    if packet.size <= turn.deficit {
-      @turns[0].deficit -= packet.size
+    group = try @group_turns.first()
+    at = @bucket_turns.find_where(turn => turn.index / @width() == group.index)
+      else panic("a group in the round has packets")
+    packet = @packets_in(@bucket_turns[at].index)[0]
+    if packet.size > @bucket_turns[at].deficit {
+      end_turn(edit @bucket_turns, at, @options.quantum)
+    } else if packet.size > group.deficit {
+      end_turn(edit @group_turns, 0, @options.quantum)
+    } else {
+      @bucket_turns[at].deficit -= packet.size
+      @group_turns[0].deficit -= packet.size
       @remove(packet)
       return packet
     }
-
-    _ = @turns.remove(0)
-    @join(turn.bucket, turn.deficit + @options.quantum)
   }
 }
 
 pub fn PlainQueue.rotate(edit self, secret: Secret) {
   before = copy self
   @secret = secret
-  @turns = []
-  for turn in before.turns {
-    head = before.packets_in(turn.bucket)[0]
-    bucket = @bucket_of(head.flow)
-    if @packets_in(bucket)[0] == head { @join(bucket, turn.deficit) }
+  @group_turns = []
+  for turn in before.group_turns {
+    oldest = before.packets_in_group(turn.index)[0]
+    group = @group_of(oldest.flow.source)
+    if @packets_in_group(group)[0] == oldest { join(edit @group_turns, group, turn.deficit) }
   }
 
-  for packet in before.waiting { @join(@bucket_of(packet.flow), @options.quantum) }
+  @bucket_turns = []
+  for turn in before.bucket_turns {
+    head = before.packets_in(turn.index)[0]
+    bucket = @bucket_of(head.flow)
+    oldest = @packets_in_group(@group_of(head.flow.source))[0]
+    is_from_same_group = before.group_of(head.flow.source) == before.group_of(oldest.flow.source)
+    if @packets_in(bucket)[0] == head and is_from_same_group {
+      join(edit @bucket_turns, bucket, turn.deficit)
+    }
+  }
+
+  for packet in before.waiting { @join_for(packet) }
 }

@@ -23,7 +23,8 @@ test "the number of groups must be at least 1, and divide the bucket count" {
 
 test "a group index that's too large is refused, as such a bucket index is" {
   queue = queue_with(4)
-  expect queue.backlog(1023) == 0 and queue.group_backlog(3) == 0
+  expect queue.backlog(1023) == 0 and queue.group_backlog(3) == 0 and queue.group_deficit(3) == 0
   expect panics(() => { _ = queue.backlog(1024) })
   expect panics(() => { _ = queue.group_backlog(4) })
+  expect panics(() => { _ = queue.group_deficit(4) })
 }

@@ -99,19 +99,26 @@ fn Trial.run(edit self, step: Step) {
 
   for group in 0..@options.group_count {
     expect @queue.group_backlog(group) == @plain.group_backlog(group)
+    expect @queue.group_deficit(group) == @plain.group_deficit(group)
+    expect @queue.group_deficit(group) <= @options.quantum + 12
   }
 }
 
 fn Trial.check_sent(edit self, sent: Packet) {
   expect @owed.first_where(packet => packet.flow == sent.flow) == sent
   if sent != @owed[0] {
-    // Each other bucket may spend the deficit that it had, and as much again as the oldest needs.
+    // The others in its group send some first, and its group has to save up for those too.
     @bytes_past_oldest += sent.size
-    each_share = @options.quantum + 12 + @owed[0].size.round_up(@options.quantum)
-    expect @bytes_past_oldest <= (@options.bucket_count - 1) * each_share
+    within = @shares(@options.bucket_count / @options.group_count - 1, @owed[0].size)
+    expect @bytes_past_oldest <= within + @shares(@options.group_count - 1, within + @owed[0].size)
   }
 
   @settle(sent)
+}
+
+// Each of the others in a round may spend the deficit that it had, and as much again as is needed.
+fn Trial.shares(self, others: Int, needed: Int) -> Int {
+  others * (@options.quantum + 12 + needed.round_up(@options.quantum))
 }
 
 fn Trial.settle(edit self, packet: Packet) {
@@ -154,9 +161,9 @@ test "any steps keep the rules, in groups" (
 
 // Generated lists are short, and seldom fill the queue or reuse many of its slots.
 test "a long run under overload keeps the rules" {
-  count = each(1, 3, 7)
+  (groups, count) = each((1, 1), (1, 3), (1, 7), (2, 3), (3, 1), (3, 2))
   quantum = each(1, 12, 30)
-  var trial = Trial.new(1, count, quantum, 100), rng = random.new(count * 100 + quantum)
+  var trial = Trial.new(groups, count, quantum, 100), rng = random.new(count * 100 + quantum)
   for _ in 0..1000 {
     trial.run(match rng.below(100) {
       0..=59 => :enqueue(rng.below(6), rng.between(2, 12))
