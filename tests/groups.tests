@@ -1,6 +1,7 @@
 // Sharing the link by sender, and then by flow.
 
-import sfq { Flow, Options, Queue, Secret }
+import random
+import sfq { Flow, Options, Packet, Queue, Secret }
 
 fn flow(source: Int, port: Int) -> Flow {
   Flow { source: u64(source), destination: 9, source_port: u16(port), destination_port: 443 }
@@ -18,4 +19,211 @@ test "a sender's flows use all the buckets of its group, and no others" {
   first = queue.group_of(7) * width
   buckets = Set.of(List.filled_by(1000, port => queue.bucket_of(flow(7, port))))
   expect buckets.keys().sorted() == List.filled_by(width, seat => first + seat)
+}
+
+const four_groups = Options { bucket_count: 16, group_count: 4, quantum: 1000 }
+const no_limit = 100_000
+
+// Sender A has flows w, x, y and z. Senders B and C have flows b and c.
+table Name | source: Int {
+  w        | 1
+  x        | 1
+  y        | 1
+  z        | 1
+  b        | 2
+  c        | 3
+}
+
+fn Name.flow(self) -> Flow { flow(@source, Int(self)) }
+
+// The first secret that puts senders A, B and C in these groups of the four, and gives each of
+// these flows its own bucket.
+fn secret_with_groups(groups: [Int; 3], names: [Name] = Name.all) -> Secret {
+  secret_where(four_groups, queue => {
+    [1, 2, 3].map(source => queue.group_of(u64(source))) == groups and separates(queue, names)
+  })
+}
+
+fn secret_where(options: Options, is_wanted: fn(Queue) -> Bool) -> Secret {
+  var queue = Queue.new(nth_secret(0), 0, options), n = 0
+  while not is_wanted(queue) {
+    n += 1
+    queue.rotate(nth_secret(n))
+  }
+
+  nth_secret(n)
+}
+
+fn separates(queue: Queue, names: [Name]) -> Bool {
+  Set.of(names.map(name => queue.bucket_of(name.flow()))).size == names.size
+}
+
+// Enqueues packets by name, where "x2" is the second of flow x.
+fn offer(edit queue: Queue, names: Str, size: Size) {
+  for word in names.words() {
+    name = Name.from_name(word[..1]) else panic("it's a flow's name")
+    id = word[1..].to_int() else panic("it has a number")
+    expect queue.enqueue(Packet { flow: name.flow(), size, id }) == 0
+  }
+}
+
+fn names_of(packets: [Packet]) -> Text {
+  packets.map(packet => "{Name.all[Int(packet.flow.source_port)].name}{packet.id}").join(" ")
+}
+
+fn send(edit queue: Queue, most: Size = 100, is_batched: Bool = false) -> Text {
+  if is_batched {
+    var out = List.filled(most, Packet.blank())
+    sent = queue.dequeue_batch(edit out)
+    return names_of(out[..sent])
+  }
+
+  var packets = List<Packet>()
+  while packets.size < most and queue.dequeue() is some(packet) { packets.push(packet) }
+  names_of(packets)
+}
+
+// The backlog and the deficit of a sender's group.
+fn group_state(queue: Queue, source: u64) -> (Int, Int) {
+  (queue.group_backlog(queue.group_of(source)), queue.group_deficit(queue.group_of(source)))
+}
+
+fn deficits(queue: Queue, names: [Name]) -> List<Int> {
+  names.map(name => queue.deficit(queue.bucket_of(name.flow())))
+}
+
+fn order_of_case_1(secret: Secret, options: Options) -> Text {
+  var queue = Queue.new(secret, no_limit, options)
+  offer(edit queue, "x1 x2 y1 y2 z1 z2 b1 b2 b3", 1000)
+  send(edit queue)
+}
+
+test "case 1: senders take turns, and then their flows do" {
+  expect order_of_case_1(secret_with_groups([0, 1, 2]), four_groups) == "x1 b1 y1 b2 z1 b3 x2 y2 z2"
+
+  one_group = Options { ..four_groups, group_count: 1 }
+  secret = secret_where(one_group, queue => separates(queue, Name.all))
+  expect order_of_case_1(secret, one_group) == "x1 y1 z1 b1 x2 y2 z2 b2 b3"
+}
+
+fn start_of_case_2() -> Queue {
+  var queue = Queue.new(secret_with_groups([0, 1, 2]), no_limit, four_groups)
+  offer(edit queue, "x1 x2", 600)
+  offer(edit queue, "y1", 1500)
+  offer(edit queue, "y2", 300)
+  offer(edit queue, "b1 b2 b3 b4", 400)
+  expect send(edit queue, 2) == "x1 b1"
+  queue
+}
+
+test "case 2: a group's buckets stay as they stand when its turn ends, even if it's moved" {
+  var queue = start_of_case_2()
+  if each(false, true) { queue.rotate(secret_with_groups([3, 0, 1])) }
+  expect group_state(queue, 1) == (2400, 1400) and group_state(queue, 2) == (1200, 600)
+  expect deficits(queue, [:x, :y, :b]) == [1400, 2000, 600]
+
+  expect send(edit queue, is_batched: each(false, true)) == "b2 x2 b3 b4 y1 y2"
+  for bucket in 0..16 {
+    expect queue.backlog(bucket) == 0 and queue.deficit(bucket) == 0
+  }
+
+  for group in 0..4 {
+    expect queue.group_backlog(group) == 0 and queue.group_deficit(group) == 0
+  }
+}
+
+test "case 3: senders that come to share a group keep only the turns of the oldest packet's" {
+  var queue = start_of_case_2()
+  queue.rotate(secret_with_groups([1, 1, 2], [:x, :y, :b]))
+  expect group_state(queue, 1) == (3600, 1400)
+  expect deficits(queue, [:x, :y, :b]) == [1400, 2000, 1000]
+  expect send(edit queue) == "x2 y1 y2 b2 b3 b4"
+}
+
+test "case 4: a sender that a rotation separates joins the back" {
+  var queue = Queue.new(secret_with_groups([1, 1, 2], [:x, :b, :c]), no_limit, four_groups)
+  offer(edit queue, "x1 x2 b1 b2 c1 c2", 600)
+  expect send(edit queue, 1) == "x1"
+
+  queue.rotate(secret_with_groups([0, 1, 2]))
+  expect [1, 2, 3].map(source => group_state(queue, u64(source)).1) == [400, 1000, 1000]
+  expect send(edit queue) == "c1 b1 x2 c2 b2"
+}
+
+test "case 5: the longest bucket is dropped from, whichever group holds most" {
+  var queue = Queue.new(secret_with_groups([0, 1, 2]), 5000, four_groups)
+  offer(edit queue, "x1 y1 z1 b1 b2", 1000)
+  expect queue.enqueue(Packet { flow: Name.w.flow(), size: 1000, id: 1 }) == 1
+
+  drop = queue.last_drops()[0]
+  expect names_of([drop.packet]) == "b2"
+  expect drop.bucket == queue.bucket_of(Name.b.flow()) and 4 <= drop.bucket < 8
+  expect send(edit queue) == "x1 b1 y1 z1 w1"
+}
+
+// The counts that case 6 refuses are in refusals.tests.
+test "case 6: with a group for every bucket, each sender has one bucket" {
+  options = Options { bucket_count: 1024, group_count: 1024, quantum: 1000 }
+  secret = secret_where(options, queue => queue.group_of(1) != queue.group_of(2))
+  expect order_of_case_1(secret, options) == "x1 b1 x2 b2 y1 b3 y2 z1 z2"
+}
+
+test "case 7: a sender with 100 flows gets a quarter of the link, beside three with one each" {
+  options = Options { bucket_count: 1024, group_count: 64 }
+  secret = secret_where(options, queue => {
+    Set.of([0, 1, 2, 3].map(source => queue.group_of(u64(source)))).size == 4
+  })
+
+  var queue = Queue.new(secret, 400_000, options), sent = [0; 4]
+  for port in 0..100 {
+    expect queue.bucket_of(flow(0, port)) / 16 == queue.group_of(0)
+  }
+
+  for tick in 0..10_000 {
+    for n in 3 * tick..3 * tick + 3 {
+      _ = queue.enqueue(Packet { flow: flow(0, n % 100), size: 1500, id: 0 })
+    }
+
+    for id in 1..4 {
+      _ = queue.enqueue(Packet { flow: flow(id, 0), size: 1500, id })
+    }
+
+    packet = try queue.dequeue()
+    sent[packet.id] += packet.size
+  }
+
+  expect sent.all(bytes => 24 * sent.sum() <= 100 * bytes <= 26 * sent.sum())
+}
+
+type Quantum = Int where 1 <= it <= 30
+
+// This watches only what's sent. A rotation to the same secret mustn't disturb the shares.
+test "busy groups send the same bytes, and so do a group's buckets, to within a quantum and a packet" (
+  quantum: Quantum,
+  seed: u8,
+) {
+  options = Options {
+    bucket_count: 6,
+    group_count: 3,
+    quantum,
+    min_packet_size: 2,
+    max_packet_size: 12,
+  }
+
+  var queue = Queue.new([seed; 16], no_limit, options), rng = random.new(seed)
+  for id in 0..400 {
+    bucket = queue.bucket_of(flow(id, 0))
+    if bucket == 0 { continue }  // So group 0 has one busy bucket, and the others have two.
+    _ = queue.enqueue(Packet { flow: flow(id, 0), size: rng.between(2, 2 + 2 * bucket), id })
+  }
+
+  var sent = [0; 6]
+  while [1, 2, 3, 4, 5].all(bucket => queue.backlog(bucket) > 0) {
+    if rng.below(20) == 0 { queue.rotate([seed; 16]) }
+    packet = try queue.dequeue()
+    sent[queue.bucket_of(packet.flow)] += packet.size
+    by_group = [sent[1], sent[2] + sent[3], sent[4] + sent[5]]
+    expect (try by_group.max()) - (try by_group.min()) <= quantum + 12
+    expect (sent[2] - sent[3]).abs() <= quantum + 12 and (sent[4] - sent[5]).abs() <= quantum + 12
+  }
 }

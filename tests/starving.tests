@@ -103,3 +103,16 @@ test "flows that sometimes collide with a flood each get three quarters of an eq
   sent = flood(options, List.filled_by(600, n => nth_secret(n)), each(1, 3, 10))
   expect sent.all(bytes => bytes >= sent.sum() / 4 * 3 / 4)
 }
+
+test "a large packet keeps what it and its group have saved, through any rotations" {
+  (bucket_count, group_count, senders) = each((16, 4, 4), (16, 4, 16), (64, 8, 16), (16, 16, 16))
+  options = Options { bucket_count, group_count, quantum: each(100, 300) }
+  var queue = Queue.new([0; 16], 10_000, options)
+  _ = queue.enqueue(packet_from(0, 1500))
+  for n in 0..2 * senders { _ = queue.enqueue(packet_from(1 + n % senders, 100)) }
+
+  // Each other bucket of its group is owed 15 packets, and each other group as many as they all
+  // are.
+  most_sent = bucket_count * 15
+  expect_turn(edit queue, List.filled_by(500, n => nth_secret(n)), each(1, 4, 16), most_sent)
+}
