@@ -16,7 +16,7 @@ type Chain { head: Size = 0, tail: Size = 0, packets: Size = 0, bytes: Size = 0 
 pub type Buckets {
   pub readonly layout: Layout,
   chains: List<Chain>,
-  bytes_by_group: List<Size>,
+  bytes_by_group: List<Int>,
   slots: List<Slot> = [],
   first_fresh: Size = 0,
   first_free: Size = 0,

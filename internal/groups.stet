@@ -183,6 +183,24 @@ pub fn Groups.spend(edit self, bytes: Size) {
 // Goes around until the current bucket's deficit covers its head packet, and so does its group's.
 pub fn Groups.end_spent_turns(edit self, buckets: Buckets) {
   proved require @round.size > 0 and @serves(buckets.lists)
+
+  group = @round.current
+  size = buckets.head_size(@current())
+  if size <= @rounds[group].deficit(@rounds[group].current) {
+    // A lone group's next turn starts at once. A branch on whether it's due would be hard to
+    // predict.
+    if @round.size == 1 {
+      @round.end_turn(@quantum * Int(size > @round.deficit(group)))
+    }
+
+    if size <= @round.deficit(group) { return }
+  }
+
+  @go_around(buckets)
+}
+
+fn Groups.go_around(edit self, buckets: Buckets) {
+  proved require @round.size > 0 and @serves(buckets.lists)
   claim never panics
   claim terminates
 

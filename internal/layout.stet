@@ -2,7 +2,8 @@
 
 import ./packets { BucketCount, Flow, Secret, sender_group }
 
-// Each group is a run of `width` buckets. A bucket's seat is its position in its group.
+// Each group is a run of `width` buckets. A bucket's seat is its position in its group. The tests
+// for one group only save time: it needs no division, and no hash of the sender.
 pub type Layout {
   pub readonly bucket_count: BucketCount,
   pub readonly group_count: BucketCount,
@@ -27,15 +28,18 @@ pub fn Layout.bucket(self, group: Size, seat: Size) -> Size {
 pub fn Layout.group_of(self, bucket: Size) -> Size {
   claim if bucket < @bucket_count { result < @group_count }
 
-  bucket / @width
+  if @group_count == 1 { 0 } else { bucket / @width }
 }
 
-pub fn Layout.seat_of(self, bucket: Size) -> Size { bucket % @width }
+pub fn Layout.seat_of(self, bucket: Size) -> Size {
+  if @group_count == 1 { bucket } else { bucket % @width }
+}
 
-pub fn Layout.bucket_of(self, flow: Flow, secret: Secret) -> Size {
+pub inline fn Layout.bucket_of(self, flow: Flow, secret: Secret) -> Size {
   claim never panics
   claim terminates
   claim result < @bucket_count
 
+  if @group_count == 1 { return flow.bucket(secret, @width) }
   @bucket(sender_group(flow.source, secret, @group_count), flow.bucket(secret, @width))
 }

@@ -40,9 +40,8 @@ pub fn sender_group(source: u64, secret: Secret, group_count: BucketCount) -> Si
   claim never panics
   claim terminates
 
-  // With one group, a packet needn't pay for a second hash.
-  if group_count == 1 { return 0 }
-  scaled(siphash.siphash13(secret, source, []), group_count)
+  // A second call of siphash13 would stop the compiler from fitting it to a flow's fixed size.
+  scaled(siphash.siphash(secret, source.le_bytes()), group_count)
 }
 
 // Scales a hash's top 40 bits to a count, which is cheaper than a remainder.

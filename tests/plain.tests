@@ -23,7 +23,7 @@ pub fn PlainQueue.new(secret: Secret, limit: Int, options: Options) -> PlainQueu
 fn PlainQueue.width(self) -> Int { @options.bucket_count / @options.group_count }
 
 pub fn PlainQueue.group_of(self, source: u64) -> Int {
-  hash = siphash.siphash13(@secret, source, [])
+  hash = siphash.siphash(@secret, source.le_bytes())
   Int(hash / (1 << 24)) * @options.group_count / (1 << 40)
 }
 
