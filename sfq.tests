@@ -208,6 +208,7 @@ test "a batch can stop partway through a turn, and the next carries on from ther
 test "the largest sizes, the most buckets and the smallest quantum work together" {
   options = Options {
     bucket_count: 1 << 20,
+    group_count: each(1, 1 << 10),
     quantum: 1,
     min_packet_size: 1 << 38,
     max_packet_size: 1 << 40,

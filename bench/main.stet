@@ -23,8 +23,15 @@ fn report(name: Str, start: MonotonicTime, packets: Int, outcome: Str) {
 }
 
 // Offers 64 packets at a time, and then sends `served` of them.
-fn time_load(name: Str, packets: [Packet], served: Size, is_batched: Bool = false) {
-  var queue = Queue.new([1; 16], 1_000_000), out = [Packet.blank(); 64], sent = 0, dropped = 0
+fn time_load(
+  name: Str,
+  packets: [Packet],
+  served: Size,
+  is_batched: Bool = false,
+  group_count: Size = 1,
+) {
+  var queue = Queue.new([1; 16], 1_000_000, Options { group_count })
+  var out = [Packet.blank(); 64], sent = 0, dropped = 0
   start = Clock.monotonic()
   for at in 0..packet_count by 64 {
     for packet in packets[at % packets.size..][..64] { dropped += queue.enqueue(packet) }
@@ -41,8 +48,15 @@ fn time_load(name: Str, packets: [Packet], served: Size, is_batched: Bool = fals
   report(name, start, packet_count, "{sent} sent, {dropped} dropped")
 }
 
-fn time_rotation(name: Str, packets: [Packet], waiting: Size, bucket_count: Size) {
-  var queue = Queue.new([1; 16], waiting * 64, Options { bucket_count, min_packet_size: 64 })
+fn time_rotation(
+  name: Str,
+  packets: [Packet],
+  waiting: Size,
+  bucket_count: Size,
+  group_count: Size = 1,
+) {
+  options = Options { bucket_count, group_count, min_packet_size: 64 }
+  var queue = Queue.new([1; 16], waiting * 64, options)
   for n in 0..waiting { _ = queue.enqueue(packets[n % packets.size]) }
   rotations = packet_count / waiting
   start = Clock.monotonic()
@@ -52,11 +66,14 @@ fn time_rotation(name: Str, packets: [Packet], waiting: Size, bucket_count: Size
 
 fn main() {
   time_load("1,000 flows, no drops", traffic(1000, 0, 1514), 64)
+  time_load("the same, in 64 groups", traffic(1000, 0, 1514), 64, group_count: 64)
   time_load("1,000 flows, twice the link", traffic(1000, 0, 1514), 32)
+  time_load("that overload, in 64 groups", traffic(1000, 0, 1514), 32, group_count: 64)
   time_load("one heavy flow, twice the link", traffic(1000, 80, 1514), 32)
   time_load("4 flows of small packets", traffic(4, 0, 64), 64)
   time_load("the same, in batches", traffic(4, 0, 64), 64, is_batched: true)
   time_rotation("rotating 1,000 packets", traffic(1000, 0, 64), 1000, 1024)
   time_rotation("the same, with 2^20 buckets", traffic(1000, 0, 64), 1000, 1 << 20)
+  time_rotation("the same, with 2^20 groups", traffic(1000, 0, 64), 1000, 1 << 20, 1 << 20)
   time_rotation("rotating a million, 2^20 buckets", traffic(10_000, 0, 64), 1_000_000, 1 << 20)
 }

@@ -1,16 +1,25 @@
 // A call's time depends on the packets that it handles, and not on how much room is idle. This
-// times each call that changes a queue, with the same few packets in a small queue and in larger
-// ones. It compares the times with each other, so the machine's speed doesn't matter.
+// times each call that changes a queue or asks about a group, with the same few packets in a small
+// queue and in larger ones. It compares the times with each other, so the machine's speed doesn't
+// matter.
 
 import sfq { Flow, Options, Packet, Queue }
 
-type Work = send | send_in_batches | overflow | change_limit | rotate
+type Work = send | send_in_batches | overflow | change_limit | rotate | monitor
 
 const packet_size = 100
 const packet_count = 10
 
 // This leaves room for a deeper tree and a busy machine. A pass over the idle room is far slower.
 const most_slowdown = 30
+
+// The buckets, groups and slots of each.
+const large_queues: List<(Int, Int, Int)> = [
+  (1 << 20, 1, packet_count),
+  (1 << 20, 1 << 10, packet_count),
+  (1 << 20, 1 << 20, packet_count),
+  (16, 1, 1 << 20),
+]
 
 fn fill(edit queue: Queue) {
   for id in 0..packet_count {
@@ -41,12 +50,20 @@ fn run(edit queue: Queue, work: Work) {
       queue.rotate([1; 16])
       queue.rotate([0; 16])
     }
+    :monitor => {
+      for source in 0..packet_count {
+        group = queue.group_of(u64(source))
+        if queue.group_backlog(group) == 0 or queue.group_deficit(group) == 0 {
+          panic("a full queue has a packet from each source")
+        }
+      }
+    }
   }
 }
 
 // The best of several tries, since anything else that's running can only add to one.
-fn time(work: Work, bucket_count: Size, slots: Size) -> Duration {
-  options = Options { bucket_count, min_packet_size: packet_size }
+fn time(work: Work, bucket_count: Size, group_count: Size, slots: Size) -> Duration {
+  options = Options { bucket_count, group_count, min_packet_size: packet_size }
   var queue = Queue.new([0; 16], slots * packet_size, options), best = 24h
 
   // A lower limit gives no memory back, so the other slots stay idle.
@@ -64,11 +81,12 @@ fn time(work: Work, bucket_count: Size, slots: Size) -> Duration {
 fn main() -> u8 {
   var status: u8 = 0
   for work in Work.all {
-    small = time(work, 16, packet_count)
-    for (bucket_count, slots) in [(1 << 20, packet_count), (16, 1 << 20)] {
-      large = time(work, bucket_count, slots)
+    small = time(work, 16, 1, packet_count)
+    for (buckets, groups, slots) in large_queues {
+      large = time(work, buckets, groups, slots)
       if large > small * most_slowdown {
-        Log.line("{work} took {large} with {bucket_count} buckets and {slots} slots, not {small}")
+        room = "{buckets} buckets, {groups} groups and {slots} slots"
+        Log.line("{work} took {large} with {room}, not {small}")
         status = 1
       }
     }

@@ -1,5 +1,6 @@
 // Runs the built package at a real size, since the other tests are small: the most buckets, and a
-// million of the smallest packets, with an overflow and two rotations.
+// million of the smallest packets, with an overflow and two rotations. It does so with one group,
+// many and the most.
 
 import sfq { Flow, Options, Packet, Queue }
 
@@ -16,8 +17,12 @@ fn check(holds: Bool, rule: Str) {
 }
 
 fn main() {
+  for group_count in [1, 1 << 10, 1 << 20] { run(group_count) }
+}
+
+fn run(group_count: Size) {
   limit = 20 * packet_count
-  var queue = Queue.new([1; 16], 1000, Options { bucket_count: 1 << 20 })
+  var queue = Queue.new([1; 16], 1000, Options { bucket_count: 1 << 20, group_count })
   check(queue.set_limit(limit).is_empty(), "a higher limit drops nothing")
 
   // Source 0 sends half of the packets, and has the even ids.
@@ -30,6 +35,8 @@ fn main() {
   check(queue.enqueue(packet_from(1, 1514, packet_count)) == 76, "76 packets make way for one")
   heavy_bucket = queue.bucket_of(packet_from(0, 20, 0).flow)
   check(queue.last_drops().all(drop => drop.bucket == heavy_bucket), "the heavy sender pays")
+  backlogs = List.filled_by(group_count, group => queue.group_backlog(group))
+  check(backlogs.sum() == queue.total_bytes(), "the groups' backlogs add up")
 
   var last_ids = List.filled(flow_count, -1), out = [Packet.blank(); 1000], sent = 0
   while queue.total_bytes() > 0 {
