@@ -14,7 +14,7 @@ import ./internal/groups { Groups, head_size }
 import ./internal/layout { Layout }
 import ./internal/longest { Longest }
 import ./internal/packets
-import ./internal/rotation { Oldest }
+import ./internal/rotation { Move, Oldest, Turn }
 
 pub type Flow = packets.Flow
 pub type Packet = packets.Packet
@@ -203,7 +203,9 @@ pub fn Queue.enqueue(edit self, packet: Packet) -> Size fails BadSize {
 
     // The earlier drops came to less than the new packet's size, so the report has room for more.
     prove @drop_count * min_packet_size < max_packet_size
+    spec earlier = @groups
     drop = drop_from_longest(edit @buckets, edit @groups, edit @longest)
+    proof groups.turns_stay_kept(@groups, earlier, old @groups)
     prove @drop_count <= packets_in(old @buckets.lists)
     prove @drop_count * min_packet_size <= @limit
     prove @drop_count < @report.size
@@ -253,7 +255,9 @@ pub fn Queue.set_limit(edit self, limit: ByteLimit) -> List<Drop> {
 
     decreases @buckets.total_bytes
 
+    spec earlier = @groups
     dropped.push(drop_from_longest(edit @buckets, edit @groups, edit @longest))
+    proof groups.turns_stay_kept(@groups, earlier, old @groups)
   }
 
   @limit = limit
@@ -305,12 +309,23 @@ pub fn Queue.dequeue(edit self) -> Packet? {
     @groups.has_charged(old @groups, @bucket_of(packet.flow), packet.size)
   }
 
+  // In the middle of a turn, it only takes the packet and charges for it. A batch relies on that.
+  claim if (old self).can_send() and (old @buckets).packets((old @groups).current()) > 1 {
+    bucket = (old @groups).current()
+    result == (old @buckets.lists)[bucket][0].packet
+      and identical(@buckets, (old @buckets).without_head(bucket))
+      and @groups.has_spent(old @groups, head_size(old @buckets.lists, bucket))
+  }
+
   if @groups.round.size == 0 { return none }
   @groups.end_spent_turns(@buckets)
   bucket = @groups.current()
+  spec ready = @groups
   packet = @buckets.pop_head(bucket).packet
   @groups.spend(packet.size)
+  spec spent = @groups
   if @buckets.is_empty(bucket) { @groups.leave(bucket) }
+  proof groups.sending_is_fair(@groups, spent, ready, old @groups, old @buckets.lists, packet.size)
   packet
 }
 
@@ -361,15 +376,30 @@ pub fn Queue.dequeue_batch(edit self, edit out: [Packet]) -> Size {
       invariant has_same_settings(Queue.dequeue_one_by_one.after(sent).self, old self)
       invariant Queue.dequeue_one_by_one.after(sent).self.groups.has_spent(@groups, spent)
 
-      prove Queue.dequeue_one_by_one.after(sent).self.can_send()
+      spec plain = Queue.dequeue_one_by_one.after(sent).self
+      proof groups.turn_goes_on(plain.groups, @groups, spent, @buckets.lists)
+      prove plain.can_send()
       prove Queue.dequeue_one_by_one.reaches(sent + 1)
+      spec earlier = @buckets
       packet = @buckets.pop_head(bucket).packet
+      prove identical(@buckets, earlier.without_head(bucket))
+      spec next = Queue.dequeue_one_by_one.after(sent + 1).self
+      prove identical(next.buckets, @buckets)
+      prove next.groups.has_spent(plain.groups, packet.size)
+      proof groups.spending_adds_up(next.groups, plain.groups, @groups, spent, packet.size)
       out[sent] = packet
       sent += 1
       spent += packet.size
     }
 
+    spec unspent = @groups
     @groups.spend(spent)
+    proof groups.same_if_spent_alike(
+      Queue.dequeue_one_by_one.after(sent).self.groups,
+      @groups,
+      unspent,
+      spent,
+    )
   }
 
   sent
@@ -414,7 +444,7 @@ pub fn Queue.rotate(edit self, secret: Secret) {
   // The oldest packets take their turns with them.
   claim @keeps_heads_of(old self)
 
-  var (moves, turns) = rotation.unload(edit @buckets, @groups, secret)
+  var (moves, turns) = rotation.unload(edit @buckets, @groups, proof_only(@secret), secret)
 
   moves.sort_by_int(move => move.entry.arrival)
   prove every move in moves {
@@ -422,39 +452,44 @@ pub fn Queue.rotate(edit self, secret: Secret) {
   }
 
   rotation.load(edit @buckets, edit @longest, moves)
+  prove every turn in turns { moves.has(turn.head) }
+  proof rotation.every_group_moves(turns, moves, @groups, old @buckets.lists)
   @oldest.find(moves, @buckets.layout)
   @groups.carry_over(@buckets, turns, moves, @oldest)
   @secret = secret
+  proof moves_fill_the_queue(self, old self, moves)
+  proof heads_keep_their_turns(self, old self, turns, moves)
 }
 
 // Whether each packet that was at a head, and still is, has kept the turns that a rotation owes it.
-// To keep a turn is to keep its deficit, and have no more ahead of it.
 spec fn Queue.keeps_heads_of(self, before: Queue) -> Bool {
-  layout = @buckets.layout
-  layout == before.buckets.layout and every head: Entry {
-    if before.is_head(head) and @is_head(head) {
-      (was, bucket) = (before.bucket_of(head.packet.flow), @bucket_of(head.packet.flow))
-      (old_group, group) = (layout.group_of(was), layout.group_of(bucket))
-      keeps_bucket_turn = @groups.rounds[group].has_kept(
-        layout.seat_of(bucket),
-        before.groups.rounds[old_group],
-        layout.seat_of(was),
-      )
-      keeps_group_turn = @groups.round.has_kept(group, before.groups.round, old_group)
-      (keeps_bucket_turn or not @has_oldest_from(before, group, old_group))
-        and (keeps_group_turn
-          or not (before.is_oldest_in_group(head) and @is_oldest_in_group(head)))
-    }
+  opaque
+
+  every head: Entry {
+    if before.is_head(head) and @is_head(head) { @keeps_turns_for(head, before) }
   }
+}
+
+// To keep a turn is to keep its deficit, and have no more ahead of it.
+spec fn Queue.keeps_turns_for(self, head: Entry, before: Queue) -> Bool {
+  (was, bucket) = (before.bucket_of(head.packet.flow), @bucket_of(head.packet.flow))
+  is_owed_bucket_turn = @has_oldest_from(before, @group_with(head), before.group_with(head))
+  is_owed_group_turn = before.is_oldest_in_group(head) and @is_oldest_in_group(head)
+  (not is_owed_bucket_turn or @groups.keeps_bucket_turn(bucket, before.groups, was))
+    and (not is_owed_group_turn or @groups.keeps_group_turn(bucket, before.groups, was))
 }
 
 spec fn Queue.is_head(self, entry: Entry) -> Bool {
   @buckets.lists[@bucket_of(entry.packet.flow)].first() == entry
 }
 
-spec fn Queue.is_waiting(self, entry: Entry) -> Bool { @buckets.lists.any(list => list.has(entry)) }
+spec fn Queue.is_waiting(self, entry: Entry) -> Bool {
+  opaque
 
-spec fn Queue.group_with(self, entry: Entry) -> Int { @group_of(entry.packet.flow.source) }
+  @buckets.lists.any(list => list.has(entry))
+}
+
+spec fn Queue.group_with(self, entry: Entry) -> Size { @group_of(entry.packet.flow.source) }
 
 spec fn Queue.is_oldest_in_group(self, entry: Entry) -> Bool {
   every other: Entry {
@@ -464,13 +499,16 @@ spec fn Queue.is_oldest_in_group(self, entry: Entry) -> Bool {
   }
 }
 
-// Whether a group's oldest packet was in `old_group` before: no packet from elsewhere is as old.
+// Whether a group's oldest packet was in `old_group` before.
 spec fn Queue.has_oldest_from(self, before: Queue, group: Int, old_group: Int) -> Bool {
-  any first: Entry {
-    @is_waiting(first) and @group_with(first) == group and every other: Entry {
-      if @is_waiting(other) and @group_with(other) == group {
-        before.group_with(other) == old_group or first.arrival < other.arrival
-      }
+  any first: Entry { @leads_from(first, before, group, old_group) }
+}
+
+// Whether a packet is in a group, and is older than all there that weren't in `old_group` before.
+spec fn Queue.leads_from(self, first: Entry, before: Queue, group: Int, old_group: Int) -> Bool {
+  @is_waiting(first) and @group_with(first) == group and every other: Entry {
+    if @is_waiting(other) and @group_with(other) == group {
+      before.group_with(other) == old_group or first.arrival < other.arrival
     }
   }
 }
@@ -484,6 +522,8 @@ pub fn Queue.bucket_of(self, flow: Flow) -> Size {
   // It's in the run of its sender's group.
   claim result / (@options.bucket_count / @options.group_count) == @group_of(flow.source)
 
+  proof layout_follows_options(self)
+  proof layout.groups_are_runs(@buckets.layout, @buckets.layout.bucket_of(flow, @secret))
   @buckets.layout.bucket_of(flow, @secret)
 }
 
@@ -533,7 +573,9 @@ pub fn Queue.group_backlog(self, group: Size) -> Size {
   claim never panics
   claim terminates
   claim result == bytes_in_group(@buckets.lists, @buckets.layout, group)
+  claim (result > 0) == @groups.round.line.has(group)
 
+  proof backlog_shows_group(self, group)
   @buckets.group_bytes(group)
 }
 
@@ -546,5 +588,6 @@ pub fn Queue.group_deficit(self, group: Size) -> Size {
   claim result <= @options.quantum + @options.max_packet_size
   claim if @group_backlog(group) == 0 { result == 0 }
 
+  proof backlog_shows_group(self, group)
   @groups.round.deficit(group)
 }

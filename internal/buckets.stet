@@ -83,9 +83,64 @@ pub spec fn bytes_in(entries: [Entry]) -> Int { entries.sum(entry => entry.packe
 pub spec fn bytes_in_group(lists: [List<Entry>], layout: Layout, group: Int) -> Int {
   opaque
 
-  range_list(0, min(lists.size, layout.bucket_count)).sum(b => {
-    if layout.group_of(b) == group { bytes_in(lists[b]) } else { 0 }
-  })
+  claim result >= 0
+
+  range_list(0, layout.bucket_count).sum(b => share(lists, layout, group, b))
+}
+
+// What a bucket adds to a group's bytes.
+spec fn share(lists: [List<Entry>], layout: Layout, group: Int, bucket: Int) -> Int {
+  claim result >= 0
+
+  list = lists.get(bucket) else return 0
+  if bucket < layout.bucket_count and layout.group_of(bucket) == group { bytes_in(list) } else { 0 }
+}
+
+proof fn only_its_group_changes(
+  now: [List<Entry>],
+  before: [List<Entry>],
+  layout: Layout,
+  bucket: Size,
+) {
+  require bucket < layout.bucket_count, now.size == layout.bucket_count, before.size == now.size
+  require every b in 0..now.size { b == bucket or now[b] == before[b] }
+
+  spec change = bytes_in(now[bucket]) - bytes_in(before[bucket])
+  claim every g in 0..layout.group_count {
+    bytes_in_group(now, layout, g)
+      == bytes_in_group(before, layout, g) + if g == layout.group_of(bucket) { change } else { 0 }
+  } by {
+    sum_differs_at(
+      range_list(0, layout.bucket_count),
+      bucket,
+      b => share(now, layout, g, b),
+      b => share(before, layout, g, b),
+    )
+  }
+}
+
+pub proof fn bucket_is_part_of_group(lists: [List<Entry>], layout: Layout, bucket: Size) {
+  require lists.size == layout.bucket_count, bucket < lists.size
+  claim bytes_in(lists[bucket]) <= bytes_in_group(lists, layout, layout.group_of(bucket))
+
+  only_its_group_changes(lists, lists.with_item_at(bucket, []), layout, bucket)
+}
+
+pub proof fn idle_group_has_no_bytes(lists: [List<Entry>], layout: Layout, group: Int) {
+  require lists.size == layout.bucket_count
+  require every b in 0..lists.size { layout.group_of(b) != group or lists[b].size == 0 }
+  claim bytes_in_group(lists, layout, group) == 0
+}
+
+proof fn group_is_part_of_total(lists: [List<Entry>], layout: Layout, group: Int) {
+  require lists.size == layout.bucket_count
+  claim bytes_in_group(lists, layout, group) <= lists.sum(list => bytes_in(list))
+
+  sum_le(
+    range_list(0, lists.size),
+    b => share(lists, layout, group, b),
+    b => bytes_in(lists.get(b) else []),
+  )
 }
 
 pub spec fn packets_in(lists: [List<Entry>]) -> Int {
@@ -163,6 +218,7 @@ pub fn Buckets.group_bytes(self, group: Size) -> Size {
   claim never panics
   claim result == bytes_in_group(@lists, @layout, group)
 
+  proof group_is_part_of_total(@lists, @layout, group)
   @bytes_by_group[group]
 }
 
@@ -208,6 +264,7 @@ pub fn Buckets.push(edit self, bucket: Size, entry: Entry) {
   claim @lists == (old @lists).with_item_at(bucket, (old @lists)[bucket] + [entry])
   claim @total_bytes == old @total_bytes + entry.packet.size
 
+  proof group_is_part_of_total(@lists, @layout, @layout.group_of(bucket))
   slot = if @free_count > 0 { @first_free } else { @first_fresh }
   if @free_count > 0 {
     @first_free = @slots[slot].next
@@ -227,6 +284,7 @@ pub fn Buckets.push(edit self, bucket: Size, entry: Entry) {
   @total_bytes += entry.packet.size
   @lists = proof_only(@lists.with_item_at(bucket, @lists[bucket] + [entry]))
   @places = proof_only(@places.with_item_at(bucket, @places[bucket] + [slot]))
+  proof only_its_group_changes(@lists, old @lists, @layout, bucket)
 }
 
 pub fn Buckets.pop_head(edit self, bucket: Size) -> Entry {
@@ -237,6 +295,16 @@ pub fn Buckets.pop_head(edit self, bucket: Size) -> Entry {
   claim @total_bytes == old @total_bytes - result.packet.size
 
   @pop(bucket, :head)
+}
+
+// The buckets as `pop_head` would leave them. Only claims use this.
+pub fn Buckets.without_head(self, bucket: Size) -> Buckets {
+  require bucket < @chains.size and @chains[bucket].packets > 0
+  claim never panics
+
+  var rest = copy self
+  _ = rest.pop_head(bucket)
+  rest
 }
 
 pub fn Buckets.pop_tail(edit self, bucket: Size) -> Entry {
@@ -255,6 +323,7 @@ type End = head | tail
 inline fn Buckets.pop(edit self, bucket: Size, end: End) -> Entry {
   proved require bucket < @lists.size and @lists[bucket].size > 0
 
+  proof group_is_part_of_total(@lists, @layout, @layout.group_of(bucket))
   edit chain = @chains[bucket]
   slot = if end is :head { chain.head } else { chain.tail }
   Slot { entry, previous, next } = @slots[slot]
@@ -272,6 +341,7 @@ inline fn Buckets.pop(edit self, bucket: Size, end: End) -> Entry {
   @lists = proof_only(@lists.with_item_at(bucket, without_end(@lists[bucket], end)))
   @places = proof_only(@places.with_item_at(bucket, without_end(@places[bucket], end)))
   @free_slots = proof_only(@free_slots + [slot])
+  proof only_its_group_changes(@lists, old @lists, @layout, bucket)
   entry
 }
 

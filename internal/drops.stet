@@ -24,7 +24,7 @@ pub fn drop_from_longest(
   claim packets_in(buckets.lists) == packets_in(old buckets.lists) - 1
   claim buckets.capacity() == (old buckets).capacity() and longest.covers_all(buckets)
   claim groups.serves(buckets.lists)
-  claim groups.keeps_turns_of(old groups)
+  claim groups.is_left_of(old groups)
 
   bucket = longest.find(buckets)
   entry = buckets.pop_tail(bucket)
@@ -84,6 +84,13 @@ pub proof fn due_drops_spare_light_buckets(lists: [List<Entry>], drops: [Drop], 
     most = bytes_in(before[drop.bucket])
     longest_bounds_total(before, most)
   }
+}
+
+pub proof fn drops_add_nothing(lists: [List<Entry>], drops: [Drop]) {
+  spec after = remaining(lists, drops)
+  claim after.size == lists.size and every b in 0..lists.size { after[b].is_prefix_of(lists[b]) }
+
+  if drops.size > 0 { drops_add_nothing(lists, drops[..drops.size - 1]) }
 }
 
 proof fn longest_bounds_total(lists: [List<Entry>], most: Int) {

@@ -50,14 +50,7 @@ pub spec fn Standing.wait(self, bucket_count: Int, quantum: Int, longest_turn: I
   (laps * (bucket_count - 1) + max(@place - 1, 0)) * longest_turn + @rest_of_turn
 }
 
-// The most bytes that the others in a round can send before one of them has sent `size`.
-pub spec fn wait(round: Round, bucket: Size, size: Int, quantum: Int, largest: Int) -> Int {
-  require quantum > 0
-
-  standing(round, bucket, size).wait(round.deficits().size, quantum, quantum + largest)
-}
-
-pub proof fn wait_never_grows(
+proof fn wait_never_grows(
   now: Standing,
   before: Standing,
   bucket_count: Int,
@@ -78,8 +71,8 @@ pub proof fn wait_never_grows(
   prove if now.has_saved_since(before, quantum) { laps < laps_before }
 }
 
-// The first bucket sends some bytes, and then either has that much less to spend or leaves.
-pub proof fn sending_shortens_wait(
+// The first bucket sends some bytes, and then has that much less to spend.
+proof fn sending_shortens_wait(
   now: Standing,
   before: Standing,
   bytes: Int,
@@ -89,13 +82,12 @@ pub proof fn sending_shortens_wait(
 ) {
   require quantum > 0, now.is_in_range(bucket_count, longest_turn)
   require now.shortfall == before.shortfall, bytes <= before.rest_of_turn
-  require now.place == before.place - 1
-    or (now.place == before.place and now.rest_of_turn == before.rest_of_turn - bytes)
+  require now.place == before.place, now.rest_of_turn == before.rest_of_turn - bytes
   claim now.wait(bucket_count, quantum, longest_turn) + bytes
     <= before.wait(bucket_count, quantum, longest_turn)
 }
 
-pub proof fn wait_is_bounded(
+proof fn wait_is_bounded(
   now: Standing,
   head_size: Int,
   bucket_count: Int,
@@ -107,4 +99,89 @@ pub proof fn wait_is_bounded(
     max(now.shortfall, 0) <= head_size
   claim now.wait(bucket_count, quantum, longest_turn)
     <= (head_size.ceil_div(quantum) + 1) * (bucket_count - 1) * longest_turn
+}
+
+// The most bytes that the others in a round can send before one of them has sent `size`.
+pub spec fn wait(round: Round, bucket: Size, size: Int, quantum: Int, largest: Int) -> Int {
+  opaque
+
+  require quantum > 0
+
+  standing(round, bucket, size).wait(round.deficits().size, quantum, quantum + largest)
+}
+
+// That has a limit, and covers the rest of another's turn.
+pub proof fn wait_is_in_range(round: Round, bucket: Size, size: Int, quantum: Int, largest: Int) {
+  require quantum > 0,
+    largest > 0,
+    size >= 0,
+    round.is_sound(quantum, largest),
+    round.line.has(bucket)
+
+  spec bytes = wait(round, bucket, size, quantum, largest)
+  spec count = round.deficits().size
+  claim 0 <= bytes <= (size.ceil_div(quantum) + 1) * (count - 1) * (quantum + largest)
+  claim bucket == round.current or bytes >= round.deficits()[round.current]
+  claim count > 1 or bytes == 0
+
+  wait_is_bounded(standing(round, bucket, size), size, count, quantum, quantum + largest)
+}
+
+// A bucket's wait doesn't grow if it keeps its turn or saves a quantum, and needs no more than it
+// did.
+pub proof fn wait_is_kept(
+  now: Round,
+  bucket: Size,
+  size: Int,
+  before: Round,
+  was: Size,
+  old_size: Int,
+  quantum: Int,
+  largest: Int,
+) {
+  require quantum > 0, largest > 0, now.deficits().size == before.deficits().size, size <= old_size
+  require now.is_sound(quantum, largest), before.is_sound(quantum, largest)
+  require now.line.has(bucket), before.line.has(was)
+  require now.has_kept(bucket, before, was)
+    or (bucket == was and now.has_saved(bucket, before, old_size, quantum))
+  claim wait(now, bucket, size, quantum, largest) <= wait(before, was, old_size, quantum, largest)
+
+  wait_never_grows(
+    standing(now, bucket, size),
+    standing(before, was, old_size),
+    now.deficits().size,
+    quantum,
+    quantum + largest,
+  )
+}
+
+// What the current bucket sends comes off the others' waits. Its own is no longer for what remains.
+pub proof fn wait_after_sending(
+  now: Round,
+  before: Round,
+  bytes: Int,
+  bucket: Size,
+  size: Int,
+  old_size: Int,
+  quantum: Int,
+  largest: Int,
+) {
+  require quantum > 0,
+    largest > 0,
+    bytes >= 0,
+    now.has_spent(before, bytes),
+    before.line.has(bucket)
+  require before.is_sound(quantum, largest)
+  require if bucket == before.current { size + bytes <= old_size } else { size == old_size }
+  claim wait(now, bucket, size, quantum, largest)
+      + (if bucket == before.current { 0 } else { bytes })
+    <= wait(before, bucket, old_size, quantum, largest)
+
+  (later, earlier) = (standing(now, bucket, size), standing(before, bucket, old_size))
+  count = now.deficits().size
+  if bucket == before.current {
+    wait_never_grows(later, earlier, count, quantum, quantum + largest)
+  } else {
+    sending_shortens_wait(later, earlier, bytes, count, quantum, quantum + largest)
+  }
 }

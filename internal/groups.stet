@@ -1,5 +1,7 @@
 // Whose turn it is. The groups take turns in one round, and each has a round of its own buckets.
 
+part group_lemmas
+
 import ./buckets { Buckets, Entry }
 import ./fairness
 import ./layout { Layout }
@@ -24,9 +26,40 @@ pub type Groups {
   claim every round in @rounds { round.is_sound(@quantum, @largest) }
 
 // Whether a bucket is in its group's round.
-pub spec fn Groups.has(self, bucket: Size) -> Bool {
-  bucket < @layout.bucket_count
-    and @rounds[@layout.group_of(bucket)].line.has(@layout.seat_of(bucket))
+pub spec fn is_in(bucket: Size, rounds: [Round], layout: Layout) -> Bool {
+  bucket < layout.bucket_count
+    and rounds.get(layout.group_of(bucket)) is some(round)
+    and round.line.has(layout.seat_of(bucket))
+}
+
+pub spec fn Groups.has(self, bucket: Size) -> Bool { is_in(bucket, @rounds, @layout) }
+
+// Whether these would do as the groups' rounds.
+pub spec fn Groups.could_have(self, rounds: [Round]) -> Bool {
+  rounds.size == @layout.group_count and every round in rounds {
+    round.deficits().size == @layout.width and round.is_sound(@quantum, @largest)
+  }
+}
+
+// How many of its group's buckets are ahead of one that's in a round.
+spec fn Groups.place(self, bucket: Size) -> Int {
+  require bucket < @layout.bucket_count
+
+  @rounds[@layout.group_of(bucket)].place(@layout.seat_of(bucket))
+}
+
+// Whether this lists the buckets that are in a round, and has each group's in their order.
+pub spec fn Groups.is_order(self, order: [Size]) -> Bool {
+  @is_in_order(order) and every b in 0..@layout.bucket_count { not @has(b) or order.has(b) }
+}
+
+spec fn Groups.is_in_order(self, order: [Size]) -> Bool {
+  (every b in order { @has(b) }) and every j in 0..order.size {
+    every i in 0..j {
+      @layout.group_of(order[i]) != @layout.group_of(order[j])
+        or @place(order[i]) < @place(order[j])
+    }
+  }
 }
 
 // Whether a bucket is in a round exactly when it has packets.
@@ -34,7 +67,12 @@ pub spec fn Groups.serves(self, lists: [List<Entry>]) -> Bool {
   lists.size == @layout.bucket_count and every b in 0..lists.size { @has(b) == (lists[b].size > 0) }
 }
 
-pub spec fn head_size(lists: [List<Entry>], bucket: Int) -> Int {
+// Whether no packet is larger than the deficits allow for.
+pub spec fn Groups.allows(self, lists: [List<Entry>]) -> Bool {
+  every b in 0..lists.size { head_size(lists, b) <= @largest }
+}
+
+pub spec fn head_size(lists: [List<Entry>], bucket: Int) -> Size {
   lists.get(bucket)?.first()?.packet.size else 0
 }
 
@@ -45,24 +83,65 @@ spec fn Groups.head_sizes(self, group: Size, lists: [List<Entry>]) -> [Int] {
   range_list(0, @layout.width).map(seat => head_size(lists, @layout.bucket(group, seat)))
 }
 
-// The size of the head packet of each group's current bucket.
-spec fn Groups.next_sizes(self, lists: [List<Entry>]) -> [Int] {
-  range_list(0, @rounds.size).map(g => {
-    if @rounds[g].size > 0 { head_size(lists, @layout.bucket(g, @rounds[g].current)) } else { 0 }
-  })
+// The size of the head packet of a group's current bucket.
+spec fn Groups.next_size(self, group: Int, lists: [List<Entry>]) -> Size {
+  own = @rounds.get(group) else return 0
+  if own.size > 0 { head_size(lists, @layout.bucket(group, own.current)) } else { 0 }
+}
+
+// Whether a group's current bucket has saved enough for its head packet.
+spec fn Groups.is_ready(self, group: Int, lists: [List<Entry>]) -> Bool {
+  @rounds.get(group) is some(own) and own.covers(@next_size(group, lists))
 }
 
 pub spec fn Groups.can_send(self, lists: [List<Entry>]) -> Bool {
-  @round.size > 0 and head_size(lists, @current()) <= @allowance()
+  @is_ready(@round.current, lists) and @round.covers(@next_size(@round.current, lists))
+}
+
+pub spec fn Groups.has_settings_of(self, other: Groups) -> Bool {
+  @layout == other.layout and @quantum == other.quantum and @largest == other.largest
+}
+
+// Whether a bucket has the deficit that `was` had before, and no more ahead of it in its group.
+pub spec fn Groups.keeps_bucket_turn(self, bucket: Size, before: Groups, was: Size) -> Bool {
+  require bucket < @layout.bucket_count and was < before.layout.bucket_count
+
+  old_own = before.rounds[before.layout.group_of(was)]
+  @rounds[@layout.group_of(bucket)].has_kept(
+    @layout.seat_of(bucket),
+    old_own,
+    before.layout.seat_of(was),
+  )
+}
+
+// The same, of their groups.
+pub spec fn Groups.keeps_group_turn(self, bucket: Size, before: Groups, was: Size) -> Bool {
+  require bucket < @layout.bucket_count and was < before.layout.bucket_count
+
+  @round.has_kept(@layout.group_of(bucket), before.round, before.layout.group_of(was))
 }
 
 // Whether no round has set back or favored anyone who was in it before, and still is.
 pub spec fn Groups.keeps_turns_of(self, before: Groups) -> Bool {
   opaque
 
-  @layout == before.layout
+  claim if identical(self, before) { result }
+
+  @has_settings_of(before)
     and @round.keeps_turns_of(before.round)
     and every g in 0..@rounds.size { @rounds[g].keeps_turns_of(before.rounds[g]) }
+}
+
+// Whether these are `before`, except that some buckets and groups may have left.
+pub spec fn Groups.is_left_of(self, before: Groups) -> Bool {
+  opaque
+
+  claim if identical(self, before) { result }
+  claim if result { @keeps_turns_of(before) }
+
+  @has_settings_of(before)
+    and @round.is_left_of(before.round)
+    and every g in 0..@rounds.size { @rounds[g].is_left_of(before.rounds[g]) }
 }
 
 // Whether the balance between each two busy groups, and between each two busy buckets of a group,
@@ -70,8 +149,9 @@ pub spec fn Groups.keeps_turns_of(self, before: Groups) -> Bool {
 pub spec fn Groups.has_charged(self, before: Groups, sender: Size, bytes: Int) -> Bool {
   opaque
 
+  if sender >= @layout.bucket_count { return false }
   (group, seat) = (@layout.group_of(sender), @layout.seat_of(sender))
-  @layout == before.layout
+  @has_settings_of(before)
     and @round.has_charged(before.round, group, bytes, @quantum)
     and every g in 0..@rounds.size {
       @rounds[g].has_charged(before.rounds[g], seat, if g == group { bytes } else { 0 }, @quantum)
@@ -80,9 +160,11 @@ pub spec fn Groups.has_charged(self, before: Groups, sender: Size, bytes: Int) -
 
 // Whether these are `before`, with only some of the current bucket's and group's deficits spent.
 pub spec fn Groups.has_spent(self, before: Groups, bytes: Int) -> Bool {
-  @layout == before.layout
-    and @quantum == before.quantum
-    and @largest == before.largest
+  opaque
+
+  claim if identical(self, before) and bytes == 0 { result }
+
+  @has_settings_of(before)
     and @round.has_spent(before.round, bytes)
     and every g in 0..@rounds.size {
       @rounds[g].has_spent(before.rounds[g], if g == @round.current { bytes } else { 0 })
@@ -96,9 +178,39 @@ pub spec fn Groups.wait(self, bucket: Size, size: Int) -> Int {
 
   require bucket < @layout.bucket_count
 
-  group = @layout.group_of(bucket)
-  within = fairness.wait(@rounds[group], @layout.seat_of(bucket), size, @quantum, @largest)
-  within + fairness.wait(@round, group, within + size, @quantum, @largest)
+  within = @wait_within(bucket, size)
+  within + fairness.wait(@round, @layout.group_of(bucket), within + size, @quantum, @largest)
+}
+
+pub spec fn Groups.wait_within(self, bucket: Size, size: Int) -> Int {
+  require bucket < @layout.bucket_count
+
+  fairness.wait(
+    @rounds[@layout.group_of(bucket)],
+    @layout.seat_of(bucket),
+    size,
+    @quantum,
+    @largest,
+  )
+}
+
+// Whether these are `before`, except that some turns have ended, which favored nobody and made
+// nobody's wait longer.
+pub spec fn Groups.has_gone_on(self, before: Groups, lists: [List<Entry>]) -> Bool {
+  opaque
+
+  claim if identical(self, before) { result }
+  claim if result { @has_settings_of(before) }
+
+  @has_settings_of(before)
+    and @round.size == before.round.size
+    and @has_charged(before, 0, 0)
+    and (every b in 0..@layout.bucket_count { @has(b) == before.has(b) })
+    and every b in 0..@layout.bucket_count {
+      if @has(b) {
+        @wait(b, head_size(lists, b)) <= before.wait(b, head_size(lists, b))
+      }
+    }
 }
 
 pub fn Groups.new(layout: Layout, quantum: ByteCount, largest: ByteCount) -> Groups {
@@ -125,10 +237,34 @@ pub fn Groups.deficit(self, bucket: Size) -> Size {
 pub fn Groups.order(self) -> List<Size> {
   claim never panics
   claim terminates
+  claim @is_order(result)
 
   var order = List<Size>()
-  for group in @round.order() {
-    for seat in @rounds[group].order() { order.push(@layout.bucket(group, seat)) }
+  for done, group in @round.order() {
+    invariant @is_in_order(order) and order.size <= done * @layout.width
+    invariant every b in order { @round.place(@layout.group_of(b)) < done }
+    invariant every b in 0..@layout.bucket_count {
+      if @has(b) and @round.place(@layout.group_of(b)) < done { order.has(b) }
+    }
+
+    spec earlier = order
+    for at, seat in @rounds[group].order() {
+      invariant @is_in_order(order) and order.size == earlier.size + at
+      invariant every b in order {
+        @round.place(@layout.group_of(b)) < done
+          or (@layout.group_of(b) == group and @place(b) < at)
+      }
+
+      invariant every b in 0..@layout.bucket_count {
+        if @has(b)
+            and (@round.place(@layout.group_of(b)) < done
+              or (@layout.group_of(b) == group and @place(b) < at)) {
+          order.has(b)
+        }
+      }
+
+      order.push(@layout.bucket(group, seat))
+    }
   }
 
   order
@@ -137,6 +273,8 @@ pub fn Groups.order(self) -> List<Size> {
 // The current bucket of the group whose turn it is.
 pub fn Groups.current(self) -> Size {
   proved require @round.size > 0
+  claim never panics
+  claim @has(result)
 
   @layout.bucket(@round.current, @rounds[@round.current].current)
 }
@@ -154,6 +292,7 @@ pub fn Groups.join(edit self, bucket: Size) {
   proved require bucket < @layout.bucket_count and not @has(bucket)
   claim never panics
   claim every b: Size { @has(b) == (b == bucket or (old self).has(b)) }
+  claim @keeps_turns_of(old self)
 
   group = @layout.group_of(bucket)
   if @rounds[group].size == 0 { @round.join(group, @quantum) }
@@ -165,6 +304,7 @@ pub fn Groups.leave(edit self, bucket: Size) {
   proved require @has(bucket)
   claim never panics
   claim every b: Size { @has(b) == (b != bucket and (old self).has(b)) }
+  claim @is_left_of(old self)
 
   group = @layout.group_of(bucket)
   @rounds[group].leave(@layout.seat_of(bucket))
@@ -175,6 +315,8 @@ pub fn Groups.leave(edit self, bucket: Size) {
 pub fn Groups.spend(edit self, bytes: Size) {
   proved require @round.size > 0 and bytes <= @allowance()
   claim never panics
+  claim @has_spent(old self, bytes) and @has_charged(old self, (old self).current(), bytes)
+  claim every b: Size { @has(b) == (old self).has(b) }
 
   @rounds[@round.current].spend(bytes)
   @round.spend(bytes)
@@ -182,52 +324,110 @@ pub fn Groups.spend(edit self, bytes: Size) {
 
 // Goes around until the current bucket's deficit covers its head packet, and so does its group's.
 pub fn Groups.end_spent_turns(edit self, buckets: Buckets) {
-  proved require @round.size > 0 and @serves(buckets.lists)
+  proved require @round.size > 0 and @serves(buckets.lists) and @allows(buckets.lists)
+  claim never panics
+  claim terminates
+  claim @can_send(buckets.lists) and @has_gone_on(old self, buckets.lists)
+  claim @serves(buckets.lists)
+  claim if (old self).can_send(buckets.lists) { identical(self, old self) }
 
   group = @round.current
   size = buckets.head_size(@current())
   if size <= @rounds[group].deficit(@rounds[group].current) {
-    // A lone group's next turn starts at once. A branch on whether it's due would be hard to
-    // predict.
+    // A lone group's next turn starts at once. A branch on whether it's due would be mispredicted.
     if @round.size == 1 {
       @round.end_turn(@quantum * Int(size > @round.deficit(group)))
     }
 
+    proof if not identical(self, old self) { group_turn_is_fair(self, old self, buckets.lists) }
     if size <= @round.deficit(group) { return }
   }
 
+  spec between = self
   @go_around(buckets)
+  proof going_on_adds_up(self, between, old self, buckets.lists)
 }
 
+// Does the same, in every case.
 fn Groups.go_around(edit self, buckets: Buckets) {
-  proved require @round.size > 0 and @serves(buckets.lists)
+  proved require @round.size > 0 and @serves(buckets.lists) and @allows(buckets.lists)
   claim never panics
   claim terminates
+  claim @can_send(buckets.lists) and @has_gone_on(old self, buckets.lists)
+  claim @serves(buckets.lists)
 
   // A group's buckets stand still until the group's turn comes, so they can't be readied sooner.
-  for _ in 0..@round.size {
+  for ended in 0..@round.size {
+    invariant @has_gone_on(old self, buckets.lists) and @serves(buckets.lists)
+    invariant @round.size == old @round.size
+    invariant every i in @round.size - ended..@round.size {
+      @is_ready(@round.line[i], buckets.lists)
+    }
+
+    spec start = self
     @end_bucket_turns(buckets)
+    proof going_on_adds_up(self, start, old self, buckets.lists)
     if buckets.head_size(@current()) <= @round.deficit(@round.current) { return }
+
+    spec ready = self
     @round.end_turn(@quantum)
+    proof group_turn_is_fair(self, ready, buckets.lists)
+    proof going_on_adds_up(self, ready, old self, buckets.lists)
   }
 
   // Every group has now chosen its next packet, so the laps in which none could send are skipped.
-  @round.end_spent_turns(@quantum, @largest, proof_only(@next_sizes(buckets.lists)), group => {
+  prove every g in @round.line { @is_ready(g, buckets.lists) }
+  prove every g in @round.line { @has(@layout.bucket(g, @rounds[g].current)) }
+  spec ready = self
+  spec sizes = range_list(0, @rounds.size).map(g => @next_size(g, buckets.lists))
+  @round.end_spent_turns(@quantum, @largest, proof_only(sizes), group => {
     buckets.head_size(@layout.bucket(group, @rounds[group].current))
   })
+
+  prove ready.round.line.has(@round.current) and ready.is_ready(@round.current, buckets.lists)
+  prove sizes[@round.current] == @next_size(@round.current, buckets.lists)
+  proof group_turns_are_fair(self, ready, sizes, buckets.lists)
+  proof going_on_adds_up(self, ready, old self, buckets.lists)
 }
 
 // Ends the spent turns of the current group's buckets.
 fn Groups.end_bucket_turns(edit self, buckets: Buckets) {
-  proved require @round.size > 0 and @serves(buckets.lists)
+  proved require @round.size > 0 and @serves(buckets.lists) and @allows(buckets.lists)
   claim never panics
   claim terminates
+  claim @is_ready(@round.current, buckets.lists) and @has_gone_on(old self, buckets.lists)
+  claim @serves(buckets.lists)
+  claim every g in 0..@rounds.size {
+    g == @round.current or identical(@rounds[g], (old @rounds)[g])
+  }
 
   group = @round.current
   spec sizes = @head_sizes(group, buckets.lists)
+  prove every seat in @rounds[group].line { @has(@layout.bucket(group, seat)) }
   @rounds[group].end_spent_turns(@quantum, @largest, proof_only(sizes), seat => {
     buckets.head_size(@layout.bucket(group, seat))
   })
+
+  proof bucket_turns_are_fair(self, old self, group, buckets.lists)
+}
+
+// Whether each turn that a rotation should keep has been kept.
+pub spec fn Groups.has_carried(
+  self,
+  before: Groups,
+  lists: [List<Entry>],
+  turns: [Turn],
+  moves: [Move],
+  oldest: Oldest,
+) -> Bool {
+  opaque
+
+  (every g in before.round.line {
+    rotation.carries_group(@round, before.round, g, moves, oldest, @layout)
+  })
+    and every turn in turns {
+      rotation.carries_bucket(@rounds, before, turn, lists, moves, oldest)
+    }
 }
 
 // Remakes the rounds for buckets that a rotation has refilled.
@@ -238,11 +438,33 @@ pub fn Groups.carry_over(
   moves: [Move],
   oldest: Oldest,
 ) {
+  proved require buckets.layout == @layout and rotation.fill(moves, buckets.lists)
+  proved require oldest.is_found(moves, @layout)
+  proved require rotation.are_in_order(turns, self) and every turn in turns { moves.has(turn.head) }
+  proved require every g in @round.line { moves.any(move => move.old_group == g) }
   claim never panics
   claim terminates
   claim @serves(buckets.lists)
+  claim @has_carried(old self, buckets.lists, turns, moves, oldest)
 
-  for group in @round.order() { @rounds[group].clear() }
-  rotation.carry_groups(edit @round, @layout, moves, oldest, @quantum)
-  rotation.carry_buckets(edit @rounds, buckets, turns, moves, oldest, @quantum)
+  spec before = self
+  for done, group in @round.order() {
+    invariant before.could_have(@rounds)
+    invariant every g in 0..@rounds.size {
+      @rounds[g].size == 0 or (before.round.line.has(g) and before.round.place(g) >= done)
+    }
+
+    @rounds[group].clear()
+  }
+
+  rotation.carry_groups(edit @round, @layout, moves, oldest, @quantum, @largest)
+  rotation.carry_buckets(edit @rounds, proof_only(before), buckets, turns, moves, oldest, @quantum)
+  prove every g in 0..@rounds.size { @round.line.has(g) == (@rounds[g].size > 0) } by {
+    if @rounds[g].size > 0 {
+      bucket = @layout.bucket(g, @rounds[g].current)
+      prove is_in(bucket, @rounds, @layout) and buckets.lists[bucket].size > 0
+      prove moves.any(move => move.target == bucket)
+      prove @round.line.has(g)
+    }
+  }
 }

@@ -13,6 +13,7 @@ pub type Layout {
 
 pub fn Layout.new(bucket_count: BucketCount, group_count: BucketCount) -> Layout {
   require bucket_count % group_count == 0
+  claim never panics
   claim result.bucket_count == bucket_count and result.group_count == group_count
 
   Layout { bucket_count, group_count, width: bucket_count / group_count }
@@ -20,18 +21,30 @@ pub fn Layout.new(bucket_count: BucketCount, group_count: BucketCount) -> Layout
 
 pub fn Layout.bucket(self, group: Size, seat: Size) -> Size {
   require group < @group_count and seat < @width
-  claim result < @bucket_count
+  claim never panics
+  claim result < @bucket_count and @group_of(result) == group and @seat_of(result) == seat
 
   group * @width + seat
 }
 
 pub fn Layout.group_of(self, bucket: Size) -> Size {
-  claim if bucket < @bucket_count { result < @group_count }
+  require bucket < @bucket_count
+  claim never panics
+  claim result < @group_count
 
   if @group_count == 1 { 0 } else { bucket / @width }
 }
 
+pub proof fn groups_are_runs(layout: Layout, bucket: Size) {
+  require bucket < layout.bucket_count
+  claim layout.group_of(bucket) == bucket / layout.width
+}
+
 pub fn Layout.seat_of(self, bucket: Size) -> Size {
+  require bucket < @bucket_count
+  claim never panics
+  claim result < @width and @group_of(bucket) * @width + result == bucket
+
   if @group_count == 1 { bucket } else { bucket % @width }
 }
 
@@ -39,6 +52,7 @@ pub inline fn Layout.bucket_of(self, flow: Flow, secret: Secret) -> Size {
   claim never panics
   claim terminates
   claim result < @bucket_count
+  claim @group_of(result) == sender_group(flow.source, secret, @group_count)
 
   if @group_count == 1 { return flow.bucket(secret, @width) }
   @bucket(sender_group(flow.source, secret, @group_count), flow.bucket(secret, @width))

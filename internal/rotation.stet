@@ -2,17 +2,17 @@
 // the rounds over.
 
 import ./buckets { Buckets, Entry, copies, is_in_arrival_order, packets_in }
-import ./groups { Groups }
+import ./groups { Groups, is_in }
 import ./layout { Layout }
 import ./longest { Longest, max_backlog }
-import ./packets { BucketCount, Secret }
+import ./packets { BucketCount, ByteCount, Secret, sender_group }
 import ./round { Round }
 
 // A packet on its way from an old group to a new bucket.
 pub data Move { old_group: Size, target: Size, entry: Entry }
 
 // A bucket's turn in an old round: where its head packet goes, and what it had saved for it.
-pub data Turn { head: Move, deficit: Size }
+pub data Turn { head: Move, deficit: Size, seat: ProofOnly<Size> }
 
 // For each old group, and each new one, where its oldest packet is among the sorted moves. A queue
 // keeps this room, so that a rotation needn't visit the idle groups, whose items mean nothing.
@@ -23,16 +23,31 @@ pub fn Oldest.new(group_count: BucketCount) -> Oldest {
 }
 
 pub fn Oldest.find(edit self, moves: [Move], layout: Layout) {
+  proved require @fits(layout) and every move in moves { move.fits(layout) }
+  claim never panics
+  claim @fits(layout) and @is_found(moves, layout)
+
   for at, move in reverse moves {
+    invariant @fits(layout) and every i in at..moves.size { @covers(moves, i, layout) }
+
     @from[move.old_group] = at
     @to[layout.group_of(move.target)] = at
   }
 }
 
 // Empties the buckets. Returns a move for every packet, and each round's turns in order.
-pub fn unload(edit buckets: Buckets, groups: Groups, secret: Secret) -> (List<Move>, List<Turn>) {
+pub fn unload(
+  edit buckets: Buckets,
+  groups: Groups,
+  old_secret: ProofOnly<Secret>,
+  secret: Secret,
+) -> (List<Move>, List<Turn>) {
   spec count = old buckets.layout.bucket_count
   proved require groups.layout == buckets.layout and groups.serves(buckets.lists)
+  proved require every b in 0..count {
+    every entry in buckets.lists[b] { buckets.layout.bucket_of(entry.packet.flow, old_secret) == b }
+  }
+
   claim never panics
   claim terminates
   claim every entry: Entry {
@@ -43,9 +58,9 @@ pub fn unload(edit buckets: Buckets, groups: Groups, secret: Secret) -> (List<Mo
   claim bytes_moved(result.0) == old buckets.total_bytes and result.0.size <= buckets.capacity()
   claim buckets.lists.size == count and buckets.capacity() == (old buckets).capacity()
   claim buckets.total_bytes == 0 and every list in buckets.lists { list.size == 0 }
-  claim every move in result.0 {
-    move.target == buckets.layout.bucket_of(move.entry.packet.flow, secret)
-  }
+  claim every move in result.0 { move.is_between(old_secret, secret, buckets.layout) }
+  claim are_turns_of(result.1, groups, old buckets.lists)
+  claim every turn in result.1 { result.0.has(turn.head) }
 
   layout = buckets.layout
   var moves = List<Move>(), turns = List<Turn>()
@@ -64,6 +79,12 @@ pub fn unload(edit buckets: Buckets, groups: Groups, secret: Secret) -> (List<Mo
       buckets.lists[b] == if order[..done].has(b) { [] } else { (old buckets.lists)[b] }
     }
 
+    invariant every move in moves { move.is_between(old_secret, secret, layout) }
+
+    // Each bucket that's been emptied has left its turn.
+    invariant turns.size == done and every turn in turns { moves.has(turn.head) }
+    invariant every i in 0..done { turns[i].is_of(order[i], groups, old buckets.lists) }
+
     first = moves.size
     old_group = layout.group_of(source)
     spec lists = buckets.lists
@@ -81,19 +102,26 @@ pub fn unload(edit buckets: Buckets, groups: Groups, secret: Secret) -> (List<Mo
         moves[first].entry == lists[source][0]
       }
 
-      invariant first == moves.size
-        or moves[first].target == layout.bucket_of(lists[source][0].packet.flow, secret)
+      invariant first == moves.size or moves[first].old_group == old_group
+      invariant every turn in turns { moves.has(turn.head) }
+      invariant every move in moves { move.is_between(old_secret, secret, layout) }
+      invariant every entry in buckets.lists[source] {
+        sender_group(entry.packet.flow.source, old_secret, layout.group_count) == old_group
+      }
+
       decreases buckets.lists[source].size
 
       entry = buckets.pop_head(source)
       moves.push(Move { old_group, target: layout.bucket_of(entry.packet.flow, secret), entry })
     }
 
-    turns.push(Turn { head: moves[first], deficit: groups.deficit(source) })
+    spec seat = layout.seat_of(source)
+    turns.push(Turn { head: moves[first], deficit: groups.deficit(source), seat: proof_only(seat) })
   }
 
   // Every bucket that had packets was in a round, so they're all empty now.
   buckets.rewind()
+  proof turns_follow_order(turns, order, groups, old buckets.lists)
   (moves, turns)
 }
 
@@ -116,6 +144,8 @@ pub fn load(edit buckets: Buckets, edit longest: Longest, moves: [Move]) {
     every entry in buckets.lists[b] { moves.any(move => move.target == b and move.entry == entry) }
   }
 
+  claim fill(moves, buckets.lists)
+  claim every move in moves { buckets.lists[move.target].has(move.entry) }
   claim every entry: Entry { copies(buckets.lists, entry) == times_moved(moves, entry) }
   claim buckets.total_bytes == old buckets.total_bytes + bytes_moved(moves)
   claim buckets.capacity() == (old buckets).capacity()
@@ -145,16 +175,45 @@ pub fn carry_groups(
   layout: Layout,
   moves: [Move],
   oldest: Oldest,
-  quantum: Size,
+  quantum: ByteCount,
+  largest: ProofOnly<ByteCount>,
 ) {
+  proved require round.deficits().size == layout.group_count and round.is_sound(quantum, largest)
+  proved require oldest.is_found(moves, layout)
+  proved require every g in round.line { moves.any(move => move.old_group == g) }
+  claim never panics
+  claim terminates
+  claim round.deficits().size == layout.group_count and round.is_sound(quantum, largest)
+  claim every g in round.line { moves.any(move => move.new_group(layout) == g) }
+  claim every move in moves { round.line.has(move.new_group(layout)) }
+  claim every g in old round.line { carries_group(round, old round, g, moves, oldest, layout) }
+
+  spec before = round
+  prove every g in before.line { moves.get(oldest.from[g])?.old_group == g }
   turns = round.order().map(group => (oldest.from[group], round.deficit(group)))
   round.clear()
-  for (at, deficit) in turns {
+  for done, (at, deficit) in turns {
+    invariant round.deficits().size == layout.group_count and round.is_sound(quantum, largest)
+    invariant round.has_room_for(before, done)
+    invariant every g in round.line {
+      moves.any(move => move.new_group(layout) == g)
+        and any i in 0..done { turns[i].0 == oldest.to[g] }
+    }
+
+    invariant every i in 0..done {
+      carries_group(round, before, before.line[i], moves, oldest, layout)
+    }
+
     group = layout.group_of(moves[at].target)
     if oldest.to[group] == at { round.join(group, deficit) }
   }
 
-  for move in moves {
+  for done, move in moves {
+    invariant round.deficits().size == layout.group_count and round.is_sound(quantum, largest)
+    invariant every g in round.line { moves.any(other => other.new_group(layout) == g) }
+    invariant every i in 0..done { round.line.has(moves[i].new_group(layout)) }
+    invariant every g in before.line { carries_group(round, before, g, moves, oldest, layout) }
+
     group = layout.group_of(move.target)
     if not round.has(group) { round.join(group, quantum) }
   }
@@ -167,25 +226,271 @@ pub fn carry_groups(
 // rounds can't be compared. Every other bucket joins at the back, as a new one does.
 pub fn carry_buckets(
   edit rounds: List<Round>,
+  before: ProofOnly<Groups>,
   buckets: Buckets,
   turns: [Turn],
   moves: [Move],
   oldest: Oldest,
-  quantum: Size,
+  quantum: ByteCount,
 ) {
+  proved require before.layout == buckets.layout and before.quantum == quantum
+  proved require before.could_have(rounds) and every round in rounds { round.size == 0 }
+  proved require are_in_order(turns, before) and every turn in turns { moves.has(turn.head) }
+  proved require oldest.is_found(moves, buckets.layout) and fill(moves, buckets.lists)
+  claim never panics
+  claim before.could_have(rounds)
+  claim every b in 0..buckets.lists.size {
+    is_in(b, rounds, buckets.layout) == (buckets.lists[b].size > 0)
+  }
+
+  claim every turn in turns {
+    carries_bucket(rounds, before, turn, buckets.lists, moves, oldest)
+  }
+
   layout = buckets.layout
-  for turn in turns {
+  for done, turn in turns {
+    invariant before.could_have(rounds)
+    invariant every b in 0..layout.bucket_count {
+      if is_in(b, rounds, layout) {
+        any i in 0..done {
+          turns[i].head.target == b and buckets.lists[b].first() == turns[i].head.entry
+        }
+      }
+    }
+
+    invariant every i in 0..done {
+      carries_bucket(rounds, before, turns[i], buckets.lists, moves, oldest)
+    }
+
+    invariant every i in done..turns.size { has_room(rounds, before, turns[i], moves, oldest) }
+
     Move { old_group, target, entry } = turn.head
     group = layout.group_of(target)
     if buckets.has_head(target, entry) and moves[oldest.to[group]].old_group == old_group {
+      prove not is_in(target, rounds, layout)
+      spec old_round = before.rounds[old_group]
+      prove rounds[group].has_room_for(old_round, old_round.place(turn.seat))
+      prove old_round.is_sound(quantum, before.largest) and old_round.line.has(turn.seat)
+      prove turn.deficit <= quantum + before.largest
+      prove rounds[group].size == 0 or turn.deficit >= quantum
+      spec earlier = rounds
       rounds[group].join(layout.seat_of(target), turn.deficit)
+      proof joining_keeps_turns(
+        rounds, earlier, target, turn.deficit, before, buckets.lists, moves, oldest,
+      )
     }
   }
 
-  for move in moves {
+  for done, move in moves {
+    invariant before.could_have(rounds)
+    invariant every b in 0..layout.bucket_count {
+      not is_in(b, rounds, layout) or buckets.lists[b].size > 0
+    }
+
+    invariant every i in 0..done { is_in(moves[i].target, rounds, layout) }
+    invariant every turn in turns {
+      carries_bucket(rounds, before, turn, buckets.lists, moves, oldest)
+    }
+
     (group, seat) = (layout.group_of(move.target), layout.seat_of(move.target))
-    if not rounds[group].has(seat) { rounds[group].join(seat, quantum) }
+    if not rounds[group].has(seat) {
+      spec earlier = rounds
+      rounds[group].join(seat, quantum)
+      proof joining_keeps_turns(
+        rounds, earlier, move.target, quantum, before, buckets.lists, moves, oldest,
+      )
+    }
   }
+}
+
+pub spec fn Move.fits(self, layout: Layout) -> Bool {
+  @old_group < layout.group_count and @target < layout.bucket_count
+}
+
+pub spec fn Move.new_group(self, layout: Layout) -> Size {
+  if @target < layout.bucket_count { layout.group_of(@target) } else { 0 }
+}
+
+// Whether a move is from its packet's group under one secret, to its bucket under another.
+pub spec fn Move.is_between(self, old_secret: Secret, secret: Secret, layout: Layout) -> Bool {
+  @old_group == sender_group(@entry.packet.flow.source, old_secret, layout.group_count)
+    and @target == layout.bucket_of(@entry.packet.flow, secret)
+}
+
+// Whether just the buckets that these moves go to have packets.
+pub spec fn fill(moves: [Move], lists: [List<Entry>]) -> Bool {
+  opaque
+
+  every b in 0..lists.size { (lists[b].size > 0) == moves.any(move => move.target == b) }
+}
+
+pub spec fn Oldest.fits(self, layout: Layout) -> Bool {
+  @from.size == layout.group_count and @to.size == layout.group_count
+}
+
+pub spec fn Oldest.is_found(self, moves: [Move], layout: Layout) -> Bool {
+  opaque
+
+  @fits(layout) and every i in 0..moves.size { @covers(moves, i, layout) }
+}
+
+// Whether each of a move's two groups names a move of its own, that's no later than this one.
+spec fn Oldest.covers(self, moves: [Move], at: Int, layout: Layout) -> Bool {
+  move = moves.get(at) else return false
+  if not (move.fits(layout) and @fits(layout)) { return false }
+  (from, to) = (@from[move.old_group], @to[move.new_group(layout)])
+  from <= at
+    and moves[from].old_group == move.old_group
+    and to <= at
+    and moves[to].new_group(layout) == move.new_group(layout)
+}
+
+// The old group of a new group's oldest packet.
+pub spec fn Oldest.origin(self, group: Size, moves: [Move]) -> Size? {
+  moves.get(try @to.get(group))?.old_group
+}
+
+// Whether an old group's turn was kept, if its oldest packet is the oldest in its new group too.
+pub spec fn carries_group(
+  round: Round,
+  before: Round,
+  old_group: Size,
+  moves: [Move],
+  oldest: Oldest,
+  layout: Layout,
+) -> Bool {
+  at = oldest.from.get(old_group) else return false
+  group = moves.get(at)?.new_group(layout) else return false
+  oldest.to.get(group) != at or (round.line.has(group) and round.has_kept(group, before, old_group))
+}
+
+// Whether a bucket's turn was kept, if its packet is at a head in a group that takes such turns.
+pub spec fn carries_bucket(
+  rounds: [Round],
+  before: Groups,
+  turn: Turn,
+  lists: [List<Entry>],
+  moves: [Move],
+  oldest: Oldest,
+) -> Bool {
+  opaque
+
+  Move { old_group, target, entry } = turn.head
+  if not turn.head.fits(before.layout) { return false }
+  (group, seat) = (before.layout.group_of(target), before.layout.seat_of(target))
+  if lists.get(target)?.first() != entry or oldest.origin(group, moves) != old_group { return true }
+  round = rounds.get(group) else return false
+  round.line.has(seat) and round.has_kept(seat, before.rounds[old_group], turn.seat)
+}
+
+// Whether a turn that's still to be carried would be no further back for it.
+spec fn has_room(
+  rounds: [Round],
+  before: Groups,
+  turn: Turn,
+  moves: [Move],
+  oldest: Oldest,
+) -> Bool {
+  if not turn.head.fits(before.layout) { return false }
+  group = before.layout.group_of(turn.head.target)
+  round = rounds.get(group) else return false
+  old_round = before.rounds[turn.head.old_group]
+  oldest.origin(group, moves) != turn.head.old_group
+    or round.has_room_for(old_round, old_round.place(turn.seat))
+}
+
+// Whether a turn is this bucket's, with its head packet.
+pub spec fn Turn.is_of(self, bucket: Size, groups: Groups, lists: [List<Entry>]) -> Bool {
+  groups.has(bucket)
+    and @head.old_group == groups.layout.group_of(bucket)
+    and @seat == groups.layout.seat_of(bucket)
+    and @deficit == groups.rounds[@head.old_group].deficits()[@seat]
+    and lists.get(bucket)?.first() == @head.entry
+}
+
+// Whether these are the turns of all the busy buckets.
+pub spec fn are_turns_of(turns: [Turn], groups: Groups, lists: [List<Entry>]) -> Bool {
+  opaque
+
+  claim if result { are_in_order(turns, groups) }
+
+  are_in_order(turns, groups) and every b in 0..groups.layout.bucket_count {
+    if groups.has(b) { turns.any(turn => turn.is_of(b, groups, lists)) }
+  }
+}
+
+// Whether the turns have different packets, and each round's have its order and its deficits.
+pub spec fn are_in_order(turns: [Turn], groups: Groups) -> Bool {
+  opaque
+
+  (every turn in turns {
+    groups.rounds.get(turn.head.old_group) is some(round)
+      and round.line.has(turn.seat)
+      and turn.deficit == round.deficits()[turn.seat]
+  })
+    and every j in 0..turns.size {
+      every i in 0..j {
+        round = groups.rounds[turns[j].head.old_group]
+        turns[i].head.entry != turns[j].head.entry
+          and (turns[i].head.old_group != turns[j].head.old_group
+            or round.place(turns[i].seat) < round.place(turns[j].seat))
+      }
+    }
+}
+
+pub proof fn every_group_moves(turns: [Turn], moves: [Move], groups: Groups, lists: [List<Entry>]) {
+  require are_turns_of(turns, groups, lists), every turn in turns { moves.has(turn.head) }
+  claim every g in groups.round.line { moves.any(move => move.old_group == g) } by {
+    bucket = groups.layout.bucket(g, groups.rounds[g].current)
+    prove groups.has(bucket)
+    prove turns.any(turn => turn.is_of(bucket, groups, lists))
+  }
+}
+
+// A bucket that joins the back of its round disturbs no other.
+proof fn joining_keeps_turns(
+  rounds: [Round],
+  earlier: [Round],
+  bucket: Size,
+  deficit: Size,
+  before: Groups,
+  lists: [List<Entry>],
+  moves: [Move],
+  oldest: Oldest,
+) {
+  require bucket < before.layout.bucket_count,
+    before.could_have(earlier),
+    rounds.size == earlier.size
+
+  spec (group, seat) = (before.layout.group_of(bucket), before.layout.seat_of(bucket))
+
+  require every g in 0..rounds.size { g == group or identical(rounds[g], earlier[g]) }
+  require not earlier[group].line.has(seat), rounds[group].has_joined(earlier[group], seat, deficit)
+  require deficit <= before.quantum + before.largest
+  require earlier[group].size == 0 or deficit >= before.quantum
+
+  claim before.could_have(rounds)
+  claim every b in 0..before.layout.bucket_count {
+    is_in(b, rounds, before.layout) == (b == bucket or is_in(b, earlier, before.layout))
+  }
+
+  claim every turn: Turn {
+    if carries_bucket(earlier, before, turn, lists, moves, oldest) {
+      carries_bucket(rounds, before, turn, lists, moves, oldest)
+    }
+  }
+
+  prove rounds[group].is_sound(before.quantum, before.largest)
+}
+
+proof fn turns_follow_order(turns: [Turn], order: [Size], groups: Groups, lists: [List<Entry>]) {
+  require groups.is_order(order), turns.size == order.size
+  require every i in 0..order.size { turns[i].is_of(order[i], groups, lists) }
+  require every j in 0..order.size {
+    every i in 0..j { turns[i].head.entry != turns[j].head.entry }
+  }
+
+  claim are_turns_of(turns, groups, lists)
 }
 
 pub spec fn entries_for(moves: [Move], bucket: Int) -> [Entry] {

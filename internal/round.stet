@@ -48,6 +48,13 @@ pub spec fn Round.has_kept(self, bucket: Size, before: Round, was: Size) -> Bool
       or @deficits().get(@current) == before.deficits().get(before.current))
 }
 
+// Whether a bucket that joined now would be no worse off than at this place in `before`.
+pub spec fn Round.has_room_for(self, before: Round, place: Int) -> Bool {
+  @size < place
+    or (@size == place
+      and (@size == 0 or @deficits().get(@current) == before.deficits().get(before.current)))
+}
+
 // Whether every bucket that's waiting for its turn has this much to spend in it.
 pub spec fn Round.has_granted(self, quantum: Int) -> Bool {
   every i in 1..@size { @deficits()[@line[i]] >= quantum }
@@ -108,6 +115,27 @@ pub spec fn Round.keeps_turns_of(self, before: Round) -> Bool {
   }
 }
 
+// Whether this is `before`, except that some buckets may have left.
+pub spec fn Round.is_left_of(self, before: Round) -> Bool {
+  @keeps_turns_of(before) and every b in @line { before.line.has(b) }
+}
+
+pub proof fn turns_stay_kept(now: Round, between: Round, before: Round) {
+  require now.is_left_of(between), between.keeps_turns_of(before)
+  claim now.keeps_turns_of(before)
+}
+
+// Whether this is `before`, except that some turns have ended which couldn't send a packet of the
+// listed size. Nobody was favored, and nobody went to the back without a quantum that it needed.
+pub spec fn Round.has_ended_turns(self, before: Round, sizes: [Int], quantum: Int) -> Bool {
+  @size == before.size
+    and (every b: Size { @line.has(b) == before.line.has(b) })
+    and @has_charged(before, 0, 0, quantum)
+    and every b in @line {
+      @has_kept(b, before, b) or @has_saved(b, before, sizes.get(b) else 0, quantum)
+    }
+}
+
 pub fn Round.new(count: BucketCount) -> Round {
   claim result.size == 0 and result.deficits().size == count
   claim every deficit in result.deficits() { deficit == 0 }
@@ -146,13 +174,18 @@ pub fn Round.order(self) -> List<Size> {
   order
 }
 
+pub spec fn Round.has_joined(self, before: Round, bucket: Size, deficit: Size) -> Bool {
+  bucket < before.seats.size
+    and @line == before.line + [bucket]
+    and @deficits() == before.deficits().with_item_at(bucket, deficit)
+    and every other in before.line { @place(other) == before.place(other) }
+}
+
 // Puts a bucket at the back of the round.
 pub fn Round.join(edit self, bucket: Size, deficit: Size) {
   proved require bucket < @deficits().size and not @line.has(bucket)
   claim never panics
-  claim @line == old @line + [bucket]
-  claim every other in old @line { @place(other) == (old self).place(other) }
-  claim @deficits() == (old self).deficits().with_item_at(bucket, deficit)
+  claim @has_joined(old self, bucket, deficit)
 
   proof pigeonhole_in_range(@line + [bucket], each => each, 0, @seats.size)
   if @size == 0 {
@@ -236,15 +269,21 @@ pub fn Round.spend(edit self, bytes: Size) {
   @seats[@current].deficit -= bytes
 }
 
+pub spec fn Round.has_ended_turn(self, before: Round, quantum: Int) -> Bool {
+  (deficits, ended) = (before.deficits(), before.current)
+  before.size > 0
+    and @line == before.line[1..] + [ended]
+    and @deficits() == deficits.with_item_at(ended, deficits[ended] + quantum)
+}
+
 // Sends the current bucket to the back, with the quantum for its next turn.
 pub fn Round.end_turn(edit self, quantum: Size) {
   proved require @size > 0
   proved require @deficits()[@current] + quantum <= 1 << 56
   claim never panics
-  spec before = (old self).deficits()
-  claim @line == (old @line)[1..] + [old @current]
+  claim @has_ended_turn(old self, quantum)
   claim every bucket: Size { @line.has(bucket) == (old @line).has(bucket) }
-  claim @deficits() == before.with_item_at(old @current, before[old @current] + quantum)
+  claim if @size == 1 and quantum == 0 { identical(self, old self) }
 
   @line = proof_only(@line[1..] + [@current])
   @seats[@current].deficit += quantum
@@ -263,16 +302,10 @@ pub fn Round.end_spent_turns(
   proved require @size > 0 and @is_sound(quantum, largest) and sizes.size == @deficits().size
   proved require every b in @line { next_size(b) == sizes[b] and sizes[b] <= largest }
   claim terminates
-  claim @size == old @size and @deficits().size == (old self).deficits().size
-  claim every b: Size { @line.has(b) == (old @line).has(b) }
+  claim @has_ended_turns(old self, sizes, quantum)
+  claim @deficits().size == (old self).deficits().size
   claim @is_sound(quantum, largest) and @covers(sizes[@current])
   claim if (old self).covers(sizes[old @current]) { identical(self, old self) }
-
-  // Nobody is favored, and nobody goes to the back without a quantum that it needed.
-  claim @has_charged(old self, 0, 0, quantum)
-  claim every b in @line {
-    @has_kept(b, old self, b) or @has_saved(b, old self, sizes[b], quantum)
-  }
 
   var grant: Size = quantum
   spec var granted = 0
@@ -337,6 +370,15 @@ spec fn Round.has_gone_on(self, before: Round, granted: Int, ended: Int, quantum
       @deficits()[before.line[i]]
         == before.deficits()[before.line[i]] + granted + if i < ended { quantum } else { 0 }
     }
+}
+
+// The current bucket can't send a packet of its listed size, and goes to the back.
+pub proof fn one_turn_is_fair(now: Round, before: Round, sizes: [Int], quantum: Int) {
+  require before.size > 0, not before.covers(sizes.get(before.current) else 0)
+  require now.has_ended_turn(before, quantum)
+  claim now.has_ended_turns(before, sizes, quantum)
+
+  if before.size > 1 { turns_are_fair(now, before, 0, 1, quantum) }
 }
 
 // Ending turns favors nobody, and sets back only those whose turns were ended.

@@ -7,14 +7,37 @@ internal type Call = enqueue(Packet) | dequeue | rotate(Secret) | set_limit(Byte
 
 // Makes a call, and returns the packet that it sent, if any.
 inline fn Queue.make(edit self, call: Call) -> Packet? {
+  claim @has_gained_only_arrivals(old self)
+  claim if result is some(packet) {
+    @groups.has_charged(old @groups, @bucket_of(packet.flow), packet.size)
+  } else {
+    call is :rotate(_) or @groups.keeps_turns_of(old @groups)
+  }
+
   match call {
-    :enqueue(packet) => _ = @enqueue(packet) catch _ { 0 }
+    :enqueue(packet) => {
+      _ = @enqueue(packet) catch _ { return none }
+      proof drops_gain_nothing(self, old self, (old self).lists_with(packet), @last_drops())
+    }
     :dequeue => return @dequeue()
     :rotate(secret) => @rotate(secret)
-    :set_limit(limit) => _ = @set_limit(limit)
+    :set_limit(limit) => {
+      dropped = @set_limit(limit)
+      proof drops_gain_nothing(self, old self, old @buckets.lists, dropped)
+    }
   }
 
   none
+}
+
+spec fn Queue.has_gained_only_arrivals(self, before: Queue) -> Bool {
+  opaque
+
+  every entry: Entry {
+    if @is_waiting(entry) {
+      before.is_waiting(entry) or entry.arrival >= before.next_arrival
+    }
+  }
 }
 
 // The packet's own group sends some bytes first. Its group then waits as if for one packet that's
@@ -31,6 +54,8 @@ spec fn wait_among(count: Int, size: Int, options: Options) -> Int {
 }
 
 spec fn Queue.is_oldest(self, entry: Entry) -> Bool {
+  opaque
+
   every other: Entry {
     if @is_waiting(other) { other == entry or entry.arrival < other.arrival }
   }
@@ -48,13 +73,37 @@ internal fn bytes_sent_ahead_of(edit queue: Queue, head: Entry, calls: [Call]) -
 
   flow = head.packet.flow
   if not queue.buckets.has_head(queue.bucket_of(flow), head) { return 0 }
+  proof head_wait_is_bounded(queue, head)
+  spec most = queue.wait(queue.bucket_of(flow))
+  spec was_oldest = queue.is_oldest(head)
+  spec is_covered =
+    was_oldest or queue.options.group_count == 1 or not calls.any(call => call is :rotate(_))
+
   var bytes = 0
   for call in calls {
+    invariant queue.options == old queue.options and queue.is_head(head)
+    invariant not was_oldest or queue.is_oldest(head)
+    invariant not is_covered or bytes + queue.wait(queue.bucket_of(flow)) <= most
+    invariant not is_covered or bytes <= most
+
+    spec before = queue
     sent = queue.make(call)
     if not queue.buckets.has_head(queue.bucket_of(flow), head) { break }
+    proof oldest_stays_oldest(queue, before, head)
+    proof head_wait_is_bounded(queue, head)
     if sent is some(packet) {
       if queue.bucket_of(packet.flow) == queue.bucket_of(flow) { break }
+      prove before.groups.has(queue.bucket_of(flow))
       bytes += packet.size
+    } else if call is :rotate(_) {
+      proof if is_covered { rotation_keeps_wait(queue, before, head) }
+    } else {
+      proof groups.kept_turns_keep_wait(
+        queue.groups,
+        before.groups,
+        queue.bucket_of(flow),
+        head.packet.size,
+      )
     }
   }
 
@@ -71,18 +120,80 @@ internal proof fn oldest_is_at_a_head(queue: Queue, oldest: Entry) {
 // same, and returns how many more bytes the first sent than the second.
 internal fn lead_over(edit queue: Queue, a: Size, b: Size, calls: [Call]) -> Int {
   require a < queue.options.bucket_count and b < queue.options.bucket_count
-  require queue.buckets.layout.group_of(a) == queue.buckets.layout.group_of(b)
+  proved require queue.buckets.layout.group_of(a) == queue.buckets.layout.group_of(b)
   claim result <= queue.options.quantum + 2 * queue.options.max_packet_size
 
   if queue.backlog(a) == 0 or queue.backlog(b) == 0 { return 0 }
+  spec group = queue.buckets.layout.group_of(a)
+  spec (seat_a, seat_b) = (queue.buckets.layout.seat_of(a), queue.buckets.layout.seat_of(b))
+  spec quantum = queue.options.quantum
+  spec start = queue.groups.rounds[group].balance(seat_a, seat_b, quantum)
+
   var lead = 0
   for call in calls {
+    invariant queue.options == old queue.options
+      and queue.buckets.layout == old queue.buckets.layout
+    invariant queue.groups.has(a) and queue.groups.has(b)
+    invariant lead + queue.groups.rounds[group].balance(seat_a, seat_b, quantum) == start
+    invariant lead <= queue.options.quantum + 2 * queue.options.max_packet_size
+
     if call is :rotate(_) { break }
+    spec before = queue.groups
     sent = queue.make(call)
     if queue.backlog(a) == 0 or queue.backlog(b) == 0 { break }
+    prove queue.groups.has(a) and queue.groups.has(b)
     if sent is some(packet) {
+      proof groups.bucket_balance_follows_charge(
+        queue.groups,
+        before,
+        a,
+        b,
+        queue.bucket_of(packet.flow),
+        packet.size,
+      )
       if queue.bucket_of(packet.flow) == a { lead += packet.size }
       if queue.bucket_of(packet.flow) == b { lead -= packet.size }
+    } else {
+      prove queue.groups.keeps_turns_of(before)
+      prove queue.groups.rounds[group].keeps_order_of(before.rounds[group])
+    }
+  }
+
+  lead
+}
+
+// The same for two groups, whatever flows their senders have.
+internal fn group_lead_over(edit queue: Queue, a: Size, b: Size, calls: [Call]) -> Int {
+  require a < queue.options.group_count and b < queue.options.group_count
+  claim result <= queue.options.quantum + 2 * queue.options.max_packet_size
+
+  if queue.group_backlog(a) == 0 or queue.group_backlog(b) == 0 { return 0 }
+  spec quantum = queue.options.quantum
+  spec start = queue.groups.round.balance(a, b, quantum)
+
+  var lead = 0
+  for call in calls {
+    invariant queue.options == old queue.options
+    invariant queue.groups.round.line.has(a) and queue.groups.round.line.has(b)
+    invariant lead + queue.groups.round.balance(a, b, quantum) == start
+    invariant lead <= queue.options.quantum + 2 * queue.options.max_packet_size
+
+    if call is :rotate(_) { break }
+    spec before = queue.groups
+    sent = queue.make(call)
+    if queue.group_backlog(a) == 0 or queue.group_backlog(b) == 0 { break }
+    if sent is some(packet) {
+      proof groups.group_balance_follows_charge(
+        queue.groups,
+        before,
+        queue.bucket_of(packet.flow),
+        packet.size,
+      )
+      if queue.group_of(packet.flow.source) == a { lead += packet.size }
+      if queue.group_of(packet.flow.source) == b { lead -= packet.size }
+    } else {
+      prove queue.groups.keeps_turns_of(before)
+      prove queue.groups.round.keeps_order_of(before.round)
     }
   }
 

@@ -1,0 +1,267 @@
+// Steps that the proofs about Groups use.
+
+part of groups
+
+pub proof fn turns_stay_kept(now: Groups, between: Groups, before: Groups) {
+  require now.is_left_of(between), between.keeps_turns_of(before)
+  claim now.keeps_turns_of(before)
+
+  round.turns_stay_kept(now.round, between.round, before.round)
+  prove every g in 0..now.rounds.size { now.rounds[g].keeps_turns_of(before.rounds[g]) } by {
+    round.turns_stay_kept(now.rounds[g], between.rounds[g], before.rounds[g])
+  }
+}
+
+// A bucket's wait doesn't grow if it keeps its turn, and so does its group.
+pub proof fn wait_is_kept(now: Groups, bucket: Size, before: Groups, was: Size, size: Size) {
+  require now.has_settings_of(before), now.has(bucket), before.has(was)
+  require now.keeps_bucket_turn(bucket, before, was)
+  require now.layout.group_count == 1 or now.keeps_group_turn(bucket, before, was)
+  claim now.wait(bucket, size) <= before.wait(was, size)
+
+  (layout, quantum, largest) = (now.layout, now.quantum, now.largest)
+  (group, seat) = (layout.group_of(bucket), layout.seat_of(bucket))
+  (old_group, old_seat) = (layout.group_of(was), layout.seat_of(was))
+  (own, old_own) = (now.rounds[group], before.rounds[old_group])
+  fairness.wait_is_kept(own, seat, size, old_own, old_seat, size, quantum, largest)
+  fairness.wait_is_in_range(own, seat, size, quantum, largest)
+  (needed, old_needed) =
+    (now.wait_within(bucket, size) + size, before.wait_within(was, size) + size)
+  if layout.group_count == 1 {
+    fairness.wait_is_in_range(now.round, group, needed, quantum, largest)
+    fairness.wait_is_in_range(before.round, old_group, old_needed, quantum, largest)
+  } else {
+    fairness.wait_is_kept(
+      now.round, group, needed, before.round, old_group, old_needed, quantum, largest,
+    )
+  }
+}
+
+pub proof fn kept_turns_keep_wait(now: Groups, before: Groups, bucket: Size, size: Size) {
+  require now.keeps_turns_of(before), now.has(bucket), before.has(bucket)
+  claim now.wait(bucket, size) <= before.wait(bucket, size)
+
+  wait_is_kept(now, bucket, before, bucket, size)
+}
+
+// One group's buckets end some turns.
+proof fn bucket_turns_are_fair(now: Groups, before: Groups, group: Size, lists: [List<Entry>]) {
+  require now.has_settings_of(before), group < now.rounds.size, identical(now.round, before.round)
+  require every g in 0..now.rounds.size { g == group or identical(now.rounds[g], before.rounds[g]) }
+  require now.rounds[group].has_ended_turns(
+    before.rounds[group],
+    now.head_sizes(group, lists),
+    now.quantum,
+  )
+  claim now.has_gone_on(before, lists)
+
+  (layout, quantum, largest) = (now.layout, now.quantum, now.largest)
+  prove now.has_charged(before, 0, 0)
+  prove every b in 0..layout.bucket_count {
+    if now.has(b) {
+      now.wait(b, head_size(lists, b)) <= before.wait(b, head_size(lists, b))
+    }
+  } by {
+    (g, seat, size) = (layout.group_of(b), layout.seat_of(b), head_size(lists, b))
+    prove layout.bucket(g, seat) == b
+    prove g != group or now.head_sizes(group, lists).get(seat) == size
+    fairness.wait_is_kept(now.rounds[g], seat, size, before.rounds[g], seat, size, quantum, largest)
+    (needed, old_needed) = (now.wait_within(b, size) + size, before.wait_within(b, size) + size)
+    fairness.wait_is_kept(now.round, g, needed, before.round, g, old_needed, quantum, largest)
+  }
+}
+
+// Some groups end their turns, each for lack of what its current bucket is ready to send. That's
+// among the bytes that any of its buckets waits for.
+proof fn group_turns_are_fair(now: Groups, before: Groups, sizes: [Int], lists: [List<Entry>]) {
+  require now.has_settings_of(before), identical(now.rounds, before.rounds)
+  require now.round.has_ended_turns(before.round, sizes, now.quantum), sizes.size == now.rounds.size
+  require every g in before.round.line {
+    sizes[g] == 0 or (sizes[g] == before.next_size(g, lists) and before.is_ready(g, lists))
+  }
+
+  claim now.has_gone_on(before, lists)
+
+  (layout, quantum, largest) = (now.layout, now.quantum, now.largest)
+  prove now.has_charged(before, 0, 0)
+  prove every b in 0..layout.bucket_count {
+    if now.has(b) {
+      now.wait(b, head_size(lists, b)) <= before.wait(b, head_size(lists, b))
+    }
+  } by {
+    (g, seat, size) = (layout.group_of(b), layout.seat_of(b), head_size(lists, b))
+    prove layout.bucket(g, seat) == b
+    fairness.wait_is_in_range(now.rounds[g], seat, size, quantum, largest)
+    needed = now.wait_within(b, size) + size
+    prove sizes[g] <= needed
+    fairness.wait_is_kept(now.round, g, needed, before.round, g, needed, quantum, largest)
+  }
+}
+
+// The same, for just the current group.
+proof fn group_turn_is_fair(now: Groups, before: Groups, lists: [List<Entry>]) {
+  require now.has_settings_of(before), identical(now.rounds, before.rounds), before.round.size > 0
+  require before.is_ready(before.round.current, lists), not before.can_send(lists)
+  require now.round.has_ended_turn(before.round, now.quantum)
+  claim now.has_gone_on(before, lists)
+
+  group = before.round.current
+  sizes =
+    range_list(0, now.rounds.size).map(g => if g == group { before.next_size(g, lists) } else { 0 })
+  round.one_turn_is_fair(now.round, before.round, sizes, now.quantum)
+  group_turns_are_fair(now, before, sizes, lists)
+}
+
+proof fn going_on_adds_up(now: Groups, between: Groups, before: Groups, lists: [List<Entry>]) {
+  require now.has_gone_on(between, lists), between.has_gone_on(before, lists)
+  claim now.has_gone_on(before, lists)
+
+  charges_add_up(now, between, before, 0, 0, 0, 0)
+}
+
+// Two steps, of which at least one charges nothing.
+proof fn charges_add_up(
+  now: Groups,
+  between: Groups,
+  before: Groups,
+  later_sender: Size,
+  later_bytes: Int,
+  sender: Size,
+  bytes: Int,
+) {
+  require now.has_charged(between, later_sender, later_bytes),
+    between.has_charged(before, sender, bytes)
+  claim if bytes == 0 { now.has_charged(before, later_sender, later_bytes) }
+  claim if later_bytes == 0 { now.has_charged(before, sender, bytes) }
+}
+
+proof fn leaving_charges_nothing(now: Groups, before: Groups) {
+  require now.is_left_of(before)
+  claim now.has_charged(before, 0, 0)
+}
+
+// What the current bucket sends comes off every other's wait.
+proof fn sending_shortens_wait(now: Groups, before: Groups, bytes: Size, bucket: Size, size: Size) {
+  require now.has_spent(before, bytes), before.has(bucket), before.round.size > 0
+  require bucket != before.current()
+  claim now.wait(bucket, size) + bytes <= before.wait(bucket, size)
+
+  (layout, quantum, largest) = (now.layout, now.quantum, now.largest)
+  (g, seat) = (layout.group_of(bucket), layout.seat_of(bucket))
+  prove layout.bucket(g, seat) == bucket
+  (own, old_own) = (now.rounds[g], before.rounds[g])
+  if g == before.round.current {
+    fairness.wait_after_sending(own, old_own, bytes, seat, size, size, quantum, largest)
+  } else {
+    round.same_if_nothing_spent(own, old_own)
+  }
+
+  (needed, old_needed) =
+    (now.wait_within(bucket, size) + size, before.wait_within(bucket, size) + size)
+  fairness.wait_after_sending(
+    now.round, before.round, bytes, g, needed, old_needed, quantum, largest,
+  )
+}
+
+// The steps of a dequeue: turns end, the current bucket sends some bytes, and it may then leave.
+pub proof fn sending_is_fair(
+  now: Groups,
+  spent: Groups,
+  ready: Groups,
+  before: Groups,
+  lists: [List<Entry>],
+  bytes: Size,
+) {
+  require ready.has_gone_on(before, lists), ready.round.size > 0, now.is_left_of(spent)
+  require spent.has_spent(ready, bytes), spent.has_charged(ready, ready.current(), bytes)
+  require every b: Size { spent.has(b) == ready.has(b) }
+  require every b: Size { b == ready.current() or now.has(b) == spent.has(b) }
+  claim now.has_charged(before, ready.current(), bytes)
+  claim every b in 0..before.layout.bucket_count {
+    if before.has(b) and b != ready.current() {
+      now.wait(b, head_size(lists, b)) + bytes <= before.wait(b, head_size(lists, b))
+    }
+  } by {
+    prove ready.has(b)
+    sending_shortens_wait(spent, ready, bytes, b, head_size(lists, b))
+    kept_turns_keep_wait(now, spent, b, head_size(lists, b))
+  }
+
+  leaving_charges_nothing(now, spent)
+  charges_add_up(spent, ready, before, ready.current(), bytes, 0, 0)
+  charges_add_up(now, spent, before, 0, 0, ready.current(), bytes)
+}
+
+// What that charge means for the groups.
+pub proof fn group_balance_follows_charge(now: Groups, before: Groups, sender: Size, bytes: Size) {
+  require sender < now.layout.bucket_count, now.has_charged(before, sender, bytes)
+  claim now.round.has_charged(before.round, now.layout.group_of(sender), bytes, now.quantum)
+}
+
+// And what it means for two busy buckets of a group.
+pub proof fn bucket_balance_follows_charge(
+  now: Groups,
+  before: Groups,
+  a: Size,
+  b: Size,
+  sender: Size,
+  bytes: Size,
+) {
+  require now.has_charged(before, sender, bytes), now.has(a), now.has(b)
+  require now.layout.group_of(a) == now.layout.group_of(b)
+
+  spec (group, seat_a, seat_b) =
+    (now.layout.group_of(a), now.layout.seat_of(a), now.layout.seat_of(b))
+  claim now.has_settings_of(before)
+  claim now.rounds[group].balance(seat_a, seat_b, now.quantum)
+      + (if a == sender { bytes } else { 0 })
+      - (if b == sender { bytes } else { 0 })
+    == before.rounds[group].balance(seat_a, seat_b, now.quantum)
+}
+
+// While what's been spent leaves enough for the head packet, no turn has to end.
+pub proof fn turn_goes_on(now: Groups, before: Groups, spent: Size, lists: [List<Entry>]) {
+  require now.has_spent(before, spent), before.round.size > 0
+  require spent + head_size(lists, before.current()) <= before.allowance()
+  claim now.can_send(lists) and now.current() == before.current()
+}
+
+pub proof fn spending_adds_up(
+  now: Groups,
+  between: Groups,
+  before: Groups,
+  earlier: Size,
+  later: Size,
+) {
+  require now.has_spent(between, later), between.has_spent(before, earlier)
+  claim now.has_spent(before, earlier + later)
+}
+
+pub proof fn same_if_spent_alike(a: Groups, b: Groups, before: Groups, bytes: Size) {
+  require a.has_spent(before, bytes), b.has_spent(before, bytes)
+  claim identical(a, b)
+
+  round.same_if_nothing_spent(a.round, b.round)
+  prove every g in 0..a.rounds.size { identical(a.rounds[g], b.rounds[g]) } by {
+    round.same_if_nothing_spent(a.rounds[g], b.rounds[g])
+  }
+}
+
+// The wait within a group has a limit, and so has the group's wait to send that much and the
+// packet.
+pub proof fn wait_is_bounded(groups: Groups, bucket: Size, size: Size) {
+  require groups.has(bucket)
+
+  spec turn = groups.quantum + groups.largest
+  spec within = (size.ceil_div(groups.quantum) + 1) * (groups.layout.width - 1) * turn
+  spec among =
+    ((within + size).ceil_div(groups.quantum) + 1) * (groups.layout.group_count - 1) * turn
+  claim 0 <= groups.wait(bucket, size) <= within + among
+
+  (layout, quantum, largest) = (groups.layout, groups.quantum, groups.largest)
+  (g, needed) = (layout.group_of(bucket), groups.wait_within(bucket, size) + size)
+  fairness.wait_is_in_range(groups.rounds[g], layout.seat_of(bucket), size, quantum, largest)
+  fairness.wait_is_in_range(groups.round, g, needed, quantum, largest)
+  fairness.wait_is_kept(groups.round, g, needed, groups.round, g, within + size, quantum, largest)
+  fairness.wait_is_in_range(groups.round, g, within + size, quantum, largest)
+}
