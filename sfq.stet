@@ -452,7 +452,6 @@ pub fn Queue.rotate(edit self, secret: Secret) {
   }
 
   rotation.load(edit @buckets, edit @longest, moves)
-  prove every turn in turns { moves.has(turn.head) }
   proof rotation.every_group_moves(turns, moves, @groups, old @buckets.lists)
   @oldest.find(moves, @buckets.layout)
   @groups.carry_over(@buckets, turns, moves, @oldest)
@@ -588,6 +587,5 @@ pub fn Queue.group_deficit(self, group: Size) -> Size {
   claim result <= @options.quantum + @options.max_packet_size
   claim if @group_backlog(group) == 0 { result == 0 }
 
-  proof backlog_shows_group(self, group)
   @groups.round.deficit(group)
 }

@@ -135,12 +135,6 @@ pub proof fn idle_group_has_no_bytes(lists: [List<Entry>], layout: Layout, group
 proof fn group_is_part_of_total(lists: [List<Entry>], layout: Layout, group: Int) {
   require lists.size == layout.bucket_count
   claim bytes_in_group(lists, layout, group) <= lists.sum(list => bytes_in(list))
-
-  sum_le(
-    range_list(0, lists.size),
-    b => share(lists, layout, group, b),
-    b => bytes_in(lists.get(b) else []),
-  )
 }
 
 pub spec fn packets_in(lists: [List<Entry>]) -> Int {

@@ -24,7 +24,6 @@ pub proof fn wait_is_kept(now: Groups, bucket: Size, before: Groups, was: Size, 
   (old_group, old_seat) = (layout.group_of(was), layout.seat_of(was))
   (own, old_own) = (now.rounds[group], before.rounds[old_group])
   fairness.wait_is_kept(own, seat, size, old_own, old_seat, size, quantum, largest)
-  fairness.wait_is_in_range(own, seat, size, quantum, largest)
   (needed, old_needed) =
     (now.wait_within(bucket, size) + size, before.wait_within(was, size) + size)
   if layout.group_count == 1 {
@@ -56,14 +55,12 @@ proof fn bucket_turns_are_fair(now: Groups, before: Groups, group: Size, lists: 
   claim now.has_gone_on(before, lists)
 
   (layout, quantum, largest) = (now.layout, now.quantum, now.largest)
-  prove now.has_charged(before, 0, 0)
   prove every b in 0..layout.bucket_count {
     if now.has(b) {
       now.wait(b, head_size(lists, b)) <= before.wait(b, head_size(lists, b))
     }
   } by {
     (g, seat, size) = (layout.group_of(b), layout.seat_of(b), head_size(lists, b))
-    prove layout.bucket(g, seat) == b
     prove g != group or now.head_sizes(group, lists).get(seat) == size
     fairness.wait_is_kept(now.rounds[g], seat, size, before.rounds[g], seat, size, quantum, largest)
     (needed, old_needed) = (now.wait_within(b, size) + size, before.wait_within(b, size) + size)
@@ -83,14 +80,12 @@ proof fn group_turns_are_fair(now: Groups, before: Groups, sizes: [Int], lists: 
   claim now.has_gone_on(before, lists)
 
   (layout, quantum, largest) = (now.layout, now.quantum, now.largest)
-  prove now.has_charged(before, 0, 0)
   prove every b in 0..layout.bucket_count {
     if now.has(b) {
       now.wait(b, head_size(lists, b)) <= before.wait(b, head_size(lists, b))
     }
   } by {
     (g, seat, size) = (layout.group_of(b), layout.seat_of(b), head_size(lists, b))
-    prove layout.bucket(g, seat) == b
     fairness.wait_is_in_range(now.rounds[g], seat, size, quantum, largest)
     needed = now.wait_within(b, size) + size
     prove sizes[g] <= needed
@@ -182,7 +177,6 @@ pub proof fn sending_is_fair(
       now.wait(b, head_size(lists, b)) + bytes <= before.wait(b, head_size(lists, b))
     }
   } by {
-    prove ready.has(b)
     sending_shortens_wait(spent, ready, bytes, b, head_size(lists, b))
     kept_turns_keep_wait(now, spent, b, head_size(lists, b))
   }
@@ -261,7 +255,6 @@ pub proof fn wait_is_bounded(groups: Groups, bucket: Size, size: Size) {
   (layout, quantum, largest) = (groups.layout, groups.quantum, groups.largest)
   (g, needed) = (layout.group_of(bucket), groups.wait_within(bucket, size) + size)
   fairness.wait_is_in_range(groups.rounds[g], layout.seat_of(bucket), size, quantum, largest)
-  fairness.wait_is_in_range(groups.round, g, needed, quantum, largest)
   fairness.wait_is_kept(groups.round, g, needed, groups.round, g, within + size, quantum, largest)
   fairness.wait_is_in_range(groups.round, g, within + size, quantum, largest)
 }

@@ -242,7 +242,8 @@ pub fn Groups.order(self) -> List<Size> {
   var order = List<Size>()
   for done, group in @round.order() {
     invariant @is_in_order(order) and order.size <= done * @layout.width
-    invariant every b in order { @round.place(@layout.group_of(b)) < done }
+
+    // The order has all the buckets of the groups that are done.
     invariant every b in 0..@layout.bucket_count {
       if @has(b) and @round.place(@layout.group_of(b)) < done { order.has(b) }
     }
@@ -459,12 +460,16 @@ pub fn Groups.carry_over(
 
   rotation.carry_groups(edit @round, @layout, moves, oldest, @quantum, @largest)
   rotation.carry_buckets(edit @rounds, proof_only(before), buckets, turns, moves, oldest, @quantum)
-  prove every g in 0..@rounds.size { @round.line.has(g) == (@rounds[g].size > 0) } by {
-    if @rounds[g].size > 0 {
-      bucket = @layout.bucket(g, @rounds[g].current)
-      prove is_in(bucket, @rounds, @layout) and buckets.lists[bucket].size > 0
-      prove moves.any(move => move.target == bucket)
-      prove @round.line.has(g)
-    }
+
+  // The two steps agree on which groups are busy, since each went by the moves.
+  prove every move in moves { is_in(move.target, @rounds, @layout) }
+  prove every move in moves { @rounds[move.new_group(@layout)].size > 0 }
+  prove every g in @round.line { @rounds[g].size > 0 }
+  prove every g in 0..@rounds.size {
+    if @rounds[g].size > 0 { @round.line.has(g) }
+  } by {
+    bucket = @layout.bucket(g, @rounds[g].current)
+    prove is_in(bucket, @rounds, @layout) and buckets.lists[bucket].size > 0
+    prove moves.any(move => move.target == bucket)
   }
 }

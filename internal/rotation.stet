@@ -28,6 +28,7 @@ pub fn Oldest.find(edit self, moves: [Move], layout: Layout) {
   claim @fits(layout) and @is_found(moves, layout)
 
   for at, move in reverse moves {
+    // Going backward, each group is left with the first of its moves so far.
     invariant @fits(layout) and every i in at..moves.size { @covers(moves, i, layout) }
 
     @from[move.old_group] = at
@@ -288,9 +289,6 @@ pub fn carry_buckets(
     }
 
     invariant every i in 0..done { is_in(moves[i].target, rounds, layout) }
-    invariant every turn in turns {
-      carries_bucket(rounds, before, turn, buckets.lists, moves, oldest)
-    }
 
     (group, seat) = (layout.group_of(move.target), layout.seat_of(move.target))
     if not rounds[group].has(seat) {
@@ -442,7 +440,6 @@ pub proof fn every_group_moves(turns: [Turn], moves: [Move], groups: Groups, lis
   require are_turns_of(turns, groups, lists), every turn in turns { moves.has(turn.head) }
   claim every g in groups.round.line { moves.any(move => move.old_group == g) } by {
     bucket = groups.layout.bucket(g, groups.rounds[g].current)
-    prove groups.has(bucket)
     prove turns.any(turn => turn.is_of(bucket, groups, lists))
   }
 }

@@ -81,10 +81,8 @@ internal fn bytes_sent_ahead_of(edit queue: Queue, head: Entry, calls: [Call]) -
 
   var bytes = 0
   for call in calls {
-    invariant queue.options == old queue.options and queue.is_head(head)
     invariant not was_oldest or queue.is_oldest(head)
     invariant not is_covered or bytes + queue.wait(queue.bucket_of(flow)) <= most
-    invariant not is_covered or bytes <= most
 
     spec before = queue
     sent = queue.make(call)
@@ -131,8 +129,6 @@ internal fn lead_over(edit queue: Queue, a: Size, b: Size, calls: [Call]) -> Int
 
   var lead = 0
   for call in calls {
-    invariant queue.options == old queue.options
-      and queue.buckets.layout == old queue.buckets.layout
     invariant queue.groups.has(a) and queue.groups.has(b)
     invariant lead + queue.groups.rounds[group].balance(seat_a, seat_b, quantum) == start
     invariant lead <= queue.options.quantum + 2 * queue.options.max_packet_size
@@ -154,7 +150,6 @@ internal fn lead_over(edit queue: Queue, a: Size, b: Size, calls: [Call]) -> Int
       if queue.bucket_of(packet.flow) == a { lead += packet.size }
       if queue.bucket_of(packet.flow) == b { lead -= packet.size }
     } else {
-      prove queue.groups.keeps_turns_of(before)
       prove queue.groups.rounds[group].keeps_order_of(before.rounds[group])
     }
   }
@@ -173,10 +168,8 @@ internal fn group_lead_over(edit queue: Queue, a: Size, b: Size, calls: [Call]) 
 
   var lead = 0
   for call in calls {
-    invariant queue.options == old queue.options
     invariant queue.groups.round.line.has(a) and queue.groups.round.line.has(b)
     invariant lead + queue.groups.round.balance(a, b, quantum) == start
-    invariant lead <= queue.options.quantum + 2 * queue.options.max_packet_size
 
     if call is :rotate(_) { break }
     spec before = queue.groups
@@ -192,7 +185,6 @@ internal fn group_lead_over(edit queue: Queue, a: Size, b: Size, calls: [Call]) 
       if queue.group_of(packet.flow.source) == a { lead += packet.size }
       if queue.group_of(packet.flow.source) == b { lead -= packet.size }
     } else {
-      prove queue.groups.keeps_turns_of(before)
       prove queue.groups.round.keeps_order_of(before.round)
     }
   }
