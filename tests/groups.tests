@@ -227,3 +227,14 @@ test "busy groups send the same bytes, and so do a group's buckets, to within a 
     expect (sent[2] - sent[3]).abs() <= quantum + 12 and (sent[4] - sent[5]).abs() <= quantum + 12
   }
 }
+
+test "the README's example of groups" {
+  var queue = Queue.new([1; 16], 100_000, Options { bucket_count: 1024, group_count: 64 })
+  for id, (source, port) in [(1, 1), (1, 2), (1, 3), (1, 4), (2, 1), (2, 1)] {
+    sent_on = Flow { ..flow(source, port), destination_port: 80 }
+    _ = queue.enqueue(Packet { flow: sent_on, size: 1500, id })
+  }
+
+  expect queue.group_backlog(queue.group_of(1)) == 6000
+  for source in [1, 2, 1, 2, 1, 1] { expect queue.dequeue()?.flow.source == u64(source) }
+}

@@ -64,12 +64,16 @@ type Quantum = Int where 1 <= it <= 2000
 
 // Source 0 floods a link with its largest packets. Sources 1 to 3 send smaller ones, at less than a
 // tenth of its rate but still more than their share. Returns the bytes that each has sent.
-fn flood(options: Options, secrets: [Secret], period: Period) -> [Int; 4] {
+fn flood(options: Options, secrets: [Secret], period: Period, flood_flows: Int = 1) -> [Int; 4] {
   var queue = Queue.new(secrets[0], 30_000, options), sent = [0; 4], dropped = 0, credit = 0
   for tick in 0..600 {
     if tick % period == 0 { queue.rotate(secrets[tick / period % secrets.size]) }
     for (source, size, count) in [(0, 1514, 6), (1, 600, 1), (2, 150, 4), (3, 60, 10)] {
-      for _ in 0..count { dropped += queue.enqueue(packet_from(source, size)) }
+      for n in 0..count {
+        var packet = packet_from(source, size)
+        if source == 0 { packet.flow.source_port += u16((tick + n) % flood_flows) }
+        dropped += queue.enqueue(packet)
+      }
     }
 
     credit += 1500
@@ -115,4 +119,18 @@ test "a large packet keeps what it and its group have saved, through any rotatio
   // are.
   most_sent = bucket_count * 15
   expect_turn(edit queue, List.filled_by(500, n => nth_secret(n)), each(1, 4, 16), most_sent)
+}
+
+test "senders that never share a group get the same bytes, through any rotations and drops" (
+  quantum: Quantum,
+  period: Period,
+) {
+  options = Options { bucket_count: 32, group_count: 8, quantum }
+  secrets = List.filled_by(50, n => nth_secret(n)).filter(secret => {
+    queue = Queue.new(secret, 0, options)
+    Set.of([0, 1, 2, 3].map(source => queue.group_of(u64(source)))).size == 4
+  })
+
+  sent = flood(options, secrets, period, flood_flows: 20)
+  expect (try sent.max()) - (try sent.min()) <= quantum + 2 * 1514
 }
