@@ -1,7 +1,7 @@
 # Notes
 
 ## Open questions about the spec
-None.
+- **Should a limit that's too small for a packet from each busy bucket still let a sender's many flows shut out the other senders?** For now it does, since drops go by bucket, whichever group holds most. With 1024 buckets in 16 groups and a limit of 60,000, a flood of 100-byte packets in 1000 flows gets 99% of the link beside three lone flows of 1500-byte ones, whose buckets are always the longest. With a limit of 400,000 it gets a quarter. The alternative is to drop from the longest bucket of the group that holds most.
 
 ## Rules that must always hold
 These hold with any number of groups.

@@ -1,5 +1,5 @@
 # sfq
-Stochastic fair queueing for traffic shapers in simulated networks. It keeps one heavy sender from starving the rest, without tracking every flow. Each flow is hashed with a secret into one of a fixed number of buckets, and the buckets take turns by deficit round-robin. Rotate the secret now and then, and flows that collided separate, with their waiting packets still in order.
+Stochastic fair queueing for traffic shapers in simulated networks. It keeps one heavy sender from starving the rest, without tracking every flow. Each flow is hashed with a secret into one of a fixed number of buckets, and the buckets take turns by deficit round-robin. Rotate the secret now and then, and flows that collided separate, with their waiting packets still in order. With [groups](#groups), the link is shared by sender first, and then by flow.
 
 Add it to your project with `stet add PATH_TO_THIS_FOLDER net/sfq`, and then:
 
@@ -34,20 +34,50 @@ That prints `dropped 2`, `sent 0`, `sent 3` and `sent 1`. The queue holds no pay
 | `rotate(secret)` | Changes the secret, and moves the waiting packets. The package has no clock, so you choose when. |
 | `set_limit(bytes)` | Changes the limit, and returns what was dropped to meet it. |
 | `backlog(bucket)`, `deficit(bucket)`, `total_bytes()`, `bucket_of(flow)` | For monitoring. The first three are in bytes. |
+| `group_backlog(group)`, `group_deficit(group)`, `group_of(source)` | The same for groups. An empty group's backlog and deficit are 0. |
 
 | Field of `Options` | Default | Range |
 |-|-|-|
 | `bucket_count` | 1024 | 1 to 2^20 |
+| `group_count` | 1 | 1 or more, and it must divide `bucket_count` |
 | `quantum` | 1514 | 1 to 2^40 |
 | `min_packet_size`, `max_packet_size` | 20, 1514 | 1 to 2^40 |
 
-The limit is from 0 to 2^40. The queue allocates 64 bytes up front for each of the `limit / min_packet_size` packets that it might hold, and 80 for each bucket. A rotation briefly needs about 100 more for each waiting packet. Running out of memory stops the program, so don't use a huge limit to mean "no limit", and raise `min_packet_size` if yours is very large. With the default, a limit of 1 GB takes 3.2 GB.
+The limit is from 0 to 2^40. The queue allocates 64 bytes up front for each of the `limit / min_packet_size` packets that it might hold, 80 for each bucket and about 100 for each group. A rotation briefly needs about 110 more for each waiting packet. Running out of memory stops the program, so don't use a huge limit to mean "no limit", and raise `min_packet_size` if yours is very large. With the default, a limit of 1 GB takes 3.2 GB.
 
-In bench/main.stet, on one core, a packet takes about 35 to 60 ns to enqueue and dequeue, and up to about 100 ns when half are dropped. A rotation takes about 65 to 100 ns for each waiting packet, or 340 ns with a million of them. Those are means, and the first drop after a long spell without any can take 30 ms with 2^20 buckets.
+In bench/main.stet, on one core, a packet takes about 40 to 70 ns to enqueue and dequeue, and up to about 100 ns when half are dropped. A rotation takes about 70 to 110 ns for each waiting packet, or 330 ns with a million of them. Several groups cost a second hash and more: with 64, a packet takes 100 to 140 ns, and with a group for each packet, a rotation takes about 250 ns for each. Those are means, and the first drop after a long spell without any can take 30 ms with 2^20 buckets.
 
 Two choices of settings work badly:
-- **A quantum far below your packet sizes** is slow when many buckets are busy, since a packet costs up to a turn for each quantum of its size. With a quantum of 1 and 50,000 busy buckets, a dequeue takes 30 µs for packets of up to 1514 bytes, and 1 ms for those of up to 64 KB.
+- **A quantum far below your packet sizes** is slow when many buckets of a group are busy, or many groups are, since a packet costs up to a turn for each quantum of its size. With a quantum of 1 and 50,000 busy buckets, a dequeue takes 30 µs for packets of up to 1514 bytes, and 1 ms for those of up to 64 KB.
 - **A limit too small for a packet from each busy bucket** can shut some flows out, since their packets are dropped before their turn. Those with the largest packets lose first, and then those with the lowest bucket index.
+
+## Groups
+With one group, shares go by flow, so a sender that opens 100 flows takes 96% of the link beside three that have one each. With 64 groups, it gets a quarter. The buckets form `group_count` equal runs: with 16 buckets and 4 groups, group 1 has buckets 4 to 7. A hash of the source address chooses a sender's group, and a hash of the whole flow chooses a bucket in it. The groups take turns with the same quantum, and a group's buckets take turns within its share.
+
+```stet
+import net/sfq { Flow, Options, Packet, Queue }
+
+fn main() {
+  var queue = Queue.new([1; 16], 100_000, Options { bucket_count: 1024, group_count: 64 })
+
+  // Sender 1 has four flows, and sender 2 has one.
+  for id, (source, port) in [(1, 1), (1, 2), (1, 3), (1, 4), (2, 1), (2, 1)] {
+    flow = Flow { source: u64(source), destination: 9, source_port: u16(port), destination_port: 80 }
+    _ = queue.enqueue(Packet { flow, size: 1500, id })
+  }
+
+  Console.print("sender 1's group holds {queue.group_backlog(queue.group_of(1))} bytes")
+  while queue.dequeue() is some(packet) { Console.print("sent from {packet.flow.source}") }
+}
+```
+
+That group holds 6000 bytes, and the packets leave from senders 1, 2, 1, 2, 1 and 1.
+
+To choose how many:
+- **Have about ten groups for each sender that's busy at one time.** A sender then shares its group about a tenth of the time. Senders that collide split one share by flow, until a rotation separates them.
+- **Leave each group more buckets than a sender has busy flows,** if those should be fair among themselves. It has `bucket_count / group_count`. If you need both, raise `bucket_count`, since idle buckets and groups cost only memory. With a group for every bucket, a sender's packets just leave in order.
+- **Make the limit at least `max_packet_size` for each bucket that may be busy,** and count a whole group's buckets for a sender with many flows. Drops go by bucket and not by group, so such a sender can otherwise push out a lone flow's packets before their turn. With 64 buckets in a group and a limit of 60,000, a flood of small packets in 1000 flows takes 99% of the link from three senders of large ones. With a limit of 400,000, it gets its quarter.
+- **Keep one group** if shares should go by flow, as when many users are behind one address. Groups don't restrain a sender that can use many addresses.
 
 ## What's proved
 These hold for any options, limit and secrets.
@@ -57,20 +87,20 @@ These hold for any options, limit and secrets.
 - The options stay as you gave them. Only `set_limit` changes the limit, and only `rotate` the secret, each to the one that you gave.
 - The queued bytes are never over the limit between calls. Each drop is made while they're over it, and takes the tail of the bucket with the most bytes, or of the first of those that tie.
 - A bucket loses nothing if it holds no more than an equal share of the limit, among the buckets that have packets. An arriving packet counts toward its bucket.
-- The oldest waiting packet can't be starved, whatever you enqueue and however often you rotate. Before it's sent or dropped, at most `(ceil(size / quantum) + 1) * (bucket_count - 1) * (quantum + max_packet_size)` more bytes are sent. The same holds for any packet while it stays at the head of a bucket. That bound is loose when few buckets are busy, or the quantum is small.
-- While two buckets both have packets and you don't rotate, neither sends over `quantum + 2 * max_packet_size` bytes more than the other.
-- A rotation takes no deficit from a packet that stays at the head of a bucket, and doesn't move it back in the round.
-- No deficit exceeds the quantum plus `max_packet_size`, and an empty bucket's is 0.
-- Every flow's bucket index is below the bucket count.
+- The oldest waiting packet can't be starved, whatever you enqueue and however often you rotate. Before it's sent or dropped, at most `within + others(group_count, within + size)` more bytes are sent. Here `within` is `others(bucket_count / group_count, size)`, and `others(n, bytes)` is `(ceil(bytes / quantum) + 1) * (n - 1) * (quantum + max_packet_size)`. With one group, that comes to `within`. The same holds for any packet while it stays at the head of a bucket, if there's one group or you don't rotate. That bound is loose when few buckets are busy, or the quantum is small.
+- While two groups both have packets and you don't rotate, neither sends over `quantum + 2 * max_packet_size` bytes more than the other, however many flows each has. The same holds for two buckets of one group.
+- A rotation takes no deficit from a packet that stays at the head of a bucket, and doesn't move it back in its group's round, if it comes from the same old group as its new group's oldest packet. With one group, it always does. If it's the oldest in both its old group and its new one, it keeps its group's deficit too, and isn't moved back among the groups.
+- No bucket's or group's deficit exceeds the quantum plus `max_packet_size`, and an empty one's is 0. A group's backlog is the sum of its buckets'.
+- Every flow's bucket index is below the bucket count, and is in the run of its sender's group.
 - `enqueue`, `dequeue` and `dequeue_batch` never allocate or free.
 - A batch sends the same packets, and leaves the same queue, as single dequeues do.
 
-proofs/runs.stet has the two bounds on whole runs of calls.
+proofs/runs.stet has the three bounds on whole runs of calls.
 
 ## What's only tested
-- That flows get fair shares across rotations. tests/starving.tests floods a link, with drops and rotations. A flow that a rotation puts behind older packets starts again at the back of the round when it's separated, and loses the deficit that it had saved. So rotate much less often than once a round if flows often collide.
-- Exactly which packet is sent next, and exactly what each deficit is, including those of the buckets that a rotation sends to the back. Generated runs compare these with a plain version, in tests/.
-- That empty buckets and unused room add little to a call's time. test/idle_room.stet compares small and large queues.
-- That the hash spreads flows evenly, and that a new secret separates those that collide.
+- That flows and senders get fair shares across rotations. tests/starving.tests floods a link, with drops and rotations. A flow that a rotation puts behind older packets starts again at the back of the round when it's separated, and loses the deficit that it had saved. So does a sender that a rotation puts with the older packets of another group, and all its flows lose theirs. So rotate much less often than once a round if flows or senders often collide.
+- Exactly which packet is sent next, and exactly what each deficit is, including those of the buckets and groups that a rotation sends to the back. Generated runs compare these with a plain version, in tests/.
+- That empty buckets, idle groups and unused room add little to a call's time. test/idle_room.stet compares small and large queues.
+- That the hashes spread flows and senders evenly, and that a new secret separates those that collide.
 
-An option or a limit that's out of range, or a bucket index of yours that's too large, is checked at run time, and panics.
+An option or a limit that's out of range, or a bucket or group index of yours that's too large, is checked at run time, and panics.
