@@ -1,20 +1,21 @@
 # Notes
 
 ## Open questions about the spec
-- **Should a limit that's too small for a packet from each busy bucket still let a sender's many flows shut out the other senders?** For now it does, since drops go by bucket, whichever group holds most. With 1024 buckets in 16 groups and a limit of 60,000, a flood of 100-byte packets in 1000 flows gets 99% of the link beside three lone flows of 1500-byte ones, whose buckets are always the longest. With a limit of 400,000 it gets a quarter. The alternative is to drop from the longest bucket of the group that holds most.
+- **When the quantum is lowered, may the first in a round keep a deficit that's over the new quantum plus the largest packet size?** The ticket says that it finishes its turn with the deficit that it has, but SPEC.md and rule 4 say that no deficit is ever that large. For now the rule wins, and just the excess is lost. With packets of up to 1514 bytes, going from a quantum of 10,000 to 500 cuts a deficit of 9500 to 2014. The alternative is to let that one turn run on, so the others would wait on the slow link for a turn that was sized for the fast one, and the bounds on shares and waits wouldn't hold until it ended.
 
 ## Rules that must always hold
 These hold with any number of groups.
 1. A flow's packets leave in the order they arrived, however often the secret changes.
 2. No packet vanishes or is doubled: each one that's accepted is waiting, was sent once, or was reported dropped once.
 3. The queue never holds more bytes than the limit. It drops only when it's over the limit, and always from the tail of the longest bucket in the whole queue.
-4. No waiting packet is starved, by a heavy sender or by any rotations. Each turn grants one quantum, and no bucket's or group's deficit exceeds the quantum plus the largest packet size.
+4. No waiting packet is starved, by a heavy sender, by any rotations or by any changes of the quantum. Each turn grants one quantum, and no bucket's or group's deficit exceeds the quantum plus the largest packet size.
 5. Every bucket index is below the bucket count, and all of a sender's flows have buckets in that sender's group.
 6. Enqueuing and dequeuing never touch the heap.
 7. A batch sends just what the same number of single dequeues would.
 8. Every packet of an allowed size is accepted, and the options, the limit and the secret change only as the host says.
-9. While two groups both have packets and the secret stays the same, neither sends over a quantum plus two largest packets more than the other, however many flows each has. The same holds for two buckets of one group.
+9. While two groups both have packets and the secret and the quantum stay the same, neither sends over a quantum plus two largest packets more than the other, however many flows each has. The same holds for two buckets of one group.
 10. Nothing is tracked for each sender or flow, and idle groups add as little to a call's time as idle buckets do.
+11. Changing the quantum sends, drops and moves no packet, and setting the quantum that's already in force changes nothing.
 
 ## Other rules
 - The longest bucket is the one with the most bytes, and the lowest index of those that tie. An arriving packet joins its bucket first, so it may be the one that's dropped.
@@ -22,6 +23,7 @@ These hold with any number of groups.
 - A hash of the source address alone, with the secret, chooses a group. A hash of the whole flow, with the secret, chooses a bucket in that group. With one group, that second hash alone decides.
 - The groups take turns in a round, and each group has its own round of its buckets. A group or a bucket that gets its first packet joins the back of its round with one quantum. It's granted the next as each of its turns ends, and forfeits what's left when it empties, by sending or by drops.
 - On a dequeue, the group whose turn it is first ends its buckets' spent turns, until one bucket's deficit covers its head packet. If the group's deficit covers that packet too, it's sent, and both are charged. Otherwise the group's turn ends, its buckets stay as they now stand, and the next group tries.
+- Every grant is of the quantum that's in force at the time. When it changes, everyone keeps their place. The first in each round keeps its deficit, up to the new quantum plus the largest packet size. Every other busy bucket and group has its latest grant exchanged, so its deficit goes up or down by the difference.
 - After a rotation, the packets of a bucket stand in their order of arrival, whatever their flows.
 - A rotation doesn't restart the groups' round. A group's place and deficit go with its oldest packet, if that's the oldest in its new group too. The other new groups join the back with one quantum, in the order their oldest packets arrived.
 - In a rotation, a bucket's order and deficit go with its head packet, if that packet is at the head of its new bucket too, and comes from the same old group as its new group's oldest packet. The other new buckets join the back of their group's round with one quantum, in the order their head packets arrived.
