@@ -157,6 +157,15 @@ pub fn Round.deficit(self, bucket: Size) -> Size {
   @seats[bucket].deficit
 }
 
+// The bucket whose turn comes after this one's.
+pub fn Round.next(self, bucket: Size) -> Size {
+  proved require @line.has(bucket)
+  claim never panics
+  claim result == (@line.get(@place(bucket) + 1) else @current)
+
+  @seats[bucket].next
+}
+
 // The buckets in the round, starting with the current one.
 pub fn Round.order(self) -> List<Size> {
   claim never panics
@@ -267,6 +276,36 @@ pub fn Round.spend(edit self, bytes: Size) {
   claim @deficits() == before.with_item_at(@current, before[@current] - bytes)
 
   @seats[@current].deficit -= bytes
+}
+
+// Whether this round is `before`, with the same line, under another quantum.
+pub spec fn Round.has_changed_quantum(
+  self,
+  before: Round,
+  from: Int,
+  to: Int,
+  largest: Int,
+) -> Bool {
+  @line == before.line and @seats.size == before.seats.size and every b in @line {
+    had = before.deficits()[b]
+    @deficits()[b] == if b == @current { min(had, to + largest) } else { had - from + to }
+  }
+}
+
+// Exchanges the grant of each bucket that's waiting for its turn. The current one keeps its
+// deficit, except for any that's over the most that the new quantum allows.
+pub fn Round.change_quantum(edit self, from: ByteCount, to: ByteCount, largest: ByteCount) {
+  proved require @size > 0 and @is_sound(from, largest)
+  claim never panics
+  claim @has_changed_quantum(old self, from, to, largest) and @is_sound(to, largest)
+  claim if from == to { identical(self, old self) }
+
+  var bucket = @current
+  @seats[bucket].deficit = min(@seats[bucket].deficit, to + largest)
+  for _ in 1..@size {
+    bucket = @next(bucket)
+    @seats[bucket].deficit += to - from
+  }
 }
 
 pub spec fn Round.has_ended_turn(self, before: Round, quantum: Int) -> Bool {

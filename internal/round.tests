@@ -56,3 +56,20 @@ test "skipping laps ends where one turn at a time does" (quantum: Quantum, sizes
   expect round.order() == slow.order()
   for bucket in 0..4 { expect round.deficit(bucket) == slow.deficit(bucket) }
 }
+
+test "a new quantum is exchanged for each waiting bucket's grant, and caps the current deficit" {
+  var round = Round.new(4)
+  for (bucket, deficit) in [(2, 70), (0, 100), (3, 115)] { round.join(bucket, deficit) }
+
+  (quantum, deficits) = each(
+    (300, [300, 0, 70, 315]),
+    (100, [100, 0, 70, 115]),
+    (50, [50, 0, 70, 65]),
+    (49, [49, 0, 69, 64]),
+    (1, [1, 0, 21, 16]),
+  )
+
+  round.change_quantum(100, quantum, 20)
+  expect round.order() == [2, 0, 3]
+  for bucket, deficit in deficits { expect round.deficit(bucket) == deficit }
+}
