@@ -78,14 +78,14 @@ pub type Queue {
   claim @buckets.total_bytes <= @limit
   claim has_room(@buckets, @report, @limit, @options)
   // The settings are the host's, and only the call that's meant to change one does.
-  claim every pub method { @options == old @options }
+  claim every pub method except [set_quantum] { @options == old @options }
   claim every pub method except [set_limit] { @limit == old @limit }
   claim every pub method except [rotate] { @secret == old @secret }
   claim every pub method except [enqueue] { @last_drops() == (old self).last_drops() }
   // Arrivals are numbered from 0, so the numbers can't run out early.
   claim every pub method except [enqueue] { @next_arrival == old @next_arrival }
   // Arrivals and drops set back no busy bucket or group, and favor none over another.
-  claim every pub method except [dequeue, dequeue_batch, rotate] {
+  claim every pub method except [dequeue, dequeue_batch, rotate, set_quantum] {
     @groups.keeps_turns_of(old @groups)
   }
 
@@ -264,6 +264,24 @@ pub fn Queue.set_limit(edit self, limit: ByteLimit) -> List<Drop> {
   reserve(edit @buckets, edit @report, limit, @options)
   proof drops.due_drops_spare_light_buckets(old @buckets.lists, dropped, limit)
   dropped
+}
+
+// Changes the quantum, and keeps everyone's place and savings. The first in each round finishes its
+// turn with the deficit that it has, up to the new quantum plus `max_packet_size`. Every other busy
+// bucket and group has its latest grant exchanged for the new quantum.
+//
+// The bounds on shares and waits are for a stretch of calls in which the quantum stays the same.
+pub fn Queue.set_quantum(edit self, quantum: ByteCount) {
+  claim never allocates
+  claim never frees
+  claim never panics
+  claim terminates
+  claim @options == Options { ..old @options, quantum }
+  claim identical(@buckets, old @buckets)
+  claim if quantum == old @options.quantum { identical(self, old self) }
+
+  @groups.set_quantum(quantum)
+  @options.quantum = quantum
 }
 
 // Removes and returns the next packet to send, or returns none if the queue is empty.

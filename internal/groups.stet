@@ -13,7 +13,7 @@ pub type Groups {
   pub readonly layout: Layout,
   pub readonly quantum: ByteCount,
   // The largest size that a packet may have.
-  pub readonly largest: ProofOnly<ByteCount>,
+  pub readonly largest: ByteCount,
   pub readonly round: Round,
   // Each group's round of its buckets, which it knows by their seats.
   pub readonly rounds: List<Round>,
@@ -221,7 +221,7 @@ pub fn Groups.new(layout: Layout, quantum: ByteCount, largest: ByteCount) -> Gro
   Groups {
     layout,
     quantum,
-    largest: proof_only(largest),
+    largest,
     round: Round.new(layout.group_count),
     rounds: List.filled_by(layout.group_count, _ => Round.new(layout.width)),
   }
@@ -323,6 +323,21 @@ pub fn Groups.spend(edit self, bytes: Size) {
   @round.spend(bytes)
 }
 
+// Changes the quantum in the groups' round, and in each busy group's own.
+pub fn Groups.set_quantum(edit self, quantum: ByteCount) {
+  claim never panics
+  claim terminates
+
+  if @round.size > 0 { @round.change_quantum(@quantum, quantum, @largest) }
+  var group = @round.current
+  for _ in 0..@round.size {
+    @rounds[group].change_quantum(@quantum, quantum, @largest)
+    group = @round.next(group)
+  }
+
+  @quantum = quantum
+}
+
 // Goes around until the current bucket's deficit covers its head packet, and so does its group's.
 pub fn Groups.end_spent_turns(edit self, buckets: Buckets) {
   proved require @round.size > 0 and @serves(buckets.lists) and @allows(buckets.lists)
@@ -381,7 +396,7 @@ fn Groups.go_around(edit self, buckets: Buckets) {
   prove every g in @round.line { @has(@layout.bucket(g, @rounds[g].current)) }
   spec ready = self
   spec sizes = range_list(0, @rounds.size).map(g => @next_size(g, buckets.lists))
-  @round.end_spent_turns(@quantum, @largest, proof_only(sizes), group => {
+  @round.end_spent_turns(@quantum, proof_only(@largest), proof_only(sizes), group => {
     buckets.head_size(@layout.bucket(group, @rounds[group].current))
   })
 
@@ -405,7 +420,7 @@ fn Groups.end_bucket_turns(edit self, buckets: Buckets) {
   group = @round.current
   spec sizes = @head_sizes(group, buckets.lists)
   prove every seat in @rounds[group].line { @has(@layout.bucket(group, seat)) }
-  @rounds[group].end_spent_turns(@quantum, @largest, proof_only(sizes), seat => {
+  @rounds[group].end_spent_turns(@quantum, proof_only(@largest), proof_only(sizes), seat => {
     buckets.head_size(@layout.bucket(group, seat))
   })
 
@@ -458,7 +473,7 @@ pub fn Groups.carry_over(
     @rounds[group].clear()
   }
 
-  rotation.carry_groups(edit @round, @layout, moves, oldest, @quantum, @largest)
+  rotation.carry_groups(edit @round, @layout, moves, oldest, @quantum, proof_only(@largest))
   rotation.carry_buckets(edit @rounds, proof_only(before), buckets, turns, moves, oldest, @quantum)
 
   // The two steps agree on which groups are busy, since each went by the moves.

@@ -107,6 +107,22 @@ pub fn PlainQueue.set_limit(edit self, limit: Int) -> List<Drop> {
   drops
 }
 
+pub fn PlainQueue.set_quantum(edit self, quantum: Int) {
+  before = copy self
+  @options.quantum = quantum
+  for at, edit turn in @group_turns { turn.deficit = before.deficit_under(quantum, turn, at == 0) }
+  for at, edit turn in @bucket_turns {
+    group = turn.index / before.width()
+    is_first = before.bucket_turns.find_where(other => other.index / before.width() == group) == at
+    turn.deficit = before.deficit_under(quantum, turn, is_first)
+  }
+}
+
+fn PlainQueue.deficit_under(self, quantum: Int, turn: Turn, is_first: Bool) -> Int {
+  deficit = if is_first { turn.deficit } else { turn.deficit + quantum - @options.quantum }
+  min(deficit, quantum + @options.max_packet_size)
+}
+
 pub fn PlainQueue.dequeue(edit self) -> Packet? {
   loop {
     group = try @group_turns.first()

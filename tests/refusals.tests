@@ -28,3 +28,15 @@ test "a group index that's too large is refused, as such a bucket index is" {
   expect panics(() => { _ = queue.group_backlog(4) })
   expect panics(() => { _ = queue.group_deficit(4) })
 }
+
+fn queue_with_quantum(quantum: Int) -> Queue {
+  var queue = queue_with(1)
+  queue.set_quantum(quantum)
+  queue
+}
+
+test "a new quantum must be from 1 to 2^40, and one that isn't is refused as a bad limit is" {
+  (bad, good) = (each(0, -1, (1 << 40) + 1), each(1, 1 << 40))
+  expect panics(() => { _ = queue_with_quantum(bad) })
+  expect queue_with_quantum(good).options.quantum == good
+}

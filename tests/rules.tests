@@ -13,7 +13,14 @@ type Count = Int where 1 <= it <= 7
 type Groups = Int where 1 <= it <= 4
 type Quantum = Int where 1 <= it <= 30
 type Batch = Int where 0 <= it <= 8
-type Step = enqueue(Sender, Bytes) | dequeue | dequeue_batch(Batch) | rotate(u8) | set_limit(Limit)
+
+type Step =
+  | enqueue(Sender, Bytes)
+  | dequeue
+  | dequeue_batch(Batch)
+  | rotate(u8)
+  | set_limit(Limit)
+  | set_quantum(Quantum)
 
 // `owed` has the packets that the host has put in and not yet got back, in order of arrival.
 // The options and the limit are those that the host gave, so no check trusts the queue's own.
@@ -26,6 +33,9 @@ type Trial {
   last_drops: List<Drop> = [],
   // The bytes that were sent since the first of `owed` became the oldest.
   bytes_past_oldest: Int = 0,
+  // The least and the most that the quantum has been in that time.
+  least_quantum: Int,
+  most_quantum: Int,
   next_id: Int = 0,
 }
 
@@ -37,6 +47,8 @@ fn Trial.new(group_count: Groups, width: Count, quantum: Quantum, limit: Limit) 
     plain: PlainQueue.new([0; 16], limit, options),
     options,
     limit,
+    least_quantum: quantum,
+    most_quantum: quantum,
   }
 }
 
@@ -85,8 +97,16 @@ fn Trial.run(edit self, step: Step) {
       expect drops == @plain.set_limit(limit)
       @check_drops(drops)
     }
+    :set_quantum(quantum) => {
+      @options.quantum = quantum
+      @least_quantum = min(@least_quantum, quantum)
+      @most_quantum = max(@most_quantum, quantum)
+      @queue.set_quantum(quantum)
+      @plain.set_quantum(quantum)
+    }
   }
 
+  if @owed.is_empty() { @restart_wait() }
   expect @queue.options == @options and @queue.limit == @limit
   expect @queue.last_drops() == @last_drops
   expect @queue.total_bytes() == @owed.sum(packet => packet.size)
@@ -118,12 +138,18 @@ fn Trial.check_sent(edit self, sent: Packet) {
 
 // Each of the others in a round may spend the deficit that it had, and as much again as is needed.
 fn Trial.shares(self, others: Int, needed: Int) -> Int {
-  others * (@options.quantum + 12 + needed.round_up(@options.quantum))
+  others * (@most_quantum + 12 + needed.ceil_div(@least_quantum) * @most_quantum)
 }
 
 fn Trial.settle(edit self, packet: Packet) {
-  if packet == @owed[0] { @bytes_past_oldest = 0 }
+  if packet == @owed[0] { @restart_wait() }
   @owed.retain(other => other != packet)
+}
+
+fn Trial.restart_wait(edit self) {
+  @bytes_past_oldest = 0
+  @least_quantum = @options.quantum
+  @most_quantum = @options.quantum
 }
 
 fn Trial.check_drops(edit self, drops: [Drop]) {
@@ -162,9 +188,10 @@ test "any steps keep the rules, in groups" (
 // Generated lists are short, and seldom fill the queue or reuse many of its slots.
 test "a long run under overload keeps the rules" {
   (groups, count) = each((1, 1), (1, 3), (1, 7), (2, 3), (3, 1), (3, 2))
-  quantum = each(1, 12, 30)
+  (quantum, is_steady) = each((1, true), (12, true), (30, true), (12, false))
   var trial = Trial.new(groups, count, quantum, 100), rng = random.new(count * 100 + quantum)
   for _ in 0..1000 {
+    if not is_steady and rng.below(4) == 0 { trial.run(:set_quantum(rng.between(1, 30))) }
     trial.run(match rng.below(100) {
       0..=59 => :enqueue(rng.below(6), rng.between(2, 12))
       60..=86 => :dequeue
