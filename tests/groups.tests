@@ -2,15 +2,9 @@
 
 import random
 import sfq { Flow, Options, Packet, Queue, Secret }
-
-fn flow(source: Int, port: Int) -> Flow {
-  Flow { source: u64(source), destination: 9, source_port: u16(port), destination_port: 443 }
-}
-
-fn nth_secret(n: Int) -> Secret {
-  var bytes = [u8(0); 16]
-  bytes.store_le64(0, u64(n))
-  bytes
+import ./cases {
+  Name, deficits, flow, four_groups, group_state, names_of, no_limit, nth_secret, offer,
+  secret_where, secret_with_groups, send, separates,
 }
 
 test "a sender's flows use all the buckets of its group, and no others" {
@@ -19,77 +13,6 @@ test "a sender's flows use all the buckets of its group, and no others" {
   first = queue.group_of(7) * width
   buckets = Set.of(List.filled_by(1000, port => queue.bucket_of(flow(7, port))))
   expect buckets.keys().sorted() == List.filled_by(width, seat => first + seat)
-}
-
-const four_groups = Options { bucket_count: 16, group_count: 4, quantum: 1000 }
-const no_limit = 100_000
-
-// Sender A has flows w, x, y and z. Senders B and C have flows b and c.
-table Name | source: Int {
-  w        | 1
-  x        | 1
-  y        | 1
-  z        | 1
-  b        | 2
-  c        | 3
-}
-
-fn Name.flow(self) -> Flow { flow(@source, Int(self)) }
-
-// The first secret that puts senders A, B and C in these groups of the four, and gives each of
-// these flows its own bucket.
-fn secret_with_groups(groups: [Int; 3], names: [Name] = Name.all) -> Secret {
-  secret_where(four_groups, queue => {
-    [1, 2, 3].map(source => queue.group_of(u64(source))) == groups and separates(queue, names)
-  })
-}
-
-fn secret_where(options: Options, is_wanted: fn(Queue) -> Bool) -> Secret {
-  var queue = Queue.new(nth_secret(0), 0, options), n = 0
-  while not is_wanted(queue) {
-    n += 1
-    queue.rotate(nth_secret(n))
-  }
-
-  nth_secret(n)
-}
-
-fn separates(queue: Queue, names: [Name]) -> Bool {
-  Set.of(names.map(name => queue.bucket_of(name.flow()))).size == names.size
-}
-
-// Enqueues packets by name, where "x2" is the second of flow x.
-fn offer(edit queue: Queue, names: Str, size: Size) {
-  for word in names.words() {
-    name = Name.from_name(word[..1]) else panic("it's a flow's name")
-    id = word[1..].to_int() else panic("it has a number")
-    expect queue.enqueue(Packet { flow: name.flow(), size, id }) == 0
-  }
-}
-
-fn names_of(packets: [Packet]) -> Text {
-  packets.map(packet => "{Name.all[Int(packet.flow.source_port)].name}{packet.id}").join(" ")
-}
-
-fn send(edit queue: Queue, most: Size = 100, is_batched: Bool = false) -> Text {
-  if is_batched {
-    var out = List.filled(most, Packet.blank())
-    sent = queue.dequeue_batch(edit out)
-    return names_of(out[..sent])
-  }
-
-  var packets = List<Packet>()
-  while packets.size < most and queue.dequeue() is some(packet) { packets.push(packet) }
-  names_of(packets)
-}
-
-// The backlog and the deficit of a sender's group.
-fn group_state(queue: Queue, source: u64) -> (Int, Int) {
-  (queue.group_backlog(queue.group_of(source)), queue.group_deficit(queue.group_of(source)))
-}
-
-fn deficits(queue: Queue, names: [Name]) -> List<Int> {
-  names.map(name => queue.deficit(queue.bucket_of(name.flow())))
 }
 
 fn order_of_case_1(secret: Secret, options: Options) -> Text {
