@@ -1,4 +1,5 @@
-// Times the queue under several loads. Each line gives the mean time for one packet.
+// Times the queue under several loads. Each line gives the mean time for one packet, or for
+// one busy bucket in a change of the quantum.
 
 import random
 import sfq { Flow, Options, Packet, Queue }
@@ -64,6 +65,22 @@ fn time_rotation(
   report(name, start, rotations * waiting, "{queue.total_bytes()} bytes waiting")
 }
 
+// Changes the quantum while every one of `flows` has a packet waiting.
+fn time_quantum(name: Str, flows: Size, bucket_count: Size, group_count: Size = 1) {
+  options = Options { bucket_count, group_count, min_packet_size: 64 }
+  var queue = Queue.new([1; 16], flows * 64, options)
+  for id in 0..flows {
+    flow = Flow { source: u64(id), destination: 1, source_port: 40_000, destination_port: 443 }
+    _ = queue.enqueue(Packet { flow, size: 64, id })
+  }
+
+  busy = List.filled_by(bucket_count, bucket => queue.backlog(bucket)).count(bytes => bytes > 0)
+  changes = packet_count / busy
+  start = Clock.monotonic()
+  for n in 0..changes { queue.set_quantum(1 + n) }
+  report(name, start, changes * busy, "{busy} busy buckets")
+}
+
 fn main() {
   time_load("1,000 flows, no drops", traffic(1000, 0, 1514), 64)
   time_load("the same, in 64 groups", traffic(1000, 0, 1514), 64, group_count: 64)
@@ -76,4 +93,7 @@ fn main() {
   time_rotation("the same, with 2^20 buckets", traffic(1000, 0, 64), 1000, 1 << 20)
   time_rotation("the same, with 2^20 groups", traffic(1000, 0, 64), 1000, 1 << 20, 1 << 20)
   time_rotation("rotating a million, 2^20 buckets", traffic(10_000, 0, 64), 1_000_000, 1 << 20)
+  time_quantum("a new quantum, 1,000 flows", 1000, 1024)
+  time_quantum("a million flows, 2^20 buckets", 1_000_000, 1 << 20)
+  time_quantum("the same, with 2^20 groups", 1_000_000, 1 << 20, 1 << 20)
 }

@@ -5,7 +5,7 @@
 
 import sfq { Flow, Options, Packet, Queue }
 
-type Work = send | send_in_batches | overflow | change_limit | rotate | monitor
+type Work = send | send_in_batches | overflow | change_limit | change_quantum | rotate | monitor
 
 const packet_size = 100
 const packet_count = 10
@@ -45,6 +45,10 @@ fn run(edit queue: Queue, work: Work) {
       _ = queue.set_limit(0)
       _ = queue.set_limit(packet_count * packet_size)
       fill(edit queue)
+    }
+    :change_quantum => {
+      queue.set_quantum(100)
+      queue.set_quantum(1514)
     }
     :rotate => {
       queue.rotate([1; 16])

@@ -1,6 +1,6 @@
 // Runs the built package at a real size, since the other tests are small: the most buckets, and a
-// million of the smallest packets, with an overflow and two rotations. It does so with one group,
-// many and the most.
+// million of the smallest packets, with an overflow, two rotations and two changes of the quantum.
+// It does so with one group, many and the most.
 
 import sfq { Flow, Options, Packet, Queue }
 
@@ -41,6 +41,12 @@ fn run(group_count: Size) {
   var last_ids = List.filled(flow_count, -1), out = [Packet.blank(); 1000], sent = 0
   while queue.total_bytes() > 0 {
     if sent == 100_000 { queue.rotate([3; 16]) }
+    if sent == 200_000 { queue.set_quantum(1 << 40) }
+    if sent == 300_000 {
+      queue.set_quantum(20)
+      check(every b in 0..1 << 20 { queue.deficit(b) <= 20 + 1514 }, "no deficit is too large")
+    }
+
     count = queue.dequeue_batch(edit out)
     for packet in out[..count] {
       edit last_id = last_ids[Int(packet.flow.source)]

@@ -134,3 +134,42 @@ test "senders that never share a group get the same bytes, through any rotations
   sent = flood(options, secrets, period, flood_flows: 20)
   expect (try sent.max()) - (try sent.min()) <= quantum + 2 * 1514
 }
+
+// The others never run out of packets, so a turn that kept the largest quantum would never end.
+test "a large packet is sent, however the quantum swings between calls" {
+  (bucket_count, group_count) = each((16, 1), (16, 4), (16, 16))
+  (least, most, rotates) = (each(1, 100), each(300, 1 << 40), each(false, true))
+  var queue = Queue.new([0; 16], 10_000, Options { bucket_count, group_count, quantum: most })
+  for source in 1..=4 { _ = queue.enqueue(packet_from(source, 1000)) }
+  _ = queue.enqueue(packet_from(0, 1500))
+  for source in 1..=4 { _ = queue.enqueue(packet_from(source, 1000)) }
+
+  // That's five packets for each of the others.
+  most_sent = 20
+  for sent in 0..=most_sent {
+    queue.set_quantum(least)
+    if rotates { queue.rotate(nth_secret(sent)) }
+    if sent % 2 == 0 { queue.set_quantum(most) }
+    packet = try queue.dequeue()
+    if packet.id == 0 { return }
+    expect sent < most_sent
+    expect queue.enqueue(packet) == 0
+  }
+}
+
+test "shares are equal again as soon as the quantum is lowered" (quantum: Quantum) {
+  options = Options { bucket_count: 16, group_count: each(1, 16), quantum: 1 << 40 }
+  var queue = Queue.new([2; 16], 10_000, options), sent = [0; 2]
+  expect queue.bucket_of(packet_from(0, 0).flow) != queue.bucket_of(packet_from(1, 0).flow)
+  for _ in 0..2 {
+    for (source, size) in [(0, 1514), (1, 200)] { _ = queue.enqueue(packet_from(source, size)) }
+  }
+
+  queue.set_quantum(quantum)
+  for _ in 0..100 {
+    packet = try queue.dequeue()
+    sent[packet.id] += packet.size
+    expect (sent[0] - sent[1]).abs() <= quantum + 2 * 1514
+    expect queue.enqueue(packet) == 0
+  }
+}
