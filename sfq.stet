@@ -277,7 +277,7 @@ pub fn Queue.set_quantum(edit self, quantum: ByteCount) {
   claim never panics
   claim terminates
   claim @options == Options { ..old @options, quantum }
-  claim identical(@buckets, old @buckets)
+  claim identical(@buckets, old @buckets) and @groups.has_changed_quantum(old @groups)
   claim if quantum == old @options.quantum { identical(self, old self) }
 
   @groups.set_quantum(quantum)

@@ -323,14 +323,42 @@ pub fn Groups.spend(edit self, bytes: Size) {
   @round.spend(bytes)
 }
 
+// Whether these are `before`, with every round's grants exchanged for the present quantum.
+pub spec fn Groups.has_changed_quantum(self, before: Groups) -> Bool {
+  opaque
+
+  @layout == before.layout
+    and @largest == before.largest
+    and @round.has_changed_quantum(before.round, before.quantum, @quantum, @largest)
+    and every g in 0..@rounds.size {
+      @rounds[g].has_changed_quantum(before.rounds[g], before.quantum, @quantum, @largest)
+    }
+}
+
 // Changes the quantum in the groups' round, and in each busy group's own.
 pub fn Groups.set_quantum(edit self, quantum: ByteCount) {
   claim never panics
   claim terminates
+  claim @quantum == quantum and @has_changed_quantum(old self)
+  claim every b: Size { @has(b) == (old self).has(b) }
+  claim if quantum == old @quantum { identical(self, old self) }
 
   if @round.size > 0 { @round.change_quantum(@quantum, quantum, @largest) }
   var group = @round.current
-  for _ in 0..@round.size {
+  for done in 0..@round.size {
+    invariant done == @round.size or group == @round.line[done]
+    invariant @rounds.size == old @rounds.size
+    invariant every g in 0..@rounds.size {
+      if @round.line.has(g) and @round.place(g) < done {
+        @rounds[g].has_changed_quantum((old @rounds)[g], @quantum, quantum, @largest)
+          and @rounds[g].is_sound(quantum, @largest)
+      } else {
+        identical(@rounds[g], (old @rounds)[g])
+      }
+    }
+
+    invariant if quantum == @quantum { identical(@rounds, old @rounds) }
+
     @rounds[group].change_quantum(@quantum, quantum, @largest)
     group = @round.next(group)
   }
