@@ -10,6 +10,7 @@ import ./internal/buckets {
   packets_in,
 }
 import ./internal/drops { are_due, drop_from_longest, remaining, spares_light_buckets }
+import ./internal/fairness { Quanta }
 import ./internal/groups { Groups, head_size }
 import ./internal/layout { Layout }
 import ./internal/longest { Longest }
@@ -315,8 +316,10 @@ pub fn Queue.dequeue(edit self) -> Packet? {
   // Every other bucket's wait is shorter by the bytes that were sent.
   claim if result is some(packet) {
     every b in 0..@options.bucket_count {
-      if (old @groups).has(b) and b != @bucket_of(packet.flow) {
-        @wait(b) + packet.size <= (old self).wait(b)
+      every quanta: Quanta {
+        if (old @groups).has(b) and b != @bucket_of(packet.flow) and quanta.has(@options.quantum) {
+          @wait(b, quanta) + packet.size <= (old self).wait(b, quanta)
+        }
       }
     }
   }
@@ -347,11 +350,12 @@ pub fn Queue.dequeue(edit self) -> Packet? {
   packet
 }
 
-// The most bytes that the other buckets can send before this one sends its head packet.
-spec fn Queue.wait(self, bucket: Size) -> Int {
+// The most bytes that the other buckets can send before this one sends its head packet, while the
+// quantum stays in a range.
+spec fn Queue.wait(self, bucket: Size, quanta: Quanta) -> Int {
   require bucket < @options.bucket_count
 
-  @groups.wait(bucket, head_size(@buckets.lists, bucket))
+  @groups.wait(bucket, head_size(@buckets.lists, bucket), quanta)
 }
 
 spec fn Queue.can_send(self) -> Bool { @groups.can_send(@buckets.lists) }

@@ -1,6 +1,13 @@
 // What the proofs of fairness measure. Nothing here is built.
 
+import ./packets { ByteCount }
 import ./round { Round }
+
+// A range that the quantum stays in. A wait is measured as if the bucket that's waiting were always
+// granted the least, and the others the most, so no change within the range can lengthen it.
+pub data Quanta { least: ByteCount, most: ByteCount }
+
+pub fn Quanta.has(self, quantum: Int) -> Bool { @least <= quantum <= @most }
 
 // How far a bucket is from sending its head packet.
 pub spec data Standing {
@@ -12,10 +19,20 @@ pub spec data Standing {
   rest_of_turn: Int,
 }
 
-pub spec fn standing(round: Round, bucket: Size, head_size: Int) -> Standing {
+// It counts only the deficit that the bucket would have if the quantum became `least`.
+pub spec fn standing(
+  round: Round,
+  bucket: Size,
+  head_size: Int,
+  quantum: Int,
+  largest: Int,
+  least: Int,
+) -> Standing {
   place = round.place(bucket)
+  deficit = round.deficits().get(bucket) else 0
   Standing {
-    shortfall: head_size - (round.deficits().get(bucket) else 0),
+    shortfall: head_size
+      - if place == 0 { min(deficit, least + largest) } else { deficit - quantum + least },
     place,
     rest_of_turn: if place == 0 { 0 } else { round.deficits().get(round.current) else 0 },
   }
@@ -102,29 +119,48 @@ proof fn wait_is_bounded(
 }
 
 // The most bytes that the others in a round can send before one of them has sent `size`.
-pub spec fn wait(round: Round, bucket: Size, size: Int, quantum: Int, largest: Int) -> Int {
+pub spec fn wait(
+  round: Round,
+  bucket: Size,
+  size: Int,
+  quantum: Int,
+  largest: Int,
+  quanta: Quanta,
+) -> Int {
   opaque
 
-  require quantum > 0
-
-  standing(round, bucket, size).wait(round.deficits().size, quantum, quantum + largest)
+  standing(round, bucket, size, quantum, largest, quanta.least)
+    .wait(round.deficits().size, quanta.least, quanta.most + largest)
 }
 
 // That has a limit, and covers the rest of another's turn.
-pub proof fn wait_is_in_range(round: Round, bucket: Size, size: Int, quantum: Int, largest: Int) {
-  require quantum > 0,
+pub proof fn wait_is_in_range(
+  round: Round,
+  bucket: Size,
+  size: Int,
+  quantum: Int,
+  largest: Int,
+  quanta: Quanta,
+) {
+  require quanta.has(quantum),
     largest > 0,
     size >= 0,
     round.is_sound(quantum, largest),
     round.line.has(bucket)
 
-  spec bytes = wait(round, bucket, size, quantum, largest)
+  spec bytes = wait(round, bucket, size, quantum, largest, quanta)
   spec count = round.deficits().size
-  claim 0 <= bytes <= (size.ceil_div(quantum) + 1) * (count - 1) * (quantum + largest)
+  claim 0 <= bytes <= (size.ceil_div(quanta.least) + 1) * (count - 1) * (quanta.most + largest)
   claim bucket == round.current or bytes >= round.deficits()[round.current]
   claim count > 1 or bytes == 0
 
-  wait_is_bounded(standing(round, bucket, size), size, count, quantum, quantum + largest)
+  wait_is_bounded(
+    standing(round, bucket, size, quantum, largest, quanta.least),
+    size,
+    count,
+    quanta.least,
+    quanta.most + largest,
+  )
 }
 
 // A bucket's wait doesn't grow if it keeps its turn or saves a quantum, and needs no more than it
@@ -138,20 +174,25 @@ pub proof fn wait_is_kept(
   old_size: Int,
   quantum: Int,
   largest: Int,
+  quanta: Quanta,
 ) {
-  require quantum > 0, largest > 0, now.deficits().size == before.deficits().size, size <= old_size
+  require quanta.has(quantum),
+    largest > 0,
+    now.deficits().size == before.deficits().size,
+    size <= old_size
   require now.is_sound(quantum, largest), before.is_sound(quantum, largest)
   require now.line.has(bucket), before.line.has(was)
   require now.has_kept(bucket, before, was)
     or (bucket == was and now.has_saved(bucket, before, old_size, quantum))
-  claim wait(now, bucket, size, quantum, largest) <= wait(before, was, old_size, quantum, largest)
+  claim wait(now, bucket, size, quantum, largest, quanta)
+    <= wait(before, was, old_size, quantum, largest, quanta)
 
   wait_never_grows(
-    standing(now, bucket, size),
-    standing(before, was, old_size),
+    standing(now, bucket, size, quantum, largest, quanta.least),
+    standing(before, was, old_size, quantum, largest, quanta.least),
     now.deficits().size,
-    quantum,
-    quantum + largest,
+    quanta.least,
+    quanta.most + largest,
   )
 }
 
@@ -165,23 +206,54 @@ pub proof fn wait_after_sending(
   old_size: Int,
   quantum: Int,
   largest: Int,
+  quanta: Quanta,
 ) {
-  require quantum > 0,
+  require quanta.has(quantum),
     largest > 0,
     bytes >= 0,
     now.has_spent(before, bytes),
     before.line.has(bucket)
   require before.is_sound(quantum, largest)
   require if bucket == before.current { size + bytes <= old_size } else { size == old_size }
-  claim wait(now, bucket, size, quantum, largest)
+  claim wait(now, bucket, size, quantum, largest, quanta)
       + (if bucket == before.current { 0 } else { bytes })
-    <= wait(before, bucket, old_size, quantum, largest)
+    <= wait(before, bucket, old_size, quantum, largest, quanta)
 
-  (later, earlier) = (standing(now, bucket, size), standing(before, bucket, old_size))
+  (later, earlier) = (
+    standing(now, bucket, size, quantum, largest, quanta.least),
+    standing(before, bucket, old_size, quantum, largest, quanta.least),
+  )
   count = now.deficits().size
   if bucket == before.current {
-    wait_never_grows(later, earlier, count, quantum, quantum + largest)
+    wait_never_grows(later, earlier, count, quanta.least, quanta.most + largest)
   } else {
-    sending_shortens_wait(later, earlier, bytes, count, quantum, quantum + largest)
+    sending_shortens_wait(later, earlier, bytes, count, quanta.least, quanta.most + largest)
   }
+}
+
+// Nor does a wait grow when the quantum changes within its range.
+pub proof fn wait_after_new_quantum(
+  now: Round,
+  before: Round,
+  bucket: Size,
+  size: Int,
+  old_size: Int,
+  from: Int,
+  to: Int,
+  largest: Int,
+  quanta: Quanta,
+) {
+  require quanta.has(from), quanta.has(to), largest > 0, size <= old_size
+  require now.has_changed_quantum(before, from, to, largest), before.line.has(bucket)
+  require now.is_sound(to, largest), before.is_sound(from, largest)
+  claim wait(now, bucket, size, to, largest, quanta)
+    <= wait(before, bucket, old_size, from, largest, quanta)
+
+  wait_never_grows(
+    standing(now, bucket, size, to, largest, quanta.least),
+    standing(before, bucket, old_size, from, largest, quanta.least),
+    now.deficits().size,
+    quanta.least,
+    quanta.most + largest,
+  )
 }

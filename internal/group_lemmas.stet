@@ -13,34 +13,78 @@ pub proof fn turns_stay_kept(now: Groups, between: Groups, before: Groups) {
 }
 
 // A bucket's wait doesn't grow if it keeps its turn, and so does its group.
-pub proof fn wait_is_kept(now: Groups, bucket: Size, before: Groups, was: Size, size: Size) {
-  require now.has_settings_of(before), now.has(bucket), before.has(was)
+pub proof fn wait_is_kept(
+  now: Groups,
+  bucket: Size,
+  before: Groups,
+  was: Size,
+  size: Size,
+  quanta: Quanta,
+) {
+  require quanta.has(now.quantum), now.has_settings_of(before), now.has(bucket), before.has(was)
   require now.keeps_bucket_turn(bucket, before, was)
   require now.layout.group_count == 1 or now.keeps_group_turn(bucket, before, was)
-  claim now.wait(bucket, size) <= before.wait(was, size)
+  claim now.wait(bucket, size, quanta) <= before.wait(was, size, quanta)
 
   (layout, quantum, largest) = (now.layout, now.quantum, now.largest)
   (group, seat) = (layout.group_of(bucket), layout.seat_of(bucket))
   (old_group, old_seat) = (layout.group_of(was), layout.seat_of(was))
   (own, old_own) = (now.rounds[group], before.rounds[old_group])
-  fairness.wait_is_kept(own, seat, size, old_own, old_seat, size, quantum, largest)
+  fairness.wait_is_kept(own, seat, size, old_own, old_seat, size, quantum, largest, quanta)
   (needed, old_needed) =
-    (now.wait_within(bucket, size) + size, before.wait_within(was, size) + size)
+    (now.wait_within(bucket, size, quanta) + size, before.wait_within(was, size, quanta) + size)
   if layout.group_count == 1 {
-    fairness.wait_is_in_range(now.round, group, needed, quantum, largest)
-    fairness.wait_is_in_range(before.round, old_group, old_needed, quantum, largest)
+    fairness.wait_is_in_range(now.round, group, needed, quantum, largest, quanta)
+    fairness.wait_is_in_range(before.round, old_group, old_needed, quantum, largest, quanta)
   } else {
     fairness.wait_is_kept(
-      now.round, group, needed, before.round, old_group, old_needed, quantum, largest,
+      now.round, group, needed, before.round, old_group, old_needed, quantum, largest, quanta,
     )
   }
 }
 
-pub proof fn kept_turns_keep_wait(now: Groups, before: Groups, bucket: Size, size: Size) {
-  require now.keeps_turns_of(before), now.has(bucket), before.has(bucket)
-  claim now.wait(bucket, size) <= before.wait(bucket, size)
+pub proof fn kept_turns_keep_wait(
+  now: Groups,
+  before: Groups,
+  bucket: Size,
+  size: Size,
+  quanta: Quanta,
+) {
+  require quanta.has(now.quantum), now.keeps_turns_of(before), now.has(bucket), before.has(bucket)
+  claim now.wait(bucket, size, quanta) <= before.wait(bucket, size, quanta)
 
-  wait_is_kept(now, bucket, before, bucket, size)
+  wait_is_kept(now, bucket, before, bucket, size, quanta)
+}
+
+pub proof fn new_quantum_keeps_wait(
+  now: Groups,
+  before: Groups,
+  bucket: Size,
+  size: Size,
+  quanta: Quanta,
+) {
+  require quanta.has(now.quantum), quanta.has(before.quantum)
+  require now.has_changed_quantum(before), before.has(bucket)
+  claim now.wait(bucket, size, quanta) <= before.wait(bucket, size, quanta)
+
+  (from, to, largest) = (before.quantum, now.quantum, now.largest)
+  (g, seat) = (now.layout.group_of(bucket), now.layout.seat_of(bucket))
+  fairness.wait_after_new_quantum(
+    now.rounds[g],
+    before.rounds[g],
+    seat,
+    size,
+    size,
+    from,
+    to,
+    largest,
+    quanta,
+  )
+  (needed, old_needed) =
+    (now.wait_within(bucket, size, quanta) + size, before.wait_within(bucket, size, quanta) + size)
+  fairness.wait_after_new_quantum(
+    now.round, before.round, g, needed, old_needed, from, to, largest, quanta,
+  )
 }
 
 // One group's buckets end some turns.
@@ -56,15 +100,30 @@ proof fn bucket_turns_are_fair(now: Groups, before: Groups, group: Size, lists: 
 
   (layout, quantum, largest) = (now.layout, now.quantum, now.largest)
   prove every b in 0..layout.bucket_count {
-    if now.has(b) {
-      now.wait(b, head_size(lists, b)) <= before.wait(b, head_size(lists, b))
+    every quanta: Quanta {
+      if now.has(b) and quanta.has(quantum) {
+        now.wait(b, head_size(lists, b), quanta) <= before.wait(b, head_size(lists, b), quanta)
+      }
     }
   } by {
     (g, seat, size) = (layout.group_of(b), layout.seat_of(b), head_size(lists, b))
     prove g != group or now.head_sizes(group, lists).get(seat) == size
-    fairness.wait_is_kept(now.rounds[g], seat, size, before.rounds[g], seat, size, quantum, largest)
-    (needed, old_needed) = (now.wait_within(b, size) + size, before.wait_within(b, size) + size)
-    fairness.wait_is_kept(now.round, g, needed, before.round, g, old_needed, quantum, largest)
+    fairness.wait_is_kept(
+      now.rounds[g],
+      seat,
+      size,
+      before.rounds[g],
+      seat,
+      size,
+      quantum,
+      largest,
+      quanta,
+    )
+    (needed, old_needed) =
+      (now.wait_within(b, size, quanta) + size, before.wait_within(b, size, quanta) + size)
+    fairness.wait_is_kept(
+      now.round, g, needed, before.round, g, old_needed, quantum, largest, quanta,
+    )
   }
 }
 
@@ -81,15 +140,17 @@ proof fn group_turns_are_fair(now: Groups, before: Groups, sizes: [Int], lists: 
 
   (layout, quantum, largest) = (now.layout, now.quantum, now.largest)
   prove every b in 0..layout.bucket_count {
-    if now.has(b) {
-      now.wait(b, head_size(lists, b)) <= before.wait(b, head_size(lists, b))
+    every quanta: Quanta {
+      if now.has(b) and quanta.has(quantum) {
+        now.wait(b, head_size(lists, b), quanta) <= before.wait(b, head_size(lists, b), quanta)
+      }
     }
   } by {
     (g, seat, size) = (layout.group_of(b), layout.seat_of(b), head_size(lists, b))
-    fairness.wait_is_in_range(now.rounds[g], seat, size, quantum, largest)
-    needed = now.wait_within(b, size) + size
+    fairness.wait_is_in_range(now.rounds[g], seat, size, quantum, largest, quanta)
+    needed = now.wait_within(b, size, quanta) + size
     prove sizes[g] <= needed
-    fairness.wait_is_kept(now.round, g, needed, before.round, g, needed, quantum, largest)
+    fairness.wait_is_kept(now.round, g, needed, before.round, g, needed, quantum, largest, quanta)
   }
 }
 
@@ -136,25 +197,35 @@ proof fn leaving_charges_nothing(now: Groups, before: Groups) {
 }
 
 // What the current bucket sends comes off every other's wait.
-proof fn sending_shortens_wait(now: Groups, before: Groups, bytes: Size, bucket: Size, size: Size) {
-  require now.has_spent(before, bytes), before.has(bucket), before.round.size > 0
+proof fn sending_shortens_wait(
+  now: Groups,
+  before: Groups,
+  bytes: Size,
+  bucket: Size,
+  size: Size,
+  quanta: Quanta,
+) {
+  require quanta.has(now.quantum),
+    now.has_spent(before, bytes),
+    before.has(bucket),
+    before.round.size > 0
   require bucket != before.current()
-  claim now.wait(bucket, size) + bytes <= before.wait(bucket, size)
+  claim now.wait(bucket, size, quanta) + bytes <= before.wait(bucket, size, quanta)
 
   (layout, quantum, largest) = (now.layout, now.quantum, now.largest)
   (g, seat) = (layout.group_of(bucket), layout.seat_of(bucket))
   prove layout.bucket(g, seat) == bucket
   (own, old_own) = (now.rounds[g], before.rounds[g])
   if g == before.round.current {
-    fairness.wait_after_sending(own, old_own, bytes, seat, size, size, quantum, largest)
+    fairness.wait_after_sending(own, old_own, bytes, seat, size, size, quantum, largest, quanta)
   } else {
     round.same_if_nothing_spent(own, old_own)
   }
 
   (needed, old_needed) =
-    (now.wait_within(bucket, size) + size, before.wait_within(bucket, size) + size)
+    (now.wait_within(bucket, size, quanta) + size, before.wait_within(bucket, size, quanta) + size)
   fairness.wait_after_sending(
-    now.round, before.round, bytes, g, needed, old_needed, quantum, largest,
+    now.round, before.round, bytes, g, needed, old_needed, quantum, largest, quanta,
   )
 }
 
@@ -173,12 +244,15 @@ pub proof fn sending_is_fair(
   require every b: Size { b == ready.current() or now.has(b) == spent.has(b) }
   claim now.has_charged(before, ready.current(), bytes)
   claim every b in 0..before.layout.bucket_count {
-    if before.has(b) and b != ready.current() {
-      now.wait(b, head_size(lists, b)) + bytes <= before.wait(b, head_size(lists, b))
+    every quanta: Quanta {
+      if before.has(b) and b != ready.current() and quanta.has(now.quantum) {
+        now.wait(b, head_size(lists, b), quanta) + bytes
+          <= before.wait(b, head_size(lists, b), quanta)
+      }
     }
   } by {
-    sending_shortens_wait(spent, ready, bytes, b, head_size(lists, b))
-    kept_turns_keep_wait(now, spent, b, head_size(lists, b))
+    sending_shortens_wait(spent, ready, bytes, b, head_size(lists, b), quanta)
+    kept_turns_keep_wait(now, spent, b, head_size(lists, b), quanta)
   }
 
   leaving_charges_nothing(now, spent)
@@ -243,18 +317,34 @@ pub proof fn same_if_spent_alike(a: Groups, b: Groups, before: Groups, bytes: Si
 
 // The wait within a group has a limit, and so has the group's wait to send that much and the
 // packet.
-pub proof fn wait_is_bounded(groups: Groups, bucket: Size, size: Size) {
-  require groups.has(bucket)
+pub proof fn wait_is_bounded(groups: Groups, bucket: Size, size: Size, quanta: Quanta) {
+  require quanta.has(groups.quantum), groups.has(bucket)
 
-  spec turn = groups.quantum + groups.largest
-  spec within = (size.ceil_div(groups.quantum) + 1) * (groups.layout.width - 1) * turn
-  spec among =
-    ((within + size).ceil_div(groups.quantum) + 1) * (groups.layout.group_count - 1) * turn
-  claim 0 <= groups.wait(bucket, size) <= within + among
+  spec turn = quanta.most + groups.largest
+  spec within = (size.ceil_div(quanta.least) + 1) * (groups.layout.width - 1) * turn
+  spec among = ((within + size).ceil_div(quanta.least) + 1) * (groups.layout.group_count - 1) * turn
+  claim 0 <= groups.wait(bucket, size, quanta) <= within + among
 
   (layout, quantum, largest) = (groups.layout, groups.quantum, groups.largest)
-  (g, needed) = (layout.group_of(bucket), groups.wait_within(bucket, size) + size)
-  fairness.wait_is_in_range(groups.rounds[g], layout.seat_of(bucket), size, quantum, largest)
-  fairness.wait_is_kept(groups.round, g, needed, groups.round, g, within + size, quantum, largest)
-  fairness.wait_is_in_range(groups.round, g, within + size, quantum, largest)
+  (g, needed) = (layout.group_of(bucket), groups.wait_within(bucket, size, quanta) + size)
+  fairness.wait_is_in_range(
+    groups.rounds[g],
+    layout.seat_of(bucket),
+    size,
+    quantum,
+    largest,
+    quanta,
+  )
+  fairness.wait_is_kept(
+    groups.round,
+    g,
+    needed,
+    groups.round,
+    g,
+    within + size,
+    quantum,
+    largest,
+    quanta,
+  )
+  fairness.wait_is_in_range(groups.round, g, within + size, quantum, largest, quanta)
 }

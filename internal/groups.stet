@@ -3,7 +3,7 @@
 part group_lemmas
 
 import ./buckets { Buckets, Entry }
-import ./fairness
+import ./fairness { Quanta }
 import ./layout { Layout }
 import ./packets { ByteCount }
 import ./rotation { Move, Oldest, Turn }
@@ -173,16 +173,17 @@ pub spec fn Groups.has_spent(self, before: Groups, bytes: Int) -> Bool {
 
 // The most bytes that the other buckets can send before this one sends a head packet of this size.
 // Those of its own group send some, and its group has to save up for them as well as the packet.
-pub spec fn Groups.wait(self, bucket: Size, size: Int) -> Int {
+pub spec fn Groups.wait(self, bucket: Size, size: Int, quanta: Quanta) -> Int {
   opaque
 
   require bucket < @layout.bucket_count
 
-  within = @wait_within(bucket, size)
-  within + fairness.wait(@round, @layout.group_of(bucket), within + size, @quantum, @largest)
+  within = @wait_within(bucket, size, quanta)
+  within
+    + fairness.wait(@round, @layout.group_of(bucket), within + size, @quantum, @largest, quanta)
 }
 
-pub spec fn Groups.wait_within(self, bucket: Size, size: Int) -> Int {
+pub spec fn Groups.wait_within(self, bucket: Size, size: Int, quanta: Quanta) -> Int {
   require bucket < @layout.bucket_count
 
   fairness.wait(
@@ -191,6 +192,7 @@ pub spec fn Groups.wait_within(self, bucket: Size, size: Int) -> Int {
     size,
     @quantum,
     @largest,
+    quanta,
   )
 }
 
@@ -207,8 +209,10 @@ pub spec fn Groups.has_gone_on(self, before: Groups, lists: [List<Entry>]) -> Bo
     and @has_charged(before, 0, 0)
     and (every b in 0..@layout.bucket_count { @has(b) == before.has(b) })
     and every b in 0..@layout.bucket_count {
-      if @has(b) {
-        @wait(b, head_size(lists, b)) <= before.wait(b, head_size(lists, b))
+      every quanta: Quanta {
+        if @has(b) and quanta.has(@quantum) {
+          @wait(b, head_size(lists, b), quanta) <= before.wait(b, head_size(lists, b), quanta)
+        }
       }
     }
 }

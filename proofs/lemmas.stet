@@ -140,30 +140,30 @@ proof fn layout_follows_options(queue: Queue) {
   claim queue.buckets.layout.width == queue.options.bucket_count / queue.options.group_count
 }
 
-proof fn head_wait_is_bounded(queue: Queue, head: Entry) {
-  require queue.is_head(head)
+proof fn head_wait_is_bounded(queue: Queue, head: Entry, quanta: Quanta) {
+  require queue.is_head(head), quanta.has(queue.options.quantum)
   claim 0
-    <= queue.wait(queue.bucket_of(head.packet.flow))
-    <= longest_wait(head.packet.size, queue.options)
+    <= queue.wait(queue.bucket_of(head.packet.flow), quanta)
+    <= longest_wait(head.packet.size, queue.options, quanta)
 
   layout_follows_options(queue)
-  groups.wait_is_bounded(queue.groups, queue.bucket_of(head.packet.flow), head.packet.size)
+  groups.wait_is_bounded(queue.groups, queue.bucket_of(head.packet.flow), head.packet.size, quanta)
 }
 
 // A rotation doesn't lengthen the wait of the oldest packet, or with one group of any head packet.
-proof fn rotation_keeps_wait(now: Queue, before: Queue, head: Entry) {
-  require now.options == before.options, now.keeps_heads_of(before)
+proof fn rotation_keeps_wait(now: Queue, before: Queue, head: Entry, quanta: Quanta) {
+  require now.options == before.options, quanta.has(now.options.quantum), now.keeps_heads_of(before)
   require now.is_head(head), before.is_head(head)
   require now.options.group_count == 1 or (now.is_oldest(head) and before.is_oldest(head))
 
   spec (was, bucket) = (before.bucket_of(head.packet.flow), now.bucket_of(head.packet.flow))
-  claim now.wait(bucket) <= before.wait(was)
+  claim now.wait(bucket, quanta) <= before.wait(was, quanta)
 
   layout_follows_options(now)
   layout_follows_options(before)
   prove now.is_waiting(head) and now.keeps_turns_for(head, before)
   prove now.leads_from(head, before, now.group_with(head), before.group_with(head))
-  groups.wait_is_kept(now.groups, bucket, before.groups, was, head.packet.size)
+  groups.wait_is_kept(now.groups, bucket, before.groups, was, head.packet.size, quanta)
 }
 
 proof fn oldest_stays_oldest(now: Queue, before: Queue, head: Entry) {

@@ -3,7 +3,22 @@
 
 part of sfq
 
-internal type Call = enqueue(Packet) | dequeue | rotate(Secret) | set_limit(ByteLimit)
+internal type Call =
+  | enqueue(Packet)
+  | dequeue
+  | rotate(Secret)
+  | set_limit(ByteLimit)
+  | set_quantum(ByteCount)
+
+// Whether a call leaves the quantum in a range, if it was in it before.
+fn Call.stays_in(self, quanta: Quanta) -> Bool {
+  if self is :set_quantum(quantum) { quanta.has(quantum) } else { true }
+}
+
+// Whether a call ends a stretch in which the shares are bounded.
+fn Call.ends_stretch(self, quantum: ByteCount) -> Bool {
+  self is :rotate(_) or (self is :set_quantum(new_quantum) and new_quantum != quantum)
+}
 
 // Makes a call, and returns the packet that it sent, if any.
 inline fn Queue.make(edit self, call: Call) -> Packet? {
@@ -11,7 +26,7 @@ inline fn Queue.make(edit self, call: Call) -> Packet? {
   claim if result is some(packet) {
     @groups.has_charged(old @groups, @bucket_of(packet.flow), packet.size)
   } else {
-    call is :rotate(_) or @groups.keeps_turns_of(old @groups)
+    call.ends_stretch(old @options.quantum) or @groups.keeps_turns_of(old @groups)
   }
 
   match call {
@@ -25,6 +40,7 @@ inline fn Queue.make(edit self, call: Call) -> Packet? {
       dropped = @set_limit(limit)
       proof drops_gain_nothing(self, old self, old @buckets.lists, dropped)
     }
+    :set_quantum(quantum) => @set_quantum(quantum)
   }
 
   none
@@ -42,15 +58,16 @@ spec fn Queue.has_gained_only_arrivals(self, before: Queue) -> Bool {
 
 // The packet's own group sends some bytes first. Its group then waits as if for one packet that's
 // as large as those and the packet together.
-spec fn longest_wait(size: Int, options: Options) -> Int {
-  within = wait_among(options.bucket_count / options.group_count, size, options)
-  within + wait_among(options.group_count, within + size, options)
+spec fn longest_wait(size: Int, options: Options, quanta: Quanta) -> Int {
+  within = wait_among(options.bucket_count / options.group_count, size, options, quanta)
+  within + wait_among(options.group_count, within + size, options, quanta)
 }
 
-// Each of the others in a round gets at most one turn for each quantum of the size, and one more.
-spec fn wait_among(count: Int, size: Int, options: Options) -> Int {
-  turns = (size.ceil_div(options.quantum) + 1) * (count - 1)
-  turns * (options.quantum + options.max_packet_size)
+// Each of the others in a round gets at most one turn for each of the least quanta in the size, and
+// one more.
+spec fn wait_among(count: Int, size: Int, options: Options, quanta: Quanta) -> Int {
+  turns = (size.ceil_div(quanta.least) + 1) * (count - 1)
+  turns * (quanta.most + options.max_packet_size)
 }
 
 spec fn Queue.is_oldest(self, entry: Entry) -> Bool {
@@ -61,20 +78,28 @@ spec fn Queue.is_oldest(self, entry: Entry) -> Bool {
   }
 }
 
-// Makes calls for as long as a packet waits at the head of a bucket, and returns the bytes sent.
-internal fn bytes_sent_ahead_of(edit queue: Queue, head: Entry, calls: [Call]) -> Int {
+// Makes calls for as long as a packet waits at the head of a bucket and the quantum stays in a
+// range, and returns the bytes sent. The range may be one quantum, or all that are allowed.
+internal fn bytes_sent_ahead_of(
+  edit queue: Queue,
+  head: Entry,
+  calls: [Call],
+  quanta: Quanta,
+) -> Int {
+  require quanta.has(queue.options.quantum)
+
   // The oldest packet's wait is bounded whatever the calls are. So is any head packet's, if there's
   // one group or no rotation.
   claim if (old queue).is_oldest(head)
       or queue.options.group_count == 1
       or not calls.any(call => call is :rotate(_)) {
-    result <= longest_wait(head.packet.size, queue.options)
+    result <= longest_wait(head.packet.size, queue.options, quanta)
   }
 
   flow = head.packet.flow
   if not queue.buckets.has_head(queue.bucket_of(flow), head) { return 0 }
-  proof head_wait_is_bounded(queue, head)
-  spec most = queue.wait(queue.bucket_of(flow))
+  proof head_wait_is_bounded(queue, head, quanta)
+  spec most = queue.wait(queue.bucket_of(flow), quanta)
   spec was_oldest = queue.is_oldest(head)
   spec is_covered =
     was_oldest or queue.options.group_count == 1 or not calls.any(call => call is :rotate(_))
@@ -82,25 +107,37 @@ internal fn bytes_sent_ahead_of(edit queue: Queue, head: Entry, calls: [Call]) -
   var bytes = 0
   for call in calls {
     invariant not was_oldest or queue.is_oldest(head)
-    invariant not is_covered or bytes + queue.wait(queue.bucket_of(flow)) <= most
+    invariant not is_covered or bytes + queue.wait(queue.bucket_of(flow), quanta) <= most
+    invariant quanta.has(queue.options.quantum)
+    invariant queue.options == Options { ..old queue.options, quantum: queue.options.quantum }
 
+    if not call.stays_in(quanta) { break }
     spec before = queue
     sent = queue.make(call)
     if not queue.buckets.has_head(queue.bucket_of(flow), head) { break }
     proof oldest_stays_oldest(queue, before, head)
-    proof head_wait_is_bounded(queue, head)
+    proof head_wait_is_bounded(queue, head, quanta)
     if sent is some(packet) {
       if queue.bucket_of(packet.flow) == queue.bucket_of(flow) { break }
       prove before.groups.has(queue.bucket_of(flow))
       bytes += packet.size
     } else if call is :rotate(_) {
-      proof if is_covered { rotation_keeps_wait(queue, before, head) }
+      proof if is_covered { rotation_keeps_wait(queue, before, head, quanta) }
+    } else if call is :set_quantum(_) {
+      proof groups.new_quantum_keeps_wait(
+        queue.groups,
+        before.groups,
+        queue.bucket_of(flow),
+        head.packet.size,
+        quanta,
+      )
     } else {
       proof groups.kept_turns_keep_wait(
         queue.groups,
         before.groups,
         queue.bucket_of(flow),
         head.packet.size,
+        quanta,
       )
     }
   }
@@ -114,8 +151,8 @@ internal proof fn oldest_is_at_a_head(queue: Queue, oldest: Entry) {
   claim queue.buckets.has_head(queue.bucket_of(oldest.packet.flow), oldest)
 }
 
-// Makes calls for as long as two buckets of a group both have packets and the secret stays the
-// same, and returns how many more bytes the first sent than the second.
+// Makes calls for as long as two buckets of a group both have packets and the secret and the
+// quantum stay the same, and returns how many more bytes the first sent than the second.
 internal fn lead_over(edit queue: Queue, a: Size, b: Size, calls: [Call]) -> Int {
   require a < queue.options.bucket_count and b < queue.options.bucket_count
   proved require queue.buckets.layout.group_of(a) == queue.buckets.layout.group_of(b)
@@ -129,11 +166,12 @@ internal fn lead_over(edit queue: Queue, a: Size, b: Size, calls: [Call]) -> Int
 
   var lead = 0
   for call in calls {
+    invariant queue.options == old queue.options
     invariant queue.groups.has(a) and queue.groups.has(b)
     invariant lead + queue.groups.rounds[group].balance(seat_a, seat_b, quantum) == start
     invariant lead <= queue.options.quantum + 2 * queue.options.max_packet_size
 
-    if call is :rotate(_) { break }
+    if call.ends_stretch(queue.options.quantum) { break }
     spec before = queue.groups
     sent = queue.make(call)
     if queue.backlog(a) == 0 or queue.backlog(b) == 0 { break }
@@ -168,10 +206,11 @@ internal fn group_lead_over(edit queue: Queue, a: Size, b: Size, calls: [Call]) 
 
   var lead = 0
   for call in calls {
+    invariant queue.options == old queue.options
     invariant queue.groups.round.line.has(a) and queue.groups.round.line.has(b)
     invariant lead + queue.groups.round.balance(a, b, quantum) == start
 
-    if call is :rotate(_) { break }
+    if call.ends_stretch(queue.options.quantum) { break }
     spec before = queue.groups
     sent = queue.make(call)
     if queue.group_backlog(a) == 0 or queue.group_backlog(b) == 0 { break }
