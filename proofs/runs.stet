@@ -120,10 +120,13 @@ internal fn bytes_sent_ahead_of(
     if sent is some(packet) {
       if queue.bucket_of(packet.flow) == queue.bucket_of(flow) { break }
       prove before.groups.has(queue.bucket_of(flow))
+      prove queue.wait(queue.bucket_of(flow), quanta) + packet.size
+        <= before.wait(queue.bucket_of(flow), quanta)
       bytes += packet.size
     } else if call is :rotate(_) {
       proof if is_covered { rotation_keeps_wait(queue, before, head, quanta) }
     } else if call is :set_quantum(_) {
+      prove queue.bucket_of(flow) == before.bucket_of(flow)
       proof groups.new_quantum_keeps_wait(
         queue.groups,
         before.groups,
@@ -214,6 +217,8 @@ internal fn group_lead_over(edit queue: Queue, a: Size, b: Size, calls: [Call]) 
     spec before = queue.groups
     sent = queue.make(call)
     if queue.group_backlog(a) == 0 or queue.group_backlog(b) == 0 { break }
+    prove queue.groups.round.line.has(a) and queue.groups.round.line.has(b)
+    prove queue.groups.quantum == quantum
     if sent is some(packet) {
       proof groups.group_balance_follows_charge(
         queue.groups,
