@@ -149,6 +149,8 @@ proof fn group_turns_are_fair(now: Groups, before: Groups, sizes: [Int], lists: 
     (g, seat, size) = (layout.group_of(b), layout.seat_of(b), head_size(lists, b))
     fairness.wait_is_in_range(now.rounds[g], seat, size, quantum, largest, quanta)
     needed = now.wait_within(b, size, quanta) + size
+
+    // The packet that the group saved for is this one, or is sent ahead of it.
     prove sizes[g] <= needed
     fairness.wait_is_kept(now.round, g, needed, before.round, g, needed, quantum, largest, quanta)
   }

@@ -351,6 +351,8 @@ pub fn Groups.set_quantum(edit self, quantum: ByteCount) {
   var group = @round.current
   for done in 0..@round.size {
     invariant done == @round.size or group == @round.line[done]
+
+    // The rounds of the groups that are done have the new quantum, and the rest are untouched.
     invariant @rounds.size == old @rounds.size
     invariant every g in 0..@rounds.size {
       if @round.line.has(g) and @round.place(g) < done {
@@ -361,6 +363,7 @@ pub fn Groups.set_quantum(edit self, quantum: ByteCount) {
       }
     }
 
+    // The quantum that's in force changes nothing.
     invariant if quantum == @quantum { identical(@rounds, old @rounds) }
 
     @rounds[group].change_quantum(@quantum, quantum, @largest)

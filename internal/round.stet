@@ -304,17 +304,11 @@ pub fn Round.change_quantum(edit self, from: ByteCount, to: ByteCount, largest: 
   @seats[bucket].deficit = min(@seats[bucket].deficit, to + largest)
   for done in 1..@size {
     invariant bucket == @line[done - 1] and @seats.size == old @seats.size
-    invariant every b in 0..@seats.size {
-      @seats[b] == Seat { ..(old @seats)[b], deficit: @seats[b].deficit }
-    }
-
     invariant every i in 0..@size {
       had = (old @seats)[@line[i]].deficit
       @seats[@line[i]].deficit
         == if i == 0 { min(had, to + largest) } else if i < done { had - from + to } else { had }
     }
-
-    invariant if from == to { @seats == old @seats }
 
     bucket = @next(bucket)
     @seats[bucket].deficit += to - from

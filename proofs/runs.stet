@@ -109,7 +109,6 @@ internal fn bytes_sent_ahead_of(
     invariant not was_oldest or queue.is_oldest(head)
     invariant not is_covered or bytes + queue.wait(queue.bucket_of(flow), quanta) <= most
     invariant quanta.has(queue.options.quantum)
-    invariant queue.options == Options { ..old queue.options, quantum: queue.options.quantum }
 
     if not call.stays_in(quanta) { break }
     spec before = queue
@@ -126,7 +125,6 @@ internal fn bytes_sent_ahead_of(
     } else if call is :rotate(_) {
       proof if is_covered { rotation_keeps_wait(queue, before, head, quanta) }
     } else if call is :set_quantum(_) {
-      prove queue.bucket_of(flow) == before.bucket_of(flow)
       proof groups.new_quantum_keeps_wait(
         queue.groups,
         before.groups,
