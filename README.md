@@ -33,6 +33,7 @@ That prints `dropped 2`, `sent 0`, `sent 3` and `sent 1`. The queue holds no pay
 | `dequeue_batch(edit out)` | Fills a buffer, such as `[Packet.blank(); 64]`, with the next packets, and returns how many. |
 | `rotate(secret)` | Changes the secret, and moves the waiting packets. The package has no clock, so you choose when. |
 | `set_limit(bytes)` | Changes the limit, and returns what was dropped to meet it. |
+| `set_quantum(bytes)` | [Changes the quantum](#changing-the-quantum), even while packets wait. |
 | `backlog(bucket)`, `deficit(bucket)`, `total_bytes()`, `bucket_of(flow)` | For monitoring. The first three are in bytes. |
 | `group_backlog(group)`, `group_deficit(group)`, `group_of(source)` | The same for groups. An empty group's backlog and deficit are 0. |
 
@@ -79,28 +80,58 @@ To choose how many:
 - **Make the limit at least `max_packet_size` for each bucket that may be busy,** and count a whole group's buckets for a sender with many flows. Drops go by bucket and not by group, so such a sender can otherwise push out a lone flow's packets before their turn. With 64 buckets in a group and a limit of 60,000, a flood of small packets in 1000 flows takes 99% of the link from three senders of large ones. With a limit of 400,000, it gets its quarter.
 - **Keep one group** if shares should go by flow, as when many users are behind one address. Groups don't restrain a sender that can use many addresses.
 
+## Changing the quantum
+A slow link needs a small quantum, so that nobody waits long for a turn, and a fast one does better with a large one. When your link changes speed, call `set_quantum`. The range is 1 to 2^40, as in `Options`, and `queue.options.quantum` then shows the new one.
+
+```stet
+import net/sfq { Flow, Options, Packet, Queue }
+
+fn main() {
+  var queue = Queue.new([1; 16], 100_000, Options { quantum: 1500 })
+  for id, source in [1, 1, 1, 1, 1, 2, 2, 2] {
+    flow = Flow { source: u64(source), destination: 9, source_port: 443, destination_port: 80 }
+    _ = queue.enqueue(Packet { flow, size: 500, id })
+  }
+
+  _ = queue.dequeue()
+  queue.set_quantum(500)  // The link has slowed down.
+  while queue.dequeue() is some(packet) { Console.print("sent from {packet.flow.source}") }
+}
+```
+
+Sender 1 finishes its turn of three packets, and after that each turn sends one. So the rest leave from senders 1, 1, 2, 1, 2, 1 and 2.
+
+No packet is sent, dropped or moved, and everyone keeps their place in their round:
+- **The first in each round finishes its turn with the deficit that it has.** That's the group whose turn it is, and the first bucket of each busy group. But no deficit may exceed the quantum plus `max_packet_size`, so a much smaller quantum cuts it to that, and raising the quantum again doesn't give the excess back.
+- **Every other busy bucket and group** has already been granted its next quantum. That grant is exchanged for the new one, so its deficit goes up or down by the difference.
+
+**The bounds on shares and waits are for a stretch of calls in which the quantum stays the same.** No packet is starved however often you change it, but those whose turns come while it's large get more than those whose turns come while it's small.
+
+A change visits only the busy buckets and groups. It takes about 4 ns for each of 600 busy buckets. With 600,000 it takes about 100 ns for each, or 220 ns if each has its own group.
+
 ## What's proved
 These hold for any options, limit and secrets.
 - Every call returns, and `enqueue` accepts every packet of an allowed size. The room set aside for packets and for the report of drops is always enough. This leaves out running out of memory in `new`, `set_limit` or `rotate`, and the 2^63rd packet, which panics.
 - A packet never leaves ahead of an earlier one of its flow, across any number of rotations.
 - Packets are removed only by being sent or reported dropped, and none is doubled. A rotation keeps them all, and `dequeue` returns none only if the queue is empty.
-- The options stay as you gave them. Only `set_limit` changes the limit, and only `rotate` the secret, each to the one that you gave.
+- Only `set_limit` changes the limit, only `rotate` the secret, and only `set_quantum` the quantum, each to the one that you gave. The other options stay as you gave them.
+- `set_quantum` leaves every packet, every place in a round and the report of drops as they were, and changes the deficits just as described above. Setting the quantum that's in force changes nothing.
 - The queued bytes are never over the limit between calls. Each drop is made while they're over it, and takes the tail of the bucket with the most bytes, or of the first of those that tie.
 - A bucket loses nothing if it holds no more than an equal share of the limit, among the buckets that have packets. An arriving packet counts toward its bucket.
-- The oldest waiting packet can't be starved, whatever you enqueue and however often you rotate. Before it's sent or dropped, at most `within + others(group_count, within + size)` more bytes are sent. Here `within` is `others(bucket_count / group_count, size)`, and `others(n, bytes)` is `(ceil(bytes / quantum) + 1) * (n - 1) * (quantum + max_packet_size)`. With one group, that comes to `within`. The same holds for any packet while it stays at the head of a bucket, if there's one group or you don't rotate. That bound is loose when few buckets are busy, or the quantum is small.
-- While two groups both have packets and you don't rotate, neither sends over `quantum + 2 * max_packet_size` bytes more than the other, however many flows each has. The same holds for two buckets of one group.
+- The oldest waiting packet can't be starved, whatever you enqueue and however often you rotate or change the quantum. While the quantum stays the same, and until that packet is sent or dropped, at most `within + others(group_count, within + size)` more bytes are sent. Here `within` is `others(bucket_count / group_count, size)`, and `others(n, bytes)` is `(ceil(bytes / quantum) + 1) * (n - 1) * (quantum + max_packet_size)`. With one group, that comes to `within`. The same holds for any packet while it stays at the head of a bucket, if there's one group or you don't rotate. If the quantum does change, the bound holds with the least that it has been in `ceil(bytes / quantum)`, and the most in `quantum + max_packet_size`. That bound is loose when few buckets are busy, or the quantum is small.
+- While two groups both have packets and you don't rotate or change the quantum, neither sends over `quantum + 2 * max_packet_size` bytes more than the other, however many flows each has. The same holds for two buckets of one group.
 - A rotation takes no deficit from a packet that stays at the head of a bucket, and doesn't move it back in its group's round, if it comes from the same old group as its new group's oldest packet. With one group, it always does. If it's the oldest in both its old group and its new one, it keeps its group's deficit too, and isn't moved back among the groups.
 - No bucket's or group's deficit exceeds the quantum plus `max_packet_size`, and an empty one's is 0. A group's backlog is the sum of its buckets'.
 - Every flow's bucket index is below the bucket count, and is in the run of its sender's group.
-- `enqueue`, `dequeue` and `dequeue_batch` never allocate or free.
+- `enqueue`, `dequeue`, `dequeue_batch` and `set_quantum` never allocate or free.
 - A batch sends the same packets, and leaves the same queue, as single dequeues do.
 
 proofs/runs.stet has the three bounds on whole runs of calls.
 
 ## What's only tested
 - That flows and senders get fair shares across rotations. tests/starving.tests floods a link, with drops and rotations. A flow that a rotation puts behind older packets starts again at the back of the round when it's separated, and loses the deficit that it had saved. So does a sender that a rotation puts with the older packets of another group, and all its flows lose theirs. So rotate much less often than once a round if flows or senders often collide.
-- Exactly which packet is sent next, and exactly what each deficit is, including those of the buckets and groups that a rotation sends to the back. Generated runs compare these with a plain version, in tests/.
+- Exactly which packet is sent next, and exactly what each deficit is after a call other than `set_quantum`, including those of the buckets and groups that a rotation sends to the back. Generated runs compare these with a plain version, in tests/.
 - That empty buckets, idle groups and unused room add little to a call's time. test/idle_room.stet compares small and large queues.
 - That the hashes spread flows and senders evenly, and that a new secret separates those that collide.
 
-An option or a limit that's out of range, or a bucket or group index of yours that's too large, is checked at run time, and panics.
+An option, a limit or a quantum that's out of range, or a bucket or group index of yours that's too large, is checked at run time, and panics.

@@ -1,6 +1,6 @@
 // Changing the quantum while packets wait. The quanta that case 8 refuses are in refusals.tests.
 
-import sfq { Options, Packet, Queue }
+import sfq { Flow, Options, Packet, Queue }
 import ./cases {
   Name, deficits, four_groups, group_state, no_limit, offer, secret_where, secret_with_groups, send,
   separates,
@@ -128,4 +128,16 @@ test "the limit, the secret and the report of drops stay as they are" {
   expect queue.limit == 1000 and queue.last_drops() == before.last_drops()
   expect Name.all.all(name => queue.bucket_of(name.flow()) == before.bucket_of(name.flow()))
   expect send(edit queue) == "x1"
+}
+
+test "the README's example of changing the quantum" {
+  var queue = Queue.new([1; 16], 100_000, Options { quantum: 1500 })
+  for id, source in [1, 1, 1, 1, 1, 2, 2, 2] {
+    flow = Flow { source: u64(source), destination: 9, source_port: 443, destination_port: 80 }
+    _ = queue.enqueue(Packet { flow, size: 500, id })
+  }
+
+  _ = queue.dequeue()
+  queue.set_quantum(500)
+  for source in [1, 1, 2, 1, 2, 1, 2] { expect queue.dequeue()?.flow.source == u64(source) }
 }
