@@ -111,22 +111,43 @@ A change visits only the busy buckets and groups. It takes about 4 ns for each o
 
 ## What's proved
 These hold for any options, limit and secrets.
-- Every call returns, and `enqueue` accepts every packet of an allowed size. The room set aside for packets and for the report of drops is always enough. This leaves out running out of memory in `new`, `set_limit` or `rotate`, and the 2^63rd packet, which panics.
+
+**Packets and drops**
 - A packet never leaves ahead of an earlier one of its flow, across any number of rotations.
 - Packets are removed only by being sent or reported dropped, and none is doubled. A rotation keeps them all, and `dequeue` returns none only if the queue is empty.
-- Only `set_limit` changes the limit, only `rotate` the secret, and only `set_quantum` the quantum, each to the one that you gave. The other options stay as you gave them.
-- `set_quantum` leaves every packet, every place in a round and the report of drops as they were, and changes the deficits just as described above. Setting the quantum that's in force changes nothing.
 - The queued bytes are never over the limit between calls. Each drop is made while they're over it, and takes the tail of the bucket with the most bytes, or of the first of those that tie.
 - A bucket loses nothing if it holds no more than an equal share of the limit, among the buckets that have packets. An arriving packet counts toward its bucket.
-- The oldest waiting packet can't be starved, whatever you enqueue and however often you rotate or change the quantum. While the quantum stays the same, and until that packet is sent or dropped, at most `within + others(group_count, within + size)` more bytes are sent. Here `within` is `others(bucket_count / group_count, size)`, and `others(n, bytes)` is `(ceil(bytes / quantum) + 1) * (n - 1) * (quantum + max_packet_size)`. With one group, that comes to `within`. The same holds for any packet while it stays at the head of a bucket, if there's one group or you don't rotate. If the quantum does change, the bound holds with the least that it has been in `ceil(bytes / quantum)`, and the most in `quantum + max_packet_size`. That bound is loose when few buckets are busy, or the quantum is small.
-- While two groups both have packets and you don't rotate or change the quantum, neither sends over `quantum + 2 * max_packet_size` bytes more than the other, however many flows each has. The same holds for two buckets of one group.
-- A rotation takes no deficit from a packet that stays at the head of a bucket, and doesn't move it back in its group's round, if it comes from the same old group as its new group's oldest packet. With one group, it always does. If it's the oldest in both its old group and its new one, it keeps its group's deficit too, and isn't moved back among the groups.
-- No bucket's or group's deficit exceeds the quantum plus `max_packet_size`, and an empty one's is 0. A group's backlog is the sum of its buckets'.
-- Every flow's bucket index is below the bucket count, and is in the run of its sender's group.
-- `enqueue`, `dequeue`, `dequeue_batch` and `set_quantum` never allocate or free.
 - A batch sends the same packets, and leaves the same queue, as single dequeues do.
 
-proofs/runs.stet has the three bounds on whole runs of calls.
+**Shares and waits**
+
+These rules cover only the packets that stay in the queue. They don't promise that a sender gets its share of the link, since drops can take its packets before their turn. That happens when the limit is small for the number of busy buckets, or for the quantum.
+- While two groups both have packets and you don't rotate or change the quantum, neither sends over `quantum + 2 * max_packet_size` bytes more than the other, however many flows each has. The same holds for two buckets of one group. The proof doesn't count the packet that empties one of the two.
+- The oldest waiting packet can't be starved, whatever you enqueue and however often you rotate or change the quantum. Only [a bounded number of bytes](#the-bound-on-a-wait) can be sent before it's sent or dropped.
+- That bound also holds for any packet while it stays at the head of its bucket, if there's one group or you don't rotate. None is proved for a packet that's further back.
+- With one group, a packet that's at the head of a bucket both before and after a rotation keeps that bucket's deficit, and isn't moved back in the round. With several, that holds if it shared its old group with the oldest packet of its new group.
+- A packet that's the oldest in its group both before and after a rotation keeps the group's deficit too, and isn't moved back among the groups.
+
+**Settings and monitoring**
+- Only `set_limit` changes the limit, only `rotate` the secret, and only `set_quantum` the quantum, each to the one that you gave. The other options stay as you gave them.
+- `set_quantum` leaves every packet, every place in a round and the report of drops as they were, and changes the deficits [just as described above](#changing-the-quantum). Setting the quantum that's in force changes nothing.
+- No bucket's or group's deficit exceeds the quantum plus `max_packet_size`, and an empty one's is 0. A group's backlog is the sum of its buckets'.
+- Every flow's bucket index is below the bucket count, and is one of the buckets of its sender's group.
+
+**Panics and memory**
+- Every call with valid arguments returns, and `enqueue` accepts every packet of an allowed size. The exceptions are running out of memory in `new`, `set_limit` or `rotate`, and the 2^63rd packet, which panics.
+- `enqueue`, `dequeue`, `dequeue_batch` and `set_quantum` never allocate or free.
+
+### The bound on a wait
+While the quantum stays the same, at most `wait` bytes are sent ahead of a packet of `size` bytes. `within` counts those from its own group, and with one group that's all of them.
+
+```text
+others(n, bytes) = (ceil(bytes / quantum) + 1) * (n - 1) * (quantum + max_packet_size)
+within = others(bucket_count / group_count, size)
+wait = within + others(group_count, within + size)
+```
+
+If the quantum changes during the wait, use its smallest value in `ceil(bytes / quantum)`, and its largest in `quantum + max_packet_size`. The bound is loose when few buckets are busy, or the quantum is small. proofs/runs.stet proves it, and the bounds on shares.
 
 ## What's only tested
 - That flows and senders get fair shares across rotations. tests/starving.tests floods a link, with drops and rotations. A flow that a rotation puts behind older packets starts again at the back of the round when it's separated, and loses the deficit that it had saved. So does a sender that a rotation puts with the older packets of another group, and all its flows lose theirs. So rotate much less often than once a round if flows or senders often collide.
