@@ -1,6 +1,7 @@
 // At the limit that README.md advises, a flood can't push out a flow that's under its share.
 
-import sfq { Options, Packet, Queue, Secret }
+import random
+import sfq { Flow, Options, Packet, Queue, Secret }
 import ./cases { flow, secret_where }
 
 // This has to say what README.md does.
@@ -57,4 +58,77 @@ test "without groups, a flood in one flow gets only what three light flows leave
   })
 
   expect_flood_gets_the_rest(secret, advised_limit(options, 4), options, 1)
+}
+
+// The largest of these spans over a hundred of the largest packets. More only makes a run longer.
+type Quantum = Int where 1 <= it <= 200_000
+type FlowCount = Int where 1 <= it <= 4
+type Senders = List<FlowCount> where 2 <= it.size <= 4
+
+table Sizes | least: Size | most: Size {
+  small     | 100         | 100
+  large     | 1514        | 1514
+  mixed     | 20          | 1514
+}
+
+// A flow that offers `load` bytes for each that the link carries, as evenly as its packets allow.
+type Stream { flow: Flow, sizes: Sizes, load: F64, credit: F64 = 0.0, offered: Int = 0 }
+
+// Each sender has some flows. The very last is steady at 95% of its share, and the rest flood.
+fn streams_of(senders: Senders, is_grouped: Bool, flood: Sizes, steady: Sizes) -> List<Stream> {
+  var streams = List<Stream>()
+  for source, flows in senders {
+    share = 1.0 / F64(if is_grouped { senders.size * flows } else { senders.sum() })
+    for port in 0..flows {
+      is_steady = source == senders.size - 1 and port == flows - 1
+      (sizes, load) = if is_steady { (steady, 0.95 * share) } else { (flood, 3.0 * share) }
+      streams.push(Stream { flow: flow(source, port), sizes, load })
+    }
+  }
+
+  streams
+}
+
+// Whether no two flows share a bucket, and no two senders share one of several groups.
+fn keeps_apart(queue: Queue, streams: [Stream]) -> Bool {
+  sources = Set.of(streams.map(stream => stream.flow.source))
+  groups = Set.of(sources.map(source => queue.group_of(source)))
+  Set.of(streams.map(stream => queue.bucket_of(stream.flow))).size == streams.size
+    and (queue.options.group_count == 1 or groups.size == sources.size)
+}
+
+test "a steady flow at 95% of its share loses under 1% to any flood" (
+  quantum: Quantum,
+  senders: Senders,
+  is_grouped: Bool,
+  flood: Sizes,
+  steady: Sizes,
+  seed: u8,
+) {
+  set_time_limit(120s)
+  options = Options { group_count: if is_grouped { 16 } else { 1 }, quantum }
+  var streams = streams_of(senders, is_grouped, flood, steady), rng = random.new(seed)
+  secret = secret_where(options, queue => keeps_apart(queue, streams))
+  var queue = Queue.new(secret, advised_limit(options, streams.size), options)
+  var lost = List.filled(streams.size, 0), credit = 0
+
+  // That's at least five rounds, and a hundred of the steady flow's packets.
+  tick_bytes = 200
+  for _ in 0..streams.size * max(5 * quantum, 200_000) / tick_bytes {
+    for id, edit stream in streams {
+      stream.credit += stream.load * F64(tick_bytes)
+      while stream.credit > 0.0 {
+        size = rng.between(stream.sizes.least, stream.sizes.most)
+        offer(edit queue, Packet { flow: stream.flow, size, id }, edit lost)
+        stream.credit -= F64(size)
+        stream.offered += 1
+      }
+    }
+
+    credit += tick_bytes
+    while credit > 0 and queue.dequeue() is some(packet) { credit -= packet.size }
+  }
+
+  expect lost.sum() > 0
+  expect (try lost.last()) * 100 < (try streams.last()).offered
 }
