@@ -65,17 +65,24 @@ type Quantum = Int where 1 <= it <= 200_000
 type FlowCount = Int where 1 <= it <= 4
 type Senders = List<FlowCount> where 2 <= it.size <= 4
 
-table Sizes | least: Size | most: Size {
-  small     | 100         | 100
-  large     | 1514        | 1514
-  mixed     | 20          | 1514
+// Packets have any of the sizes from `least` to `most`, going by `step`.
+table Sizes | least: Size | most: Size | step: Size {
+  small     | 100         | 100        | 1
+  medium    | 1135        | 1135       | 1
+  large     | 1514        | 1514       | 1
+  mixed     | 20          | 1514       | 1
+  uneven    | 64          | 1514       | 1450
+}
+
+fn Sizes.draw(self, edit rng: random.Rng) -> Size {
+  @least + @step * rng.between(0, (@most - @least) / @step)
 }
 
 // A flow that offers `load` bytes for each that the link carries, as evenly as its packets allow.
 type Stream { flow: Flow, sizes: Sizes, load: F64, credit: F64 = 0.0, offered: Int = 0 }
 
 // Each sender has some flows. The very last is steady at 95% of its share, and the rest flood.
-fn streams_of(senders: Senders, is_grouped: Bool, flood: Sizes, steady: Sizes) -> List<Stream> {
+fn streams_of(senders: [Int], is_grouped: Bool, flood: Sizes, steady: Sizes) -> List<Stream> {
   var streams = List<Stream>()
   for source, flows in senders {
     share = 1.0 / F64(if is_grouped { senders.size * flows } else { senders.sum() })
@@ -97,28 +104,18 @@ fn keeps_apart(queue: Queue, streams: [Stream]) -> Bool {
     and (queue.options.group_count == 1 or groups.size == sources.size)
 }
 
-test "a steady flow at 95% of its share loses under 1% to any flood" (
-  quantum: Quantum,
-  senders: Senders,
-  is_grouped: Bool,
-  flood: Sizes,
-  steady: Sizes,
-  seed: u8,
-) {
-  set_time_limit(120s)
-  options = Options { group_count: if is_grouped { 16 } else { 1 }, quantum }
-  var streams = streams_of(senders, is_grouped, flood, steady), rng = random.new(seed)
+fn expect_last_is_spared(take streams: List<Stream>, options: Options, seed: Int) {
   secret = secret_where(options, queue => keeps_apart(queue, streams))
   var queue = Queue.new(secret, advised_limit(options, streams.size), options)
-  var lost = List.filled(streams.size, 0), credit = 0
+  var lost = List.filled(streams.size, 0), credit = 0, rng = random.new(seed)
 
   // That's at least five rounds, and a hundred of the steady flow's packets.
   tick_bytes = 200
-  for _ in 0..streams.size * max(5 * quantum, 200_000) / tick_bytes {
+  for _ in 0..streams.size * max(5 * options.quantum, 200_000) / tick_bytes {
     for id, edit stream in streams {
       stream.credit += stream.load * F64(tick_bytes)
       while stream.credit > 0.0 {
-        size = rng.between(stream.sizes.least, stream.sizes.most)
+        size = stream.sizes.draw(edit rng)
         offer(edit queue, Packet { flow: stream.flow, size, id }, edit lost)
         stream.credit -= F64(size)
         stream.offered += 1
@@ -130,5 +127,31 @@ test "a steady flow at 95% of its share loses under 1% to any flood" (
   }
 
   expect lost.sum() > 0
-  expect (try lost.last()) * 100 < (try streams.last()).offered
+  expect lost[streams.size - 1] * 100 < streams[streams.size - 1].offered
+}
+
+test "a steady flow at 95% of its share loses under 1% to any flood" (
+  quantum: Quantum,
+  senders: Senders,
+  is_grouped: Bool,
+  flood: Sizes,
+  steady: Sizes,
+  seed: u8,
+) {
+  set_time_limit(120s)
+  options = Options { group_count: if is_grouped { 16 } else { 1 }, quantum }
+  expect_last_is_spared(streams_of(senders, is_grouped, flood, steady), options, seed)
+}
+
+// The flood's flows keep in step, so they all send at once, while the steady flow is saving up.
+test "a steady flow is spared when the quantum is smaller than its packets" {
+  set_time_limit(120s)
+  (quantum, flows, flood, steady) = each(
+    (1396, 92, Sizes.medium, Sizes.large),
+    (3, 11, Sizes.large, Sizes.uneven),
+    (1, 11, Sizes.large, Sizes.mixed),
+  )
+
+  options = Options { bucket_count: 1 << 14, quantum }
+  expect_last_is_spared(streams_of([flows], false, flood, steady), options, 130)
 }
