@@ -1,7 +1,7 @@
 # Notes
 
 ## Open questions about the spec
-- **When the quantum is lowered, may the first in a round keep a deficit that's over the new quantum plus the largest packet size?** The ticket says that it finishes its turn with the deficit that it has, but SPEC.md and rule 4 say that no deficit is ever that large. For now the rule wins, and just the excess is lost. With packets of up to 1514 bytes, going from a quantum of 10,000 to 500 cuts a deficit of 9500 to 2014. The alternative is to let that one turn run on, so the others would wait on the slow link for a turn that was sized for the fast one, and the bounds on shares and waits wouldn't hold until it ended.
+- **May the advice on the limit ask for more when the quantum is below the largest packet size?** The ticket advises the quantum plus two largest packets for each busy bucket, and also wants rule 12 to hold whatever the quantum. With a small quantum, those clash. At that limit, a steady flow of 1514-byte packets loses nearly 4% to 91 flows that flood in step, with a quantum of 1396. One that mixes 64 and 1514 bytes loses up to 20% to ten such flows, with a quantum of 3. For now the rule wins, and README.md adds that such a quantum counts as one largest packet. The alternative is the plain formula, with rule 12 only for a quantum of at least that size.
 
 ## Rules that must always hold
 These hold with any number of groups.
@@ -16,6 +16,7 @@ These hold with any number of groups.
 9. While two groups both have packets and the secret and the quantum stay the same, neither sends over a quantum plus two largest packets more than the other, however many flows each has. The same holds for two buckets of one group.
 10. Nothing is tracked for each sender or flow, and idle groups add as little to a call's time as idle buckets do.
 11. Changing the quantum sends, drops and moves no packet, and setting the quantum that's already in force changes nothing.
+12. At the limit that README.md advises, a steady flow that offers up to 95% of its share, and collides with nobody, loses under 1% of its packets to a flood, whatever the quantum.
 
 ## Other rules
 - The longest bucket is the one with the most bytes, and the lowest index of those that tie. An arriving packet joins its bucket first, so it may be the one that's dropped.

@@ -26,7 +26,7 @@ That prints `dropped 2`, `sent 0`, `sent 3` and `sent 1`. The queue holds no pay
 
 | Call | What it does |
 |-|-|
-| `Queue.new(secret, limit, options)` | Makes a queue that holds at most `limit` bytes. The options can be left out. |
+| `Queue.new(secret, limit, options)` | Makes a queue that holds at most `limit` bytes. See [how to choose it](#choosing-a-limit). The options can be left out. |
 | `enqueue(packet)` | Adds a packet, and returns how many were dropped. It fails with `BadSize` if the size is outside the options' range. |
 | `last_drops()` | Lists what the latest `enqueue` dropped, and from which buckets. That may include the new packet. |
 | `dequeue()` | Returns the next packet to send, or none. |
@@ -50,7 +50,16 @@ In bench/main.stet, on one core, a packet takes about 40 to 70 ns to enqueue and
 
 Two choices of settings work badly:
 - **A quantum far below your packet sizes** is slow when many buckets of a group are busy, or many groups are, since a packet costs up to a turn for each quantum of its size. With a quantum of 1 and 50,000 busy buckets, a dequeue takes 30 µs for packets of up to 1514 bytes, and 1 ms for those of up to 64 KB.
-- **A limit too small for a packet from each busy bucket** can shut some flows out, since their packets are dropped before their turn. Those with the largest packets lose first, and then those with the lowest bucket index.
+- **A limit below [the advice](#choosing-a-limit)** lets a flood push out other flows' packets before their turn. One that's too small for a packet from each busy bucket can shut some flows out. Those with the largest packets lose first, and then those with the lowest bucket index.
+
+## Choosing a limit
+**Allow `quantum + 2 * max_packet_size` bytes for each bucket that may be busy,** with or without groups. A flow's packets pile up while the others take their turns, and its bucket needs room for them. At that limit, a steady flow that offers up to 95% of its share, and collides with nobody, loses under 1% of its packets to a flood.
+- **If the quantum is below `max_packet_size`, count it as `max_packet_size`,** since a packet may then wait several rounds.
+- **Count all of a group's buckets for a sender with many flows,** since drops go by bucket and not by group. With one group, that's every bucket.
+- **Bursts need more.** Add the largest burst that a flow should get through, for each busy bucket. If the link takes packets in large batches, what a flow offers between two of them counts as a burst.
+- **When you raise the quantum, look at the limit too.** `set_quantum` doesn't change it.
+
+For example, with 64 buckets in a group, a flood in 1000 flows and three senders with one flow each keep 67 buckets busy. With a quantum of 64,000, the advice is 67 × (64,000 + 2 × 1514) = 4,490,876. If the three each offer a fifth of the link, the flood then gets just the 40% that they leave. A smaller limit is allowed, but at 101,438 the flood takes 93%, and the three lose 89% of their packets.
 
 ## Groups
 With one group, shares go by flow, so a sender that opens 100 flows takes 96% of the link beside three that have one each. With 64 groups, it gets a quarter. The buckets form `group_count` equal runs: with 16 buckets and 4 groups, group 1 has buckets 4 to 7. A hash of the source address chooses a sender's group, and a hash of the whole flow chooses a bucket in it. The groups take turns with the same quantum, and a group's buckets take turns within its share.
@@ -77,11 +86,11 @@ That group holds 6000 bytes, and the packets leave from senders 1, 2, 1, 2, 1 an
 To choose how many:
 - **Have about ten groups for each sender that's busy at one time.** A sender then shares its group about a tenth of the time. Senders that collide split one share by flow, until a rotation separates them.
 - **Leave each group more buckets than a sender has busy flows,** if those should be fair among themselves. It has `bucket_count / group_count`. If you need both, raise `bucket_count`, since idle buckets and groups cost only memory. With a group for every bucket, a sender's packets just leave in order.
-- **Make the limit at least `max_packet_size` for each bucket that may be busy,** and count a whole group's buckets for a sender with many flows. Drops go by bucket and not by group, so such a sender can otherwise push out a lone flow's packets before their turn. With 64 buckets in a group and a limit of 60,000, a flood of small packets in 1000 flows takes 99% of the link from three senders of large ones. With a limit of 400,000, it gets its quarter.
+- **Wider groups need [a higher limit](#choosing-a-limit),** since a sender with many flows keeps all of its group's buckets busy.
 - **Keep one group** if shares should go by flow, as when many users are behind one address. Groups don't restrain a sender that can use many addresses.
 
 ## Changing the quantum
-A slow link needs a small quantum, so that nobody waits long for a turn, and a fast one does better with a large one. When your link changes speed, call `set_quantum`. The range is 1 to 2^40, as in `Options`, and `queue.options.quantum` then shows the new one.
+A slow link needs a small quantum, so that nobody waits long for a turn, and a fast one does better with a large one. When your link changes speed, call `set_quantum`. The range is 1 to 2^40, as in `Options`, and `queue.options.quantum` then shows the new one. **If you raise the quantum, look at [the limit](#choosing-a-limit) too,** or a flood may push out the other flows' packets.
 
 ```stet
 import net/sfq { Flow, Options, Packet, Queue }
@@ -121,7 +130,7 @@ These hold for any options, limit and secrets.
 
 **Shares and waits**
 
-These rules cover only the packets that stay in the queue. They don't promise that a sender gets its share of the link, since drops can take its packets before their turn. That happens when the limit is small for the number of busy buckets, or for the quantum.
+These rules cover only the packets that stay in the queue. They don't promise that a sender gets its share of the link, since drops can take its packets before their turn. That happens when the limit is [small for the number of busy buckets, or for the quantum](#choosing-a-limit).
 - While two groups both have packets and you don't rotate or change the quantum, neither sends over `quantum + 2 * max_packet_size` bytes more than the other, however many flows each has. The same holds for two buckets of one group. The proof doesn't count the packet that empties one of the two.
 - The oldest waiting packet can't be starved, whatever you enqueue and however often you rotate or change the quantum. Only [a bounded number of bytes](#the-bound-on-a-wait) can be sent before it's sent or dropped.
 - That bound also holds for any packet while it stays at the head of its bucket, if there's one group or you don't rotate. None is proved for a packet that's further back.
@@ -150,6 +159,7 @@ wait = within + others(group_count, within + size)
 If the quantum changes during the wait, use its smallest value in `ceil(bytes / quantum)`, and its largest in `quantum + max_packet_size`. The bound is loose when few buckets are busy, or the quantum is small. proofs/runs.stet proves it, and the bounds on shares.
 
 ## What's only tested
+- That the advised limit spares a steady flow. tests/limit_advice.tests draws floods and quanta, with no rotations.
 - That flows and senders get fair shares across rotations. tests/starving.tests floods a link, with drops and rotations. A flow that a rotation puts behind older packets starts again at the back of the round when it's separated, and loses the deficit that it had saved. So does a sender that a rotation puts with the older packets of another group, and all its flows lose theirs. So rotate much less often than once a round if flows or senders often collide.
 - Exactly which packet is sent next, and exactly what each deficit is after a call other than `set_quantum`, including those of the buckets and groups that a rotation sends to the back. Generated runs compare these with a plain version, in tests/.
 - That empty buckets, idle groups and unused room add little to a call's time. test/idle_room.stet compares small and large queues.

@@ -110,7 +110,8 @@ spec fn has_room(buckets: Buckets, report: [Drop], limit: Int, options: Options)
     and report.size * options.min_packet_size >= min(options.max_packet_size, limit + 1)
 }
 
-// The secret has to be unpredictable, if senders might try to collide on purpose.
+// The secret has to be unpredictable, if senders might try to collide on purpose. README.md says
+// how high the limit should be, so that a flood can't push out the other flows' packets.
 pub fn Queue.new(secret: Secret, limit: ByteLimit, options: Options = Options {}) -> Queue {
   claim never panics
   claim terminates
@@ -271,7 +272,8 @@ pub fn Queue.set_limit(edit self, limit: ByteLimit) -> List<Drop> {
 // turn with the deficit that it has, up to the new quantum plus `max_packet_size`. Every other busy
 // bucket and group has its latest grant exchanged for the new quantum.
 //
-// The bounds on shares and waits are for a stretch of calls in which the quantum stays the same.
+// The bounds on shares and waits are for a stretch of calls in which the quantum stays the same. A
+// larger quantum needs a higher limit, as README.md says, and this doesn't raise it.
 pub fn Queue.set_quantum(edit self, quantum: ByteCount) {
   claim never allocates
   claim never frees

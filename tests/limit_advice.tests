@@ -6,7 +6,13 @@ import ./cases { flow, secret_where }
 
 // This has to say what README.md does.
 fn advised_limit(options: Options, busy_buckets: Int) -> Int {
-  busy_buckets * options.max_packet_size
+  busy_buckets * (max(options.quantum, options.max_packet_size) + 2 * options.max_packet_size)
+}
+
+test "the advice comes to the ticket's limits" {
+  expect advised_limit(Options { quantum: 64_000 }, 67) == 4_490_876
+  expect advised_limit(Options { quantum: 15_000 }, 67) == 1_207_876
+  expect advised_limit(Options { quantum: 64_000 }, 4) == 268_112
 }
 
 const ticks = 100_000
