@@ -15,6 +15,14 @@ test "a sender's flows use all the buckets of its group, and no others" {
   expect buckets.keys().sorted() == List.filled_by(width, seat => first + seat)
 }
 
+test "the queue names the group and the bucket that hold a flow's packet" {
+  var queue = Queue.new([1; 16], no_limit, Options { group_count: 64 })
+  sender = Flow { source: 1, destination: 9, source_port: 1, destination_port: 1 }
+  expect queue.enqueue(Packet { flow: sender, size: 100, id: 0 }) == 0
+  expect queue.group_of(1) == 51 and queue.group_backlog(51) == 100
+  expect queue.bucket_of(sender) == 831 and queue.backlog(831) == 100
+}
+
 fn order_of_case_1(secret: Secret, options: Options) -> Text {
   var queue = Queue.new(secret, no_limit, options)
   offer(edit queue, "x1 x2 y1 y2 z1 z2 b1 b2 b3", 1000)
