@@ -542,6 +542,11 @@ pub fn Queue.bucket_of(self, flow: Flow) -> Size {
   claim terminates
   claim result < @options.bucket_count
 
+  // No other bucket holds any of the flow's packets.
+  claim every b in 0..@options.bucket_count {
+    every entry in @buckets.lists[b] { entry.packet.flow != flow or b == result }
+  }
+
   // It's in the run of its sender's group.
   claim result / (@options.bucket_count / @options.group_count) == @group_of(flow.source)
 

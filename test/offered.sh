@@ -1,10 +1,34 @@
 #!/bin/sh
-# Asking the queue is the only way for a host to learn a flow's bucket.
+# Hosts are offered just the calls that are meant for them, so asking the queue is the only way to
+# learn a flow's bucket.
 set -eu
 
 mkdir -p tmp
 folder=$(mktemp -d tmp/offered.XXXXXX)
 trap 'rm -r "$folder"' EXIT
+
+# A pub method of an exported type reaches hosts even from internal/, so this lists every call
+# that they're meant to have.
+stet doc sfq.stet --quiet |
+  sed -n 's/^pub .*fn \([A-Za-z0-9_.]*\).*/\1/p' | LC_ALL=C sort > "$folder/calls"
+diff - "$folder/calls" <<END
+Packet.blank
+Queue.backlog
+Queue.bucket_of
+Queue.deficit
+Queue.dequeue
+Queue.dequeue_batch
+Queue.enqueue
+Queue.group_backlog
+Queue.group_deficit
+Queue.group_of
+Queue.last_drops
+Queue.new
+Queue.rotate
+Queue.set_limit
+Queue.set_quantum
+Queue.total_bytes
+END
 
 # Whether a host builds, if it prints this expression.
 builds() {
