@@ -17,9 +17,11 @@ These hold with any number of groups.
 10. Nothing is tracked for each sender or flow, and idle groups add as little to a call's time as idle buckets do.
 11. Changing the quantum sends, drops and moves no packet, and setting the quantum that's already in force changes nothing.
 12. At the limit that README.md advises, a steady flow that offers up to 95% of its share, and collides with nobody, loses under 1% of its packets to a flood, whatever the quantum.
+13. Every bucket that the package names for a flow is the one that holds its packets.
 
 ## Other rules
 - The longest bucket is the one with the most bytes, and the lowest index of those that tie. An arriving packet joins its bucket first, so it may be the one that's dropped.
+- A report of drops names the buckets that the packets were in at the time, and a later rotation doesn't change it.
 - Lowering the limit drops at once, by the same rule as an overflow, and gives no memory back.
 - A hash of the source address alone, with the secret, chooses a group. A hash of the whole flow, with the secret, chooses a bucket in that group. With one group, that second hash alone decides.
 - The groups take turns in a round, and each group has its own round of its buckets. A group or a bucket that gets its first packet joins the back of its round with one quantum. It's granted the next as each of its turns ends, and forfeits what's left when it empties, by sending or by drops.

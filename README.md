@@ -34,7 +34,7 @@ That prints `dropped 2`, `sent 0`, `sent 3` and `sent 1`. The queue holds no pay
 | `rotate(secret)` | Changes the secret, and moves the waiting packets. The package has no clock, so you choose when. |
 | `set_limit(bytes)` | Changes the limit, and returns what was dropped to meet it. |
 | `set_quantum(bytes)` | [Changes the quantum](#changing-the-quantum), even while packets wait. |
-| `backlog(bucket)`, `deficit(bucket)`, `total_bytes()`, `bucket_of(flow)` | For monitoring. The first three are in bytes. |
+| `backlog(bucket)`, `deficit(bucket)`, `total_bytes()`, `bucket_of(flow)` | For monitoring. The first three are in bytes. Ask for a flow's bucket again after a rotation. |
 | `group_backlog(group)`, `group_deficit(group)`, `group_of(source)` | The same for groups. An empty group's backlog and deficit are 0. |
 
 | Field of `Options` | Default | Range |
@@ -141,7 +141,7 @@ These rules cover only the packets that stay in the queue. They don't promise th
 - Only `set_limit` changes the limit, only `rotate` the secret, and only `set_quantum` the quantum, each to the one that you gave. The other options stay as you gave them.
 - `set_quantum` leaves every packet, every place in a round and the report of drops as they were, and changes the deficits [just as described above](#changing-the-quantum). Setting the quantum that's in force changes nothing.
 - No bucket's or group's deficit exceeds the quantum plus `max_packet_size`, and an empty one's is 0. A group's backlog is the sum of its buckets'.
-- Every flow's bucket index is below the bucket count, and is one of the buckets of its sender's group.
+- Every flow's bucket index is below the bucket count, and is one of the buckets of its sender's group. All of a flow's waiting packets are in the bucket that `bucket_of` names.
 
 **Panics and memory**
 - Every call with valid arguments returns, and `enqueue` accepts every packet of an allowed size. The exceptions are running out of memory in `new`, `set_limit` or `rotate`, and the 2^63rd packet, which panics.

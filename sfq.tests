@@ -121,14 +121,18 @@ fn nth_secret(n: Int) -> Secret {
 // The first secret under which two flows share a bucket, or under which they don't.
 fn secret_where(a: Flow, b: Flow, collide: Bool) -> Secret {
   var n = 0
-  while (a.bucket(nth_secret(n), 4) == b.bucket(nth_secret(n), 4)) != collide { n += 1 }
+  while (packets.flow_seat(a, nth_secret(n), 4) == packets.flow_seat(b, nth_secret(n), 4))
+      != collide {
+    n += 1
+  }
+
   nth_secret(n)
 }
 
 // The first secret that gives each flow the bucket that's listed for it.
 fn secret_with_buckets(flows: [Flow], buckets: [Int]) -> Secret {
   var n = 0
-  while flows.map(flow => flow.bucket(nth_secret(n), 4)) != buckets { n += 1 }
+  while flows.map(flow => packets.flow_seat(flow, nth_secret(n), 4)) != buckets { n += 1 }
   nth_secret(n)
 }
 

@@ -1,6 +1,6 @@
 // How the buckets form groups, and which of each a flow has.
 
-import ./packets { BucketCount, Flow, Secret, sender_group }
+import ./packets { BucketCount, Flow, Secret, flow_seat, sender_group }
 
 // Each group is a run of `width` buckets. A bucket's seat is its position in its group. The tests
 // for one group only save time: it needs no division, and no hash of the sender.
@@ -54,6 +54,6 @@ pub inline fn Layout.bucket_of(self, flow: Flow, secret: Secret) -> Size {
   claim result < @bucket_count
   claim @group_of(result) == sender_group(flow.source, secret, @group_count)
 
-  if @group_count == 1 { return flow.bucket(secret, @width) }
-  @bucket(sender_group(flow.source, secret, @group_count), flow.bucket(secret, @width))
+  if @group_count == 1 { return flow_seat(flow, secret, @width) }
+  @bucket(sender_group(flow.source, secret, @group_count), flow_seat(flow, secret, @width))
 }

@@ -23,16 +23,17 @@ pub type BucketCount = Int where 1 <= it <= max_bucket_count
 // This leaves room for a backlog and a bucket index in one Int.
 pub type ByteCount = Int where 1 <= it <= 1 << 40
 
-pub fn Flow.bucket(self, secret: Secret, bucket_count: BucketCount) -> Size {
-  claim result < bucket_count
+// A flow's position among the `width` buckets of its group. As a method, this would reach hosts.
+pub fn flow_seat(flow: Flow, secret: Secret, width: BucketCount) -> Size {
+  claim result < width
   claim never panics
   claim terminates
 
   var rest = [u8(0); 12]
-  rest.store_le64(0, @destination)
-  rest.store_le16(8, @source_port)
-  rest.store_le16(10, @destination_port)
-  scaled(siphash.siphash13(secret, @source, rest), bucket_count)
+  rest.store_le64(0, flow.destination)
+  rest.store_le16(8, flow.source_port)
+  rest.store_le16(10, flow.destination_port)
+  scaled(siphash.siphash13(secret, flow.source, rest), width)
 }
 
 pub fn sender_group(source: u64, secret: Secret, group_count: BucketCount) -> Size {

@@ -1,7 +1,7 @@
 const web = Flow { source: 1, destination: 2, source_port: 40_000, destination_port: 443 }
 
 test "every bucket index is below the count" (flow: Flow, secret: Secret, count: BucketCount) {
-  expect flow.bucket(secret, count) < count
+  expect flow_seat(flow, secret, count) < count
 }
 
 test "each part of a flow, and the secret, changes the bucket" {
@@ -13,15 +13,15 @@ test "each part of a flow, and the secret, changes the bucket" {
     Flow { ..web, source: 2, destination: 1 },
   )
 
-  bucket = web.bucket([7; 16], max_bucket_count)
-  expect other.bucket([7; 16], max_bucket_count) != bucket
-  expect web.bucket([8; 16], max_bucket_count) != bucket
+  bucket = flow_seat(web, [7; 16], max_bucket_count)
+  expect flow_seat(other, [7; 16], max_bucket_count) != bucket
+  expect flow_seat(web, [8; 16], max_bucket_count) != bucket
 }
 
 test "consecutive ports spread evenly over a count that isn't a power of two" {
   var flows_in = [0; 10]
   for port in 0..10_000 {
-    flows_in[Flow { ..web, source_port: u16(port) }.bucket([7; 16], 10)] += 1
+    flows_in[flow_seat(Flow { ..web, source_port: u16(port) }, [7; 16], 10)] += 1
   }
 
   expect flows_in.all(flows => 900 <= flows <= 1100)
@@ -32,7 +32,7 @@ test "two flows collide under about one secret in every bucket count" {
   for n in 0..16_000 {
     secret.store_le16(0, u16(n))
     other = Flow { ..web, destination_port: 5004 }
-    if web.bucket(secret, 16) == other.bucket(secret, 16) { collisions += 1 }
+    if flow_seat(web, secret, 16) == flow_seat(other, secret, 16) { collisions += 1 }
   }
 
   expect 900 <= collisions <= 1100
@@ -42,7 +42,7 @@ test "flows spread over the whole of a large bucket count" {
   count = each(1024, 100_003, max_bucket_count)
   var flows_in_tenth = [0; 10], used = Set<Int>()
   for port in 0..10_000 {
-    bucket = Flow { ..web, source_port: u16(port) }.bucket([7; 16], count)
+    bucket = flow_seat(Flow { ..web, source_port: u16(port) }, [7; 16], count)
     flows_in_tenth[bucket * 10 / count] += 1
     used.add(bucket)
   }
