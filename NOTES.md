@@ -18,6 +18,7 @@ These hold with any number of groups.
 11. Changing the quantum sends, drops and moves no packet, and setting the quantum that's already in force changes nothing.
 12. At the limit that README.md advises, a steady flow that offers up to 95% of its share, and collides with nobody, loses under 1% of its packets to a flood, whatever the quantum.
 13. Every bucket that the package names for a flow is the one that holds its packets.
+14. However its limit has changed, a queue holds at most a quarter more memory than a new one with the highest limit that it has had, apart from a small fixed amount. Many small raises stay quick.
 
 ## Other rules
 - The longest bucket is the one with the most bytes, and the lowest index of those that tie. An arriving packet joins its bucket first, so it may be the one that's dropped.

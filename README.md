@@ -44,7 +44,12 @@ That prints `dropped 2`, `sent 0`, `sent 3` and `sent 1`. The queue holds no pay
 | `quantum` | 1514 | 1 to 2^40 |
 | `min_packet_size`, `max_packet_size` | 20, 1514 | 1 to 2^40 |
 
-The limit is from 0 to 2^40. The queue allocates 64 bytes up front for each of the `limit / min_packet_size` packets that it might hold, 80 for each bucket and about 100 for each group. A rotation briefly needs about 110 more for each waiting packet. Running out of memory stops the program, so don't use a huge limit to mean "no limit", and raise `min_packet_size` if yours is very large. With the default, a limit of 1 GB takes 3.2 GB.
+The limit is from 0 to 2^40. A new queue allocates:
+- 64 bytes for each of the `limit / min_packet_size` packets that it might hold. With the default, a limit of 1 GB takes 3.2 GB.
+- 48 bytes for each drop that one `enqueue` might report. That's `min(max_packet_size, limit) / min_packet_size` drops, which is 76 by default. A huge `max_packet_size` takes a limit of 1 GB to 5.6 GB.
+- 80 bytes for each bucket, and about 100 for each group.
+
+However you change the limit, a queue holds **at most a quarter more than a new one with the highest limit that it has had,** apart from a small fixed amount. A new queue's pool is only address space until packets fill it, but **a raise may use all of its new memory at once,** and going from nothing to 1 GB takes over a second. A rotation briefly needs about 110 more bytes for each waiting packet. Running out of memory stops the program, so don't use a huge limit to mean "no limit", and raise `min_packet_size` if yours is very large.
 
 In bench/main.stet, on one core, a packet takes about 40 to 70 ns to enqueue and dequeue, and up to about 100 ns when half are dropped. A rotation takes about 70 to 110 ns for each waiting packet, or 330 ns with a million of them. Several groups cost a second hash and more: with 64, a packet takes 100 to 140 ns, and with a group for each packet, a rotation takes about 250 ns for each. Those are means, and the first drop after a long spell without any can take 30 ms with 2^20 buckets.
 
@@ -163,6 +168,7 @@ If the quantum changes during the wait, use its smallest value in `ceil(bytes / 
 - That flows and senders get fair shares across rotations. tests/starving.tests floods a link, with drops and rotations. A flow that a rotation puts behind older packets starts again at the back of the round when it's separated, and loses the deficit that it had saved. So does a sender that a rotation puts with the older packets of another group, and all its flows lose theirs. So rotate much less often than once a round if flows or senders often collide.
 - Exactly which packet is sent next, and exactly what each deficit is after a call other than `set_quantum`, including those of the buckets and groups that a rotation sends to the back. Generated runs compare these with a plain version, in tests/.
 - That empty buckets, idle groups and unused room add little to a call's time. test/idle_room.stet compares small and large queues.
+- The figures for memory. tests/memory.tests counts the bytes in a native build, where a large list grows in place. In a build for JavaScript, a raise may double a list's room.
 - That the hashes spread flows and senders evenly, and that a new secret separates those that collide.
 
 An option, a limit or a quantum that's out of range, or a bucket or group index of yours that's too large, is checked at run time, and panics.

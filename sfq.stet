@@ -15,6 +15,7 @@ import ./internal/groups { Groups, head_size }
 import ./internal/layout { Layout }
 import ./internal/longest { Longest }
 import ./internal/packets
+import ./internal/room
 import ./internal/rotation { Move, Oldest, Turn }
 
 pub type Flow = packets.Flow
@@ -134,7 +135,12 @@ pub fn Queue.new(secret: Secret, limit: ByteLimit, options: Options = Options {}
 }
 
 // Makes all the room that `enqueue` can need under this limit.
-fn reserve(edit buckets: Buckets, edit report: List<Drop>, limit: ByteLimit, options: Options) {
+inline fn reserve(
+  edit buckets: Buckets,
+  edit report: List<Drop>,
+  limit: ByteLimit,
+  options: Options,
+) {
   claim never panics
   claim has_room(buckets, report, limit, options)
   claim buckets.lists == old buckets.lists and buckets.total_bytes == old buckets.total_bytes
@@ -145,7 +151,7 @@ fn reserve(edit buckets: Buckets, edit report: List<Drop>, limit: ByteLimit, opt
   buckets.reserve(most_packets)
 
   most_drops = min(options.max_packet_size.ceil_div(options.min_packet_size), most_packets)
-  report.grow_to(most_drops, Drop { packet: Packet.blank(), bucket: 0 })
+  room.grow(edit report, most_drops, Drop { packet: Packet.blank(), bucket: 0 })
 }
 
 // Adds a packet to its flow's bucket, and returns how many packets were dropped to stay within the
@@ -237,7 +243,9 @@ pub fn Queue.last_drops(self) -> [Drop] {
   @report[..@drop_count]
 }
 
-// Changes the limit, and returns what was dropped to get within it. A higher limit allocates.
+// Changes the limit, and returns what was dropped to get within it. A higher limit allocates,
+// and may use all of its new memory at once. The queue holds at most a quarter more than a new one
+// with the highest limit that it has had.
 pub fn Queue.set_limit(edit self, limit: ByteLimit) -> List<Drop> {
   claim never panics
   claim terminates

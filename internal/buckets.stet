@@ -2,6 +2,7 @@
 
 import ./layout { Layout }
 import ./packets { Packet }
+import ./room
 
 // Later arrivals have higher numbers.
 pub data Entry { packet: Packet, arrival: Int }
@@ -185,7 +186,7 @@ pub fn Buckets.reserve(edit self, capacity: Size) {
   claim @capacity() == max((old self).capacity(), capacity)
 
   entry = Entry { packet: Packet.blank(), arrival: 0 }
-  @slots.grow_to(capacity, Slot { entry, previous: 0, next: 0 })
+  room.grow(edit @slots, capacity, Slot { entry, previous: 0, next: 0 })
 }
 
 // Uses an empty pool from its start again, so that refilling it doesn't chase a scattered free list

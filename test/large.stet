@@ -1,6 +1,6 @@
 // Runs the built package at a real size, since the other tests are small: the most buckets, and a
 // million of the smallest packets, with an overflow, two rotations and two changes of the quantum.
-// It does so with one group, many and the most.
+// It does so with one group, many and the most. Then it raises a limit two million times.
 
 import sfq { Flow, Options, Packet, Queue }
 
@@ -18,6 +18,17 @@ fn check(holds: Bool, rule: Str) {
 
 fn main() {
   for group_count in [1, 1 << 10, 1 << 20] { run(group_count) }
+  raise_by_little()
+}
+
+fn raise_by_little() {
+  var queue = Queue.new([1; 16], 0)
+  start = Clock.monotonic()
+  for _ in 0..2_000_000 { _ = queue.set_limit(queue.limit + 20) }
+  check(Clock.monotonic() - start < 1s, "two million small raises are quick")
+  for id in 0..2_000_000 {
+    check(queue.enqueue(packet_from(1, 20, id)) == 0, "each raise made room for a packet")
+  }
 }
 
 fn run(group_count: Size) {

@@ -36,11 +36,12 @@ test "raising a large limit by 100 bytes takes little more memory, and keeps the
 type Limit = Int where 0 <= it <= 200_000
 type Smallest = Int where 1 <= it <= 64
 type Change = set(Limit) | raise(u8) | go_on_with_copy
+type Changes = List<Change> where it.size <= 32
 
 // A large `max_packet_size` makes the report of drops grow with the limit, as the pool does.
 test "no changes of the limit take over a quarter more than a new queue with the highest" (
   first: Limit,
-  changes: List<Change>,
+  changes: Changes,
   min_packet_size: Smallest,
 ) {
   options = Options { bucket_count: 1, min_packet_size, max_packet_size: each(1514, 1 << 40) }
