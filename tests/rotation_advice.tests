@@ -52,3 +52,22 @@ test "a flood beside five other senders gets under a fifth of the link" {
   (sent, _) = flood(1_500_000, Options { group_count: 64, quantum: 64_000 }, load, each(0..5))
   expect sent < 2000
 }
+
+type Quantum = Int where 1 <= it <= 100_000
+type Senders = Int where 2 <= it <= 8
+
+test "with ten groups for each sender, a flood gets at most a tenth over its group's share" (
+  quantum: Quantum,
+  senders: Senders,
+  seed: u8,
+) {
+  set_time_limit(120s)
+  options = Options { bucket_count: 160 * senders, group_count: 10 * senders, quantum }
+  limit = (16 + senders) * (max(quantum, 1514) + 2 * 1514)
+
+  // That's at least 40 rounds.
+  packets = senders * max(40 * quantum / packet_size, 200)
+  load = Load { senders, tenths: 6, packets, period: advised_period(quantum, senders) }
+  (sent, fair) = flood(limit, options, load, seed)
+  expect F64(sent) <= 1.1 * fair
+}
