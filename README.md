@@ -1,5 +1,5 @@
 # sfq
-Stochastic fair queueing for traffic shapers in simulated networks. It keeps one heavy sender from starving the rest, without tracking every flow. Each flow is hashed with a secret into one of a fixed number of buckets, and the buckets take turns by deficit round-robin. Rotate the secret now and then, and flows that collided separate, with their waiting packets still in order. With [groups](#groups), the link is shared by sender first, and then by flow.
+Stochastic fair queueing for traffic shapers in simulated networks. It keeps one heavy sender from starving the rest, without tracking every flow. Each flow is hashed with a secret into one of a fixed number of buckets, and the buckets take turns by deficit round-robin. Rotate the secret [now and then](#how-often-to-rotate), and flows that collided separate, with their waiting packets still in order. With [groups](#groups), the link is shared by sender first, and then by flow.
 
 Add it to your project with `stet add PATH_TO_THIS_FOLDER net/sfq`, and then:
 
@@ -31,7 +31,7 @@ That prints `dropped 2`, `sent 0`, `sent 3` and `sent 1`. The queue holds no pay
 | `last_drops()` | Lists what the latest `enqueue` dropped, and from which buckets. That may include the new packet. |
 | `dequeue()` | Returns the next packet to send, or none. |
 | `dequeue_batch(edit out)` | Fills a buffer, such as `[Packet.blank(); 64]`, with the next packets, and returns how many. |
-| `rotate(secret)` | Changes the secret, and moves the waiting packets. The package has no clock, so you choose when. |
+| `rotate(secret)` | Changes the secret, and moves the waiting packets. The package has no clock, so [you choose when](#how-often-to-rotate). |
 | `set_limit(bytes)` | Changes the limit, and returns what was dropped to meet it. |
 | `set_quantum(bytes)` | [Changes the quantum](#changing-the-quantum), even while packets wait. |
 | `backlog(bucket)`, `deficit(bucket)`, `total_bytes()`, `bucket_of(flow)` | For monitoring. The first three are in bytes. Ask for a flow's bucket again after a rotation. |
@@ -65,6 +65,13 @@ Two choices of settings work badly:
 - **When you raise the quantum, look at the limit too.** `set_quantum` doesn't change it.
 
 For example, with 64 buckets in a group, a flood in 1000 flows and three senders with one flow each keep 67 buckets busy. With a quantum of 64,000, the advice is 67 × (64,000 + 2 × 1514) = 4,490,876. If the three each offer a fifth of the link, the flood then gets just the 40% that they leave. A smaller limit is allowed, but at 101,438 the flood takes 93%, and the three lose 89% of their packets.
+
+## How often to rotate
+**Leave at least four rounds between rotations,** even if your flows and senders seldom collide. A rotation can send a flow or a sender to the back of its round, without the deficit that it had saved. So frequent ones favor a flood, and the more so with a large quantum.
+
+A round gives each busy group one turn, so it sends about **`quantum` bytes for each busy group,** or with one group, for each busy bucket. If your packets are larger than the quantum, use their size in its place. Divide by the packet size to get packets, or by the link's speed to get a time. Work it out again when you change the quantum. If a sender's flows should also be fair among themselves, multiply by the number of its busy buckets, since they share its turns.
+
+For example, six busy senders in 64 groups, with a quantum of 64,000 and packets of 1500 bytes, have a round of 6 × 64,000 / 1500 = 256 packets. If one of them floods in 1000 flows, its fair share is 17%. It gets about 18% with a rotation every 1000 packets, 23% with one every 10, and over 45% with one for each packet.
 
 ## Groups
 With one group, shares go by flow, so a sender that opens 100 flows takes 96% of the link beside three that have one each. With 64 groups, it gets a quarter. The buckets form `group_count` equal runs: with 16 buckets and 4 groups, group 1 has buckets 4 to 7. A hash of the source address chooses a sender's group, and a hash of the whole flow chooses a bucket in it. The groups take turns with the same quantum, and a group's buckets take turns within its share.
@@ -165,7 +172,7 @@ If the quantum changes during the wait, use its smallest value in `ceil(bytes / 
 
 ## What's only tested
 - That the advised limit spares a steady flow. tests/limit_advice.tests draws floods and quanta, with no rotations.
-- That flows and senders get fair shares across rotations. tests/starving.tests floods a link, with drops and rotations. A flow that a rotation puts behind older packets starts again at the back of the round when it's separated, and loses the deficit that it had saved. So does a sender that a rotation puts with the older packets of another group, and all its flows lose theirs. So rotate much less often than once a round if flows or senders often collide.
+- That flows and senders get fair shares across rotations. tests/starving.tests floods a link, with drops and rotations. A flow that a rotation puts behind older packets starts again at the back of the round when it's separated, and loses the deficit that it had saved. So does a sender that a rotation puts with the older packets of another group, and all its flows lose theirs. tests/rotation_advice.tests holds a flood to about its share [at the advised rate](#how-often-to-rotate).
 - Exactly which packet is sent next, and exactly what each deficit is after a call other than `set_quantum`, including those of the buckets and groups that a rotation sends to the back. Generated runs compare these with a plain version, in tests/.
 - That empty buckets, idle groups and unused room add little to a call's time. test/idle_room.stet compares small and large queues.
 - The figures for memory. tests/memory.tests counts the bytes in a native build, where a large list grows in place. In a build for JavaScript, a raise may double a list's room.

@@ -463,6 +463,9 @@ fn Queue.dequeue_one_by_one(edit self, edit out: [Packet]) -> Size {
 
 // Changes the secret, and moves every waiting packet to its flow's new bucket, where the packets
 // stand in the order they arrived. It drops nothing, and allocates while it runs.
+//
+// Frequent rotations favor a flood, so leave at least four rounds between them. A round is about a
+// quantum of bytes for each busy group, or with one group, for each busy bucket.
 pub fn Queue.rotate(edit self, secret: Secret) {
   claim never panics
   claim terminates

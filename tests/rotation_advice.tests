@@ -6,9 +6,10 @@ import ./cases { flow, nth_secret }
 
 const packet_size = 1500
 
-// The fewest packets to send between rotations. This has to say what README.md does, which is
-// nothing for a host whose senders seldom collide.
-fn advised_period(_quantum: Int, _senders: Int) -> Int { 1 }
+// The fewest packets to send between rotations. This has to say what README.md does.
+fn advised_period(quantum: Int, senders: Int) -> Int {
+  4 * senders * max(quantum, packet_size) / packet_size
+}
 
 // For each packet that's sent, sender 1 offers two, going round 1000 flows. Each of the other
 // senders offers `tenths` tenths of one, in one flow.
