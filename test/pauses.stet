@@ -4,8 +4,15 @@ import random
 import sfq { Flow, Options, Packet, Queue }
 
 // These have to say what README.md does.
-const first_drop = 30ms
-const small_quantum_dequeue = 1ms
+const first_drop_ns_per_bucket = 30
+
+// The bucket count, the largest packet and the mean time.
+const small_quantum_dequeues: List<(Int, Int, Duration)> = [
+  (1 << 16, 1514, 30us),
+  (1 << 20, 1514, 30us),
+  (1 << 16, 65_536, 1ms),
+  (1 << 20, 65_536, 1ms),
+]
 
 // This leaves room for a slower machine, or a busy one.
 const most_slowdown = 4
@@ -42,7 +49,7 @@ fn time_dequeue(bucket_count: Size, group_count: Size, largest: Size) -> Duratio
     bucket_count,
     group_count,
     quantum: 1,
-    min_packet_size: 1000,
+    min_packet_size: largest / 20,
     max_packet_size: largest,
   }
 
@@ -51,15 +58,15 @@ fn time_dequeue(bucket_count: Size, group_count: Size, largest: Size) -> Duratio
   var busy = 0
   var source = 0
   while busy < 50_000 {
-    packet = packet_from(source, rng.between(1000, largest))
+    packet = packet_from(source, rng.between(largest / 20, largest))
     if queue.backlog(queue.bucket_of(packet.flow)) == 0 { busy += 1 }
     _ = queue.enqueue(packet)
     source += 1
   }
 
   start = Clock.monotonic()
-  for _ in 0..100 { _ = queue.dequeue() }
-  (Clock.monotonic() - start) / 100
+  for _ in 0..200 { _ = queue.dequeue() }
+  (Clock.monotonic() - start) / 200
 }
 
 // It has three tries, since anything else that's running can only add to one.
@@ -74,14 +81,32 @@ fn is_within<E>(name: Str, stated: Duration, time: fn() -> Duration fails E) -> 
 }
 
 fn main() -> u8 {
-  results = [
-    is_within(
-      "the first drop",
-      first_drop,
-      () => time_first_drop(Options { bucket_count: 1 << 20 }, 2_500_000),
-    ),
-    is_within("a dequeue", small_quantum_dequeue, () => time_dequeue(1 << 20, 1, 65_536)),
-  ]
+  var status: u8 = 0
 
-  if results.has(false) { 1 } else { 0 }
+  // The pause grows with the buckets that have had a packet, and not with the groups.
+  for (bucket_count, group_count, calm_packets) in [
+    (1 << 20, 1, 2_500_000),
+    (1 << 20, 1 << 20, 250_000),
+    (1 << 20, 1, 25_000),
+    (1 << 16, 1, 2_500_000),
+    (1024, 64, 2_500_000),
+  ] {
+    name =
+      "a drop after {calm_packets} packets, in {bucket_count} buckets and {group_count} groups,"
+    stated = 1us * (min(bucket_count, calm_packets) * first_drop_ns_per_bucket / 1000)
+    options = Options { bucket_count, group_count }
+    if not is_within(name, stated, () => time_first_drop(options, calm_packets)) { status = 1 }
+  }
+
+  for (bucket_count, largest, stated) in small_quantum_dequeues {
+    for group_count in [1, bucket_count] {
+      name =
+        "a dequeue of up to {largest} bytes, in {bucket_count} buckets and {group_count} groups,"
+      if not is_within(name, stated, () => time_dequeue(bucket_count, group_count, largest)) {
+        status = 1
+      }
+    }
+  }
+
+  status
 }
