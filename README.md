@@ -46,15 +46,17 @@ That prints `dropped 2`, `sent 0`, `sent 3` and `sent 1`. The queue holds no pay
 
 The limit is from 0 to 2^40. A new queue allocates:
 - 64 bytes for each of the `limit / min_packet_size` packets that it might hold. With the default, a limit of 1 GB takes 3.2 GB.
-- 48 bytes for each drop that one `enqueue` might report. That's `min(max_packet_size, limit) / min_packet_size` drops, which is 76 by default. A huge `max_packet_size` takes a limit of 1 GB to 5.6 GB.
+- 48 bytes for each drop that one `enqueue` might report. That's about `min(max_packet_size, limit) / min_packet_size` drops, which is 76 by default. A huge `max_packet_size` takes a limit of 1 GB to 5.6 GB.
 - 80 bytes for each bucket, and about 100 for each group.
 
 However you change the limit, a queue holds **at most a quarter more than a new one with the highest limit that it has had,** apart from a small fixed amount. A new queue's pool is only address space until packets fill it, but **a raise may use all of its new memory at once,** and going from nothing to 1 GB takes over a second. A rotation briefly needs about 110 more bytes for each waiting packet. Running out of memory stops the program, so don't use a huge limit to mean "no limit", and raise `min_packet_size` if yours is very large.
 
-In bench/main.stet, on one core, a packet takes about 40 to 70 ns to enqueue and dequeue, and up to about 100 ns when half are dropped. A rotation takes about 70 to 110 ns for each waiting packet, or 330 ns with a million of them. Several groups cost a second hash and more: with 64, a packet takes 100 to 140 ns, and with a group for each packet, a rotation takes about 250 ns for each. Those are means, and the first drop after a long spell without any can take 30 ms with 2^20 buckets.
+In bench/main.stet, on one core, a packet takes about 40 to 70 ns to enqueue and dequeue, and up to about 100 ns when half are dropped. A rotation takes about 70 to 110 ns for each waiting packet, or 330 ns with a million of them. Several groups cost a second hash and more: with 64, a packet takes 100 to 140 ns, and with a group for each packet, a rotation takes about 250 ns for each. Those are means, and a slower machine took twice as long. The times below are from that one.
+
+**The first drop after a calm spell is slow if there are many buckets.** To keep dequeues quick, the queue notices that a bucket has shrunk only when it next looks for the longest. So one `enqueue`, or a `set_limit` that drops, can take up to about 500 ns for each bucket that has had packets and has since shrunk, even if it's idle now. That grows with the number of flows and rotations in the spell, until it reaches the bucket count. It comes to 200 to 500 ms with 2^20 buckets, depending on the machine, 3 to 10 ms with 65,536, and under 0.05 ms with 1024.
 
 Two choices of settings work badly:
-- **A quantum far below your packet sizes** is slow when many buckets of a group are busy, or many groups are, since a packet costs up to a turn for each quantum of its size. With a quantum of 1 and 50,000 busy buckets, a dequeue takes 30 µs for packets of up to 1514 bytes, and 1 ms for those of up to 64 KB.
+- **A quantum far below your packet sizes** is slow when many buckets of a group are busy, or many groups are, since a packet costs up to a turn for each quantum of its size. With a quantum of 1, and 50,000 busy buckets out of 65,536, the mean dequeue takes up to about 0.4 ms for packets of up to 1514 bytes, and 6 ms for those of up to 64 KB. If they're out of 2^20, it's 0.9 ms and 20 ms, and a single call can take 100 ms.
 - **A limit below [the advice](#choosing-a-limit)** lets a flood push out other flows' packets before their turn. One that's too small for a packet from each busy bucket can shut some flows out. Those with the largest packets lose first, and then those with the lowest bucket index.
 
 ## Choosing a limit
@@ -97,7 +99,7 @@ That group holds 6000 bytes, and the packets leave from senders 1, 2, 1, 2, 1 an
 
 To choose how many:
 - **Have about ten groups for each sender that's busy at one time.** A sender then shares its group about a tenth of the time. Senders that collide split one share by flow, until a rotation separates them.
-- **Leave each group more buckets than a sender has busy flows,** if those should be fair among themselves. It has `bucket_count / group_count`. If you need both, raise `bucket_count`, since idle buckets and groups cost only memory. With a group for every bucket, a sender's packets just leave in order.
+- **Leave each group more buckets than a sender has busy flows,** if those should be fair among themselves. It has `bucket_count / group_count`. If you need both, raise `bucket_count`, but no more than you need. Idle buckets cost time as well as memory: they lengthen the first drop after a calm spell, and every packet is slower once the buckets in use don't fit in the processor's cache. With a group for every bucket, a sender's packets just leave in order.
 - **Wider groups need [a higher limit](#choosing-a-limit),** since a sender with many flows keeps all of its group's buckets busy.
 - **Keep one group** if shares should go by flow, as when many users are behind one address. Groups don't restrain a sender that can use many addresses.
 
@@ -174,7 +176,8 @@ If the quantum changes during the wait, use its smallest value in `ceil(bytes / 
 - That the advised limit spares a steady flow. tests/limit_advice.tests draws floods and quanta, with no rotations.
 - That flows and senders get fair shares across rotations. tests/starving.tests floods a link, with drops and rotations. A flow that a rotation puts behind older packets starts again at the back of the round when it's separated, and loses the deficit that it had saved. So does a sender that a rotation puts with the older packets of another group, and all its flows lose theirs. tests/rotation_advice.tests holds a flood to about its share [at the advised rate](#how-often-to-rotate).
 - Exactly which packet is sent next, and exactly what each deficit is after a call other than `set_quantum`, including those of the buckets and groups that a rotation sends to the back. Generated runs compare these with a plain version, in tests/.
-- That empty buckets, idle groups and unused room add little to a call's time. test/idle_room.stet compares small and large queues.
+- That buckets, groups and room that are never used add little to a call's time. test/idle_room.stet compares small and large queues.
+- The times of the first drop after a calm spell, and of a dequeue with a quantum of 1. bench/pauses.stet prints them, and test/pauses.sh fails at four times the figures above.
 - The figures for memory. tests/memory.tests counts the bytes in a native build, where a large list grows in place. In a build for JavaScript, a raise may double a list's room.
 - That the hashes spread flows and senders evenly, and that a new secret separates those that collide.
 

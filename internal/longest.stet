@@ -2,7 +2,9 @@
 //
 // A tournament tree holds an upper bound on each bucket's backlog. Sending a packet leaves a bound
 // true, so dequeuing never touches the tree, and enqueuing only does when a bucket passes its
-// bound. A bound that has gone stale is lowered when a search finds it at the top.
+// bound. A bound that has gone stale is lowered when a search finds it at the top. So the first
+// search after a long while may lower every bucket's. Lowering one as its bucket empties would end
+// that pause, but would make a packet about half as slow again.
 
 import ./buckets { Buckets, bytes_in }
 import ./packets { BucketCount, max_bucket_count }

@@ -1,7 +1,7 @@
-// A call's time depends on the packets that it handles, and not on how much room is idle. This
-// times each call that changes a queue or asks about a group, with the same few packets in a small
-// queue and in larger ones. It compares the times with each other, so the machine's speed doesn't
-// matter.
+// A call's time depends on the packets that it handles, and not on how much room is never used.
+// This times each call that changes a queue or asks about a group, with the same few packets in a
+// small queue and in larger ones. It compares the times with each other, so the machine's speed
+// doesn't matter. bench/pauses.stet times the buckets that have been used, and are idle now.
 
 import sfq { Flow, Options, Packet, Queue }
 

@@ -4,14 +4,14 @@ import random
 import sfq { Flow, Options, Packet, Queue }
 
 // These have to say what README.md does.
-const first_drop_ns_per_bucket = 30
+const first_drop_ns_per_bucket = 500
 
 // The bucket count, the largest packet and the mean time.
 const small_quantum_dequeues: List<(Int, Int, Duration)> = [
-  (1 << 16, 1514, 30us),
-  (1 << 20, 1514, 30us),
-  (1 << 16, 65_536, 1ms),
-  (1 << 20, 65_536, 1ms),
+  (1 << 16, 1514, 400us),
+  (1 << 20, 1514, 900us),
+  (1 << 16, 65_536, 6ms),
+  (1 << 20, 65_536, 20ms),
 ]
 
 // This leaves room for a slower machine, or a busy one.
