@@ -134,7 +134,8 @@ pub fn Queue.new(secret: Secret, limit: ByteLimit, options: Options = Options {}
   }
 }
 
-// Makes all the room that `enqueue` can need under this limit.
+// Makes all the room that `enqueue` can need under this limit. It's inline because a call would
+// add about a tenth to the time of a small raise.
 inline fn reserve(
   edit buckets: Buckets,
   edit report: List<Drop>,
