@@ -1,19 +1,17 @@
+import ./tests/helpers { flow, nth_secret, secret_where }
+
 const secret: Secret = [1; 16]
 const small = Options { bucket_count: 4, quantum: 100, min_packet_size: 10, max_packet_size: 300 }
-
-fn flow_from(source: Int) -> Flow {
-  Flow { source: u64(source), destination: 9, source_port: 40_000, destination_port: 443 }
-}
 
 // The first flow that has this bucket under the current secret.
 fn Queue.flow_in(self, bucket: Size) -> Flow {
   var source = 0
-  while @bucket_of(flow_from(source)) != bucket { source += 1 }
-  flow_from(source)
+  while @bucket_of(flow(source)) != bucket { source += 1 }
+  flow(source)
 }
 
 // Enqueues a packet in a bucket, and returns the ids of those that were dropped.
-fn Queue.offer(edit self, bucket: Size, size: Size, id: Int) -> List<Int> {
+fn Queue.enqueue_in(edit self, bucket: Size, size: Size, id: Int) -> List<Int> {
   dropped = @enqueue(Packet { flow: @flow_in(bucket), size, id })
   expect dropped == @last_drops().size
   @last_drops().map(drop => drop.packet.id)
@@ -22,7 +20,7 @@ fn Queue.offer(edit self, bucket: Size, size: Size, id: Int) -> List<Int> {
 // Enqueues a (bucket, size) for each id from 0, with no drops.
 fn queue_with(limit: ByteLimit, arrivals: [(Int, Int)]) -> Queue {
   var queue = Queue.new(secret, limit, small)
-  for id, (bucket, size) in arrivals { expect queue.offer(bucket, size, id) == [] }
+  for id, (bucket, size) in arrivals { expect queue.enqueue_in(bucket, size, id) == [] }
   queue
 }
 
@@ -63,37 +61,42 @@ test "a light sender's packet pushes out the newest of the bucket with the most 
 
 test "a heavy sender loses its own new packet" {
   var queue = queue_with(300, [(0, 100), (1, 100), (1, 100)])
-  expect queue.offer(1, 100, 3) == [3]
+  expect queue.enqueue_in(1, 100, 3) == [3]
 }
 
 test "of buckets that tie, the first is dropped from, and leaves the round if it empties" {
   var queue = queue_with(300, [(3, 100), (1, 100), (2, 100)])
-  expect queue.offer(0, 10, 3) == [1] and queue.deficit(1) == 0
+  expect queue.enqueue_in(0, 10, 3) == [1] and queue.deficit(1) == 0
   expect queue.drain_ids() == [0, 2, 3]
 }
 
 test "the largest packet can push out many of the smallest from a full pool" {
   var queue = queue_with(1000, List.filled(100, (0, 10)))
-  expect queue.offer(1, 300, 100) == List.filled_by(30, n => 99 - n)
+  expect queue.enqueue_in(1, 300, 100) == List.filled_by(30, n => 99 - n)
 }
 
 test "a packet larger than the limit is dropped, and pushes nothing out" {
   var queue = queue_with(100, [(0, 100)])
-  expect queue.offer(1, 101, 1) == [1]
+  expect queue.enqueue_in(1, 101, 1) == [1]
   expect queue.drain_ids() == [0]
 }
 
 test "a size outside the options' range is refused, and changes nothing" {
   var queue = queue_with(1000, [(0, 10), (0, 300)])
   size = each(0, 9, 301)
-  expect queue.offer(1, size, 2) fails BadSize { size, min_packet_size: 10, max_packet_size: 300 }
+  expect queue.enqueue_in(1, size, 2) fails BadSize {
+    size,
+    min_packet_size: 10,
+    max_packet_size: 300,
+  }
+
   expect queue.drain_ids() == [0, 1]
 }
 
 test "a refused packet doesn't repeat the report of the one before" {
   var queue = queue_with(0, [])
-  expect queue.offer(0, 10, 0) == [0]
-  expect queue.offer(0, 9, 1) fails BadSize { .. }
+  expect queue.enqueue_in(0, 10, 0) == [0]
+  expect queue.enqueue_in(0, 9, 1) fails BadSize { .. }
   expect queue.last_drops().is_empty()
 }
 
@@ -108,62 +111,46 @@ test "a lower limit drops from whichever bucket is longest at each step" {
 test "a higher limit makes room for more of the smallest packets, and more drops" {
   var queue = queue_with(20, [(0, 10), (0, 10)])
   expect queue.set_limit(1000) == []
-  for id in 2..100 { expect queue.offer(0, 10, id) == [] }
-  expect queue.offer(1, 300, 100).size == 30
-}
-
-fn nth_secret(n: Int) -> Secret {
-  var bytes = [u8(0); 16]
-  bytes.store_le64(0, u64(n))
-  bytes
+  for id in 2..100 { expect queue.enqueue_in(0, 10, id) == [] }
+  expect queue.enqueue_in(1, 300, 100).size == 30
 }
 
 // The first secret under which two flows share a bucket, or under which they don't.
-fn secret_where(a: Flow, b: Flow, collide: Bool) -> Secret {
-  var n = 0
-  while (packets.flow_seat(a, nth_secret(n), 4) == packets.flow_seat(b, nth_secret(n), 4))
-      != collide {
-    n += 1
-  }
-
-  nth_secret(n)
+fn secret_for_pair(a: Flow, b: Flow, collide: Bool) -> Secret {
+  secret_where(small, queue => (queue.bucket_of(a) == queue.bucket_of(b)) == collide)
 }
 
 // The first secret that gives each flow the bucket that's listed for it.
 fn secret_with_buckets(flows: [Flow], buckets: [Int]) -> Secret {
-  var n = 0
-  while flows.map(flow => packets.flow_seat(flow, nth_secret(n), 4)) != buckets { n += 1 }
-  nth_secret(n)
+  secret_where(small, queue => flows.map(flow => queue.bucket_of(flow)) == buckets)
 }
 
 test "a rotation frees a light flow from behind the heavy one that it collided with" {
-  (heavy, light) = (flow_from(1), flow_from(2))
-  var queue = Queue.new(secret_where(heavy, light, true), 1000, small)
+  (heavy, light) = (flow(1), flow(2))
+  var queue = Queue.new(secret_for_pair(heavy, light, collide: true), 1000, small)
   for id, flow in [heavy, heavy, heavy, light] { _ = queue.enqueue(Packet { flow, size: 100, id }) }
 
-  queue.rotate(secret_where(heavy, light, false))
+  queue.rotate(secret_for_pair(heavy, light, collide: false))
   expect queue.backlog(queue.bucket_of(heavy)) == 300
   expect queue.backlog(queue.bucket_of(light)) == 100
   expect queue.drain_ids() == [0, 3, 1, 2]
 }
 
 test "flows that come to share a bucket stand in order of arrival, with the newest at the tail" {
-  (a, b) = (flow_from(1), flow_from(2))
-  var queue = Queue.new(secret_where(a, b, false), 1000, small)
+  (a, b) = (flow(1), flow(2))
+  var queue = Queue.new(secret_for_pair(a, b, collide: false), 1000, small)
   for id, flow in [a, b, b, a, b, a] { _ = queue.enqueue(Packet { flow, size: 10, id }) }
 
-  queue.rotate(secret_where(a, b, true))
+  queue.rotate(secret_for_pair(a, b, collide: true))
   expect queue.set_limit(50).map(drop => drop.packet.id) == [5]
   expect queue.drain_ids() == [0, 1, 2, 3, 4]
 }
 
 test "rotating after every packet doesn't starve a flow that's saving up for a large one" {
   var queue = Queue.new(secret, 10_000, Options { ..small, bucket_count: 1024 })
-  for id in 0..50 {
-    _ = queue.enqueue(Packet { flow: flow_from(1), size: 100, id })
-  }
+  for id in 0..50 { _ = queue.enqueue(Packet { flow: flow(1), size: 100, id }) }
 
-  _ = queue.enqueue(Packet { flow: flow_from(2), size: 300, id: 50 })
+  _ = queue.enqueue(Packet { flow: flow(2), size: 300, id: 50 })
 
   for n, id in [0, 1, 2, 50, 3] {
     queue.rotate(nth_secret(n))
@@ -172,7 +159,7 @@ test "rotating after every packet doesn't starve a flow that's saving up for a l
 }
 
 test "a flow that a rotation separates joins the back of the round, behind those that were waiting" {
-  (heavy, light, other) = (flow_from(1), flow_from(2), flow_from(3))
+  (heavy, light, other) = (flow(1), flow(2), flow(3))
   var queue = Queue.new(secret_with_buckets([heavy, light, other], [0, 0, 1]), 1000, small)
   for id, flow in [heavy, light, other, heavy] { _ = queue.enqueue(Packet { flow, size: 60, id }) }
 
@@ -181,7 +168,7 @@ test "a flow that a rotation separates joins the back of the round, behind those
 }
 
 test "a bucket that two flows come to share has the place and deficit of the older head packet" {
-  (a, b, other) = (flow_from(1), flow_from(2), flow_from(3))
+  (a, b, other) = (flow(1), flow(2), flow(3))
   var queue = Queue.new(secret_with_buckets([a, b, other], [0, 1, 2]), 1000, small)
   for id, flow in [a, other, b, a] { _ = queue.enqueue(Packet { flow, size: 30, id }) }
   expect queue.dequeue()?.id == 0 and queue.deficit(0) == 70
@@ -220,10 +207,10 @@ test "the largest sizes, the most buckets and the smallest quantum work together
 
   var queue = Queue.new(secret, 1 << 40, options)
   for id, size in [(1 << 38) + 2, 1 << 38, (1 << 38) + 1] {
-    expect queue.enqueue(Packet { flow: flow_from(id), size, id }) == 0
+    expect queue.enqueue(Packet { flow: flow(id), size, id }) == 0
   }
 
-  expect queue.enqueue(Packet { flow: flow_from(0), size: 1 << 40, id: 3 }) == 1
+  expect queue.enqueue(Packet { flow: flow(0), size: 1 << 40, id: 3 }) == 1
   expect queue.last_drops()[0].packet.id == 3
   queue.rotate(nth_secret(1))
   expect queue.drain_ids() == [1, 2, 0]

@@ -2,9 +2,10 @@
 
 import random
 import sfq { Flow, Options, Packet, Queue, Secret }
-import ./cases {
-  Name, deficits, flow, four_groups, group_state, names_of, no_limit, nth_secret, offer,
-  secret_where, secret_with_groups, send, separates,
+import ./helpers { flow, nth_secret, secret_where }
+import ./named_flows {
+  Name, deficits, enqueue_named, four_groups, group_state, names_of, no_limit, secret_with_groups,
+  send, separates, two_groups_under_way,
 }
 
 test "a sender's flows use all the buckets of its group, and no others" {
@@ -23,32 +24,23 @@ test "the queue names the group and the bucket that hold a flow's packet" {
   expect queue.bucket_of(sender) == 831 and queue.backlog(831) == 100
 }
 
-fn order_of_case_1(secret: Secret, options: Options) -> Text {
+fn order_of_two_senders(secret: Secret, options: Options) -> Text {
   var queue = Queue.new(secret, no_limit, options)
-  offer(edit queue, "x1 x2 y1 y2 z1 z2 b1 b2 b3", 1000)
+  enqueue_named(edit queue, "x1 x2 y1 y2 z1 z2 b1 b2 b3", 1000)
   send(edit queue)
 }
 
 test "case 1: senders take turns, and then their flows do" {
-  expect order_of_case_1(secret_with_groups([0, 1, 2]), four_groups) == "x1 b1 y1 b2 z1 b3 x2 y2 z2"
+  expect order_of_two_senders(secret_with_groups([0, 1, 2]), four_groups)
+    == "x1 b1 y1 b2 z1 b3 x2 y2 z2"
 
   one_group = Options { ..four_groups, group_count: 1 }
   secret = secret_where(one_group, queue => separates(queue, Name.all))
-  expect order_of_case_1(secret, one_group) == "x1 y1 z1 b1 x2 y2 z2 b2 b3"
-}
-
-fn start_of_case_2() -> Queue {
-  var queue = Queue.new(secret_with_groups([0, 1, 2]), no_limit, four_groups)
-  offer(edit queue, "x1 x2", 600)
-  offer(edit queue, "y1", 1500)
-  offer(edit queue, "y2", 300)
-  offer(edit queue, "b1 b2 b3 b4", 400)
-  expect send(edit queue, 2) == "x1 b1"
-  queue
+  expect order_of_two_senders(secret, one_group) == "x1 y1 z1 b1 x2 y2 z2 b2 b3"
 }
 
 test "case 2: a group's buckets stay as they stand when its turn ends, even if it's moved" {
-  var queue = start_of_case_2()
+  var queue = two_groups_under_way()
   if each(false, true) { queue.rotate(secret_with_groups([3, 0, 1])) }
   expect group_state(queue, 1) == (2400, 1400) and group_state(queue, 2) == (1200, 600)
   expect deficits(queue, [:x, :y, :b]) == [1400, 2000, 600]
@@ -64,7 +56,7 @@ test "case 2: a group's buckets stay as they stand when its turn ends, even if i
 }
 
 test "case 3: senders that come to share a group keep only the turns of the oldest packet's" {
-  var queue = start_of_case_2()
+  var queue = two_groups_under_way()
   queue.rotate(secret_with_groups([1, 1, 2], [:x, :y, :b]))
   expect group_state(queue, 1) == (3600, 1400)
   expect deficits(queue, [:x, :y, :b]) == [1400, 2000, 1000]
@@ -73,7 +65,7 @@ test "case 3: senders that come to share a group keep only the turns of the olde
 
 test "case 4: a sender that a rotation separates joins the back" {
   var queue = Queue.new(secret_with_groups([1, 1, 2], [:x, :b, :c]), no_limit, four_groups)
-  offer(edit queue, "x1 x2 b1 b2 c1 c2", 600)
+  enqueue_named(edit queue, "x1 x2 b1 b2 c1 c2", 600)
   expect send(edit queue, 1) == "x1"
 
   queue.rotate(secret_with_groups([0, 1, 2]))
@@ -83,7 +75,7 @@ test "case 4: a sender that a rotation separates joins the back" {
 
 test "case 5: the longest bucket is dropped from, whichever group holds most" {
   var queue = Queue.new(secret_with_groups([0, 1, 2]), 5000, four_groups)
-  offer(edit queue, "x1 y1 z1 b1 b2", 1000)
+  enqueue_named(edit queue, "x1 y1 z1 b1 b2", 1000)
   expect queue.enqueue(Packet { flow: Name.w.flow(), size: 1000, id: 1 }) == 1
 
   drop = queue.last_drops()[0]
@@ -96,7 +88,7 @@ test "case 5: the longest bucket is dropped from, whichever group holds most" {
 test "case 6: with a group for every bucket, each sender has one bucket" {
   options = Options { bucket_count: 1024, group_count: 1024, quantum: 1000 }
   secret = secret_where(options, queue => queue.group_of(1) != queue.group_of(2))
-  expect order_of_case_1(secret, options) == "x1 b1 x2 b2 y1 b3 y2 z1 z2"
+  expect order_of_two_senders(secret, options) == "x1 b1 x2 b2 y1 b3 y2 z1 z2"
 }
 
 test "case 7: a sender with 100 flows gets a quarter of the link, beside three with one each" {

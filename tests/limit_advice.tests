@@ -2,12 +2,7 @@
 
 import random
 import sfq { Flow, Options, Packet, Queue, Secret }
-import ./cases { flow, secret_where }
-
-// This has to say what README.md does.
-fn advised_limit(options: Options, busy_buckets: Int) -> Int {
-  busy_buckets * (max(options.quantum, options.max_packet_size) + 2 * options.max_packet_size)
-}
+import ./helpers { advised_limit, flow, secret_where }
 
 test "the advice comes to the ticket's limits" {
   expect advised_limit(Options { quantum: 64_000 }, 67) == 4_490_876
@@ -23,12 +18,16 @@ fn expect_flood_gets_the_rest(secret: Secret, limit: Int, options: Options, floo
   for tick in 0..ticks {
     for n in 0..30 {
       packet = Packet { flow: flow(1, (tick * 30 + n) % flood_flows), size: 100, id: 1 }
-      offer(edit queue, packet, edit lost)
+      enqueue_counting_drops(edit queue, packet, edit lost)
     }
 
     source = tick % 5
     if source >= 2 {
-      offer(edit queue, Packet { flow: flow(source, 0), size: 1500, id: source }, edit lost)
+      enqueue_counting_drops(
+        edit queue,
+        Packet { flow: flow(source, 0), size: 1500, id: source },
+        edit lost,
+      )
     }
 
     credit += 1500
@@ -43,7 +42,7 @@ fn expect_flood_gets_the_rest(secret: Secret, limit: Int, options: Options, floo
 }
 
 // Counts each drop under its packet's id.
-fn offer(edit queue: Queue, packet: Packet, edit lost: [Int]) {
+fn enqueue_counting_drops(edit queue: Queue, packet: Packet, edit lost: [Int]) {
   _ = queue.enqueue(packet)
   for drop in queue.last_drops() { lost[drop.packet.id] += 1 }
 }
@@ -122,7 +121,7 @@ fn expect_last_is_spared(take streams: List<Stream>, options: Options, seed: Int
       stream.credit += stream.load * F64(tick_bytes)
       while stream.credit > 0.0 {
         size = stream.sizes.draw(edit rng)
-        offer(edit queue, Packet { flow: stream.flow, size, id }, edit lost)
+        enqueue_counting_drops(edit queue, Packet { flow: stream.flow, size, id }, edit lost)
         stream.credit -= F64(size)
         stream.offered += 1
       }

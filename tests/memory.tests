@@ -2,7 +2,7 @@
 
 import sfq { Options, Packet, Queue }
 import sim
-import ./cases { flow }
+import ./helpers { flow }
 
 // The small amount that's allowed besides the quarter.
 const fixed_bytes = 1024

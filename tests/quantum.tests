@@ -1,9 +1,10 @@
 // Changing the quantum while packets wait. The quanta that case 8 refuses are in refusals.tests.
 
 import sfq { Flow, Options, Packet, Queue }
-import ./cases {
-  Name, deficits, four_groups, group_state, no_limit, offer, secret_where, secret_with_groups, send,
-  separates,
+import ./helpers { secret_where }
+import ./named_flows {
+  Name, deficits, enqueue_named, four_groups, group_state, no_limit, secret_with_groups, send,
+  separates, two_groups_under_way,
 }
 
 fn one_group(quantum: Int) -> Queue {
@@ -15,22 +16,22 @@ fn group_deficits(queue: Queue, sources: [u64]) -> List<Int> {
   sources.map(source => group_state(queue, source).1)
 }
 
-fn start_of_case_1(quantum: Int) -> Queue {
+fn two_buckets_under_way(quantum: Int) -> Queue {
   var queue = one_group(quantum)
-  offer(edit queue, "x1 x2 x3 x4 x5 x6 y1 y2 y3 y4 y5 y6", 500)
+  enqueue_named(edit queue, "x1 x2 x3 x4 x5 x6 y1 y2 y3 y4 y5 y6", 500)
   expect send(edit queue, 1) == "x1"
   queue
 }
 
 test "case 1: a larger quantum goes to the bucket that's waiting, and not to the first" {
-  var queue = start_of_case_1(500)
+  var queue = two_buckets_under_way(500)
   queue.set_quantum(1500)
   expect deficits(queue, [:x, :y]) == [0, 1500]
   expect send(edit queue) == "y1 y2 y3 x2 x3 x4 y4 y5 y6 x5 x6"
 }
 
 test "case 2: under a smaller quantum, the first bucket finishes its turn" {
-  var queue = start_of_case_1(1500)
+  var queue = two_buckets_under_way(1500)
   queue.set_quantum(500)
   expect deficits(queue, [:x, :y]) == [1000, 500]
   expect send(edit queue, is_batched: each(false, true)) == "x2 x3 y1 x4 y2 x5 y3 x6 y4 y5 y6"
@@ -38,8 +39,8 @@ test "case 2: under a smaller quantum, the first bucket finishes its turn" {
 
 test "case 3: a waiting bucket keeps what it has saved" {
   var queue = one_group(1000)
-  offer(edit queue, "x1", 1500)
-  offer(edit queue, "y1 y2 y3", 600)
+  enqueue_named(edit queue, "x1", 1500)
+  enqueue_named(edit queue, "y1 y2 y3", 600)
   expect send(edit queue, 1) == "y1" and deficits(queue, [:x, :y]) == [2000, 400]
 
   var unchanged = copy queue
@@ -50,26 +51,21 @@ test "case 3: a waiting bucket keeps what it has saved" {
   expect send(edit queue) == "y2 x1 y3"
 }
 
-fn start_of_case_4() -> Queue {
-  var queue = Queue.new(secret_with_groups([0, 1, 2]), no_limit, four_groups)
-  offer(edit queue, "x1 x2", 600)
-  offer(edit queue, "y1", 1500)
-  offer(edit queue, "y2", 300)
-  offer(edit queue, "b1 b2 b3 b4", 400)
-  expect send(edit queue, 2) == "x1 b1"
+fn two_groups_with_doubled_quantum() -> Queue {
+  var queue = two_groups_under_way()
   queue.set_quantum(2000)
   queue
 }
 
 test "case 4: the first bucket of every busy group keeps its deficit" {
-  var queue = start_of_case_4()
+  var queue = two_groups_with_doubled_quantum()
   expect group_deficits(queue, [1, 2]) == [2400, 600]
   expect deficits(queue, [:x, :y, :b]) == [1400, 3000, 600]
   expect send(edit queue) == "b2 x2 y1 y2 b3 b4"
 }
 
 test "case 5: a change that's undone at once leaves no trace" {
-  var queue = start_of_case_4()
+  var queue = two_groups_with_doubled_quantum()
   queue.set_quantum(1000)
   expect group_deficits(queue, [1, 2]) == [1400, 600]
   expect deficits(queue, [:x, :y, :b]) == [1400, 2000, 600]
@@ -77,9 +73,9 @@ test "case 5: a change that's undone at once leaves no trace" {
 }
 
 test "case 6: a rotation and an arrival grant the new quantum" {
-  var queue = start_of_case_4()
+  var queue = two_groups_with_doubled_quantum()
   queue.rotate(secret_with_groups([1, 1, 2], [:x, :y, :b, :c]))
-  offer(edit queue, "c1", 100)
+  enqueue_named(edit queue, "c1", 100)
   expect group_deficits(queue, [1, 2, 3]) == [2400, 2400, 2000]
   expect deficits(queue, [:x, :y, :b, :c]) == [1400, 3000, 2000, 2000]
   expect send(edit queue) == "x2 y1 y2 c1 b2 b3 b4"
@@ -93,12 +89,12 @@ test "case 7: on an empty queue, only the options change" {
   for bucket in 0..16 { expect queue.deficit(bucket) == 0 }
   for group in 0..options.group_count { expect queue.group_deficit(group) == 0 }
 
-  offer(edit queue, "x1", 100)
+  enqueue_named(edit queue, "x1", 100)
   expect deficits(queue, [:x]) == [300] and group_deficits(queue, [1]) == [300]
 }
 
 test "a much smaller quantum cuts the first's deficit to the most that it allows" {
-  var queue = start_of_case_1(10_000)
+  var queue = two_buckets_under_way(10_000)
   expect deficits(queue, [:x, :y]) == [9500, 10_000]
   queue.set_quantum(500)
   expect deficits(queue, [:x, :y]) == [2014, 500] and group_deficits(queue, [1]) == [2014]
@@ -108,7 +104,7 @@ test "a much smaller quantum cuts the first's deficit to the most that it allows
 test "it also cuts the first bucket of a group whose turn is still to come" {
   options = Options { ..four_groups, quantum: 1 << 40 }
   var queue = Queue.new(secret_with_groups([0, 1, 2]), no_limit, options)
-  offer(edit queue, "b1 b2 b3 x1 y1", 1514)
+  enqueue_named(edit queue, "b1 b2 b3 x1 y1", 1514)
   queue.set_quantum(1)
   expect group_deficits(queue, [2, 1]) == [1515, 1]
   expect deficits(queue, [:b, :x, :y]) == [1515, 1515, 1]
@@ -120,7 +116,7 @@ test "it also cuts the first bucket of a group whose turn is still to come" {
 test "the limit, the secret and the report of drops stay as they are" {
   var queue = Queue.new([1; 16], 1000, four_groups)
   packet = Packet { flow: Name.x.flow(), size: 600, id: 2 }
-  offer(edit queue, "x1", 600)
+  enqueue_named(edit queue, "x1", 600)
   expect queue.enqueue(packet) == 1
 
   before = copy queue

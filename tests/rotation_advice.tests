@@ -2,7 +2,7 @@
 
 import random
 import sfq { Options, Packet, Queue }
-import ./cases { flow, nth_secret }
+import ./helpers { advised_limit, flow, nth_secret }
 
 const packet_size = 1500
 
@@ -25,9 +25,9 @@ fn flood(limit: Int, options: Options, load: Load, seed: Int) -> (Int, F64) {
       busy_groups = Set.of(List.filled_by(load.senders, at => queue.group_of(u64(1 + at)))).size
     }
 
-    for port in [2 * n % 1000, (2 * n + 1) % 1000] { offer(edit queue, 1, port) }
+    for port in [2 * n % 1000, (2 * n + 1) % 1000] { enqueue_from(edit queue, 1, port) }
     for source in 2..=load.senders {
-      if (n + source) * load.tenths % 10 < load.tenths { offer(edit queue, source, 0) }
+      if (n + source) * load.tenths % 10 < load.tenths { enqueue_from(edit queue, source, 0) }
     }
 
     if queue.dequeue()?.id == 1 { sent += 1 }
@@ -37,7 +37,7 @@ fn flood(limit: Int, options: Options, load: Load, seed: Int) -> (Int, F64) {
   (sent, fair)
 }
 
-fn offer(edit queue: Queue, source: Int, port: Int) {
+fn enqueue_from(edit queue: Queue, source: Int, port: Int) {
   _ = queue.enqueue(Packet { flow: flow(source, port), size: packet_size, id: source })
 }
 
@@ -64,7 +64,7 @@ test "with ten groups for each sender, a flood gets at most a tenth over its gro
 ) {
   set_time_limit(120s)
   options = Options { bucket_count: 160 * senders, group_count: 10 * senders, quantum }
-  limit = (16 + senders) * (max(quantum, 1514) + 2 * 1514)
+  limit = advised_limit(options, 16 + senders)
 
   // That's at least 40 rounds.
   packets = senders * max(40 * quantum / packet_size, 200)

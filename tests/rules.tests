@@ -2,7 +2,8 @@
 // also checks the rules in NOTES.md without the plain version's help.
 
 import random
-import sfq { Drop, Flow, Options, Packet, Queue }
+import sfq { Drop, Options, Packet, Queue }
+import ./helpers
 import ./plain { PlainQueue }
 
 // These ranges are small, so that flows collide, backlogs tie and limits are reached.
@@ -55,13 +56,7 @@ fn Trial.new(group_count: Groups, width: Count, quantum: Quantum, limit: Limit) 
 fn Trial.run(edit self, step: Step) {
   match step {
     :enqueue(sender, size) => {
-      flow = Flow {
-        source: u64(sender / 2),
-        destination: 7,
-        source_port: u16(sender % 2),
-        destination_port: 80,
-      }
-
+      flow = helpers.flow(sender / 2, sender % 2)
       expect @queue.group_of(flow.source) == @plain.group_of(flow.source)
       expect @queue.bucket_of(flow) == @plain.bucket_of(flow)
       packet = Packet { flow, size, id: @next_id }
@@ -211,7 +206,7 @@ test "buckets that stay busy send the same bytes, to within a quantum and a pack
   options = Options { bucket_count: 3, quantum, min_packet_size: 2, max_packet_size: 12 }
   var queue = Queue.new([seed; 16], 10_000, options), rng = random.new(seed)
   for id in 0..300 {
-    flow = Flow { source: u64(id), destination: 7, source_port: 1, destination_port: 80 }
+    flow = helpers.flow(id)
     _ = queue.enqueue(Packet { flow, size: rng.between(2, 2 + 5 * queue.bucket_of(flow)), id })
   }
 

@@ -1,17 +1,11 @@
 // A heavy sender can't starve the others, even while the secret changes and packets are dropped.
 // These tests know nothing of how a rotation carries the round over. They only watch what's sent.
 
-import sfq { Flow, Options, Packet, Queue, Secret }
+import sfq { Options, Packet, Queue, Secret }
+import ./helpers { flow, nth_secret, secret_where }
 
 fn packet_from(source: Int, size: Size) -> Packet {
-  flow = Flow { source: u64(source), destination: 7, source_port: 1, destination_port: 80 }
-  Packet { flow, size, id: source }
-}
-
-fn nth_secret(n: Int) -> Secret {
-  var bytes = [u8(0); 16]
-  bytes.store_le64(0, u64(n))
-  bytes
+  Packet { flow: flow(source), size, id: source }
 }
 
 // Sends packets until one from source 0 leaves, and expects that within `most_sent` others. Each of
@@ -37,21 +31,15 @@ test "a large packet keeps what it has saved, when a rotation puts others behind
 }
 
 // The first secret under which sources 1 and 2 share a bucket or don't, and source 0 has its own.
-fn secret_where(collide: Bool) -> Secret {
-  var n = 0
-  loop {
-    queue = Queue.new(nth_secret(n), 0)
-    buckets = [0, 1, 2].map(source => queue.bucket_of(packet_from(source, 0).flow))
-    if (buckets[1] == buckets[2]) == collide and not buckets[1..].has(buckets[0]) {
-      return nth_secret(n)
-    }
-
-    n += 1
-  }
+fn secret_for_three(collide: Bool) -> Secret {
+  secret_where(Options {}, queue => {
+    buckets = [0, 1, 2].map(source => queue.bucket_of(flow(source)))
+    (buckets[1] == buckets[2]) == collide and not buckets[1..].has(buckets[0])
+  })
 }
 
 test "two flows that keep colliding and separating don't get ahead of a third each time" {
-  (together, apart) = (secret_where(true), secret_where(false))
+  (together, apart) = (secret_for_three(collide: true), secret_for_three(collide: false))
   var queue = Queue.new(together, 10_000)
   for source in [1, 0, 2, 1, 2, 1, 2] { _ = queue.enqueue(packet_from(source, 600)) }
 
@@ -94,7 +82,7 @@ test "flows that never collide get the same bytes, through any rotations and dro
   options = Options { bucket_count: 8, quantum }
   secrets = List.filled_by(50, n => nth_secret(n)).filter(secret => {
     queue = Queue.new(secret, 0, options)
-    Set.of([0, 1, 2, 3].map(source => queue.bucket_of(packet_from(source, 0).flow))).size == 4
+    Set.of([0, 1, 2, 3].map(source => queue.bucket_of(flow(source)))).size == 4
   })
 
   sent = flood(options, secrets, period)
@@ -160,7 +148,7 @@ test "a large packet is sent, however the quantum swings between calls" {
 test "shares are equal again as soon as the quantum is lowered" (quantum: Quantum) {
   options = Options { bucket_count: 16, group_count: each(1, 16), quantum: 1 << 40 }
   var queue = Queue.new([2; 16], 10_000, options), sent = [0; 2]
-  expect queue.bucket_of(packet_from(0, 0).flow) != queue.bucket_of(packet_from(1, 0).flow)
+  expect queue.bucket_of(flow(0)) != queue.bucket_of(flow(1))
   for _ in 0..2 {
     for (source, size) in [(0, 1514), (1, 200)] { _ = queue.enqueue(packet_from(source, size)) }
   }

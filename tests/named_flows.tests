@@ -1,16 +1,7 @@
-// Helpers for cases that name their flows and packets.
+// Helpers for tests that write packets by name, such as "x2" for the second of flow x.
 
 import sfq { Flow, Options, Packet, Queue, Secret }
-
-pub fn flow(source: Int, port: Int) -> Flow {
-  Flow { source: u64(source), destination: 9, source_port: u16(port), destination_port: 443 }
-}
-
-pub fn nth_secret(n: Int) -> Secret {
-  var bytes = [u8(0); 16]
-  bytes.store_le64(0, u64(n))
-  bytes
-}
+import ./helpers { flow, secret_where }
 
 pub const four_groups = Options { bucket_count: 16, group_count: 4, quantum: 1000 }
 pub const no_limit = 100_000
@@ -35,22 +26,12 @@ pub fn secret_with_groups(groups: [Int; 3], names: [Name] = Name.all) -> Secret 
   })
 }
 
-pub fn secret_where(options: Options, is_wanted: fn(Queue) -> Bool) -> Secret {
-  var queue = Queue.new(nth_secret(0), 0, options), n = 0
-  while not is_wanted(queue) {
-    n += 1
-    queue.rotate(nth_secret(n))
-  }
-
-  nth_secret(n)
-}
-
 pub fn separates(queue: Queue, names: [Name]) -> Bool {
   Set.of(names.map(name => queue.bucket_of(name.flow()))).size == names.size
 }
 
-// Enqueues packets by name, where "x2" is the second of flow x.
-pub fn offer(edit queue: Queue, names: Str, size: Size) {
+// Enqueues packets of one size, and expects no drops.
+pub fn enqueue_named(edit queue: Queue, names: Str, size: Size) {
   for word in names.words() {
     name = Name.from_name(word[..1]) else panic("it's a flow's name")
     id = word[1..].to_int() else panic("it has a number")
@@ -81,4 +62,16 @@ pub fn group_state(queue: Queue, source: u64) -> (Int, Int) {
 
 pub fn deficits(queue: Queue, names: [Name]) -> List<Int> {
   names.map(name => queue.deficit(queue.bucket_of(name.flow())))
+}
+
+// Senders A and B have a group each, and have sent a packet each. A's turn has ended with both its
+// buckets saving up, and B is partway through its own.
+pub fn two_groups_under_way() -> Queue {
+  var queue = Queue.new(secret_with_groups([0, 1, 2]), no_limit, four_groups)
+  enqueue_named(edit queue, "x1 x2", 600)
+  enqueue_named(edit queue, "y1", 1500)
+  enqueue_named(edit queue, "y2", 300)
+  enqueue_named(edit queue, "b1 b2 b3 b4", 400)
+  expect send(edit queue, 2) == "x1 b1"
+  queue
 }
