@@ -14,8 +14,8 @@ import ./internal/fairness { Quanta }
 import ./internal/groups { Groups, head_size }
 import ./internal/layout { Layout }
 import ./internal/longest { Longest }
+import ./internal/memory
 import ./internal/packets
-import ./internal/room
 import ./internal/rotation { Move, Oldest, Turn }
 
 pub type Flow = packets.Flow
@@ -152,7 +152,7 @@ inline fn reserve(
   buckets.reserve(most_packets)
 
   most_drops = min(options.max_packet_size.ceil_div(options.min_packet_size), most_packets)
-  room.grow(edit report, most_drops, Drop { packet: Packet.blank(), bucket: 0 })
+  memory.grow(edit report, most_drops, Drop { packet: Packet.blank(), bucket: 0 })
 }
 
 // Adds a packet to its flow's bucket, and returns how many packets were dropped to stay within the

@@ -1,8 +1,8 @@
 // The waiting packets: a doubly linked list for each bucket, in one pool of slots.
 
 import ./layout { Layout }
+import ./memory
 import ./packets { Packet }
-import ./room
 
 // Later arrivals have higher numbers.
 pub data Entry { packet: Packet, arrival: Int }
@@ -186,7 +186,7 @@ pub fn Buckets.reserve(edit self, capacity: Size) {
   claim @capacity() == max((old self).capacity(), capacity)
 
   entry = Entry { packet: Packet.blank(), arrival: 0 }
-  room.grow(edit @slots, capacity, Slot { entry, previous: 0, next: 0 })
+  memory.grow(edit @slots, capacity, Slot { entry, previous: 0, next: 0 })
 }
 
 // Uses an empty pool from its start again, so that refilling it doesn't chase a scattered free list

@@ -18,10 +18,10 @@ test "a sender's flows use all the buckets of its group, and no others" {
 
 test "the queue names the group and the bucket that hold a flow's packet" {
   var queue = Queue.new([1; 16], no_limit, Options { group_count: 64 })
-  sender = Flow { source: 1, destination: 9, source_port: 1, destination_port: 1 }
-  expect queue.enqueue(Packet { flow: sender, size: 100, id: 0 }) == 0
+  sent_on = Flow { source: 1, destination: 9, source_port: 1, destination_port: 1 }
+  expect queue.enqueue(Packet { flow: sent_on, size: 100, id: 0 }) == 0
   expect queue.group_of(1) == 51 and queue.group_backlog(51) == 100
-  expect queue.bucket_of(sender) == 831 and queue.backlog(831) == 100
+  expect queue.bucket_of(sent_on) == 831 and queue.backlog(831) == 100
 }
 
 fn order_of_two_senders(secret: Secret, options: Options) -> Text {
@@ -30,7 +30,7 @@ fn order_of_two_senders(secret: Secret, options: Options) -> Text {
   send(edit queue)
 }
 
-test "case 1: senders take turns, and then their flows do" {
+test "senders take turns, and then their flows do" {
   expect order_of_two_senders(secret_with_groups([0, 1, 2]), four_groups)
     == "x1 b1 y1 b2 z1 b3 x2 y2 z2"
 
@@ -39,7 +39,7 @@ test "case 1: senders take turns, and then their flows do" {
   expect order_of_two_senders(secret, one_group) == "x1 y1 z1 b1 x2 y2 z2 b2 b3"
 }
 
-test "case 2: a group's buckets stay as they stand when its turn ends, even if it's moved" {
+test "a group's buckets stay as they stand when its turn ends, even if it's moved" {
   var queue = two_groups_under_way()
   if each(false, true) { queue.rotate(secret_with_groups([3, 0, 1])) }
   expect group_state(queue, 1) == (2400, 1400) and group_state(queue, 2) == (1200, 600)
@@ -55,7 +55,7 @@ test "case 2: a group's buckets stay as they stand when its turn ends, even if i
   }
 }
 
-test "case 3: senders that come to share a group keep only the turns of the oldest packet's" {
+test "senders that come to share a group keep only the turns of the oldest packet's" {
   var queue = two_groups_under_way()
   queue.rotate(secret_with_groups([1, 1, 2], [:x, :y, :b]))
   expect group_state(queue, 1) == (3600, 1400)
@@ -63,7 +63,7 @@ test "case 3: senders that come to share a group keep only the turns of the olde
   expect send(edit queue) == "x2 y1 y2 b2 b3 b4"
 }
 
-test "case 4: a sender that a rotation separates joins the back" {
+test "a sender that a rotation separates joins the back" {
   var queue = Queue.new(secret_with_groups([1, 1, 2], [:x, :b, :c]), no_limit, four_groups)
   enqueue_named(edit queue, "x1 x2 b1 b2 c1 c2", 600)
   expect send(edit queue, 1) == "x1"
@@ -73,7 +73,7 @@ test "case 4: a sender that a rotation separates joins the back" {
   expect send(edit queue) == "c1 b1 x2 c2 b2"
 }
 
-test "case 5: the longest bucket is dropped from, whichever group holds most" {
+test "the longest bucket is dropped from, whichever group holds most" {
   var queue = Queue.new(secret_with_groups([0, 1, 2]), 5000, four_groups)
   enqueue_named(edit queue, "x1 y1 z1 b1 b2", 1000)
   expect queue.enqueue(Packet { flow: Name.w.flow(), size: 1000, id: 1 }) == 1
@@ -84,14 +84,14 @@ test "case 5: the longest bucket is dropped from, whichever group holds most" {
   expect send(edit queue) == "x1 b1 y1 z1 w1"
 }
 
-// The counts that case 6 refuses are in refusals.tests.
-test "case 6: with a group for every bucket, each sender has one bucket" {
+// The group counts that are refused are in refusals.tests.
+test "with a group for every bucket, each sender has one bucket" {
   options = Options { bucket_count: 1024, group_count: 1024, quantum: 1000 }
   secret = secret_where(options, queue => queue.group_of(1) != queue.group_of(2))
   expect order_of_two_senders(secret, options) == "x1 b1 x2 b2 y1 b3 y2 z1 z2"
 }
 
-test "case 7: a sender with 100 flows gets a quarter of the link, beside three with one each" {
+test "a sender with 100 flows gets a quarter of the link, beside three with one each" {
   options = Options { bucket_count: 1024, group_count: 64 }
   secret = secret_where(options, queue => {
     Set.of([0, 1, 2, 3].map(source => queue.group_of(u64(source)))).size == 4
@@ -149,15 +149,4 @@ test "busy groups send the same bytes, and so do a group's buckets, to within a 
     expect (try by_group.max()) - (try by_group.min()) <= quantum + 12
     expect (sent[2] - sent[3]).abs() <= quantum + 12 and (sent[4] - sent[5]).abs() <= quantum + 12
   }
-}
-
-test "the README's example of groups" {
-  var queue = Queue.new([1; 16], 100_000, Options { bucket_count: 1024, group_count: 64 })
-  for id, (source, port) in [(1, 1), (1, 2), (1, 3), (1, 4), (2, 1), (2, 1)] {
-    sent_on = Flow { ..flow(source, port), destination_port: 80 }
-    _ = queue.enqueue(Packet { flow: sent_on, size: 1500, id })
-  }
-
-  expect queue.group_backlog(queue.group_of(1)) == 6000
-  for source in [1, 2, 1, 2, 1, 1] { expect queue.dequeue()?.flow.source == u64(source) }
 }

@@ -4,7 +4,7 @@ import random
 import sfq { Flow, Options, Packet, Queue, Secret }
 import ./helpers { advised_limit, flow, secret_where }
 
-test "the advice comes to the ticket's limits" {
+test "the advice is a quantum and two largest packets for each busy bucket" {
   expect advised_limit(Options { quantum: 64_000 }, 67) == 4_490_876
   expect advised_limit(Options { quantum: 15_000 }, 67) == 1_207_876
   expect advised_limit(Options { quantum: 64_000 }, 4) == 268_112

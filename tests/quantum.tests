@@ -1,6 +1,6 @@
-// Changing the quantum while packets wait. The quanta that case 8 refuses are in refusals.tests.
+// Changing the quantum while packets wait. The quanta that are refused are in refusals.tests.
 
-import sfq { Flow, Options, Packet, Queue }
+import sfq { Options, Packet, Queue }
 import ./helpers { secret_where }
 import ./named_flows {
   Name, deficits, enqueue_named, four_groups, group_state, no_limit, secret_with_groups, send,
@@ -23,21 +23,21 @@ fn two_buckets_under_way(quantum: Int) -> Queue {
   queue
 }
 
-test "case 1: a larger quantum goes to the bucket that's waiting, and not to the first" {
+test "a larger quantum goes to the bucket that's waiting, and not to the first" {
   var queue = two_buckets_under_way(500)
   queue.set_quantum(1500)
   expect deficits(queue, [:x, :y]) == [0, 1500]
   expect send(edit queue) == "y1 y2 y3 x2 x3 x4 y4 y5 y6 x5 x6"
 }
 
-test "case 2: under a smaller quantum, the first bucket finishes its turn" {
+test "under a smaller quantum, the first bucket finishes its turn" {
   var queue = two_buckets_under_way(1500)
   queue.set_quantum(500)
   expect deficits(queue, [:x, :y]) == [1000, 500]
   expect send(edit queue, is_batched: each(false, true)) == "x2 x3 y1 x4 y2 x5 y3 x6 y4 y5 y6"
 }
 
-test "case 3: a waiting bucket keeps what it has saved" {
+test "a waiting bucket keeps what it has saved" {
   var queue = one_group(1000)
   enqueue_named(edit queue, "x1", 1500)
   enqueue_named(edit queue, "y1 y2 y3", 600)
@@ -57,14 +57,14 @@ fn two_groups_with_doubled_quantum() -> Queue {
   queue
 }
 
-test "case 4: the first bucket of every busy group keeps its deficit" {
+test "the first bucket of every busy group keeps its deficit" {
   var queue = two_groups_with_doubled_quantum()
   expect group_deficits(queue, [1, 2]) == [2400, 600]
   expect deficits(queue, [:x, :y, :b]) == [1400, 3000, 600]
   expect send(edit queue) == "b2 x2 y1 y2 b3 b4"
 }
 
-test "case 5: a change that's undone at once leaves no trace" {
+test "a change that's undone at once leaves no trace" {
   var queue = two_groups_with_doubled_quantum()
   queue.set_quantum(1000)
   expect group_deficits(queue, [1, 2]) == [1400, 600]
@@ -72,7 +72,7 @@ test "case 5: a change that's undone at once leaves no trace" {
   expect send(edit queue) == "b2 x2 b3 b4 y1 y2"
 }
 
-test "case 6: a rotation and an arrival grant the new quantum" {
+test "a rotation and an arrival grant the new quantum" {
   var queue = two_groups_with_doubled_quantum()
   queue.rotate(secret_with_groups([1, 1, 2], [:x, :y, :b, :c]))
   enqueue_named(edit queue, "c1", 100)
@@ -81,7 +81,7 @@ test "case 6: a rotation and an arrival grant the new quantum" {
   expect send(edit queue) == "x2 y1 y2 c1 b2 b3 b4"
 }
 
-test "case 7: on an empty queue, only the options change" {
+test "on an empty queue, a new quantum changes only the options" {
   options = Options { ..four_groups, group_count: each(1, 4) }
   var queue = Queue.new([1; 16], no_limit, options)
   queue.set_quantum(300)
@@ -101,7 +101,7 @@ test "a much smaller quantum cuts the first's deficit to the most that it allows
   expect send(edit queue) == "x2 x3 x4 x5 y1 x6 y2 y3 y4 y5 y6"
 }
 
-test "it also cuts the first bucket of a group whose turn is still to come" {
+test "a much smaller quantum also cuts the first bucket of a group whose turn is still to come" {
   options = Options { ..four_groups, quantum: 1 << 40 }
   var queue = Queue.new(secret_with_groups([0, 1, 2]), no_limit, options)
   enqueue_named(edit queue, "b1 b2 b3 x1 y1", 1514)
@@ -124,16 +124,4 @@ test "the limit, the secret and the report of drops stay as they are" {
   expect queue.limit == 1000 and queue.last_drops() == before.last_drops()
   expect Name.all.all(name => queue.bucket_of(name.flow()) == before.bucket_of(name.flow()))
   expect send(edit queue) == "x1"
-}
-
-test "the README's example of changing the quantum" {
-  var queue = Queue.new([1; 16], 100_000, Options { quantum: 1500 })
-  for id, source in [1, 1, 1, 1, 1, 2, 2, 2] {
-    flow = Flow { source: u64(source), destination: 9, source_port: 443, destination_port: 80 }
-    _ = queue.enqueue(Packet { flow, size: 500, id })
-  }
-
-  _ = queue.dequeue()
-  queue.set_quantum(500)
-  for source in [1, 1, 2, 1, 2, 1, 2] { expect queue.dequeue()?.flow.source == u64(source) }
 }

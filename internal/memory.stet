@@ -1,4 +1,4 @@
-// Growing a list that may be most of the host's memory.
+// Growing a list that may be most of the host's memory. tests/memory.tests measures it.
 
 // Does what `grow_to` does, but where that would double the list's room, this leaves at most an
 // eighth to spare. A list that was empty gets none.
