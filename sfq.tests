@@ -186,6 +186,44 @@ test "a rotation leaves the limit and the options as the host gave them" {
   expect queue.limit == limit and queue.options == options
 }
 
+test "a report of drops keeps the old bucket through a rotation, a dequeue and a lower limit" {
+  var queue = Queue.new(secret, 3000)
+  offered = [1, 2, 3].map(id => Packet { flow: flow(1, 1, 1), size: 1500, id })
+  for packet in offered { _ = queue.enqueue(packet) }
+  report = [Drop { packet: offered[2], bucket: 1011 }]
+  expect queue.last_drops() == report
+
+  queue.rotate([2; 16])
+  expect queue.bucket_of(offered[0].flow) == 734 and queue.dequeue() == offered[0]
+  expect queue.set_limit(0) == [Drop { packet: offered[1], bucket: 734 }]
+  expect queue.last_drops() == report
+}
+
+test "packets that are wholly alike are each sent or dropped once, through a rotation" {
+  var queue = Queue.new(secret, 1000)
+  packet = Packet { flow: flow(1, 1, 1), size: 100, id: -7 }
+  for _ in 0..3 { expect queue.enqueue(packet) == 0 }
+
+  queue.rotate([2; 16])
+  expect queue.set_limit(200).map(drop => drop.packet) == [packet]
+  expect queue.drain_ids() == [-7, -7]
+}
+
+test "changing a copy of a queue leaves the original as it was" {
+  var queue = Queue.new(secret, 10_000)
+  for (source, id) in [(1, 1), (1, 2), (2, 3)] {
+    expect queue.enqueue(Packet { flow: flow(source, 1, 1), size: 1500, id }) == 0
+  }
+
+  var other = copy queue
+  other.rotate([2; 16])
+  other.set_quantum(500)
+  expect other.set_limit(0).size == 3
+
+  expect queue.limit == 10_000 and queue.options.quantum == 1514 and queue.total_bytes() == 4500
+  expect queue.drain_ids() == [1, 3, 2]
+}
+
 test "a batch can stop partway through a turn, and the next carries on from there" {
   var queue = queue_with(1000, [(2, 30), (2, 30), (2, 30), (2, 30), (0, 250), (1, 100)])
   var out = [Packet.blank(); 8]

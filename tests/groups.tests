@@ -1,7 +1,7 @@
 // Sharing the link by sender, and then by flow.
 
 import random
-import sfq { Flow, Options, Packet, Queue, Secret }
+import sfq { Options, Packet, Queue, Secret }
 import ./helpers { flow, nth_secret, secret_where }
 import ./named_flows {
   Name, deficits, enqueue_named, four_groups, group_state, names_of, no_limit, secret_with_groups,
@@ -18,7 +18,7 @@ test "a sender's flows use all the buckets of its group, and no others" {
 
 test "the queue names the group and the bucket that hold a flow's packet" {
   var queue = Queue.new([1; 16], no_limit, Options { group_count: 64 })
-  sent_on = Flow { source: 1, destination: 9, source_port: 1, destination_port: 1 }
+  sent_on = flow(1, 1, 1)
   expect queue.enqueue(Packet { flow: sent_on, size: 100, id: 0 }) == 0
   expect queue.group_of(1) == 51 and queue.group_backlog(51) == 100
   expect queue.bucket_of(sent_on) == 831 and queue.backlog(831) == 100
@@ -82,6 +82,22 @@ test "the longest bucket is dropped from, whichever group holds most" {
   expect names_of([drop.packet]) == "b2"
   expect drop.bucket == queue.bucket_of(Name.b.flow()) and 4 <= drop.bucket < 8
   expect send(edit queue) == "x1 b1 y1 z1 w1"
+}
+
+test "a group that a drop empties forfeits its deficit, and comes back as a new one" {
+  var queue = Queue.new([2; 16], 2000, Options { group_count: 16, quantum: 1000 })
+  expect Set.of([1, 2, 3].map(source => queue.group_of(u64(source)))).size == 3
+  for (source, size, id) in [(1, 1200, 1), (2, 400, 2), (3, 400, 3)] {
+    expect queue.enqueue(Packet { flow: flow(source, 1, 1), size, id }) == 0
+  }
+
+  expect queue.enqueue(Packet { flow: flow(2, 1, 1), size: 100, id: 4 }) == 1
+  expect queue.last_drops()[0].packet.id == 1 and group_state(queue, 1) == (0, 0)
+
+  expect queue.enqueue(Packet { flow: flow(1, 1, 1), size: 300, id: 5 }) == 0
+  expect group_state(queue, 1) == (300, 1000)
+  for id in [2, 4, 3, 5] { expect queue.dequeue()?.id == id }
+  expect queue.dequeue() is none
 }
 
 // The group counts that are refused are in refusals.tests.

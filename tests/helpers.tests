@@ -2,8 +2,8 @@
 
 import sfq { Flow, Options, Queue, Secret }
 
-pub fn flow(source: Int, port: Int = 40_000) -> Flow {
-  Flow { source: u64(source), destination: 9, source_port: u16(port), destination_port: 443 }
+pub fn flow(source: Int, source_port: Int = 40_000, destination_port: u16 = 443) -> Flow {
+  Flow { source: u64(source), destination: 9, source_port: u16(source_port), destination_port }
 }
 
 pub fn nth_secret(n: Int) -> Secret {
