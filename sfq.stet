@@ -78,7 +78,7 @@ pub type Queue {
   }
   claim every list in @buckets.lists { is_in_arrival_order(list) }
   claim @buckets.total_bytes <= @limit
-  claim has_room(@buckets, @report, @limit, @options)
+  claim has_capacity(@buckets, @report, @limit, @options)
   // The settings are the host's, and only the call that's meant to change one does.
   claim every pub method except [set_quantum] { @options == old @options }
   claim every pub method except [set_limit] { @limit == old @limit }
@@ -106,7 +106,7 @@ spec fn belongs(
 
 // Whether, even in the smallest packets, the pool can hold more than the limit, and the report can
 // list enough to make way for the largest.
-spec fn has_room(buckets: Buckets, report: [Drop], limit: Int, options: Options) -> Bool {
+spec fn has_capacity(buckets: Buckets, report: [Drop], limit: Int, options: Options) -> Bool {
   buckets.capacity() * options.min_packet_size > limit
     and report.size * options.min_packet_size >= min(options.max_packet_size, limit + 1)
 }
@@ -143,7 +143,7 @@ inline fn reserve(
   options: Options,
 ) {
   claim never panics
-  claim has_room(buckets, report, limit, options)
+  claim has_capacity(buckets, report, limit, options)
   claim buckets.lists == old buckets.lists and buckets.total_bytes == old buckets.total_bytes
   claim (old report).is_prefix_of(report)
 
@@ -349,7 +349,7 @@ pub fn Queue.dequeue(edit self) -> Packet? {
       and @groups.has_spent(old @groups, head_size(old @buckets.lists, bucket))
   }
 
-  if @groups.round.size == 0 { return none }
+  if @groups.group_round.size == 0 { return none }
   @groups.end_spent_turns(@buckets)
   bucket = @groups.current()
   spec ready = @groups
@@ -390,7 +390,7 @@ pub fn Queue.dequeue_batch(edit self, edit out: [Packet]) -> Size {
     first = @dequeue() else return sent
     out[sent] = first
     sent += 1
-    if @groups.round.size == 0 { continue }
+    if @groups.group_round.size == 0 { continue }
 
     // The rest of the turn goes in one run, and the rounds are charged once for it.
     bucket = @groups.current()
@@ -406,7 +406,10 @@ pub fn Queue.dequeue_batch(edit self, edit out: [Packet]) -> Size {
       invariant @buckets.lists == lists.with_item_at(bucket, lists[bucket][sent - start..])
       invariant out == Queue.dequeue_one_by_one.after(sent).out
       invariant identical(@buckets, Queue.dequeue_one_by_one.after(sent).self.buckets)
-      invariant has_same_settings(Queue.dequeue_one_by_one.after(sent).self, old self)
+      invariant differ_only_in_buckets_and_groups(
+        Queue.dequeue_one_by_one.after(sent).self,
+        old self,
+      )
       invariant Queue.dequeue_one_by_one.after(sent).self.groups.has_spent(@groups, spent)
 
       spec plain = Queue.dequeue_one_by_one.after(sent).self
@@ -438,7 +441,7 @@ pub fn Queue.dequeue_batch(edit self, edit out: [Packet]) -> Size {
   sent
 }
 
-spec fn has_same_settings(a: Queue, b: Queue) -> Bool {
+spec fn differ_only_in_buckets_and_groups(a: Queue, b: Queue) -> Bool {
   identical(a.options, b.options)
     and a.limit == b.limit
     and a.secret == b.secret
@@ -600,7 +603,7 @@ pub fn Queue.deficit(self, bucket: Size) -> Size {
   claim never panics
   claim terminates
   spec layout = @buckets.layout
-  claim result == @groups.rounds[layout.group_of(bucket)].deficits()[layout.seat_of(bucket)]
+  claim result == @groups.bucket_rounds[layout.group_of(bucket)].deficits()[layout.seat_of(bucket)]
   claim result <= @options.quantum + @options.max_packet_size
   claim if @backlog(bucket) == 0 { result == 0 }
 
@@ -613,7 +616,7 @@ pub fn Queue.group_backlog(self, group: Size) -> Size {
   claim never panics
   claim terminates
   claim result == bytes_in_group(@buckets.lists, @buckets.layout, group)
-  claim (result > 0) == @groups.round.line.has(group)
+  claim (result > 0) == @groups.group_round.line.has(group)
 
   proof backlog_shows_group(self, group)
   @buckets.group_bytes(group)
@@ -624,9 +627,9 @@ pub fn Queue.group_deficit(self, group: Size) -> Size {
   require group < @options.group_count
   claim never panics
   claim terminates
-  claim result == @groups.round.deficits()[group]
+  claim result == @groups.group_round.deficits()[group]
   claim result <= @options.quantum + @options.max_packet_size
   claim if @group_backlog(group) == 0 { result == 0 }
 
-  @groups.round.deficit(group)
+  @groups.group_round.deficit(group)
 }

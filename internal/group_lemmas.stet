@@ -6,9 +6,11 @@ pub proof fn turns_stay_kept(now: Groups, between: Groups, before: Groups) {
   require now.is_left_of(between), between.keeps_turns_of(before)
   claim now.keeps_turns_of(before)
 
-  round.turns_stay_kept(now.round, between.round, before.round)
-  prove every g in 0..now.rounds.size { now.rounds[g].keeps_turns_of(before.rounds[g]) } by {
-    round.turns_stay_kept(now.rounds[g], between.rounds[g], before.rounds[g])
+  round.turns_stay_kept(now.group_round, between.group_round, before.group_round)
+  prove every g in 0..now.bucket_rounds.size {
+    now.bucket_rounds[g].keeps_turns_of(before.bucket_rounds[g])
+  } by {
+    round.turns_stay_kept(now.bucket_rounds[g], between.bucket_rounds[g], before.bucket_rounds[g])
   }
 }
 
@@ -29,16 +31,17 @@ pub proof fn wait_is_kept(
   (layout, quantum, largest) = (now.layout, now.quantum, now.largest)
   (group, seat) = (layout.group_of(bucket), layout.seat_of(bucket))
   (old_group, old_seat) = (layout.group_of(was), layout.seat_of(was))
-  (own, old_own) = (now.rounds[group], before.rounds[old_group])
+  (own, old_own) = (now.bucket_rounds[group], before.bucket_rounds[old_group])
   fairness.wait_is_kept(own, seat, size, old_own, old_seat, size, quantum, largest, quanta)
   (needed, old_needed) =
     (now.wait_within(bucket, size, quanta) + size, before.wait_within(was, size, quanta) + size)
   if layout.group_count == 1 {
-    fairness.wait_is_in_range(now.round, group, needed, quantum, largest, quanta)
-    fairness.wait_is_in_range(before.round, old_group, old_needed, quantum, largest, quanta)
+    fairness.wait_is_in_range(now.group_round, group, needed, quantum, largest, quanta)
+    fairness.wait_is_in_range(before.group_round, old_group, old_needed, quantum, largest, quanta)
   } else {
     fairness.wait_is_kept(
-      now.round, group, needed, before.round, old_group, old_needed, quantum, largest, quanta,
+      now.group_round, group, needed, before.group_round, old_group, old_needed, quantum, largest,
+      quanta,
     )
   }
 }
@@ -70,8 +73,8 @@ pub proof fn new_quantum_keeps_wait(
   (from, to, largest) = (before.quantum, now.quantum, now.largest)
   (g, seat) = (now.layout.group_of(bucket), now.layout.seat_of(bucket))
   fairness.wait_after_new_quantum(
-    now.rounds[g],
-    before.rounds[g],
+    now.bucket_rounds[g],
+    before.bucket_rounds[g],
     seat,
     size,
     size,
@@ -83,20 +86,25 @@ pub proof fn new_quantum_keeps_wait(
   (needed, old_needed) =
     (now.wait_within(bucket, size, quanta) + size, before.wait_within(bucket, size, quanta) + size)
   fairness.wait_after_new_quantum(
-    now.round, before.round, g, needed, old_needed, from, to, largest, quanta,
+    now.group_round, before.group_round, g, needed, old_needed, from, to, largest, quanta,
   )
 }
 
 // One group's buckets end some turns.
 proof fn bucket_turns_are_fair(now: Groups, before: Groups, group: Size, lists: [List<Entry>]) {
-  require now.has_settings_of(before), group < now.rounds.size, identical(now.round, before.round)
-  require every g in 0..now.rounds.size { g == group or identical(now.rounds[g], before.rounds[g]) }
-  require now.rounds[group].has_ended_turns(
-    before.rounds[group],
+  require now.has_settings_of(before),
+    group < now.bucket_rounds.size,
+    identical(now.group_round, before.group_round)
+  require every g in 0..now.bucket_rounds.size {
+    g == group or identical(now.bucket_rounds[g], before.bucket_rounds[g])
+  }
+
+  require now.bucket_rounds[group].has_ended_turns(
+    before.bucket_rounds[group],
     now.head_sizes(group, lists),
     now.quantum,
   )
-  claim now.has_gone_on(before, lists)
+  claim now.has_ended_turns_fairly(before, lists)
 
   (layout, quantum, largest) = (now.layout, now.quantum, now.largest)
   prove every b in 0..layout.bucket_count {
@@ -109,10 +117,10 @@ proof fn bucket_turns_are_fair(now: Groups, before: Groups, group: Size, lists: 
     (g, seat, size) = (layout.group_of(b), layout.seat_of(b), head_size(lists, b))
     prove g != group or now.head_sizes(group, lists).get(seat) == size
     fairness.wait_is_kept(
-      now.rounds[g],
+      now.bucket_rounds[g],
       seat,
       size,
-      before.rounds[g],
+      before.bucket_rounds[g],
       seat,
       size,
       quantum,
@@ -122,7 +130,7 @@ proof fn bucket_turns_are_fair(now: Groups, before: Groups, group: Size, lists: 
     (needed, old_needed) =
       (now.wait_within(b, size, quanta) + size, before.wait_within(b, size, quanta) + size)
     fairness.wait_is_kept(
-      now.round, g, needed, before.round, g, old_needed, quantum, largest, quanta,
+      now.group_round, g, needed, before.group_round, g, old_needed, quantum, largest, quanta,
     )
   }
 }
@@ -130,13 +138,14 @@ proof fn bucket_turns_are_fair(now: Groups, before: Groups, group: Size, lists: 
 // Some groups end their turns, each for lack of what its current bucket is ready to send. That's
 // among the bytes that any of its buckets waits for.
 proof fn group_turns_are_fair(now: Groups, before: Groups, sizes: [Int], lists: [List<Entry>]) {
-  require now.has_settings_of(before), identical(now.rounds, before.rounds)
-  require now.round.has_ended_turns(before.round, sizes, now.quantum), sizes.size == now.rounds.size
-  require every g in before.round.line {
+  require now.has_settings_of(before), identical(now.bucket_rounds, before.bucket_rounds)
+  require now.group_round.has_ended_turns(before.group_round, sizes, now.quantum),
+    sizes.size == now.bucket_rounds.size
+  require every g in before.group_round.line {
     sizes[g] == 0 or (sizes[g] == before.next_size(g, lists) and before.is_ready(g, lists))
   }
 
-  claim now.has_gone_on(before, lists)
+  claim now.has_ended_turns_fairly(before, lists)
 
   (layout, quantum, largest) = (now.layout, now.quantum, now.largest)
   prove every b in 0..layout.bucket_count {
@@ -147,32 +156,36 @@ proof fn group_turns_are_fair(now: Groups, before: Groups, sizes: [Int], lists: 
     }
   } by {
     (g, seat, size) = (layout.group_of(b), layout.seat_of(b), head_size(lists, b))
-    fairness.wait_is_in_range(now.rounds[g], seat, size, quantum, largest, quanta)
+    fairness.wait_is_in_range(now.bucket_rounds[g], seat, size, quantum, largest, quanta)
     needed = now.wait_within(b, size, quanta) + size
 
     // The packet that the group saved for is this one, or is sent ahead of it.
     prove sizes[g] <= needed
-    fairness.wait_is_kept(now.round, g, needed, before.round, g, needed, quantum, largest, quanta)
+    fairness.wait_is_kept(
+      now.group_round, g, needed, before.group_round, g, needed, quantum, largest, quanta,
+    )
   }
 }
 
 // The same, for just the current group.
 proof fn group_turn_is_fair(now: Groups, before: Groups, lists: [List<Entry>]) {
-  require now.has_settings_of(before), identical(now.rounds, before.rounds), before.round.size > 0
-  require before.is_ready(before.round.current, lists), not before.can_send(lists)
-  require now.round.has_ended_turn(before.round, now.quantum)
-  claim now.has_gone_on(before, lists)
+  require now.has_settings_of(before),
+    identical(now.bucket_rounds, before.bucket_rounds),
+    before.group_round.size > 0
+  require before.is_ready(before.group_round.current, lists), not before.can_send(lists)
+  require now.group_round.has_ended_turn(before.group_round, now.quantum)
+  claim now.has_ended_turns_fairly(before, lists)
 
-  group = before.round.current
-  sizes =
-    range_list(0, now.rounds.size).map(g => if g == group { before.next_size(g, lists) } else { 0 })
-  round.one_turn_is_fair(now.round, before.round, sizes, now.quantum)
+  group = before.group_round.current
+  sizes = range_list(0, now.bucket_rounds.size)
+    .map(g => if g == group { before.next_size(g, lists) } else { 0 })
+  round.one_turn_is_fair(now.group_round, before.group_round, sizes, now.quantum)
   group_turns_are_fair(now, before, sizes, lists)
 }
 
-proof fn going_on_adds_up(now: Groups, between: Groups, before: Groups, lists: [List<Entry>]) {
-  require now.has_gone_on(between, lists), between.has_gone_on(before, lists)
-  claim now.has_gone_on(before, lists)
+proof fn fair_turns_add_up(now: Groups, between: Groups, before: Groups, lists: [List<Entry>]) {
+  require now.has_ended_turns_fairly(between, lists), between.has_ended_turns_fairly(before, lists)
+  claim now.has_ended_turns_fairly(before, lists)
 
   charges_add_up(now, between, before, 0, 0, 0, 0)
 }
@@ -182,15 +195,15 @@ proof fn charges_add_up(
   now: Groups,
   between: Groups,
   before: Groups,
-  later_sender: Size,
+  later_charged: Size,
   later_bytes: Int,
-  sender: Size,
+  charged: Size,
   bytes: Int,
 ) {
-  require now.has_charged(between, later_sender, later_bytes),
-    between.has_charged(before, sender, bytes)
-  claim if bytes == 0 { now.has_charged(before, later_sender, later_bytes) }
-  claim if later_bytes == 0 { now.has_charged(before, sender, bytes) }
+  require now.has_charged(between, later_charged, later_bytes),
+    between.has_charged(before, charged, bytes)
+  claim if bytes == 0 { now.has_charged(before, later_charged, later_bytes) }
+  claim if later_bytes == 0 { now.has_charged(before, charged, bytes) }
 }
 
 proof fn leaving_charges_nothing(now: Groups, before: Groups) {
@@ -210,15 +223,15 @@ proof fn sending_shortens_wait(
   require quanta.has(now.quantum),
     now.has_spent(before, bytes),
     before.has(bucket),
-    before.round.size > 0
+    before.group_round.size > 0
   require bucket != before.current()
   claim now.wait(bucket, size, quanta) + bytes <= before.wait(bucket, size, quanta)
 
   (layout, quantum, largest) = (now.layout, now.quantum, now.largest)
   (g, seat) = (layout.group_of(bucket), layout.seat_of(bucket))
   prove layout.bucket(g, seat) == bucket
-  (own, old_own) = (now.rounds[g], before.rounds[g])
-  if g == before.round.current {
+  (own, old_own) = (now.bucket_rounds[g], before.bucket_rounds[g])
+  if g == before.group_round.current {
     fairness.wait_after_sending(own, old_own, bytes, seat, size, size, quantum, largest, quanta)
   } else {
     round.same_if_nothing_spent(own, old_own)
@@ -227,7 +240,7 @@ proof fn sending_shortens_wait(
   (needed, old_needed) =
     (now.wait_within(bucket, size, quanta) + size, before.wait_within(bucket, size, quanta) + size)
   fairness.wait_after_sending(
-    now.round, before.round, bytes, g, needed, old_needed, quantum, largest, quanta,
+    now.group_round, before.group_round, bytes, g, needed, old_needed, quantum, largest, quanta,
   )
 }
 
@@ -240,7 +253,9 @@ pub proof fn sending_is_fair(
   lists: [List<Entry>],
   bytes: Size,
 ) {
-  require ready.has_gone_on(before, lists), ready.round.size > 0, now.is_left_of(spent)
+  require ready.has_ended_turns_fairly(before, lists),
+    ready.group_round.size > 0,
+    now.is_left_of(spent)
   require spent.has_spent(ready, bytes), spent.has_charged(ready, ready.current(), bytes)
   require every b: Size { spent.has(b) == ready.has(b) }
   require every b: Size { b == ready.current() or now.has(b) == spent.has(b) }
@@ -263,9 +278,14 @@ pub proof fn sending_is_fair(
 }
 
 // What that charge means for the groups.
-pub proof fn group_balance_follows_charge(now: Groups, before: Groups, sender: Size, bytes: Size) {
-  require sender < now.layout.bucket_count, now.has_charged(before, sender, bytes)
-  claim now.round.has_charged(before.round, now.layout.group_of(sender), bytes, now.quantum)
+pub proof fn group_balance_follows_charge(now: Groups, before: Groups, charged: Size, bytes: Size) {
+  require charged < now.layout.bucket_count, now.has_charged(before, charged, bytes)
+  claim now.group_round.has_charged(
+    before.group_round,
+    now.layout.group_of(charged),
+    bytes,
+    now.quantum,
+  )
 }
 
 // And what it means for two busy buckets of a group.
@@ -274,24 +294,24 @@ pub proof fn bucket_balance_follows_charge(
   before: Groups,
   a: Size,
   b: Size,
-  sender: Size,
+  charged: Size,
   bytes: Size,
 ) {
-  require now.has_charged(before, sender, bytes), now.has(a), now.has(b)
+  require now.has_charged(before, charged, bytes), now.has(a), now.has(b)
   require now.layout.group_of(a) == now.layout.group_of(b)
 
   spec (group, seat_a, seat_b) =
     (now.layout.group_of(a), now.layout.seat_of(a), now.layout.seat_of(b))
   claim now.has_settings_of(before)
-  claim now.rounds[group].balance(seat_a, seat_b, now.quantum)
-      + (if a == sender { bytes } else { 0 })
-      - (if b == sender { bytes } else { 0 })
-    == before.rounds[group].balance(seat_a, seat_b, now.quantum)
+  claim now.bucket_rounds[group].balance(seat_a, seat_b, now.quantum)
+      + (if a == charged { bytes } else { 0 })
+      - (if b == charged { bytes } else { 0 })
+    == before.bucket_rounds[group].balance(seat_a, seat_b, now.quantum)
 }
 
 // While what's been spent leaves enough for the head packet, no turn has to end.
 pub proof fn turn_goes_on(now: Groups, before: Groups, spent: Size, lists: [List<Entry>]) {
-  require now.has_spent(before, spent), before.round.size > 0
+  require now.has_spent(before, spent), before.group_round.size > 0
   require spent + head_size(lists, before.current()) <= before.allowance()
   claim now.can_send(lists) and now.current() == before.current()
 }
@@ -311,9 +331,11 @@ pub proof fn same_if_spent_alike(a: Groups, b: Groups, before: Groups, bytes: Si
   require a.has_spent(before, bytes), b.has_spent(before, bytes)
   claim identical(a, b)
 
-  round.same_if_nothing_spent(a.round, b.round)
-  prove every g in 0..a.rounds.size { identical(a.rounds[g], b.rounds[g]) } by {
-    round.same_if_nothing_spent(a.rounds[g], b.rounds[g])
+  round.same_if_nothing_spent(a.group_round, b.group_round)
+  prove every g in 0..a.bucket_rounds.size {
+    identical(a.bucket_rounds[g], b.bucket_rounds[g])
+  } by {
+    round.same_if_nothing_spent(a.bucket_rounds[g], b.bucket_rounds[g])
   }
 }
 
@@ -330,7 +352,7 @@ pub proof fn wait_is_bounded(groups: Groups, bucket: Size, size: Size, quanta: Q
   (layout, quantum, largest) = (groups.layout, groups.quantum, groups.largest)
   (g, needed) = (layout.group_of(bucket), groups.wait_within(bucket, size, quanta) + size)
   fairness.wait_is_in_range(
-    groups.rounds[g],
+    groups.bucket_rounds[g],
     layout.seat_of(bucket),
     size,
     quantum,
@@ -338,15 +360,15 @@ pub proof fn wait_is_bounded(groups: Groups, bucket: Size, size: Size, quanta: Q
     quanta,
   )
   fairness.wait_is_kept(
-    groups.round,
+    groups.group_round,
     g,
     needed,
-    groups.round,
+    groups.group_round,
     g,
     within + size,
     quantum,
     largest,
     quanta,
   )
-  fairness.wait_is_in_range(groups.round, g, within + size, quantum, largest, quanta)
+  fairness.wait_is_in_range(groups.group_round, g, within + size, quantum, largest, quanta)
 }

@@ -14,29 +14,33 @@ pub type Groups {
   pub readonly quantum: ByteCount,
   // The largest size that a packet may have.
   pub readonly largest: ByteCount,
-  pub readonly round: Round,
+  // The round in which the busy groups take turns.
+  pub readonly group_round: Round,
   // Each group's round of its buckets, which it knows by their seats.
-  pub readonly rounds: List<Round>,
+  pub readonly bucket_rounds: List<Round>,
 }
-  claim @rounds.size == @layout.group_count and @round.deficits().size == @layout.group_count
-  claim every round in @rounds { round.deficits().size == @layout.width }
+  claim @bucket_rounds.size == @layout.group_count
+    and @group_round.deficits().size == @layout.group_count
+  claim every round in @bucket_rounds { round.deficits().size == @layout.width }
   // A group is in the round exactly when one of its buckets is in its own.
-  claim every g in 0..@rounds.size { @round.line.has(g) == (@rounds[g].size > 0) }
-  claim @round.is_sound(@quantum, @largest)
-  claim every round in @rounds { round.is_sound(@quantum, @largest) }
+  claim every g in 0..@bucket_rounds.size {
+    @group_round.line.has(g) == (@bucket_rounds[g].size > 0)
+  }
+  claim @group_round.is_sound(@quantum, @largest)
+  claim every round in @bucket_rounds { round.is_sound(@quantum, @largest) }
 
 // Whether a bucket is in its group's round.
-pub spec fn is_in(bucket: Size, rounds: [Round], layout: Layout) -> Bool {
+pub spec fn is_in(bucket: Size, bucket_rounds: [Round], layout: Layout) -> Bool {
   bucket < layout.bucket_count
-    and rounds.get(layout.group_of(bucket)) is some(round)
+    and bucket_rounds.get(layout.group_of(bucket)) is some(round)
     and round.line.has(layout.seat_of(bucket))
 }
 
-pub spec fn Groups.has(self, bucket: Size) -> Bool { is_in(bucket, @rounds, @layout) }
+pub spec fn Groups.has(self, bucket: Size) -> Bool { is_in(bucket, @bucket_rounds, @layout) }
 
 // Whether these would do as the groups' rounds.
-pub spec fn Groups.could_have(self, rounds: [Round]) -> Bool {
-  rounds.size == @layout.group_count and every round in rounds {
+pub spec fn Groups.could_have(self, bucket_rounds: [Round]) -> Bool {
+  bucket_rounds.size == @layout.group_count and every round in bucket_rounds {
     round.deficits().size == @layout.width and round.is_sound(@quantum, @largest)
   }
 }
@@ -45,7 +49,7 @@ pub spec fn Groups.could_have(self, rounds: [Round]) -> Bool {
 spec fn Groups.place(self, bucket: Size) -> Int {
   require bucket < @layout.bucket_count
 
-  @rounds[@layout.group_of(bucket)].place(@layout.seat_of(bucket))
+  @bucket_rounds[@layout.group_of(bucket)].place(@layout.seat_of(bucket))
 }
 
 // Whether this lists the buckets that are in a round, and has each group's in their order.
@@ -85,17 +89,18 @@ spec fn Groups.head_sizes(self, group: Size, lists: [List<Entry>]) -> [Int] {
 
 // The size of the head packet of a group's current bucket.
 spec fn Groups.next_size(self, group: Int, lists: [List<Entry>]) -> Size {
-  own = @rounds.get(group) else return 0
+  own = @bucket_rounds.get(group) else return 0
   if own.size > 0 { head_size(lists, @layout.bucket(group, own.current)) } else { 0 }
 }
 
 // Whether a group's current bucket has saved enough for its head packet.
 spec fn Groups.is_ready(self, group: Int, lists: [List<Entry>]) -> Bool {
-  @rounds.get(group) is some(own) and own.covers(@next_size(group, lists))
+  @bucket_rounds.get(group) is some(own) and own.covers(@next_size(group, lists))
 }
 
 pub spec fn Groups.can_send(self, lists: [List<Entry>]) -> Bool {
-  @is_ready(@round.current, lists) and @round.covers(@next_size(@round.current, lists))
+  @is_ready(@group_round.current, lists)
+    and @group_round.covers(@next_size(@group_round.current, lists))
 }
 
 pub spec fn Groups.has_settings_of(self, other: Groups) -> Bool {
@@ -106,8 +111,8 @@ pub spec fn Groups.has_settings_of(self, other: Groups) -> Bool {
 pub spec fn Groups.keeps_bucket_turn(self, bucket: Size, before: Groups, was: Size) -> Bool {
   require bucket < @layout.bucket_count and was < before.layout.bucket_count
 
-  old_own = before.rounds[before.layout.group_of(was)]
-  @rounds[@layout.group_of(bucket)].has_kept(
+  old_own = before.bucket_rounds[before.layout.group_of(was)]
+  @bucket_rounds[@layout.group_of(bucket)].has_kept(
     @layout.seat_of(bucket),
     old_own,
     before.layout.seat_of(was),
@@ -118,7 +123,7 @@ pub spec fn Groups.keeps_bucket_turn(self, bucket: Size, before: Groups, was: Si
 pub spec fn Groups.keeps_group_turn(self, bucket: Size, before: Groups, was: Size) -> Bool {
   require bucket < @layout.bucket_count and was < before.layout.bucket_count
 
-  @round.has_kept(@layout.group_of(bucket), before.round, before.layout.group_of(was))
+  @group_round.has_kept(@layout.group_of(bucket), before.group_round, before.layout.group_of(was))
 }
 
 // Whether no round has set back or favored anyone who was in it before, and still is.
@@ -128,8 +133,10 @@ pub spec fn Groups.keeps_turns_of(self, before: Groups) -> Bool {
   claim if identical(self, before) { result }
 
   @has_settings_of(before)
-    and @round.keeps_turns_of(before.round)
-    and every g in 0..@rounds.size { @rounds[g].keeps_turns_of(before.rounds[g]) }
+    and @group_round.keeps_turns_of(before.group_round)
+    and every g in 0..@bucket_rounds.size {
+      @bucket_rounds[g].keeps_turns_of(before.bucket_rounds[g])
+    }
 }
 
 // Whether these are `before`, except that some buckets and groups may have left.
@@ -140,21 +147,26 @@ pub spec fn Groups.is_left_of(self, before: Groups) -> Bool {
   claim if result { @keeps_turns_of(before) }
 
   @has_settings_of(before)
-    and @round.is_left_of(before.round)
-    and every g in 0..@rounds.size { @rounds[g].is_left_of(before.rounds[g]) }
+    and @group_round.is_left_of(before.group_round)
+    and every g in 0..@bucket_rounds.size { @bucket_rounds[g].is_left_of(before.bucket_rounds[g]) }
 }
 
 // Whether the balance between each two busy groups, and between each two busy buckets of a group,
 // has changed by just what one bucket sent.
-pub spec fn Groups.has_charged(self, before: Groups, sender: Size, bytes: Int) -> Bool {
+pub spec fn Groups.has_charged(self, before: Groups, bucket: Size, bytes: Int) -> Bool {
   opaque
 
-  if sender >= @layout.bucket_count { return false }
-  (group, seat) = (@layout.group_of(sender), @layout.seat_of(sender))
+  if bucket >= @layout.bucket_count { return false }
+  (group, seat) = (@layout.group_of(bucket), @layout.seat_of(bucket))
   @has_settings_of(before)
-    and @round.has_charged(before.round, group, bytes, @quantum)
-    and every g in 0..@rounds.size {
-      @rounds[g].has_charged(before.rounds[g], seat, if g == group { bytes } else { 0 }, @quantum)
+    and @group_round.has_charged(before.group_round, group, bytes, @quantum)
+    and every g in 0..@bucket_rounds.size {
+      @bucket_rounds[g].has_charged(
+        before.bucket_rounds[g],
+        seat,
+        if g == group { bytes } else { 0 },
+        @quantum,
+      )
     }
 }
 
@@ -165,9 +177,12 @@ pub spec fn Groups.has_spent(self, before: Groups, bytes: Int) -> Bool {
   claim if identical(self, before) and bytes == 0 { result }
 
   @has_settings_of(before)
-    and @round.has_spent(before.round, bytes)
-    and every g in 0..@rounds.size {
-      @rounds[g].has_spent(before.rounds[g], if g == @round.current { bytes } else { 0 })
+    and @group_round.has_spent(before.group_round, bytes)
+    and every g in 0..@bucket_rounds.size {
+      @bucket_rounds[g].has_spent(
+        before.bucket_rounds[g],
+        if g == @group_round.current { bytes } else { 0 },
+      )
     }
 }
 
@@ -179,15 +194,21 @@ pub spec fn Groups.wait(self, bucket: Size, size: Int, quanta: Quanta) -> Int {
   require bucket < @layout.bucket_count
 
   within = @wait_within(bucket, size, quanta)
-  within
-    + fairness.wait(@round, @layout.group_of(bucket), within + size, @quantum, @largest, quanta)
+  within + fairness.wait(
+    @group_round,
+    @layout.group_of(bucket),
+    within + size,
+    @quantum,
+    @largest,
+    quanta,
+  )
 }
 
 pub spec fn Groups.wait_within(self, bucket: Size, size: Int, quanta: Quanta) -> Int {
   require bucket < @layout.bucket_count
 
   fairness.wait(
-    @rounds[@layout.group_of(bucket)],
+    @bucket_rounds[@layout.group_of(bucket)],
     @layout.seat_of(bucket),
     size,
     @quantum,
@@ -198,14 +219,14 @@ pub spec fn Groups.wait_within(self, bucket: Size, size: Int, quanta: Quanta) ->
 
 // Whether these are `before`, except that some turns have ended, which favored nobody and made
 // nobody's wait longer.
-pub spec fn Groups.has_gone_on(self, before: Groups, lists: [List<Entry>]) -> Bool {
+pub spec fn Groups.has_ended_turns_fairly(self, before: Groups, lists: [List<Entry>]) -> Bool {
   opaque
 
   claim if identical(self, before) { result }
   claim if result { @has_settings_of(before) }
 
   @has_settings_of(before)
-    and @round.size == before.round.size
+    and @group_round.size == before.group_round.size
     and @has_charged(before, 0, 0)
     and (every b in 0..@layout.bucket_count { @has(b) == before.has(b) })
     and every b in 0..@layout.bucket_count {
@@ -226,15 +247,15 @@ pub fn Groups.new(layout: Layout, quantum: ByteCount, largest: ByteCount) -> Gro
     layout,
     quantum,
     largest,
-    round: Round.new(layout.group_count),
-    rounds: List.filled_by(layout.group_count, _ => Round.new(layout.width)),
+    group_round: Round.new(layout.group_count),
+    bucket_rounds: List.filled_by(layout.group_count, _ => Round.new(layout.width)),
   }
 }
 
 pub fn Groups.deficit(self, bucket: Size) -> Size {
   proved require bucket < @layout.bucket_count
 
-  @rounds[@layout.group_of(bucket)].deficit(@layout.seat_of(bucket))
+  @bucket_rounds[@layout.group_of(bucket)].deficit(@layout.seat_of(bucket))
 }
 
 // The buckets that are in a round, a group at a time, in the order of their turns.
@@ -244,25 +265,25 @@ pub fn Groups.order(self) -> List<Size> {
   claim @is_order(result)
 
   var order = List<Size>()
-  for done, group in @round.order() {
+  for done, group in @group_round.order() {
     invariant @is_in_order(order) and order.size <= done * @layout.width
 
     // The order has all the buckets of the groups that are done.
     invariant every b in 0..@layout.bucket_count {
-      if @has(b) and @round.place(@layout.group_of(b)) < done { order.has(b) }
+      if @has(b) and @group_round.place(@layout.group_of(b)) < done { order.has(b) }
     }
 
     spec earlier = order
-    for at, seat in @rounds[group].order() {
+    for at, seat in @bucket_rounds[group].order() {
       invariant @is_in_order(order) and order.size == earlier.size + at
       invariant every b in order {
-        @round.place(@layout.group_of(b)) < done
+        @group_round.place(@layout.group_of(b)) < done
           or (@layout.group_of(b) == group and @place(b) < at)
       }
 
       invariant every b in 0..@layout.bucket_count {
         if @has(b)
-            and (@round.place(@layout.group_of(b)) < done
+            and (@group_round.place(@layout.group_of(b)) < done
               or (@layout.group_of(b) == group and @place(b) < at)) {
           order.has(b)
         }
@@ -277,19 +298,19 @@ pub fn Groups.order(self) -> List<Size> {
 
 // The current bucket of the group whose turn it is.
 pub fn Groups.current(self) -> Size {
-  proved require @round.size > 0
+  proved require @group_round.size > 0
   claim never panics
   claim @has(result)
 
-  @layout.bucket(@round.current, @rounds[@round.current].current)
+  @layout.bucket(@group_round.current, @bucket_rounds[@group_round.current].current)
 }
 
 // The bytes that the current bucket can send before its turn ends, or its group's does.
 pub fn Groups.allowance(self) -> Size {
-  proved require @round.size > 0
+  proved require @group_round.size > 0
 
-  own = @rounds[@round.current]
-  min(own.deficit(own.current), @round.deficit(@round.current))
+  own = @bucket_rounds[@group_round.current]
+  min(own.deficit(own.current), @group_round.deficit(@group_round.current))
 }
 
 // Puts a bucket at the back of its group's round, and the group at the back too if it was idle.
@@ -300,8 +321,8 @@ pub fn Groups.join(edit self, bucket: Size) {
   claim @keeps_turns_of(old self)
 
   group = @layout.group_of(bucket)
-  if @rounds[group].size == 0 { @round.join(group, @quantum) }
-  @rounds[group].join(@layout.seat_of(bucket), @quantum)
+  if @bucket_rounds[group].size == 0 { @group_round.join(group, @quantum) }
+  @bucket_rounds[group].join(@layout.seat_of(bucket), @quantum)
 }
 
 // Takes a bucket out of its group's round, and the group out too if that was its last.
@@ -312,19 +333,19 @@ pub fn Groups.leave(edit self, bucket: Size) {
   claim @is_left_of(old self)
 
   group = @layout.group_of(bucket)
-  @rounds[group].leave(@layout.seat_of(bucket))
-  if @rounds[group].size == 0 { @round.leave(group) }
+  @bucket_rounds[group].leave(@layout.seat_of(bucket))
+  if @bucket_rounds[group].size == 0 { @group_round.leave(group) }
 }
 
 // Charges the current bucket and its group.
 pub fn Groups.spend(edit self, bytes: Size) {
-  proved require @round.size > 0 and bytes <= @allowance()
+  proved require @group_round.size > 0 and bytes <= @allowance()
   claim never panics
   claim @has_spent(old self, bytes) and @has_charged(old self, (old self).current(), bytes)
   claim every b: Size { @has(b) == (old self).has(b) }
 
-  @rounds[@round.current].spend(bytes)
-  @round.spend(bytes)
+  @bucket_rounds[@group_round.current].spend(bytes)
+  @group_round.spend(bytes)
 }
 
 // Whether these are `before`, with every round's grants exchanged for the present quantum.
@@ -333,9 +354,14 @@ pub spec fn Groups.has_changed_quantum(self, before: Groups) -> Bool {
 
   @layout == before.layout
     and @largest == before.largest
-    and @round.has_changed_quantum(before.round, before.quantum, @quantum, @largest)
-    and every g in 0..@rounds.size {
-      @rounds[g].has_changed_quantum(before.rounds[g], before.quantum, @quantum, @largest)
+    and @group_round.has_changed_quantum(before.group_round, before.quantum, @quantum, @largest)
+    and every g in 0..@bucket_rounds.size {
+      @bucket_rounds[g].has_changed_quantum(
+        before.bucket_rounds[g],
+        before.quantum,
+        @quantum,
+        @largest,
+      )
     }
 }
 
@@ -347,27 +373,27 @@ pub fn Groups.set_quantum(edit self, quantum: ByteCount) {
   claim every b: Size { @has(b) == (old self).has(b) }
   claim if quantum == old @quantum { identical(self, old self) }
 
-  if @round.size > 0 { @round.change_quantum(@quantum, quantum, @largest) }
-  var group = @round.current
-  for done in 0..@round.size {
-    invariant done == @round.size or group == @round.line[done]
+  if @group_round.size > 0 { @group_round.change_quantum(@quantum, quantum, @largest) }
+  var group = @group_round.current
+  for done in 0..@group_round.size {
+    invariant done == @group_round.size or group == @group_round.line[done]
 
     // The rounds of the groups that are done have the new quantum, and the rest are untouched.
-    invariant @rounds.size == old @rounds.size
-    invariant every g in 0..@rounds.size {
-      if @round.line.has(g) and @round.place(g) < done {
-        @rounds[g].has_changed_quantum((old @rounds)[g], @quantum, quantum, @largest)
-          and @rounds[g].is_sound(quantum, @largest)
+    invariant @bucket_rounds.size == old @bucket_rounds.size
+    invariant every g in 0..@bucket_rounds.size {
+      if @group_round.line.has(g) and @group_round.place(g) < done {
+        @bucket_rounds[g].has_changed_quantum((old @bucket_rounds)[g], @quantum, quantum, @largest)
+          and @bucket_rounds[g].is_sound(quantum, @largest)
       } else {
-        identical(@rounds[g], (old @rounds)[g])
+        identical(@bucket_rounds[g], (old @bucket_rounds)[g])
       }
     }
 
     // The quantum that's in force changes nothing.
-    invariant if quantum == @quantum { identical(@rounds, old @rounds) }
+    invariant if quantum == @quantum { identical(@bucket_rounds, old @bucket_rounds) }
 
-    @rounds[group].change_quantum(@quantum, quantum, @largest)
-    group = @round.next(group)
+    @bucket_rounds[group].change_quantum(@quantum, quantum, @largest)
+    group = @group_round.next(group)
   }
 
   @quantum = quantum
@@ -375,87 +401,89 @@ pub fn Groups.set_quantum(edit self, quantum: ByteCount) {
 
 // Goes around until the current bucket's deficit covers its head packet, and so does its group's.
 pub fn Groups.end_spent_turns(edit self, buckets: Buckets) {
-  proved require @round.size > 0 and @serves(buckets.lists) and @allows(buckets.lists)
+  proved require @group_round.size > 0 and @serves(buckets.lists) and @allows(buckets.lists)
   claim never panics
   claim terminates
-  claim @can_send(buckets.lists) and @has_gone_on(old self, buckets.lists)
+  claim @can_send(buckets.lists) and @has_ended_turns_fairly(old self, buckets.lists)
   claim @serves(buckets.lists)
   claim if (old self).can_send(buckets.lists) { identical(self, old self) }
 
-  group = @round.current
+  group = @group_round.current
   size = buckets.head_size(@current())
-  if size <= @rounds[group].deficit(@rounds[group].current) {
+  if size <= @bucket_rounds[group].deficit(@bucket_rounds[group].current) {
     // A lone group's next turn starts at once. A branch on whether it's due would be mispredicted.
-    if @round.size == 1 {
-      @round.end_turn(@quantum * Int(size > @round.deficit(group)))
+    if @group_round.size == 1 {
+      @group_round.end_turn(@quantum * Int(size > @group_round.deficit(group)))
     }
 
     proof if not identical(self, old self) { group_turn_is_fair(self, old self, buckets.lists) }
-    if size <= @round.deficit(group) { return }
+    if size <= @group_round.deficit(group) { return }
   }
 
   spec between = self
   @go_around(buckets)
-  proof going_on_adds_up(self, between, old self, buckets.lists)
+  proof fair_turns_add_up(self, between, old self, buckets.lists)
 }
 
 // Does the same, in every case.
 fn Groups.go_around(edit self, buckets: Buckets) {
-  proved require @round.size > 0 and @serves(buckets.lists) and @allows(buckets.lists)
+  proved require @group_round.size > 0 and @serves(buckets.lists) and @allows(buckets.lists)
   claim never panics
   claim terminates
-  claim @can_send(buckets.lists) and @has_gone_on(old self, buckets.lists)
+  claim @can_send(buckets.lists) and @has_ended_turns_fairly(old self, buckets.lists)
   claim @serves(buckets.lists)
 
   // A group's buckets stand still until the group's turn comes, so they can't be readied sooner.
-  for ended in 0..@round.size {
-    invariant @has_gone_on(old self, buckets.lists) and @serves(buckets.lists)
-    invariant @round.size == old @round.size
-    invariant every i in @round.size - ended..@round.size {
-      @is_ready(@round.line[i], buckets.lists)
+  for ended in 0..@group_round.size {
+    invariant @has_ended_turns_fairly(old self, buckets.lists) and @serves(buckets.lists)
+    invariant @group_round.size == old @group_round.size
+    invariant every i in @group_round.size - ended..@group_round.size {
+      @is_ready(@group_round.line[i], buckets.lists)
     }
 
     spec start = self
     @end_bucket_turns(buckets)
-    proof going_on_adds_up(self, start, old self, buckets.lists)
-    if buckets.head_size(@current()) <= @round.deficit(@round.current) { return }
+    proof fair_turns_add_up(self, start, old self, buckets.lists)
+    if buckets.head_size(@current()) <= @group_round.deficit(@group_round.current) { return }
 
     spec ready = self
-    @round.end_turn(@quantum)
+    @group_round.end_turn(@quantum)
     proof group_turn_is_fair(self, ready, buckets.lists)
-    proof going_on_adds_up(self, ready, old self, buckets.lists)
+    proof fair_turns_add_up(self, ready, old self, buckets.lists)
   }
 
   // Every group has now chosen its next packet, so the laps in which none could send are skipped.
-  prove every g in @round.line { @is_ready(g, buckets.lists) }
-  prove every g in @round.line { @has(@layout.bucket(g, @rounds[g].current)) }
+  prove every g in @group_round.line { @is_ready(g, buckets.lists) }
+  prove every g in @group_round.line { @has(@layout.bucket(g, @bucket_rounds[g].current)) }
   spec ready = self
-  spec sizes = range_list(0, @rounds.size).map(g => @next_size(g, buckets.lists))
-  @round.end_spent_turns(@quantum, proof_only(@largest), proof_only(sizes), group => {
-    buckets.head_size(@layout.bucket(group, @rounds[group].current))
+  spec sizes = range_list(0, @bucket_rounds.size).map(g => @next_size(g, buckets.lists))
+  @group_round.end_spent_turns(@quantum, proof_only(@largest), proof_only(sizes), group => {
+    buckets.head_size(@layout.bucket(group, @bucket_rounds[group].current))
   })
 
-  prove ready.round.line.has(@round.current) and ready.is_ready(@round.current, buckets.lists)
-  prove sizes[@round.current] == @next_size(@round.current, buckets.lists)
+  prove ready.group_round.line.has(@group_round.current)
+    and ready.is_ready(@group_round.current, buckets.lists)
+  prove sizes[@group_round.current] == @next_size(@group_round.current, buckets.lists)
   proof group_turns_are_fair(self, ready, sizes, buckets.lists)
-  proof going_on_adds_up(self, ready, old self, buckets.lists)
+  proof fair_turns_add_up(self, ready, old self, buckets.lists)
 }
 
 // Ends the spent turns of the current group's buckets.
 fn Groups.end_bucket_turns(edit self, buckets: Buckets) {
-  proved require @round.size > 0 and @serves(buckets.lists) and @allows(buckets.lists)
+  proved require @group_round.size > 0 and @serves(buckets.lists) and @allows(buckets.lists)
   claim never panics
   claim terminates
-  claim @is_ready(@round.current, buckets.lists) and @has_gone_on(old self, buckets.lists)
+  claim @is_ready(@group_round.current, buckets.lists)
+    and @has_ended_turns_fairly(old self, buckets.lists)
   claim @serves(buckets.lists)
-  claim every g in 0..@rounds.size {
-    g == @round.current or identical(@rounds[g], (old @rounds)[g])
+  claim every g in 0..@bucket_rounds.size {
+    g == @group_round.current or identical(@bucket_rounds[g], (old @bucket_rounds)[g])
   }
 
-  group = @round.current
+  group = @group_round.current
   spec sizes = @head_sizes(group, buckets.lists)
-  prove every seat in @rounds[group].line { @has(@layout.bucket(group, seat)) }
-  @rounds[group].end_spent_turns(@quantum, proof_only(@largest), proof_only(sizes), seat => {
+  prove every seat in @bucket_rounds[group].line { @has(@layout.bucket(group, seat)) }
+  @bucket_rounds[group].end_spent_turns(@quantum, proof_only(@largest), proof_only(sizes), seat => {
     buckets.head_size(@layout.bucket(group, seat))
   })
 
@@ -473,11 +501,11 @@ pub spec fn Groups.has_carried(
 ) -> Bool {
   opaque
 
-  (every g in before.round.line {
-    rotation.carries_group(@round, before.round, g, moves, oldest, @layout)
+  (every g in before.group_round.line {
+    rotation.carries_group(@group_round, before.group_round, g, moves, oldest, @layout)
   })
     and every turn in turns {
-      rotation.carries_bucket(@rounds, before, turn, lists, moves, oldest)
+      rotation.carries_bucket(@bucket_rounds, before, turn, lists, moves, oldest)
     }
 }
 
@@ -489,37 +517,47 @@ pub fn Groups.carry_over(
   moves: [Move],
   oldest: Oldest,
 ) {
-  proved require buckets.layout == @layout and rotation.fill(moves, buckets.lists)
+  proved require buckets.layout == @layout
+    and rotation.target_the_busy_buckets(moves, buckets.lists)
   proved require oldest.is_found(moves, @layout)
   proved require rotation.are_in_order(turns, self) and every turn in turns { moves.has(turn.head) }
-  proved require every g in @round.line { moves.any(move => move.old_group == g) }
+  proved require every g in @group_round.line { moves.any(move => move.old_group == g) }
   claim never panics
   claim terminates
   claim @serves(buckets.lists)
   claim @has_carried(old self, buckets.lists, turns, moves, oldest)
 
   spec before = self
-  for done, group in @round.order() {
-    invariant before.could_have(@rounds)
-    invariant every g in 0..@rounds.size {
-      @rounds[g].size == 0 or (before.round.line.has(g) and before.round.place(g) >= done)
+  for done, group in @group_round.order() {
+    invariant before.could_have(@bucket_rounds)
+    invariant every g in 0..@bucket_rounds.size {
+      @bucket_rounds[g].size == 0
+        or (before.group_round.line.has(g) and before.group_round.place(g) >= done)
     }
 
-    @rounds[group].clear()
+    @bucket_rounds[group].clear()
   }
 
-  rotation.carry_groups(edit @round, @layout, moves, oldest, @quantum, proof_only(@largest))
-  rotation.carry_buckets(edit @rounds, proof_only(before), buckets, turns, moves, oldest, @quantum)
+  rotation.carry_groups(edit @group_round, @layout, moves, oldest, @quantum, proof_only(@largest))
+  rotation.carry_buckets(
+    edit @bucket_rounds,
+    proof_only(before),
+    buckets,
+    turns,
+    moves,
+    oldest,
+    @quantum,
+  )
 
   // The two steps agree on which groups are busy, since each went by the moves.
-  prove every move in moves { is_in(move.target, @rounds, @layout) }
-  prove every move in moves { @rounds[move.new_group(@layout)].size > 0 }
-  prove every g in @round.line { @rounds[g].size > 0 }
-  prove every g in 0..@rounds.size {
-    if @rounds[g].size > 0 { @round.line.has(g) }
+  prove every move in moves { is_in(move.target, @bucket_rounds, @layout) }
+  prove every move in moves { @bucket_rounds[move.new_group(@layout)].size > 0 }
+  prove every g in @group_round.line { @bucket_rounds[g].size > 0 }
+  prove every g in 0..@bucket_rounds.size {
+    if @bucket_rounds[g].size > 0 { @group_round.line.has(g) }
   } by {
-    bucket = @layout.bucket(g, @rounds[g].current)
-    prove is_in(bucket, @rounds, @layout) and buckets.lists[bucket].size > 0
+    bucket = @layout.bucket(g, @bucket_rounds[g].current)
+    prove is_in(bucket, @bucket_rounds, @layout) and buckets.lists[bucket].size > 0
     prove moves.any(move => move.target == bucket)
   }
 }

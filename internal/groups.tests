@@ -15,27 +15,27 @@ fn groups_with(heads: [(Int, Int)]) -> (Groups, Buckets) {
 
 test "a group joins with its first bucket, and forfeits its deficit with its last" {
   var (groups, _) = groups_with([(5, 1), (0, 1), (4, 1)])
-  expect groups.round.order() == [2, 0] and groups.current() == 5
+  expect groups.group_round.order() == [2, 0] and groups.current() == 5
   groups.spend(3)
-  expect groups.deficit(5) == 7 and groups.round.deficit(2) == 7
+  expect groups.deficit(5) == 7 and groups.group_round.deficit(2) == 7
 
   groups.leave(5)
   expect groups.current() == 4 and groups.deficit(4) == 10 and groups.allowance() == 7
   groups.leave(4)
-  expect groups.round.order() == [0] and groups.round.deficit(2) == 0
+  expect groups.group_round.order() == [0] and groups.group_round.deficit(2) == 0
 }
 
 test "a group's buckets stand still until its turn comes" {
   var (groups, buckets) = groups_with([(0, 25), (1, 15), (2, 10), (4, 25)])
   groups.end_spent_turns(buckets)
-  expect groups.current() == 2 and groups.round.order() == [1, 2, 0]
+  expect groups.current() == 2 and groups.group_round.order() == [1, 2, 0]
   expect [0, 1, 2, 4].map(bucket => groups.deficit(bucket)) == [30, 20, 10, 10]
-  expect [0, 1, 2].map(group => groups.round.deficit(group)) == [20, 10, 10]
+  expect [0, 1, 2].map(group => groups.group_round.deficit(group)) == [20, 10, 10]
 }
 
 test "a packet of very many quanta takes only a few laps of either round" {
   var (groups, buckets) = groups_with([(0, 1 << 40), (3, 1 << 40), (2, 10_000_000_000)])
   groups.end_spent_turns(buckets)
   expect groups.current() == 2 and groups.allowance() == 10_000_000_000
-  expect groups.round.deficit(0) == 10_000_000_010 and groups.deficit(3) == 10_000_000_010
+  expect groups.group_round.deficit(0) == 10_000_000_010 and groups.deficit(3) == 10_000_000_010
 }

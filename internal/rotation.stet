@@ -68,7 +68,7 @@ pub fn unload(
   moves.reserve(buckets.packet_count())
   order = groups.order()
   turns.reserve(order.size)
-  for done, source in order {
+  for done, bucket in order {
     // Every packet is either among the moves or still in its bucket.
     invariant every entry: Entry {
       times_moved(moves, entry) + copies(buckets.lists, entry) == copies(old buckets.lists, entry)
@@ -87,37 +87,37 @@ pub fn unload(
     invariant every i in 0..done { turns[i].is_of(order[i], groups, old buckets.lists) }
 
     first = moves.size
-    old_group = layout.group_of(source)
+    old_group = layout.group_of(bucket)
     spec lists = buckets.lists
-    while not buckets.is_empty(source) {
+    while not buckets.is_empty(bucket) {
       invariant every entry: Entry {
         times_moved(moves, entry) + copies(buckets.lists, entry) == copies(old buckets.lists, entry)
       }
 
       invariant bytes_moved(moves) + buckets.total_bytes == old buckets.total_bytes
       invariant moves.size + packets_in(buckets.lists) == packets_in(old buckets.lists)
-      invariant every b in 0..count { b == source or buckets.lists[b] == lists[b] }
+      invariant every b in 0..count { b == bucket or buckets.lists[b] == lists[b] }
       invariant if first == moves.size {
-        buckets.lists[source] == lists[source]
+        buckets.lists[bucket] == lists[bucket]
       } else {
-        moves[first].entry == lists[source][0]
+        moves[first].entry == lists[bucket][0]
       }
 
       invariant first == moves.size or moves[first].old_group == old_group
       invariant every turn in turns { moves.has(turn.head) }
       invariant every move in moves { move.is_between(old_secret, secret, layout) }
-      invariant every entry in buckets.lists[source] {
+      invariant every entry in buckets.lists[bucket] {
         sender_group(entry.packet.flow.source, old_secret, layout.group_count) == old_group
       }
 
-      decreases buckets.lists[source].size
+      decreases buckets.lists[bucket].size
 
-      entry = buckets.pop_head(source)
+      entry = buckets.pop_head(bucket)
       moves.push(Move { old_group, target: layout.bucket_of(entry.packet.flow, secret), entry })
     }
 
-    spec seat = layout.seat_of(source)
-    turns.push(Turn { head: moves[first], deficit: groups.deficit(source), seat: proof_only(seat) })
+    spec seat = layout.seat_of(bucket)
+    turns.push(Turn { head: moves[first], deficit: groups.deficit(bucket), seat: proof_only(seat) })
   }
 
   // Every bucket that had packets was in a round, so they're all empty now.
@@ -145,7 +145,7 @@ pub fn load(edit buckets: Buckets, edit longest: Longest, moves: [Move]) {
     every entry in buckets.lists[b] { moves.any(move => move.target == b and move.entry == entry) }
   }
 
-  claim fill(moves, buckets.lists)
+  claim target_the_busy_buckets(moves, buckets.lists)
   claim every move in moves { buckets.lists[move.target].has(move.entry) }
   claim every entry: Entry { copies(buckets.lists, entry) == times_moved(moves, entry) }
   claim buckets.total_bytes == old buckets.total_bytes + bytes_moved(moves)
@@ -172,51 +172,58 @@ pub fn load(edit buckets: Buckets, edit longest: Longest, moves: [Move]) {
 // Every other group joins at the back, as a new one does. The oldest packet of all always keeps its
 // group's turn, so no number of rotations can set it back, or put a fresh quantum ahead of it.
 pub fn carry_groups(
-  edit round: Round,
+  edit group_round: Round,
   layout: Layout,
   moves: [Move],
   oldest: Oldest,
   quantum: ByteCount,
   largest: ProofOnly<ByteCount>,
 ) {
-  proved require round.deficits().size == layout.group_count and round.is_sound(quantum, largest)
+  proved require group_round.deficits().size == layout.group_count
+    and group_round.is_sound(quantum, largest)
   proved require oldest.is_found(moves, layout)
-  proved require every g in round.line { moves.any(move => move.old_group == g) }
+  proved require every g in group_round.line { moves.any(move => move.old_group == g) }
   claim never panics
   claim terminates
-  claim round.deficits().size == layout.group_count and round.is_sound(quantum, largest)
-  claim every g in round.line { moves.any(move => move.new_group(layout) == g) }
-  claim every move in moves { round.line.has(move.new_group(layout)) }
-  claim every g in old round.line { carries_group(round, old round, g, moves, oldest, layout) }
+  claim group_round.deficits().size == layout.group_count and group_round.is_sound(quantum, largest)
+  claim every g in group_round.line { moves.any(move => move.new_group(layout) == g) }
+  claim every move in moves { group_round.line.has(move.new_group(layout)) }
+  claim every g in old group_round.line {
+    carries_group(group_round, old group_round, g, moves, oldest, layout)
+  }
 
-  spec before = round
+  spec before = group_round
   prove every g in before.line { moves.get(oldest.from[g])?.old_group == g }
-  turns = round.order().map(group => (oldest.from[group], round.deficit(group)))
-  round.clear()
+  turns = group_round.order().map(group => (oldest.from[group], group_round.deficit(group)))
+  group_round.clear()
   for done, (at, deficit) in turns {
-    invariant round.deficits().size == layout.group_count and round.is_sound(quantum, largest)
-    invariant round.has_room_for(before, done)
-    invariant every g in round.line {
+    invariant group_round.deficits().size == layout.group_count
+      and group_round.is_sound(quantum, largest)
+    invariant group_round.back_is_no_worse_than(before, done)
+    invariant every g in group_round.line {
       moves.any(move => move.new_group(layout) == g)
         and any i in 0..done { turns[i].0 == oldest.to[g] }
     }
 
     invariant every i in 0..done {
-      carries_group(round, before, before.line[i], moves, oldest, layout)
+      carries_group(group_round, before, before.line[i], moves, oldest, layout)
     }
 
     group = layout.group_of(moves[at].target)
-    if oldest.to[group] == at { round.join(group, deficit) }
+    if oldest.to[group] == at { group_round.join(group, deficit) }
   }
 
   for done, move in moves {
-    invariant round.deficits().size == layout.group_count and round.is_sound(quantum, largest)
-    invariant every g in round.line { moves.any(other => other.new_group(layout) == g) }
-    invariant every i in 0..done { round.line.has(moves[i].new_group(layout)) }
-    invariant every g in before.line { carries_group(round, before, g, moves, oldest, layout) }
+    invariant group_round.deficits().size == layout.group_count
+      and group_round.is_sound(quantum, largest)
+    invariant every g in group_round.line { moves.any(other => other.new_group(layout) == g) }
+    invariant every i in 0..done { group_round.line.has(moves[i].new_group(layout)) }
+    invariant every g in before.line {
+      carries_group(group_round, before, g, moves, oldest, layout)
+    }
 
     group = layout.group_of(move.target)
-    if not round.has(group) { round.join(group, quantum) }
+    if not group_round.has(group) { group_round.join(group, quantum) }
   }
 }
 
@@ -226,7 +233,7 @@ pub fn carry_groups(
 // But a group takes them only from the old round of its oldest packet, since the places of two
 // rounds can't be compared. Every other bucket joins at the back, as a new one does.
 pub fn carry_buckets(
-  edit rounds: List<Round>,
+  edit bucket_rounds: List<Round>,
   before: ProofOnly<Groups>,
   buckets: Buckets,
   turns: [Turn],
@@ -235,24 +242,26 @@ pub fn carry_buckets(
   quantum: ByteCount,
 ) {
   proved require before.layout == buckets.layout and before.quantum == quantum
-  proved require before.could_have(rounds) and every round in rounds { round.size == 0 }
+  proved require before.could_have(bucket_rounds)
+    and every round in bucket_rounds { round.size == 0 }
   proved require are_in_order(turns, before) and every turn in turns { moves.has(turn.head) }
-  proved require oldest.is_found(moves, buckets.layout) and fill(moves, buckets.lists)
+  proved require oldest.is_found(moves, buckets.layout)
+    and target_the_busy_buckets(moves, buckets.lists)
   claim never panics
-  claim before.could_have(rounds)
+  claim before.could_have(bucket_rounds)
   claim every b in 0..buckets.lists.size {
-    is_in(b, rounds, buckets.layout) == (buckets.lists[b].size > 0)
+    is_in(b, bucket_rounds, buckets.layout) == (buckets.lists[b].size > 0)
   }
 
   claim every turn in turns {
-    carries_bucket(rounds, before, turn, buckets.lists, moves, oldest)
+    carries_bucket(bucket_rounds, before, turn, buckets.lists, moves, oldest)
   }
 
   layout = buckets.layout
   for done, turn in turns {
-    invariant before.could_have(rounds)
+    invariant before.could_have(bucket_rounds)
     invariant every b in 0..layout.bucket_count {
-      if is_in(b, rounds, layout) {
+      if is_in(b, bucket_rounds, layout) {
         any i in 0..done {
           turns[i].head.target == b and buckets.lists[b].first() == turns[i].head.entry
         }
@@ -260,42 +269,44 @@ pub fn carry_buckets(
     }
 
     invariant every i in 0..done {
-      carries_bucket(rounds, before, turns[i], buckets.lists, moves, oldest)
+      carries_bucket(bucket_rounds, before, turns[i], buckets.lists, moves, oldest)
     }
 
-    invariant every i in done..turns.size { has_room(rounds, before, turns[i], moves, oldest) }
+    invariant every i in done..turns.size {
+      can_still_carry(bucket_rounds, before, turns[i], moves, oldest)
+    }
 
     Move { old_group, target, entry } = turn.head
     group = layout.group_of(target)
     if buckets.has_head(target, entry) and moves[oldest.to[group]].old_group == old_group {
-      prove not is_in(target, rounds, layout)
-      spec old_round = before.rounds[old_group]
-      prove rounds[group].has_room_for(old_round, old_round.place(turn.seat))
+      prove not is_in(target, bucket_rounds, layout)
+      spec old_round = before.bucket_rounds[old_group]
+      prove bucket_rounds[group].back_is_no_worse_than(old_round, old_round.place(turn.seat))
       prove old_round.is_sound(quantum, before.largest) and old_round.line.has(turn.seat)
       prove turn.deficit <= quantum + before.largest
-      prove rounds[group].size == 0 or turn.deficit >= quantum
-      spec earlier = rounds
-      rounds[group].join(layout.seat_of(target), turn.deficit)
+      prove bucket_rounds[group].size == 0 or turn.deficit >= quantum
+      spec earlier = bucket_rounds
+      bucket_rounds[group].join(layout.seat_of(target), turn.deficit)
       proof joining_keeps_turns(
-        rounds, earlier, target, turn.deficit, before, buckets.lists, moves, oldest,
+        bucket_rounds, earlier, target, turn.deficit, before, buckets.lists, moves, oldest,
       )
     }
   }
 
   for done, move in moves {
-    invariant before.could_have(rounds)
+    invariant before.could_have(bucket_rounds)
     invariant every b in 0..layout.bucket_count {
-      not is_in(b, rounds, layout) or buckets.lists[b].size > 0
+      not is_in(b, bucket_rounds, layout) or buckets.lists[b].size > 0
     }
 
-    invariant every i in 0..done { is_in(moves[i].target, rounds, layout) }
+    invariant every i in 0..done { is_in(moves[i].target, bucket_rounds, layout) }
 
     (group, seat) = (layout.group_of(move.target), layout.seat_of(move.target))
-    if not rounds[group].has(seat) {
-      spec earlier = rounds
-      rounds[group].join(seat, quantum)
+    if not bucket_rounds[group].has(seat) {
+      spec earlier = bucket_rounds
+      bucket_rounds[group].join(seat, quantum)
       proof joining_keeps_turns(
-        rounds, earlier, move.target, quantum, before, buckets.lists, moves, oldest,
+        bucket_rounds, earlier, move.target, quantum, before, buckets.lists, moves, oldest,
       )
     }
   }
@@ -316,7 +327,7 @@ pub spec fn Move.is_between(self, old_secret: Secret, secret: Secret, layout: La
 }
 
 // Whether just the buckets that these moves go to have packets.
-pub spec fn fill(moves: [Move], lists: [List<Entry>]) -> Bool {
+pub spec fn target_the_busy_buckets(moves: [Move], lists: [List<Entry>]) -> Bool {
   opaque
 
   every b in 0..lists.size { (lists[b].size > 0) == moves.any(move => move.target == b) }
@@ -350,7 +361,7 @@ pub spec fn Oldest.origin(self, group: Size, moves: [Move]) -> Size? {
 
 // Whether an old group's turn was kept, if its oldest packet is the oldest in its new group too.
 pub spec fn carries_group(
-  round: Round,
+  group_round: Round,
   before: Round,
   old_group: Size,
   moves: [Move],
@@ -359,12 +370,13 @@ pub spec fn carries_group(
 ) -> Bool {
   at = oldest.from.get(old_group) else return false
   group = moves.get(at)?.new_group(layout) else return false
-  oldest.to.get(group) != at or (round.line.has(group) and round.has_kept(group, before, old_group))
+  oldest.to.get(group) != at
+    or (group_round.line.has(group) and group_round.has_kept(group, before, old_group))
 }
 
 // Whether a bucket's turn was kept, if its packet is at a head in a group that takes such turns.
 pub spec fn carries_bucket(
-  rounds: [Round],
+  bucket_rounds: [Round],
   before: Groups,
   turn: Turn,
   lists: [List<Entry>],
@@ -377,13 +389,13 @@ pub spec fn carries_bucket(
   if not turn.head.fits(before.layout) { return false }
   (group, seat) = (before.layout.group_of(target), before.layout.seat_of(target))
   if lists.get(target)?.first() != entry or oldest.origin(group, moves) != old_group { return true }
-  round = rounds.get(group) else return false
-  round.line.has(seat) and round.has_kept(seat, before.rounds[old_group], turn.seat)
+  round = bucket_rounds.get(group) else return false
+  round.line.has(seat) and round.has_kept(seat, before.bucket_rounds[old_group], turn.seat)
 }
 
 // Whether a turn that's still to be carried would be no further back for it.
-spec fn has_room(
-  rounds: [Round],
+spec fn can_still_carry(
+  bucket_rounds: [Round],
   before: Groups,
   turn: Turn,
   moves: [Move],
@@ -391,10 +403,10 @@ spec fn has_room(
 ) -> Bool {
   if not turn.head.fits(before.layout) { return false }
   group = before.layout.group_of(turn.head.target)
-  round = rounds.get(group) else return false
-  old_round = before.rounds[turn.head.old_group]
+  round = bucket_rounds.get(group) else return false
+  old_round = before.bucket_rounds[turn.head.old_group]
   oldest.origin(group, moves) != turn.head.old_group
-    or round.has_room_for(old_round, old_round.place(turn.seat))
+    or round.back_is_no_worse_than(old_round, old_round.place(turn.seat))
 }
 
 // Whether a turn is this bucket's, with its head packet.
@@ -402,7 +414,7 @@ pub spec fn Turn.is_of(self, bucket: Size, groups: Groups, lists: [List<Entry>])
   groups.has(bucket)
     and @head.old_group == groups.layout.group_of(bucket)
     and @seat == groups.layout.seat_of(bucket)
-    and @deficit == groups.rounds[@head.old_group].deficits()[@seat]
+    and @deficit == groups.bucket_rounds[@head.old_group].deficits()[@seat]
     and lists.get(bucket)?.first() == @head.entry
 }
 
@@ -422,13 +434,13 @@ pub spec fn are_in_order(turns: [Turn], groups: Groups) -> Bool {
   opaque
 
   (every turn in turns {
-    groups.rounds.get(turn.head.old_group) is some(round)
+    groups.bucket_rounds.get(turn.head.old_group) is some(round)
       and round.line.has(turn.seat)
       and turn.deficit == round.deficits()[turn.seat]
   })
     and every j in 0..turns.size {
       every i in 0..j {
-        round = groups.rounds[turns[j].head.old_group]
+        round = groups.bucket_rounds[turns[j].head.old_group]
         turns[i].head.entry != turns[j].head.entry
           and (turns[i].head.old_group != turns[j].head.old_group
             or round.place(turns[i].seat) < round.place(turns[j].seat))
@@ -438,15 +450,15 @@ pub spec fn are_in_order(turns: [Turn], groups: Groups) -> Bool {
 
 pub proof fn every_group_moves(turns: [Turn], moves: [Move], groups: Groups, lists: [List<Entry>]) {
   require are_turns_of(turns, groups, lists), every turn in turns { moves.has(turn.head) }
-  claim every g in groups.round.line { moves.any(move => move.old_group == g) } by {
-    bucket = groups.layout.bucket(g, groups.rounds[g].current)
+  claim every g in groups.group_round.line { moves.any(move => move.old_group == g) } by {
+    bucket = groups.layout.bucket(g, groups.bucket_rounds[g].current)
     prove turns.any(turn => turn.is_of(bucket, groups, lists))
   }
 }
 
 // A bucket that joins the back of its round disturbs no other.
 proof fn joining_keeps_turns(
-  rounds: [Round],
+  bucket_rounds: [Round],
   earlier: [Round],
   bucket: Size,
   deficit: Size,
@@ -457,27 +469,28 @@ proof fn joining_keeps_turns(
 ) {
   require bucket < before.layout.bucket_count,
     before.could_have(earlier),
-    rounds.size == earlier.size
+    bucket_rounds.size == earlier.size
 
   spec (group, seat) = (before.layout.group_of(bucket), before.layout.seat_of(bucket))
 
-  require every g in 0..rounds.size { g == group or identical(rounds[g], earlier[g]) }
-  require not earlier[group].line.has(seat), rounds[group].has_joined(earlier[group], seat, deficit)
+  require every g in 0..bucket_rounds.size { g == group or identical(bucket_rounds[g], earlier[g]) }
+  require not earlier[group].line.has(seat),
+    bucket_rounds[group].has_joined(earlier[group], seat, deficit)
   require deficit <= before.quantum + before.largest
   require earlier[group].size == 0 or deficit >= before.quantum
 
-  claim before.could_have(rounds)
+  claim before.could_have(bucket_rounds)
   claim every b in 0..before.layout.bucket_count {
-    is_in(b, rounds, before.layout) == (b == bucket or is_in(b, earlier, before.layout))
+    is_in(b, bucket_rounds, before.layout) == (b == bucket or is_in(b, earlier, before.layout))
   }
 
   claim every turn: Turn {
     if carries_bucket(earlier, before, turn, lists, moves, oldest) {
-      carries_bucket(rounds, before, turn, lists, moves, oldest)
+      carries_bucket(bucket_rounds, before, turn, lists, moves, oldest)
     }
   }
 
-  prove rounds[group].is_sound(before.quantum, before.largest)
+  prove bucket_rounds[group].is_sound(before.quantum, before.largest)
 }
 
 proof fn turns_follow_order(turns: [Turn], order: [Size], groups: Groups, lists: [List<Entry>]) {

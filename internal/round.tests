@@ -1,18 +1,18 @@
-type Bucket = Int where 0 <= it < 4
-type Step = join_or_leave(Bucket) | spend_one | end_turn | clear
+type Member = Int where 0 <= it < 4
+type Step = join_or_leave(Member) | spend_one | end_turn | clear
 
-test "a round behaves like a line whose first bucket goes to the back" (steps: List<Step>) {
+test "a round behaves like a line whose first member goes to the back" (steps: List<Step>) {
   var round = Round.new(4), line = List<Int>(), deficits = [0; 4]
   for step in steps {
     match step {
-      :join_or_leave(bucket) => if line.find(bucket) is some(at) {
-        round.leave(bucket)
+      :join_or_leave(member) => if line.find(member) is some(at) {
+        round.leave(member)
         _ = line.remove(at)
-        deficits[bucket] = 0
+        deficits[member] = 0
       } else {
-        round.join(bucket, 3)
-        line.push(bucket)
-        deficits[bucket] = 3
+        round.join(member, 3)
+        line.push(member)
+        deficits[member] = 3
       }
       :spend_one => if line.first() is some(first) and deficits[first] > 0 {
         round.spend(1)
@@ -33,8 +33,8 @@ test "a round behaves like a line whose first bucket goes to the back" (steps: L
 
     expect round.size == line.size and round.order() == line
     if line.first() is some(first) { expect round.current == first }
-    for bucket, deficit in deficits {
-      expect round.deficit(bucket) == deficit and round.has(bucket) == line.has(bucket)
+    for member, deficit in deficits {
+      expect round.deficit(member) == deficit and round.has(member) == line.has(member)
     }
   }
 }
@@ -43,7 +43,7 @@ type Quantum = Int where 1 <= it <= 300
 
 test "skipping laps ends where one turn at a time does" (quantum: Quantum, sizes: [u8; 4]) {
   var round = Round.new(4)
-  for bucket in [2, 0, 3] { round.join(bucket, quantum) }
+  for member in [2, 0, 3] { round.join(member, quantum) }
   var slow = copy round
   while slow.deficit(slow.current) < sizes[slow.current] { slow.end_turn(quantum) }
 
@@ -51,15 +51,15 @@ test "skipping laps ends where one turn at a time does" (quantum: Quantum, sizes
     quantum,
     proof_only(255),
     proof_only(sizes.map(n => Int(n))),
-    bucket => sizes[bucket],
+    member => sizes[member],
   )
   expect round.order() == slow.order()
-  for bucket in 0..4 { expect round.deficit(bucket) == slow.deficit(bucket) }
+  for member in 0..4 { expect round.deficit(member) == slow.deficit(member) }
 }
 
-test "a new quantum is exchanged for each waiting bucket's grant, and caps the current deficit" {
+test "a new quantum is exchanged for each waiting member's grant, and caps the current deficit" {
   var round = Round.new(4)
-  for (bucket, deficit) in [(2, 70), (0, 100), (3, 115)] { round.join(bucket, deficit) }
+  for (member, deficit) in [(2, 70), (0, 100), (3, 115)] { round.join(member, deficit) }
 
   (quantum, deficits) = each(
     (300, [300, 0, 70, 315]),
@@ -71,5 +71,5 @@ test "a new quantum is exchanged for each waiting bucket's grant, and caps the c
 
   round.change_quantum(100, quantum, 20)
   expect round.order() == [2, 0, 3]
-  for bucket, deficit in deficits { expect round.deficit(bucket) == deficit }
+  for member, deficit in deficits { expect round.deficit(member) == deficit }
 }

@@ -6,11 +6,11 @@ part of sfq
 proof fn backlog_shows_group(queue: Queue, group: Size) {
   require group < queue.options.group_count
   claim (bytes_in_group(queue.buckets.lists, queue.buckets.layout, group) > 0)
-    == queue.groups.round.line.has(group)
+    == queue.groups.group_round.line.has(group)
 
   (lists, layout) = (queue.buckets.lists, queue.buckets.layout)
-  if queue.groups.round.line.has(group) {
-    bucket = layout.bucket(group, queue.groups.rounds[group].current)
+  if queue.groups.group_round.line.has(group) {
+    bucket = layout.bucket(group, queue.groups.bucket_rounds[group].current)
     prove queue.groups.has(bucket) and lists[bucket][0].packet.size > 0
     buckets.bucket_is_part_of_group(lists, layout, bucket)
   } else {
@@ -83,7 +83,7 @@ proof fn heads_keep_their_turns(now: Queue, before: Queue, turns: [Turn], moves:
 
     if before.is_oldest_in_group(head) and now.is_oldest_in_group(head) {
       oldest_is_first(now, before, moves, head)
-      prove before.groups.round.line.has(before.group_with(head))
+      prove before.groups.group_round.line.has(before.group_with(head))
       prove now.groups.keeps_group_turn(bucket, before.groups, was)
     }
   }

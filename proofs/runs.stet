@@ -163,13 +163,13 @@ internal fn lead_over(edit queue: Queue, a: Size, b: Size, calls: [Call]) -> Int
   spec group = queue.buckets.layout.group_of(a)
   spec (seat_a, seat_b) = (queue.buckets.layout.seat_of(a), queue.buckets.layout.seat_of(b))
   spec quantum = queue.options.quantum
-  spec start = queue.groups.rounds[group].balance(seat_a, seat_b, quantum)
+  spec start = queue.groups.bucket_rounds[group].balance(seat_a, seat_b, quantum)
 
   var lead = 0
   for call in calls {
     invariant queue.options == old queue.options
     invariant queue.groups.has(a) and queue.groups.has(b)
-    invariant lead + queue.groups.rounds[group].balance(seat_a, seat_b, quantum) == start
+    invariant lead + queue.groups.bucket_rounds[group].balance(seat_a, seat_b, quantum) == start
     invariant lead <= queue.options.quantum + 2 * queue.options.max_packet_size
 
     if call.ends_stretch(queue.options.quantum) { break }
@@ -189,7 +189,7 @@ internal fn lead_over(edit queue: Queue, a: Size, b: Size, calls: [Call]) -> Int
       if queue.bucket_of(packet.flow) == a { lead += packet.size }
       if queue.bucket_of(packet.flow) == b { lead -= packet.size }
     } else {
-      prove queue.groups.rounds[group].keeps_order_of(before.rounds[group])
+      prove queue.groups.bucket_rounds[group].keeps_order_of(before.bucket_rounds[group])
     }
   }
 
@@ -203,19 +203,19 @@ internal fn group_lead_over(edit queue: Queue, a: Size, b: Size, calls: [Call]) 
 
   if queue.group_backlog(a) == 0 or queue.group_backlog(b) == 0 { return 0 }
   spec quantum = queue.options.quantum
-  spec start = queue.groups.round.balance(a, b, quantum)
+  spec start = queue.groups.group_round.balance(a, b, quantum)
 
   var lead = 0
   for call in calls {
     invariant queue.options == old queue.options
-    invariant queue.groups.round.line.has(a) and queue.groups.round.line.has(b)
-    invariant lead + queue.groups.round.balance(a, b, quantum) == start
+    invariant queue.groups.group_round.line.has(a) and queue.groups.group_round.line.has(b)
+    invariant lead + queue.groups.group_round.balance(a, b, quantum) == start
 
     if call.ends_stretch(queue.options.quantum) { break }
     spec before = queue.groups
     sent = queue.make(call)
     if queue.group_backlog(a) == 0 or queue.group_backlog(b) == 0 { break }
-    prove queue.groups.round.line.has(a) and queue.groups.round.line.has(b)
+    prove queue.groups.group_round.line.has(a) and queue.groups.group_round.line.has(b)
     prove queue.groups.quantum == quantum
     if sent is some(packet) {
       proof groups.group_balance_follows_charge(
@@ -227,7 +227,7 @@ internal fn group_lead_over(edit queue: Queue, a: Size, b: Size, calls: [Call]) 
       if queue.group_of(packet.flow.source) == a { lead += packet.size }
       if queue.group_of(packet.flow.source) == b { lead -= packet.size }
     } else {
-      prove queue.groups.round.keeps_order_of(before.round)
+      prove queue.groups.group_round.keeps_order_of(before.group_round)
     }
   }
 
