@@ -10,7 +10,7 @@ import ./internal/buckets {
   packets_in,
 }
 import ./internal/drops { are_due, drop_from_longest, remaining, spares_light_buckets }
-import ./internal/fairness { Quanta }
+import ./internal/proofs/fairness { Quanta }
 import ./internal/groups { Groups, head_size }
 import ./internal/layout { Layout }
 import ./internal/longest { Longest }

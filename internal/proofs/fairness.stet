@@ -1,7 +1,7 @@
 // What the proofs of fairness measure. Nothing here is built.
 
-import ./packets { ByteCount }
-import ./round { Round }
+import ../packets { ByteCount }
+import ../round { Round }
 
 // A range that the quantum stays in. A wait is measured as if the member that's waiting were always
 // granted the least, and the others the most, so no change within the range can lengthen it.
