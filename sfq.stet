@@ -3,7 +3,7 @@
 
 pub module
 
-part proofs/lemmas, proofs/runs
+part proofs/specs, proofs/lemmas, proofs/runs
 
 import ./internal/buckets {
   Buckets, Entry, bytes_bound_packets, bytes_in, bytes_in_group, copies, is_in_arrival_order,
@@ -90,26 +90,6 @@ pub type Queue {
   claim every pub method except [dequeue, dequeue_batch, rotate, set_quantum] {
     @groups.keeps_turns_of(old @groups)
   }
-
-spec fn belongs(
-  entry: Entry,
-  bucket: Int,
-  layout: Layout,
-  secret: Secret,
-  options: Options,
-  next_arrival: Int,
-) -> Bool {
-  layout.bucket_of(entry.packet.flow, secret) == bucket
-    and options.min_packet_size <= entry.packet.size <= options.max_packet_size
-    and entry.arrival < next_arrival
-}
-
-// Whether, even in the smallest packets, the pool can hold more than the limit, and the report can
-// list enough to make way for the largest.
-spec fn has_capacity(buckets: Buckets, report: [Drop], limit: Int, options: Options) -> Bool {
-  buckets.capacity() * options.min_packet_size > limit
-    and report.size * options.min_packet_size >= min(options.max_packet_size, limit + 1)
-}
 
 // The secret has to be unpredictable, if senders might try to collide on purpose. README.md says
 // how high the limit should be, so that a flood can't push out the other flows' packets.
@@ -229,12 +209,6 @@ pub fn Queue.enqueue(edit self, packet: Packet) -> Size fails BadSize {
 
 // At a billion packets a second, this takes 292 years.
 fn arrivals_ran_out() -> never { panic("a queue can number at most 2^63 packets") }
-
-spec fn Queue.lists_with(self, packet: Packet) -> [List<Entry>] {
-  bucket = @bucket_of(packet.flow)
-  entry = Entry { packet, arrival: @next_arrival }
-  @buckets.lists.with_item_at(bucket, @buckets.lists[bucket] + [entry])
-}
 
 // What the latest call of `enqueue` dropped, in order.
 pub fn Queue.last_drops(self) -> [Drop] {
@@ -361,16 +335,6 @@ pub fn Queue.dequeue(edit self) -> Packet? {
   packet
 }
 
-// The most bytes that the other buckets can send before this one sends its head packet, while the
-// quantum stays in a range.
-spec fn Queue.wait(self, bucket: Size, quanta: Quanta) -> Int {
-  require bucket < @options.bucket_count
-
-  @groups.wait(bucket, head_size(@buckets.lists, bucket), quanta)
-}
-
-spec fn Queue.can_send(self) -> Bool { @groups.can_send(@buckets.lists) }
-
 // Fills `out` with the next packets to send, and returns how many. That's fewer than `out.size`
 // only if the queue has run empty.
 pub fn Queue.dequeue_batch(edit self, edit out: [Packet]) -> Size {
@@ -441,17 +405,6 @@ pub fn Queue.dequeue_batch(edit self, edit out: [Packet]) -> Size {
   sent
 }
 
-spec fn differ_only_in_buckets_and_groups(a: Queue, b: Queue) -> Bool {
-  identical(a.options, b.options)
-    and a.limit == b.limit
-    and a.secret == b.secret
-    and identical(a.longest, b.longest)
-    and identical(a.oldest, b.oldest)
-    and a.next_arrival == b.next_arrival
-    and a.report == b.report
-    and a.drop_count == b.drop_count
-}
-
 // The plain version of `dequeue_batch`.
 fn Queue.dequeue_one_by_one(edit self, edit out: [Packet]) -> Size {
   claim never panics
@@ -497,58 +450,6 @@ pub fn Queue.rotate(edit self, secret: Secret) {
   @secret = secret
   proof moves_fill_the_queue(self, old self, moves)
   proof heads_keep_their_turns(self, old self, turns, moves)
-}
-
-// Whether each packet that was at a head, and still is, has kept the turns that a rotation owes it.
-spec fn Queue.keeps_heads_of(self, before: Queue) -> Bool {
-  opaque
-
-  every head: Entry {
-    if before.is_head(head) and @is_head(head) { @keeps_turns_for(head, before) }
-  }
-}
-
-// To keep a turn is to keep its deficit, and have no more ahead of it.
-spec fn Queue.keeps_turns_for(self, head: Entry, before: Queue) -> Bool {
-  (was, bucket) = (before.bucket_of(head.packet.flow), @bucket_of(head.packet.flow))
-  is_owed_bucket_turn = @has_oldest_from(before, @group_with(head), before.group_with(head))
-  is_owed_group_turn = before.is_oldest_in_group(head) and @is_oldest_in_group(head)
-  (not is_owed_bucket_turn or @groups.keeps_bucket_turn(bucket, before.groups, was))
-    and (not is_owed_group_turn or @groups.keeps_group_turn(bucket, before.groups, was))
-}
-
-spec fn Queue.is_head(self, entry: Entry) -> Bool {
-  @buckets.lists[@bucket_of(entry.packet.flow)].first() == entry
-}
-
-spec fn Queue.is_waiting(self, entry: Entry) -> Bool {
-  opaque
-
-  @buckets.lists.any(list => list.has(entry))
-}
-
-spec fn Queue.group_with(self, entry: Entry) -> Size { @group_of(entry.packet.flow.source) }
-
-spec fn Queue.is_oldest_in_group(self, entry: Entry) -> Bool {
-  every other: Entry {
-    if @is_waiting(other) and @group_with(other) == @group_with(entry) {
-      other == entry or entry.arrival < other.arrival
-    }
-  }
-}
-
-// Whether a group's oldest packet was in `old_group` before.
-spec fn Queue.has_oldest_from(self, before: Queue, group: Int, old_group: Int) -> Bool {
-  any first: Entry { @leads_from(first, before, group, old_group) }
-}
-
-// Whether a packet is in a group, and is older than all there that weren't in `old_group` before.
-spec fn Queue.leads_from(self, first: Entry, before: Queue, group: Int, old_group: Int) -> Bool {
-  @is_waiting(first) and @group_with(first) == group and every other: Entry {
-    if @is_waiting(other) and @group_with(other) == group {
-      before.group_with(other) == old_group or first.arrival < other.arrival
-    }
-  }
 }
 
 // The bucket that a flow has under the current secret.

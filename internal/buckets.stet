@@ -1,5 +1,7 @@
 // The waiting packets: a doubly linked list for each bucket, in one pool of slots.
 
+part proofs/buckets_specs, proofs/buckets_lemmas
+
 import ./layout { Layout }
 import ./memory
 import ./packets { Packet }
@@ -78,93 +80,6 @@ pub type Buckets {
       }
     }
   }
-
-pub spec fn bytes_in(entries: [Entry]) -> Int { entries.sum(entry => entry.packet.size) }
-
-pub spec fn bytes_in_group(lists: [List<Entry>], layout: Layout, group: Int) -> Int {
-  opaque
-
-  claim result >= 0
-
-  range_list(0, layout.bucket_count).sum(b => share(lists, layout, group, b))
-}
-
-// What a bucket adds to a group's bytes.
-spec fn share(lists: [List<Entry>], layout: Layout, group: Int, bucket: Int) -> Int {
-  claim result >= 0
-
-  list = lists.get(bucket) else return 0
-  if bucket < layout.bucket_count and layout.group_of(bucket) == group { bytes_in(list) } else { 0 }
-}
-
-proof fn only_its_group_changes(
-  now: [List<Entry>],
-  before: [List<Entry>],
-  layout: Layout,
-  bucket: Size,
-) {
-  require bucket < layout.bucket_count, now.size == layout.bucket_count, before.size == now.size
-  require every b in 0..now.size { b == bucket or now[b] == before[b] }
-
-  spec change = bytes_in(now[bucket]) - bytes_in(before[bucket])
-  claim every g in 0..layout.group_count {
-    bytes_in_group(now, layout, g)
-      == bytes_in_group(before, layout, g) + if g == layout.group_of(bucket) { change } else { 0 }
-  } by {
-    sum_differs_at(
-      range_list(0, layout.bucket_count),
-      bucket,
-      b => share(now, layout, g, b),
-      b => share(before, layout, g, b),
-    )
-  }
-}
-
-pub proof fn bucket_is_part_of_group(lists: [List<Entry>], layout: Layout, bucket: Size) {
-  require lists.size == layout.bucket_count, bucket < lists.size
-  claim bytes_in(lists[bucket]) <= bytes_in_group(lists, layout, layout.group_of(bucket))
-
-  only_its_group_changes(lists, lists.with_item_at(bucket, []), layout, bucket)
-}
-
-pub proof fn idle_group_has_no_bytes(lists: [List<Entry>], layout: Layout, group: Int) {
-  require lists.size == layout.bucket_count
-  require every b in 0..lists.size { layout.group_of(b) != group or lists[b].size == 0 }
-  claim bytes_in_group(lists, layout, group) == 0
-}
-
-proof fn group_is_part_of_total(lists: [List<Entry>], layout: Layout, group: Int) {
-  require lists.size == layout.bucket_count
-  claim bytes_in_group(lists, layout, group) <= lists.sum(list => bytes_in(list))
-}
-
-pub spec fn packets_in(lists: [List<Entry>]) -> Int {
-  claim result >= 0
-
-  lists.sum(list => list.size)
-}
-
-pub spec fn Buckets.capacity(self) -> Int { @slots.size }
-
-pub proof fn bytes_bound_packets(lists: [List<Entry>], smallest: Int) {
-  require every list in lists {
-    every entry in list { entry.packet.size >= smallest }
-  }
-
-  claim packets_in(lists) * smallest <= lists.sum(list => bytes_in(list))
-
-  if lists.last() is some(last) { bytes_bound_packets(lists[..lists.size - 1], smallest) }
-}
-
-pub spec fn copies(lists: [List<Entry>], entry: Entry) -> Int {
-  lists.sum(list => list.count_of(entry))
-}
-
-pub spec fn is_in_arrival_order(entries: [Entry]) -> Bool {
-  every j in 0..entries.size {
-    every i in 0..j { entries[i].arrival <= entries[j].arrival }
-  }
-}
 
 pub fn Buckets.new(layout: Layout) -> Buckets {
   claim result.layout == layout and result.total_bytes == 0
@@ -292,16 +207,6 @@ pub fn Buckets.pop_head(edit self, bucket: Size) -> Entry {
   @pop(bucket, :head)
 }
 
-// The buckets as `pop_head` would leave them. Only claims use this.
-pub fn Buckets.without_head(self, bucket: Size) -> Buckets {
-  require bucket < @chains.size and @chains[bucket].packets > 0
-  claim never panics
-
-  var rest = copy self
-  _ = rest.pop_head(bucket)
-  rest
-}
-
 pub fn Buckets.pop_tail(edit self, bucket: Size) -> Entry {
   require bucket < @chains.size and @chains[bucket].packets > 0
   claim never panics
@@ -338,10 +243,4 @@ inline fn Buckets.pop(edit self, bucket: Size, end: End) -> Entry {
   @free_slots = proof_only(@free_slots + [slot])
   proof only_its_group_changes(@lists, old @lists, @layout, bucket)
   entry
-}
-
-spec fn without_end<T: Exact>(items: [T], end: End) -> [T] {
-  require items.size > 0
-
-  if end is :head { items[1..] } else { items[..items.size - 1] }
 }

@@ -35,11 +35,6 @@ pub fn Layout.group_of(self, bucket: Size) -> Size {
   if @group_count == 1 { 0 } else { bucket / @width }
 }
 
-pub proof fn groups_are_runs(layout: Layout, bucket: Size) {
-  require bucket < layout.bucket_count
-  claim layout.group_of(bucket) == bucket / layout.width
-}
-
 pub fn Layout.seat_of(self, bucket: Size) -> Size {
   require bucket < @bucket_count
   claim never panics
@@ -56,4 +51,9 @@ pub inline fn Layout.bucket_of(self, flow: Flow, secret: Secret) -> Size {
 
   if @group_count == 1 { return flow_seat(flow, secret, @width) }
   @bucket(sender_group(flow.source, secret, @group_count), flow_seat(flow, secret, @width))
+}
+
+pub proof fn groups_are_runs(layout: Layout, bucket: Size) {
+  require bucket < layout.bucket_count
+  claim layout.group_of(bucket) == bucket / layout.width
 }

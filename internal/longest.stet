@@ -20,29 +20,6 @@ pub type Longest { ranks: List<Int> }
 // With more bytes than this in a bucket, its rank might not fit in an Int.
 pub const max_backlog = 1 << 42
 
-spec fn is_from_child(ranks: [Int], node: Int) -> Bool {
-  0 <= node
-    and 2 * node + 1 < ranks.size
-    and (ranks[node] == ranks[2 * node] or ranks[node] == ranks[2 * node + 1])
-}
-
-spec fn is_rank_of(rank: Int, bucket: Int) -> Bool {
-  rank >= 0 and rank % max_bucket_count == max_bucket_count - 1 - bucket
-}
-
-// Whether the tree has a true bound for a bucket with this many bytes.
-pub spec fn Longest.covers(self, bucket: Int, bytes: Int) -> Bool {
-  0 <= bucket < @count()
-    and @ranks[@count() + bucket] >= bytes * max_bucket_count + (max_bucket_count - 1 - bucket)
-}
-
-pub spec fn Longest.count(self) -> Int { @ranks.size / 2 }
-
-pub spec fn Longest.covers_all(self, buckets: Buckets) -> Bool {
-  @count() == buckets.lists.size
-    and every b in 0..buckets.lists.size { @covers(b, bytes_in(buckets.lists[b])) }
-}
-
 // Orders buckets by their bytes, and then with the lowest index on top, in one comparison.
 fn rank(bucket: Size, bytes: Size) -> Int {
   bytes * max_bucket_count + (max_bucket_count - 1 - bucket)
@@ -116,22 +93,6 @@ pub fn Longest.find(edit self, buckets: Buckets) -> Size {
   }
 }
 
-// A node's rank is that of the leaf for the bucket that it names.
-proof fn has_leaf(tree: Longest, node: Int) {
-  require 1 <= node < tree.ranks.size
-  decreases tree.ranks.size - node
-
-  spec bucket = max_bucket_count - 1 - tree.ranks[node] % max_bucket_count
-  claim tree.ranks[node] >= 0
-    and bucket < tree.count()
-    and tree.ranks[node] == tree.ranks[tree.count() + bucket]
-
-  if node < tree.count() {
-    has_leaf(tree, 2 * node)
-    has_leaf(tree, 2 * node + 1)
-  }
-}
-
 fn Longest.lower(edit self, bucket: Size, lowered: Int) {
   proved require bucket < @count() and is_rank_of(lowered, bucket)
   claim never panics
@@ -163,4 +124,43 @@ fn Longest.lower(edit self, bucket: Size, lowered: Int) {
   }
 
   @ranks[1] = best
+}
+
+spec fn is_from_child(ranks: [Int], node: Int) -> Bool {
+  0 <= node
+    and 2 * node + 1 < ranks.size
+    and (ranks[node] == ranks[2 * node] or ranks[node] == ranks[2 * node + 1])
+}
+
+spec fn is_rank_of(rank: Int, bucket: Int) -> Bool {
+  rank >= 0 and rank % max_bucket_count == max_bucket_count - 1 - bucket
+}
+
+// Whether the tree has a true bound for a bucket with this many bytes.
+pub spec fn Longest.covers(self, bucket: Int, bytes: Int) -> Bool {
+  0 <= bucket < @count()
+    and @ranks[@count() + bucket] >= bytes * max_bucket_count + (max_bucket_count - 1 - bucket)
+}
+
+pub spec fn Longest.count(self) -> Int { @ranks.size / 2 }
+
+pub spec fn Longest.covers_all(self, buckets: Buckets) -> Bool {
+  @count() == buckets.lists.size
+    and every b in 0..buckets.lists.size { @covers(b, bytes_in(buckets.lists[b])) }
+}
+
+// A node's rank is that of the leaf for the bucket that it names.
+proof fn has_leaf(tree: Longest, node: Int) {
+  require 1 <= node < tree.ranks.size
+  decreases tree.ranks.size - node
+
+  spec bucket = max_bucket_count - 1 - tree.ranks[node] % max_bucket_count
+  claim tree.ranks[node] >= 0
+    and bucket < tree.count()
+    and tree.ranks[node] == tree.ranks[tree.count() + bucket]
+
+  if node < tree.count() {
+    has_leaf(tree, 2 * node)
+    has_leaf(tree, 2 * node + 1)
+  }
 }
