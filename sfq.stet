@@ -10,12 +10,12 @@ import ./internal/buckets {
   packets_in,
 }
 import ./internal/drops { are_due, drop_from_longest, remaining, spares_light_buckets }
-import ./internal/proofs/fairness { Quanta }
 import ./internal/groups { Groups, head_size }
 import ./internal/layout { Layout }
 import ./internal/longest { Longest }
 import ./internal/memory
 import ./internal/packets
+import ./internal/proofs/fairness { Quanta }
 import ./internal/rotation { Move, Oldest, Turn }
 
 pub type Flow = packets.Flow

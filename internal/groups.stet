@@ -3,9 +3,9 @@
 part proofs/groups_specs, proofs/groups_lemmas
 
 import ./buckets { Buckets, Entry }
-import ./proofs/fairness { Quanta }
 import ./layout { Layout }
 import ./packets { ByteCount }
+import ./proofs/fairness { Quanta }
 import ./rotation { Move, Oldest, Turn }
 import ./round { Round }
 
@@ -234,8 +234,6 @@ pub fn Groups.order(self) -> List<Size> {
 
   var order = List<Size>()
   for done, group in @group_round.order() {
-    invariant @is_in_order(order) and order.size <= done * @layout.width
-
     // The order has all the buckets of the groups that are done.
     invariant every b in 0..@layout.bucket_count {
       if @has(b) and @group_round.place(@layout.group_of(b)) < done { order.has(b) }
@@ -283,15 +281,7 @@ pub fn Groups.carry_over(
   claim @has_carried(old self, buckets.lists, turns, moves, oldest)
 
   spec before = self
-  for done, group in @group_round.order() {
-    invariant before.could_have(@bucket_rounds)
-    invariant every g in 0..@bucket_rounds.size {
-      @bucket_rounds[g].size == 0
-        or (before.group_round.line.has(g) and before.group_round.place(g) >= done)
-    }
-
-    @bucket_rounds[group].clear()
-  }
+  for group in @group_round.order() { @bucket_rounds[group].clear() }
 
   rotation.carry_groups(edit @group_round, @layout, moves, oldest, @quantum, proof_only(@largest))
   rotation.carry_buckets(
@@ -307,12 +297,10 @@ pub fn Groups.carry_over(
   // The two steps agree on which groups are busy, since each went by the moves.
   prove every move in moves { is_in(move.target, @bucket_rounds, @layout) }
   prove every move in moves { @bucket_rounds[move.new_group(@layout)].size > 0 }
-  prove every g in @group_round.line { @bucket_rounds[g].size > 0 }
   prove every g in 0..@bucket_rounds.size {
     if @bucket_rounds[g].size > 0 { @group_round.line.has(g) }
   } by {
     bucket = @layout.bucket(g, @bucket_rounds[g].current)
-    prove is_in(bucket, @bucket_rounds, @layout) and buckets.lists[bucket].size > 0
     prove moves.any(move => move.target == bucket)
   }
 }

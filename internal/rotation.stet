@@ -294,7 +294,6 @@ pub fn carry_buckets(
   }
 
   for done, move in moves {
-    invariant before.could_have(bucket_rounds)
     invariant every b in 0..layout.bucket_count {
       not is_in(b, bucket_rounds, layout) or buckets.lists[b].size > 0
     }
