@@ -436,7 +436,12 @@ pub fn Queue.rotate(edit self, secret: Secret) {
   // The oldest packets take their turns with them.
   claim @keeps_heads_of(old self)
 
-  var (moves, turns) = rotation.unload(edit @buckets, @groups, proof_only(@secret), secret)
+  // The packets move first. Each busy bucket leaves a note of its turn.
+  order = @groups.order()
+  spec busy = order
+  var (moves, turns) =
+    rotation.unload(edit @buckets, order, @groups.bucket_rounds, proof_only(@secret), secret)
+  proof groups.turns_follow_order(turns, busy, @groups, old @buckets.lists)
 
   moves.sort_by_int(move => move.entry.arrival)
   prove every move in moves {
@@ -444,7 +449,9 @@ pub fn Queue.rotate(edit self, secret: Secret) {
   }
 
   rotation.load(edit @buckets, edit @longest, moves)
-  proof rotation.every_group_moves(turns, moves, @groups, old @buckets.lists)
+  proof groups.every_group_moves(turns, moves, @groups, old @buckets.lists)
+
+  // The turns then follow the oldest packets.
   @oldest.find(moves, @buckets.layout)
   @groups.carry_over(@buckets, turns, moves, @oldest)
   @secret = secret

@@ -1,12 +1,13 @@
 // Whose turn it is. The groups take turns in one round, and each has a round of its own buckets.
 
-part proofs/groups_specs, proofs/groups_lemmas
+part carry_over
+part proofs/groups_specs, proofs/groups_lemmas, proofs/carry_over_specs, proofs/carry_over_lemmas
 
 import ./buckets { Buckets, Entry }
 import ./layout { Layout }
 import ./packets { ByteCount }
 import ./proofs/fairness { Quanta }
-import ./rotation { Move, Oldest, Turn }
+import ./rotation { Move, Oldest, Turn, target_the_busy_buckets }
 import ./round { Round }
 
 pub type Groups {
@@ -260,47 +261,4 @@ pub fn Groups.order(self) -> List<Size> {
   }
 
   order
-}
-
-// Remakes the rounds for buckets that a rotation has refilled.
-pub fn Groups.carry_over(
-  edit self,
-  buckets: Buckets,
-  turns: [Turn],
-  moves: [Move],
-  oldest: Oldest,
-) {
-  proved require buckets.layout == @layout
-    and rotation.target_the_busy_buckets(moves, buckets.lists)
-  proved require oldest.is_found(moves, @layout)
-  proved require rotation.are_in_order(turns, self) and every turn in turns { moves.has(turn.head) }
-  proved require every g in @group_round.line { moves.any(move => move.old_group == g) }
-  claim never panics
-  claim terminates
-  claim @serves(buckets.lists)
-  claim @has_carried(old self, buckets.lists, turns, moves, oldest)
-
-  spec before = self
-  for group in @group_round.order() { @bucket_rounds[group].clear() }
-
-  rotation.carry_groups(edit @group_round, @layout, moves, oldest, @quantum, proof_only(@largest))
-  rotation.carry_buckets(
-    edit @bucket_rounds,
-    proof_only(before),
-    buckets,
-    turns,
-    moves,
-    oldest,
-    @quantum,
-  )
-
-  // The two steps agree on which groups are busy, since each went by the moves.
-  prove every move in moves { is_in(move.target, @bucket_rounds, @layout) }
-  prove every move in moves { @bucket_rounds[move.new_group(@layout)].size > 0 }
-  prove every g in 0..@bucket_rounds.size {
-    if @bucket_rounds[g].size > 0 { @group_round.line.has(g) }
-  } by {
-    bucket = @layout.bucket(g, @bucket_rounds[g].current)
-    prove moves.any(move => move.target == bucket)
-  }
 }

@@ -62,7 +62,7 @@ proof fn moves_fill_the_queue(now: Queue, before: Queue, moves: [Move]) {
 proof fn heads_keep_their_turns(now: Queue, before: Queue, turns: [Turn], moves: [Move]) {
   require now.options == before.options, now.buckets.layout == before.buckets.layout
   require now.was_filled_by(moves, before), now.oldest.is_found(moves, now.buckets.layout)
-  require rotation.are_turns_of(turns, before.groups, before.buckets.lists)
+  require groups.are_turns_of(turns, before.groups, before.buckets.lists)
   require every turn in turns { moves.has(turn.head) }
   require now.groups.has_carried(before.groups, now.buckets.lists, turns, moves, now.oldest)
   claim now.keeps_heads_of(before)
@@ -74,7 +74,7 @@ proof fn heads_keep_their_turns(now: Queue, before: Queue, turns: [Turn], moves:
     prove before.groups.has(was) and now.is_waiting(head)
     if now.has_oldest_from(before, now.group_with(head), before.group_with(head)) {
       origin_is_oldest(now, before, moves, now.group_with(head), before.group_with(head))
-      if turns.first_where(turn => turn.is_of(was, before.groups, before.buckets.lists))
+      if turns.first_where(turn => before.groups.has_turn(turn, was, before.buckets.lists))
           is some(turn) {
         prove turn.head.entry == head and turn.head.target == bucket
         prove now.groups.keeps_bucket_turn(bucket, before.groups, was)

@@ -3,7 +3,7 @@
 part of groups
 
 // Whether a bucket is in its group's round.
-pub spec fn is_in(bucket: Size, bucket_rounds: [Round], layout: Layout) -> Bool {
+spec fn is_in(bucket: Size, bucket_rounds: [Round], layout: Layout) -> Bool {
   bucket < layout.bucket_count
     and bucket_rounds.get(layout.group_of(bucket)) is some(round)
     and round.line.has(layout.seat_of(bucket))
@@ -12,7 +12,7 @@ pub spec fn is_in(bucket: Size, bucket_rounds: [Round], layout: Layout) -> Bool 
 pub spec fn Groups.has(self, bucket: Size) -> Bool { is_in(bucket, @bucket_rounds, @layout) }
 
 // Whether these would do as the groups' rounds.
-pub spec fn Groups.could_have(self, bucket_rounds: [Round]) -> Bool {
+spec fn Groups.could_have(self, bucket_rounds: [Round]) -> Bool {
   bucket_rounds.size == @layout.group_count and every round in bucket_rounds {
     round.deficits().size == @layout.width and round.is_sound(@quantum, @largest)
   }
@@ -225,24 +225,5 @@ pub spec fn Groups.has_changed_quantum(self, before: Groups) -> Bool {
         @quantum,
         @largest,
       )
-    }
-}
-
-// Whether each turn that a rotation should keep has been kept.
-pub spec fn Groups.has_carried(
-  self,
-  before: Groups,
-  lists: [List<Entry>],
-  turns: [Turn],
-  moves: [Move],
-  oldest: Oldest,
-) -> Bool {
-  opaque
-
-  (every g in before.group_round.line {
-    rotation.carries_group(@group_round, before.group_round, g, moves, oldest, @layout)
-  })
-    and every turn in turns {
-      rotation.carries_bucket(@bucket_rounds, before, turn, lists, moves, oldest)
     }
 }
