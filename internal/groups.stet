@@ -56,7 +56,10 @@ pub fn Groups.join(edit self, bucket: Size) {
   @bucket_rounds[group].join(@layout.seat_of(bucket), @quantum)
 }
 
-// Goes around until the current bucket's deficit covers its head packet, and so does its group's.
+// Ends turns until the current bucket's deficit covers its head packet, and so does its group's.
+//
+// `go_around` could do that alone. The quick way is only for speed: it gives the same outcome with
+// no loop, when the turn stays with the bucket that has it.
 pub fn Groups.end_spent_turns(edit self, buckets: Buckets) {
   proved require @group_round.size > 0 and @serves(buckets.lists) and @allows(buckets.lists)
   claim never panics
@@ -65,24 +68,35 @@ pub fn Groups.end_spent_turns(edit self, buckets: Buckets) {
   claim @serves(buckets.lists)
   claim if (old self).can_send(buckets.lists) { identical(self, old self) }
 
-  group = @group_round.current
-  size = buckets.head_size(@current())
-  if size <= @bucket_rounds[group].deficit(@bucket_rounds[group].current) {
-    // A lone group's next turn starts at once. A branch on whether it's due would be mispredicted.
-    if @group_round.size == 1 {
-      @group_round.end_turn(@quantum * Int(size > @group_round.deficit(group)))
-    }
-
-    proof if not identical(self, old self) { group_turn_is_fair(self, old self, buckets.lists) }
-    if size <= @group_round.deficit(group) { return }
-  }
+  if @try_current_bucket(buckets) { return }
 
   spec between = self
   @go_around(buckets)
   proof fair_turns_add_up(self, between, old self, buckets.lists)
 }
 
-// Does the same, in every case.
+// The quick way. Returns true if the current bucket's deficit covers its head packet, and its
+// group's does too. If no other group is busy, the group may first start its next turn.
+fn Groups.try_current_bucket(edit self, buckets: Buckets) -> Bool {
+  proved require @group_round.size > 0 and @serves(buckets.lists) and @allows(buckets.lists)
+  claim never panics
+  claim terminates
+  claim result == @can_send(buckets.lists) and @has_ended_turns_fairly(old self, buckets.lists)
+  claim @serves(buckets.lists) and @group_round.size > 0
+  claim if (old self).can_send(buckets.lists) { identical(self, old self) }
+
+  group = @group_round.current
+  size = buckets.head_size(@current())
+  if size > @bucket_rounds[group].deficit(@bucket_rounds[group].current) { return false }
+
+  // Without this, a queue of one group would go around whenever the group had spent its quantum.
+  if @group_round.size == 1 { @group_round.renew_lone_turn(size, @quantum) }
+  proof if not identical(self, old self) { group_turn_is_fair(self, old self, buckets.lists) }
+  size <= @group_round.deficit(group)
+}
+
+// The general way. Each group in turn finds the bucket that it would send from, and ends its own
+// turn if it can't pay for that packet.
 fn Groups.go_around(edit self, buckets: Buckets) {
   proved require @group_round.size > 0 and @serves(buckets.lists) and @allows(buckets.lists)
   claim never panics

@@ -39,3 +39,31 @@ test "a packet of very many quanta takes only a few laps of either round" {
   expect groups.current() == 2 and groups.allowance() == 10_000_000_000
   expect groups.group_round.deficit(0) == 10_000_000_010 and groups.deficit(3) == 10_000_000_010
 }
+
+type PacketSize = Int where 1 <= it <= 35
+type Bucket = Int where 0 <= it < 6
+
+test "trying the quick way first ends where going around alone does" (
+  sizes: [PacketSize; 6],
+  busy: List<Bucket>,
+) {
+  heads = Set.of(busy).keys().map(bucket => (Int(bucket), Int(sizes[bucket])))
+  var (groups, buckets) = groups_with(heads)
+  var slow = copy groups
+  if heads.is_empty() { return }
+
+  // No packet is removed, so each bucket has the same head packet every time.
+  for _ in 0..20 {
+    groups.end_spent_turns(buckets)
+    slow.go_around(buckets)
+    expect groups.order() == slow.order()
+    for bucket in 0..6 { expect groups.deficit(bucket) == slow.deficit(bucket) }
+    for group in 0..3 {
+      expect groups.group_round.deficit(group) == slow.group_round.deficit(group)
+    }
+
+    size = sizes[groups.current()]
+    groups.spend(size)
+    slow.spend(size)
+  }
+}

@@ -175,18 +175,35 @@ pub fn Round.change_quantum(edit self, from: ByteCount, to: ByteCount, largest: 
   }
 }
 
-// Sends the current member to the back, with the quantum for its next turn.
-pub fn Round.end_turn(edit self, quantum: Size) {
+// Sends the current member to the back, with a grant for its next turn. That's one quantum, or
+// several in a lap that stands for several.
+pub fn Round.end_turn(edit self, grant: Size) {
   proved require @size > 0
-  proved require @deficits()[@current] + quantum <= 1 << 56
+  proved require @deficits()[@current] + grant <= 1 << 56
   claim never panics
-  claim @has_ended_turn(old self, quantum)
+  claim @has_ended_turn(old self, grant)
   claim every member: Size { @line.has(member) == (old @line).has(member) }
-  claim if @size == 1 and quantum == 0 { identical(self, old self) }
 
   @line = proof_only(@line[1..] + [@current])
-  @states[@current].deficit += quantum
+  @states[@current].deficit += grant
   @current = @states[@current].next
+}
+
+// Ends the only member's turn, if its deficit doesn't cover a packet of this size. It has nobody to
+// go behind, so its next turn starts at once.
+pub fn Round.renew_lone_turn(edit self, size: Size, quantum: ByteCount) {
+  proved require @size == 1 and @deficits()[@current] + quantum <= 1 << 56
+  claim never panics
+  claim @line == old @line
+  claim if (old self).covers(size) {
+    identical(self, old self)
+  } else {
+    @has_ended_turn(old self, quantum)
+  }
+
+  // This multiplies, since a branch on whether the turn is spent would often be mispredicted.
+  edit state = @states[@current]
+  state.deficit += quantum * Int(size > state.deficit)
 }
 
 // Goes around until it's the turn of a member whose deficit covers its next packet. `sizes` lists

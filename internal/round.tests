@@ -57,6 +57,14 @@ test "skipping laps ends where one turn at a time does" (quantum: Quantum, sizes
   for member in 0..4 { expect round.deficit(member) == slow.deficit(member) }
 }
 
+test "a lone member's turn is renewed only if it can't send, and by one quantum" {
+  var round = Round.new(4)
+  round.join(2, 70)
+  (size, deficit) = each((1, 70), (70, 70), (71, 170), (500, 170))
+  round.renew_lone_turn(size, 100)
+  expect round.order() == [2] and round.deficit(2) == deficit
+}
+
 test "a new quantum is exchanged for each waiting member's grant, and caps the current deficit" {
   var round = Round.new(4)
   for (member, deficit) in [(2, 70), (0, 100), (3, 115)] { round.join(member, deficit) }

@@ -140,11 +140,11 @@ pub spec fn Round.has_changed_quantum(
   }
 }
 
-pub spec fn Round.has_ended_turn(self, before: Round, quantum: Int) -> Bool {
+pub spec fn Round.has_ended_turn(self, before: Round, grant: Int) -> Bool {
   (deficits, ended) = (before.deficits(), before.current)
   before.size > 0
     and @line == before.line[1..] + [ended]
-    and @deficits() == deficits.with_item_at(ended, deficits[ended] + quantum)
+    and @deficits() == deficits.with_item_at(ended, deficits[ended] + grant)
 }
 
 // Whether this round is `before`, after whole laps that gave each member `granted` bytes, and then
