@@ -25,8 +25,8 @@ pub type Secret = packets.Secret
 pub type BucketCount = packets.BucketCount
 pub type ByteCount = packets.ByteCount
 
-// This leaves room for a backlog and a bucket index in one Int.
-pub type ByteLimit = Int where 0 <= it <= 1 << 40
+// A limit on the bytes in a queue, from 0 to 2^40.
+pub type ByteLimit = Int where 0 <= it <= packets.max_bytes
 
 pub data Options {
   bucket_count: BucketCount = 1024,

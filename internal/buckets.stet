@@ -151,6 +151,8 @@ pub fn Buckets.is_empty(self, bucket: Size) -> Bool {
 }
 
 pub fn Buckets.head_size(self, bucket: Size) -> Size {
+  // Groups calls this from closures, where a `proved require` would have to hold whatever they had
+  // captured. A plain one may run, so it reads the chains, and not the lists that only proofs have.
   require bucket < @chains.size and @chains[bucket].packets > 0
   claim never panics
   claim result == @lists[bucket][0].packet.size
@@ -167,9 +169,10 @@ pub fn Buckets.has_head(self, bucket: Size, entry: Entry) -> Bool {
 }
 
 pub fn Buckets.push(edit self, bucket: Size, entry: Entry) {
+  // There's a slot for it. Unlike a `proved require`, this removes guards from the body, which
+  // makes a rotation quicker.
   require @free_count > 0 or @first_fresh < @slots.size
-  proved require bucket < @lists.size and packets_in(@lists) < @capacity()
-  proved require @total_bytes + entry.packet.size <= 1 << 56
+  proved require bucket < @lists.size and @total_bytes + entry.packet.size <= Size.largest()
   claim never panics
   claim @lists == (old @lists).with_item_at(bucket, (old @lists)[bucket] + [entry])
   claim @total_bytes == old @total_bytes + entry.packet.size
@@ -198,6 +201,7 @@ pub fn Buckets.push(edit self, bucket: Size, entry: Entry) {
 }
 
 pub fn Buckets.pop_head(edit self, bucket: Size) -> Entry {
+  // Unlike a `proved require`, this removes guards from the body, which makes a batch quicker.
   require bucket < @chains.size and @chains[bucket].packets > 0
   claim never panics
   claim result == (old @lists)[bucket][0]
@@ -208,7 +212,7 @@ pub fn Buckets.pop_head(edit self, bucket: Size) -> Entry {
 }
 
 pub fn Buckets.pop_tail(edit self, bucket: Size) -> Entry {
-  require bucket < @chains.size and @chains[bucket].packets > 0
+  proved require bucket < @lists.size and @lists[bucket].size > 0
   claim never panics
   spec last = (old @lists)[bucket].size - 1
   claim result == (old @lists)[bucket][last]

@@ -17,7 +17,8 @@ pub type Longest { ranks: List<Int> }
   claim every node in 1..@ranks.size / 2 { is_from_child(@ranks, node) }
   claim every b in 0..@ranks.size / 2 { is_rank_of(@ranks[@ranks.size / 2 + b], b) }
 
-// With more bytes than this in a bucket, its rank might not fit in an Int.
+// A rank holds a bucket's bytes above the 20 bits of its index. With more bytes than this, it might
+// not fit in an Int.
 pub const max_backlog = 1 << 42
 
 // Orders buckets by their bytes, and then with the lowest index on top, in one comparison.

@@ -20,8 +20,12 @@ pub const max_bucket_count = 1 << 20
 
 pub type BucketCount = Int where 1 <= it <= max_bucket_count
 
-// This leaves room for a backlog and a bucket index in one Int.
-pub type ByteCount = Int where 1 <= it <= 1 << 40
+// The most that a limit, a quantum or a packet's size may be. A bucket can hold a whole limit and
+// an arriving packet, and those have to stay within `max_backlog` in longest.stet.
+pub const max_bytes = 1 << 40
+
+// A quantum or a packet's size, from 1 to 2^40.
+pub type ByteCount = Int where 1 <= it <= max_bytes
 
 // A flow's position among the `width` buckets of its group. As a method, this would reach hosts.
 pub fn flow_seat(flow: Flow, secret: Secret, width: BucketCount) -> Size {

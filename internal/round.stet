@@ -179,7 +179,7 @@ pub fn Round.change_quantum(edit self, from: ByteCount, to: ByteCount, largest: 
 // several in a lap that stands for several.
 pub fn Round.end_turn(edit self, grant: Size) {
   proved require @size > 0
-  proved require @deficits()[@current] + grant <= 1 << 56
+  proved require @deficits()[@current] + grant <= Size.largest()
   claim never panics
   claim @has_ended_turn(old self, grant)
   claim every member: Size { @line.has(member) == (old @line).has(member) }
@@ -192,7 +192,7 @@ pub fn Round.end_turn(edit self, grant: Size) {
 // Ends the only member's turn, if its deficit doesn't cover a packet of this size. It has nobody to
 // go behind, so its next turn starts at once.
 pub fn Round.renew_lone_turn(edit self, size: Size, quantum: ByteCount) {
-  proved require @size == 1 and @deficits()[@current] + quantum <= 1 << 56
+  proved require @size == 1 and @deficits()[@current] + quantum <= Size.largest()
   claim never panics
   claim @line == old @line
   claim if (old self).covers(size) {
