@@ -6,7 +6,7 @@ part proofs/groups_specs, proofs/groups_lemmas, proofs/carry_over_specs, proofs/
 import ./buckets { Buckets, Entry }
 import ./layout { Layout }
 import ./packets { ByteCount }
-import ./proofs/fairness { Quanta }
+import ./proofs/fairness { Quanta, Waiter }
 import ./rotation { Move, Oldest, Turn, target_the_busy_buckets }
 import ./round { Round }
 

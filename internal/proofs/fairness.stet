@@ -19,25 +19,6 @@ pub spec data Standing {
   rest_of_turn: Int,
 }
 
-// It counts only the deficit that the member would have if the quantum became `least`.
-pub spec fn standing(
-  round: Round,
-  member: Size,
-  next_size: Int,
-  quantum: Int,
-  largest: Int,
-  least: Int,
-) -> Standing {
-  place = round.place(member)
-  deficit = round.deficits().get(member) else 0
-  Standing {
-    shortfall: next_size
-      - if place == 0 { min(deficit, least + largest) } else { deficit - quantum + least },
-    place,
-    rest_of_turn: if place == 0 { 0 } else { round.deficits().get(round.current) else 0 },
-  }
-}
-
 // Whether a member has lost none of its savings, and has no more ahead of it than before.
 pub spec fn Standing.is_no_worse_than(self, before: Standing) -> Bool {
   @shortfall <= before.shortfall
@@ -118,142 +99,120 @@ proof fn wait_is_bounded(
     <= (next_size.ceil_div(quantum) + 1) * (member_count - 1) * longest_turn
 }
 
-// The most bytes that the others in a round can send before one of them has sent `size`.
-pub spec fn wait(
+// A member of a round that has `size` bytes to send, with all that its wait depends on.
+pub spec data Waiter {
   round: Round,
   member: Size,
   size: Int,
   quantum: Int,
+  // The largest size that a packet may have.
   largest: Int,
   quanta: Quanta,
-) -> Int {
+}
+
+spec fn Waiter.member_count(self) -> Int { @round.deficits().size }
+
+spec fn Waiter.longest_turn(self) -> Int { @quanta.most + @largest }
+
+// It counts only the deficit that the member would have if the quantum became the least.
+spec fn Waiter.standing(self) -> Standing {
+  place = @round.place(@member)
+  deficit = @round.deficits().get(@member) else 0
+  least = @quanta.least
+  Standing {
+    shortfall: @size
+      - if place == 0 { min(deficit, least + @largest) } else { deficit - @quantum + least },
+    place,
+    rest_of_turn: if place == 0 { 0 } else { @round.deficits().get(@round.current) else 0 },
+  }
+}
+
+// The most bytes that the others in the round can send before this one has sent its own.
+pub spec fn Waiter.wait(self) -> Int {
   opaque
 
-  standing(round, member, size, quantum, largest, quanta.least)
-    .wait(round.deficits().size, quanta.least, quanta.most + largest)
+  @standing().wait(@member_count(), @quanta.least, @longest_turn())
 }
 
-// That has a limit, and covers the rest of another's turn.
-pub proof fn wait_is_in_range(
-  round: Round,
-  member: Size,
-  size: Int,
-  quantum: Int,
-  largest: Int,
-  quanta: Quanta,
-) {
-  require quanta.has(quantum),
-    largest > 0,
-    size >= 0,
-    round.is_sound(quantum, largest),
-    round.line.has(member)
-
-  spec bytes = wait(round, member, size, quantum, largest, quanta)
-  spec count = round.deficits().size
-  claim 0 <= bytes <= (size.ceil_div(quanta.least) + 1) * (count - 1) * (quanta.most + largest)
-  claim member == round.current or bytes >= round.deficits()[round.current]
-  claim count > 1 or bytes == 0
-
-  wait_is_bounded(
-    standing(round, member, size, quantum, largest, quanta.least),
-    size,
-    count,
-    quanta.least,
-    quanta.most + largest,
-  )
+// Whether it's waiting in a sound round, under a quantum that's in the range.
+spec fn Waiter.is_sound(self) -> Bool {
+  @quanta.has(@quantum)
+    and @largest > 0
+    and @round.is_sound(@quantum, @largest)
+    and @round.line.has(@member)
 }
 
-// A member's wait doesn't grow if it keeps its turn or saves a quantum, and needs no more than it
-// did.
-pub proof fn wait_is_kept(
-  now: Round,
-  member: Size,
-  size: Int,
-  before: Round,
-  was: Size,
-  old_size: Int,
-  quantum: Int,
-  largest: Int,
-  quanta: Quanta,
-) {
-  require quanta.has(quantum),
-    largest > 0,
-    now.deficits().size == before.deficits().size,
-    size <= old_size
-  require now.is_sound(quantum, largest), before.is_sound(quantum, largest)
-  require now.line.has(member), before.line.has(was)
-  require now.has_kept(member, before, was)
-    or (member == was and now.has_saved(member, before, old_size, quantum))
-  claim wait(now, member, size, quantum, largest, quanta)
-    <= wait(before, was, old_size, quantum, largest, quanta)
+// Whether two waits are measured alike, and the later one is for no more bytes.
+spec fn Waiter.follows(self, before: Waiter) -> Bool {
+  @is_sound()
+    and before.is_sound()
+    and @quanta == before.quanta
+    and @largest == before.largest
+    and @member_count() == before.member_count()
+    and @size <= before.size
+}
+
+// A wait has a limit, and covers the rest of another's turn.
+pub proof fn wait_is_in_range(waiter: Waiter) {
+  require waiter.is_sound(), waiter.size >= 0
+
+  spec (round, count, least) = (waiter.round, waiter.member_count(), waiter.quanta.least)
+  claim 0
+    <= waiter.wait()
+    <= (waiter.size.ceil_div(least) + 1) * (count - 1) * waiter.longest_turn()
+  claim waiter.member == round.current or waiter.wait() >= round.deficits()[round.current]
+  claim count > 1 or waiter.wait() == 0
+
+  wait_is_bounded(waiter.standing(), waiter.size, count, least, waiter.longest_turn())
+}
+
+// A member's wait doesn't grow if it keeps its turn or saves a quantum.
+pub proof fn wait_is_kept(now: Waiter, before: Waiter) {
+  require now.follows(before), now.quantum == before.quantum
+  require now.round.has_kept(now.member, before.round, before.member)
+    or (now.member == before.member
+      and now.round.has_saved(now.member, before.round, before.size, now.quantum))
+  claim now.wait() <= before.wait()
 
   wait_never_grows(
-    standing(now, member, size, quantum, largest, quanta.least),
-    standing(before, was, old_size, quantum, largest, quanta.least),
-    now.deficits().size,
-    quanta.least,
-    quanta.most + largest,
+    now.standing(),
+    before.standing(),
+    now.member_count(),
+    now.quanta.least,
+    now.longest_turn(),
   )
 }
 
 // What the current member sends comes off the others' waits. Its own is no longer for what remains.
-pub proof fn wait_after_sending(
-  now: Round,
-  before: Round,
-  bytes: Int,
-  member: Size,
-  size: Int,
-  old_size: Int,
-  quantum: Int,
-  largest: Int,
-  quanta: Quanta,
-) {
-  require quanta.has(quantum),
-    largest > 0,
-    bytes >= 0,
-    now.has_spent(before, bytes),
-    before.line.has(member)
-  require before.is_sound(quantum, largest)
-  require if member == before.current { size + bytes <= old_size } else { size == old_size }
-  claim wait(now, member, size, quantum, largest, quanta)
-      + (if member == before.current { 0 } else { bytes })
-    <= wait(before, member, old_size, quantum, largest, quanta)
+pub proof fn wait_after_sending(now: Waiter, before: Waiter, bytes: Int) {
+  require now.follows(before), now.quantum == before.quantum, now.member == before.member
+  require bytes >= 0, now.round.has_spent(before.round, bytes)
 
-  (later, earlier) = (
-    standing(now, member, size, quantum, largest, quanta.least),
-    standing(before, member, old_size, quantum, largest, quanta.least),
-  )
-  count = now.deficits().size
-  if member == before.current {
-    wait_never_grows(later, earlier, count, quanta.least, quanta.most + largest)
+  spec is_current = before.member == before.round.current
+
+  require if is_current { now.size + bytes <= before.size } else { now.size == before.size }
+
+  claim now.wait() + (if is_current { 0 } else { bytes }) <= before.wait()
+
+  (count, least, turn) = (now.member_count(), now.quanta.least, now.longest_turn())
+  if is_current {
+    wait_never_grows(now.standing(), before.standing(), count, least, turn)
   } else {
-    sending_shortens_wait(later, earlier, bytes, count, quanta.least, quanta.most + largest)
+    sending_shortens_wait(now.standing(), before.standing(), bytes, count, least, turn)
   }
 }
 
 // Nor does a wait grow when the quantum changes within its range.
-pub proof fn wait_after_new_quantum(
-  now: Round,
-  before: Round,
-  member: Size,
-  size: Int,
-  old_size: Int,
-  from: Int,
-  to: Int,
-  largest: Int,
-  quanta: Quanta,
-) {
-  require quanta.has(from), quanta.has(to), largest > 0, size <= old_size
-  require now.has_changed_quantum(before, from, to, largest), before.line.has(member)
-  require now.is_sound(to, largest), before.is_sound(from, largest)
-  claim wait(now, member, size, to, largest, quanta)
-    <= wait(before, member, old_size, from, largest, quanta)
+pub proof fn wait_after_new_quantum(now: Waiter, before: Waiter) {
+  require now.follows(before), now.member == before.member
+  require now.round.has_changed_quantum(before.round, before.quantum, now.quantum, now.largest)
+  claim now.wait() <= before.wait()
 
   wait_never_grows(
-    standing(now, member, size, to, largest, quanta.least),
-    standing(before, member, old_size, from, largest, quanta.least),
-    now.deficits().size,
-    quanta.least,
-    quanta.most + largest,
+    now.standing(),
+    before.standing(),
+    now.member_count(),
+    now.quanta.least,
+    now.longest_turn(),
   )
 }

@@ -28,21 +28,17 @@ pub proof fn wait_is_kept(
   require now.layout.group_count == 1 or now.keeps_group_turn(bucket, before, was)
   claim now.wait(bucket, size, quanta) <= before.wait(was, size, quanta)
 
-  (layout, quantum, largest) = (now.layout, now.quantum, now.largest)
-  (group, seat) = (layout.group_of(bucket), layout.seat_of(bucket))
-  (old_group, old_seat) = (layout.group_of(was), layout.seat_of(was))
-  (own, old_own) = (now.bucket_rounds[group], before.bucket_rounds[old_group])
-  fairness.wait_is_kept(own, seat, size, old_own, old_seat, size, quantum, largest, quanta)
-  (needed, old_needed) =
-    (now.wait_within(bucket, size, quanta) + size, before.wait_within(was, size, quanta) + size)
-  if layout.group_count == 1 {
-    fairness.wait_is_in_range(now.group_round, group, needed, quantum, largest, quanta)
-    fairness.wait_is_in_range(before.group_round, old_group, old_needed, quantum, largest, quanta)
+  fairness.wait_is_kept(
+    now.bucket_waiter(bucket, size, quanta),
+    before.bucket_waiter(was, size, quanta),
+  )
+  (group, old_group) =
+    (now.group_waiter(bucket, size, quanta), before.group_waiter(was, size, quanta))
+  if now.layout.group_count == 1 {
+    fairness.wait_is_in_range(group)
+    fairness.wait_is_in_range(old_group)
   } else {
-    fairness.wait_is_kept(
-      now.group_round, group, needed, before.group_round, old_group, old_needed, quantum, largest,
-      quanta,
-    )
+    fairness.wait_is_kept(group, old_group)
   }
 }
 
@@ -70,23 +66,13 @@ pub proof fn new_quantum_keeps_wait(
   require now.has_changed_quantum(before), before.has(bucket)
   claim now.wait(bucket, size, quanta) <= before.wait(bucket, size, quanta)
 
-  (from, to, largest) = (before.quantum, now.quantum, now.largest)
-  (g, seat) = (now.layout.group_of(bucket), now.layout.seat_of(bucket))
   fairness.wait_after_new_quantum(
-    now.bucket_rounds[g],
-    before.bucket_rounds[g],
-    seat,
-    size,
-    size,
-    from,
-    to,
-    largest,
-    quanta,
+    now.bucket_waiter(bucket, size, quanta),
+    before.bucket_waiter(bucket, size, quanta),
   )
-  (needed, old_needed) =
-    (now.wait_within(bucket, size, quanta) + size, before.wait_within(bucket, size, quanta) + size)
   fairness.wait_after_new_quantum(
-    now.group_round, before.group_round, g, needed, old_needed, from, to, largest, quanta,
+    now.group_waiter(bucket, size, quanta),
+    before.group_waiter(bucket, size, quanta),
   )
 }
 
@@ -106,32 +92,17 @@ proof fn bucket_turns_are_fair(now: Groups, before: Groups, group: Size, lists: 
   )
   claim now.has_ended_turns_fairly(before, lists)
 
-  (layout, quantum, largest) = (now.layout, now.quantum, now.largest)
-  prove every b in 0..layout.bucket_count {
+  prove every b in 0..now.layout.bucket_count {
     every quanta: Quanta {
-      if now.has(b) and quanta.has(quantum) {
+      if now.has(b) and quanta.has(now.quantum) {
         now.wait(b, head_size(lists, b), quanta) <= before.wait(b, head_size(lists, b), quanta)
       }
     }
   } by {
-    (g, seat, size) = (layout.group_of(b), layout.seat_of(b), head_size(lists, b))
+    (g, seat, size) = (now.layout.group_of(b), now.layout.seat_of(b), head_size(lists, b))
     prove g != group or now.head_sizes(group, lists).get(seat) == size
-    fairness.wait_is_kept(
-      now.bucket_rounds[g],
-      seat,
-      size,
-      before.bucket_rounds[g],
-      seat,
-      size,
-      quantum,
-      largest,
-      quanta,
-    )
-    (needed, old_needed) =
-      (now.wait_within(b, size, quanta) + size, before.wait_within(b, size, quanta) + size)
-    fairness.wait_is_kept(
-      now.group_round, g, needed, before.group_round, g, old_needed, quantum, largest, quanta,
-    )
+    fairness.wait_is_kept(now.bucket_waiter(b, size, quanta), before.bucket_waiter(b, size, quanta))
+    fairness.wait_is_kept(now.group_waiter(b, size, quanta), before.group_waiter(b, size, quanta))
   }
 }
 
@@ -147,23 +118,20 @@ proof fn group_turns_are_fair(now: Groups, before: Groups, sizes: [Int], lists: 
 
   claim now.has_ended_turns_fairly(before, lists)
 
-  (layout, quantum, largest) = (now.layout, now.quantum, now.largest)
-  prove every b in 0..layout.bucket_count {
+  prove every b in 0..now.layout.bucket_count {
     every quanta: Quanta {
-      if now.has(b) and quanta.has(quantum) {
+      if now.has(b) and quanta.has(now.quantum) {
         now.wait(b, head_size(lists, b), quanta) <= before.wait(b, head_size(lists, b), quanta)
       }
     }
   } by {
-    (g, seat, size) = (layout.group_of(b), layout.seat_of(b), head_size(lists, b))
-    fairness.wait_is_in_range(now.bucket_rounds[g], seat, size, quantum, largest, quanta)
-    needed = now.wait_within(b, size, quanta) + size
+    size = head_size(lists, b)
+    fairness.wait_is_in_range(now.bucket_waiter(b, size, quanta))
+    group = now.group_waiter(b, size, quanta)
 
     // The packet that the group saved for is this one, or is sent ahead of it.
-    prove sizes[g] <= needed
-    fairness.wait_is_kept(
-      now.group_round, g, needed, before.group_round, g, needed, quantum, largest, quanta,
-    )
+    prove sizes[group.member] <= group.size
+    fairness.wait_is_kept(group, before.group_waiter(b, size, quanta))
   }
 }
 
@@ -227,21 +195,18 @@ proof fn sending_shortens_wait(
   require bucket != before.current()
   claim now.wait(bucket, size, quanta) + bytes <= before.wait(bucket, size, quanta)
 
-  (layout, quantum, largest) = (now.layout, now.quantum, now.largest)
-  (g, seat) = (layout.group_of(bucket), layout.seat_of(bucket))
-  prove layout.bucket(g, seat) == bucket
-  (own, old_own) = (now.bucket_rounds[g], before.bucket_rounds[g])
-  if g == before.group_round.current {
-    fairness.wait_after_sending(own, old_own, bytes, seat, size, size, quantum, largest, quanta)
+  (own, old_own) =
+    (now.bucket_waiter(bucket, size, quanta), before.bucket_waiter(bucket, size, quanta))
+  (group, old_group) =
+    (now.group_waiter(bucket, size, quanta), before.group_waiter(bucket, size, quanta))
+  prove now.layout.bucket(group.member, own.member) == bucket
+  if group.member == before.group_round.current {
+    fairness.wait_after_sending(own, old_own, bytes)
   } else {
-    round.same_if_nothing_spent(own, old_own)
+    round.same_if_nothing_spent(own.round, old_own.round)
   }
 
-  (needed, old_needed) =
-    (now.wait_within(bucket, size, quanta) + size, before.wait_within(bucket, size, quanta) + size)
-  fairness.wait_after_sending(
-    now.group_round, before.group_round, bytes, g, needed, old_needed, quantum, largest, quanta,
-  )
+  fairness.wait_after_sending(group, old_group, bytes)
 }
 
 // The steps of a dequeue: turns end, the current bucket sends some bytes, and it may then leave.
@@ -349,26 +314,9 @@ pub proof fn wait_is_bounded(groups: Groups, bucket: Size, size: Size, quanta: Q
   spec among = ((within + size).ceil_div(quanta.least) + 1) * (groups.layout.group_count - 1) * turn
   claim 0 <= groups.wait(bucket, size, quanta) <= within + among
 
-  (layout, quantum, largest) = (groups.layout, groups.quantum, groups.largest)
-  (g, needed) = (layout.group_of(bucket), groups.wait_within(bucket, size, quanta) + size)
-  fairness.wait_is_in_range(
-    groups.bucket_rounds[g],
-    layout.seat_of(bucket),
-    size,
-    quantum,
-    largest,
-    quanta,
-  )
-  fairness.wait_is_kept(
-    groups.group_round,
-    g,
-    needed,
-    groups.group_round,
-    g,
-    within + size,
-    quantum,
-    largest,
-    quanta,
-  )
-  fairness.wait_is_in_range(groups.group_round, g, within + size, quantum, largest, quanta)
+  fairness.wait_is_in_range(groups.bucket_waiter(bucket, size, quanta))
+  group = groups.group_waiter(bucket, size, quanta)
+  worst = Waiter { ..group, size: within + size }
+  fairness.wait_is_kept(group, worst)
+  fairness.wait_is_in_range(worst)
 }

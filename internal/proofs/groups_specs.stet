@@ -160,34 +160,34 @@ pub spec fn Groups.has_spent(self, before: Groups, bytes: Int) -> Bool {
 }
 
 // The most bytes that the other buckets can send before this one sends a head packet of this size.
-// Those of its own group send some, and its group has to save up for them as well as the packet.
 pub spec fn Groups.wait(self, bucket: Size, size: Int, quanta: Quanta) -> Int {
   opaque
 
   require bucket < @layout.bucket_count
 
-  within = @wait_within(bucket, size, quanta)
-  within + fairness.wait(
-    @group_round,
-    @layout.group_of(bucket),
-    within + size,
-    @quantum,
-    @largest,
-    quanta,
-  )
+  @bucket_waiter(bucket, size, quanta).wait() + @group_waiter(bucket, size, quanta).wait()
 }
 
-pub spec fn Groups.wait_within(self, bucket: Size, size: Int, quanta: Quanta) -> Int {
+// A bucket waits in its group's round for its head packet.
+spec fn Groups.bucket_waiter(self, bucket: Size, size: Int, quanta: Quanta) -> Waiter {
   require bucket < @layout.bucket_count
 
-  fairness.wait(
-    @bucket_rounds[@layout.group_of(bucket)],
-    @layout.seat_of(bucket),
+  Waiter {
+    round: @bucket_rounds[@layout.group_of(bucket)],
+    member: @layout.seat_of(bucket),
     size,
-    @quantum,
-    @largest,
+    quantum: @quantum,
+    largest: @largest,
     quanta,
-  )
+  }
+}
+
+// Its group has to save up for that packet, and for all that the group's other buckets send first.
+spec fn Groups.group_waiter(self, bucket: Size, size: Int, quanta: Quanta) -> Waiter {
+  require bucket < @layout.bucket_count
+
+  own = @bucket_waiter(bucket, size, quanta)
+  Waiter { ..own, round: @group_round, member: @layout.group_of(bucket), size: own.wait() + size }
 }
 
 // Whether these are `before`, except that some turns have ended, which favored nobody and made
