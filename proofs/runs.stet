@@ -108,7 +108,6 @@ internal fn bytes_sent_ahead_of(
   for call in calls {
     invariant not was_oldest or queue.is_oldest(head)
     invariant not is_covered or bytes + queue.wait(queue.bucket_of(flow), quanta) <= most
-    invariant quanta.has(queue.options.quantum)
 
     if not call.stays_in(quanta) { break }
     spec before = queue

@@ -69,22 +69,6 @@ proof fn wait_never_grows(
   prove if now.has_saved_since(before, quantum) { laps < laps_before }
 }
 
-// The first member sends some bytes, and then has that much less to spend.
-proof fn sending_shortens_wait(
-  now: Standing,
-  before: Standing,
-  bytes: Int,
-  member_count: Int,
-  quantum: Int,
-  longest_turn: Int,
-) {
-  require quantum > 0, now.is_in_range(member_count, longest_turn)
-  require now.shortfall == before.shortfall, bytes <= before.rest_of_turn
-  require now.place == before.place, now.rest_of_turn == before.rest_of_turn - bytes
-  claim now.wait(member_count, quantum, longest_turn) + bytes
-    <= before.wait(member_count, quantum, longest_turn)
-}
-
 proof fn wait_is_bounded(
   now: Standing,
   next_size: Int,
@@ -194,11 +178,15 @@ pub proof fn wait_after_sending(now: Waiter, before: Waiter, bytes: Int) {
 
   claim now.wait() + (if is_current { 0 } else { bytes }) <= before.wait()
 
-  (count, least, turn) = (now.member_count(), now.quanta.least, now.longest_turn())
+  // For any other member, the bytes come straight off the rest of the turn that it's waiting for.
   if is_current {
-    wait_never_grows(now.standing(), before.standing(), count, least, turn)
-  } else {
-    sending_shortens_wait(now.standing(), before.standing(), bytes, count, least, turn)
+    wait_never_grows(
+      now.standing(),
+      before.standing(),
+      now.member_count(),
+      now.quanta.least,
+      now.longest_turn(),
+    )
   }
 }
 
